@@ -1,0 +1,20 @@
+# Notes
+
+## Open questions
+SPEC.md is a brief, so these were decided here. Each could be changed.
+
+- **What is a sacrifice?** A box that's filled for 0 points. A poor score above 0 doesn't count, so
+  the report also gives each box's average.
+- **How often is "nearly always"?** In at least 90% of perfectly played games, unless the user gives
+  another figure.
+- **What kind of bonus?** One, paid once, when a chosen set of boxes adds up to a target. There are
+  no jokers, no rerolls saved for later turns, and no negative points.
+
+## Rules that must always hold
+1. Advice never tells me to use a box that I've filled.
+2. Advice never tells me to keep a die that I didn't roll, or to reroll when I have no reroll left.
+3. No legal choice has a higher table value than the one I'm advised to make.
+4. The counts of a roll's outcomes are whole numbers that add up to the number of possible rolls.
+5. A sheet's table value is what perfect play scores from there, on average.
+6. A review never prices a game that couldn't have been played, and never gives a decision a
+   negative cost.
