@@ -1,0 +1,61 @@
+// Scores ordinary dice, where the face at position 0 is the 1.
+fn scored(take formula: Formula, take conditions: List<Condition>, dice: [Int]) -> Int {
+  faces = List.filled_by(6, at => Face { name: "{at + 1}", points: at + 1, sides: 1 })
+  hand = List.filled_by(6, at => u8(dice.count(die => die == at + 1)))
+  ScoreBox { name: "box", formula, conditions }.score(faces, hand)
+}
+
+fn meets(take condition: Condition, dice: [Int]) -> Bool {
+  scored(:fixed(1), [condition], dice) == 1
+}
+
+test "each formula" {
+  expect scored(:fixed(25), [], [1, 2]) == 25
+  expect scored(:sum, [], [6, 6, 1]) == 13
+  expect scored(:sum_of([1, 3]), [], [2, 2, 3, 4]) == 8
+  expect scored(:per(50, [0, 4]), [], [1, 5, 5, 6]) == 150
+  expect scored(:sum_of_alike([2]), [], [3, 3, 3, 5, 5]) == 10
+  expect scored(:sum_of_alike([2, 3]), [], [3, 3, 3, 5, 5]) == 19
+  expect scored(:sum_of_alike([2, 2]), [], [5, 5, 5, 5, 1]) == 0
+}
+
+test "each condition" {
+  expect meets(:alike([3]), [2, 2, 2, 2, 1]) and not meets(:alike([3]), [2, 2, 1, 1, 3])
+  expect meets(:alike([2, 3]), [6, 6, 6, 1, 1]) and not meets(:alike([3, 2]), [4, 4, 4, 4, 4])
+  expect meets(:run(4), [1, 3, 4, 5, 6]) and not meets(:run(4), [1, 2, 3, 5, 6])
+  expect meets(:has([0, 0, 5]), [1, 1, 1, 6]) and not meets(:has([0, 0, 5]), [1, 6, 6])
+  expect meets(:only([1, 3]), [2, 2, 2]) and not meets(:only([1, 3]), [2, 4, 6])
+  expect meets(:sum_at_least(7), [3, 4]) and not meets(:sum_at_least(8), [3, 4])
+  expect meets(:sum_at_most(7), [3, 4]) and not meets(:sum_at_most(6), [3, 4])
+}
+
+test "a hand has to meet every condition" {
+  expect scored(:sum, [:alike([2]), :sum_at_most(8)], [2, 2, 4]) == 8
+  expect scored(:sum, [:alike([2]), :sum_at_most(8)], [2, 2, 5]) == 0
+}
+
+// Tries every face for each group in turn.
+fn groups_by_search(faces: [Face], hand: [u8], sizes: [Size], used: List<Int>) -> Int? {
+  size = sizes.first() else return 0
+  var totals = List<Int>()
+  for face, count in hand {
+    if count < size or used.has(face) { continue }
+    rest = groups_by_search(faces, hand, sizes[1..], used + [face]) else continue
+    totals.push(size * faces[face].points + rest)
+  }
+
+  totals.max()
+}
+
+type Few = Int where 0 <= it <= 4
+type GroupSize = Int where 1 <= it <= 4
+
+test "the groups that are chosen are the best" (shown: [(Few, Few); 5], groups: [GroupSize; 3]) {
+  faces = shown.map(((_, points)) => Face { name: "", points, sides: 1 })
+  hand = shown.map(((count, _)) => u8(count))
+  sizes: List<Size> = groups.map(size => Size(size))
+  for count in 1..=3 {
+    expect best_groups(faces, hand, sizes[..count])
+      == groups_by_search(faces, hand, sizes[..count], [])
+  }
+}
