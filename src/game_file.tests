@@ -1,0 +1,96 @@
+const start = "dice 2\nfaces 1 2 3\nrerolls 1\n"
+const sample: [u8] = embed "../games/harbor.dice"
+
+// Returns the mistake in a game, after its line's number if it has one.
+fn mistake_in(text: Str) -> Text {
+  _ = parse(text) catch mistake {
+    return if mistake.line is some(line) { "{line}: {mistake.message}" } else { mistake.message }
+  }
+
+  "no mistake"
+}
+
+test "a whole game" {
+  text = "# A comment.\r\n\r\nrerolls 0\nfaces 7 star king=10 star 1=5 # two stars\ndice 3\n"
+    + "box a 4\nbox b sum\nbox c sum of 1 king\nbox d 2 per star\nbonus 9 if b d reach 20\n"
+    + "box e sum of alike 2 1 if alike 2 and run 2 and has 7 7 and only 7 1\n"
+    + "box f 1 if sum >= 3 and sum <= 8"
+  expect parse(text) == Game {
+    faces: [
+      Face { name: "7", points: 7, sides: 1 },
+      Face { name: "star", points: 0, sides: 2 },
+      Face { name: "king", points: 10, sides: 1 },
+      Face { name: "1", points: 5, sides: 1 },
+    ],
+    dice: 3,
+    rerolls: 0,
+    boxes: [
+      ScoreBox { name: "a", formula: :fixed(4) },
+      ScoreBox { name: "b", formula: :sum },
+      ScoreBox { name: "c", formula: :sum_of([3, 2]) },
+      ScoreBox { name: "d", formula: :per(2, [1]) },
+      ScoreBox {
+        name: "e",
+        formula: :sum_of_alike([2, 1]),
+        conditions: [:alike([2]), :run(2), :has([0, 0]), :only([0, 3])],
+      },
+      ScoreBox { name: "f", formula: :fixed(1), conditions: [:sum_at_least(3), :sum_at_most(8)] },
+    ],
+    bonus: Bonus { points: 9, target: 20, boxes: 0b1010 },
+  }
+}
+
+test "a line that's missing, repeated or unknown" {
+  expect mistake_in("") == "the game has no 'dice' line"
+  expect mistake_in("dice 1") == "the game has no 'faces' line"
+  expect mistake_in("dice 1\nfaces 1") == "the game has no 'rerolls' line"
+  expect mistake_in(start) == "the game has no 'box' line"
+  keyword = each("dice", "faces", "rerolls")
+  expect mistake_in("{start}{keyword} 2") == "4: there's already a '{keyword}' line"
+  expect mistake_in("dice") == "1: expected 'dice COUNT'"
+  expect mistake_in("\nroll 5").starts_with("2: expected a line that starts with")
+}
+
+test "a bad face" {
+  expect mistake_in("faces a=1 a=2") == "1: the face 'a' has two values"
+  expect mistake_in("faces a=-1") == "1: expected a number from 0 to 1000000, but found '-1'"
+  name = each("", "-1", "keep", "a,b", "\u{1b}")
+  expect mistake_in("faces {name}=1") == "1: '{name}' can't be a name"
+}
+
+test "a bad box" {
+  expect mistake_in("box a 1") == "1: the 'faces' line has to come before any box"
+  expect mistake_in("{start}box a 1\nbox a 2") == "5: there's already a box called 'a'"
+  expect mistake_in("{start}box a sum of 4") == "4: there's no face called '4'"
+  expect mistake_in("{start}box a if run 2").starts_with("4: expected a score")
+  ending = each("if", "if run 2 and", "if and run 2", "if sum > 2")
+  expect mistake_in("{start}box a 1 {ending}").starts_with("4: expected a condition")
+}
+
+test "a bad bonus" {
+  game = "{start}box a 1\n"
+  expect mistake_in("{game}bonus 5 if b reach 1") == "5: there's no box called 'b'"
+  expect mistake_in("{game}bonus 5 if a a reach 1") == "5: the box 'a' is listed twice"
+  expect mistake_in("{game}bonus 5 if reach 1").starts_with("5: expected 'bonus POINTS")
+  expect mistake_in("{game}bonus 5 if a reach 0").starts_with("5: expected a number from 1")
+  expect mistake_in(game + "bonus 5 if a reach 1\n".repeat(2))
+    == "6: there's already a 'bonus' line"
+}
+
+test "a game that's too large" {
+  boxes = List.filled_by(29, at => "box b{at} 1\n")
+  expect mistake_in(start + boxes[..28].join("")) == "no mistake"
+  expect mistake_in(start + boxes.join("")) == "32: a game has at most 28 boxes"
+  expect mistake_in("dice 24\nfaces 1 2 3 4 5 6\nrerolls 0\nbox a 1") == "no mistake"
+  expect mistake_in("dice 25\nfaces 1 2 3 4 5 6\nrerolls 0\nbox a 1")
+    == "these dice have too many possible rolls to count in 63 bits"
+  expect mistake_in("dice 12\nfaces a b c d e f g h i j k l\nrerolls 0\nbox a 1")
+    == "these dice make over 1,048,576 handfuls"
+}
+
+test "a damaged file is read or refused" (position: u16, new_byte: u8?) {
+  var bytes = copy sample
+  at = Int(position) % bytes.size
+  if new_byte is some(byte) { bytes[at] = byte } else { bytes.truncate(at) }
+  expect not mistake_in(bytes.utf8_lossy()).is_empty()
+}

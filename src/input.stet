@@ -1,0 +1,21 @@
+// What the readers of game files, records and arguments have in common.
+
+// Something that's wrong with what the user wrote. The first line of a file is 1.
+pub data Mistake { message: Text, line: Int? = none }
+
+// Calls `handle` with the words of each line that has any, and adds the line's number to a mistake.
+// A # starts a comment.
+pub fn each_line(text: Str, handle: fn([Str]) fails Mistake) {
+  for index, line in text.lines() {
+    words = line.cut('#').0.words().list()
+    if words.is_empty() { continue }
+    handle(words) catch mistake { fail Mistake { ..mistake, line: index + 1 } }
+  }
+}
+
+pub fn number_between(word: Str, low: Int, high: Int) -> Int {
+  claim if succeeds { low <= result <= high }
+
+  if word.parse_digits(10) is some(number) and low <= number <= high { return number }
+  fail Mistake { message: "expected a number from {low} to {high}, but found '{word}'" }
+}
