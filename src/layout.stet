@@ -1,0 +1,109 @@
+// Gives every score sheet a slot in one flat table.
+//
+// Each set of filled boxes has a row of slots. The first is for sheets whose bonus is settled,
+// since one that's been paid and one that's out of reach leave the same game to play. The others
+// are for each number of points that could still be needed.
+//
+// Rows are grouped in layers by how many boxes are open, starting from the full sheet. A turn leads
+// from one layer to the one before, so the sheets of a layer can be solved in any order.
+import ./game { BoxSet, Game, has_box }
+import ./input { Mistake }
+import ./outcomes { Outcomes }
+import ./sheet { Sheet }
+
+// A table of this size takes 2 GiB.
+pub const max_slots = 1 << 28
+
+// After its first slot, a row has one for each number of points needed in least..=most.
+pub type Row { start: u32, least: u32, most: u32 }
+
+pub type Layout {
+  // Indexed by the set of filled boxes.
+  rows: List<Row>,
+
+  // The sets of filled boxes, in the order of their rows.
+  order: List<BoxSet>,
+
+  // The sheets with n open boxes have the slots layers[n]..layers[n + 1].
+  pub readonly layers: List<Size>,
+}
+
+pub fn Layout.new(game: Game, outcomes: Outcomes) -> Layout {
+  highest = List.filled_by(game.boxes.size, box => outcomes.scores(box).max() else 0)
+  if count_slots(game, highest) > max_slots {
+    fail Mistake { message: "this game has over {max_slots.with_commas()} states" }
+  }
+
+  var layout = Layout {
+    rows: List.filled(1 << game.boxes.size, Row { start: 0, least: 1, most: 0 }),
+    order: [],
+    layers: [0],
+  }
+
+  var start = 0
+  for open in 0..=game.boxes.size {
+    for filled in u32(0)..=game.all_boxes() {
+      if filled.count_ones() + open != game.boxes.size { continue }
+      row = make_row(game, highest, filled, start)
+      layout.rows[filled] = row
+      layout.order.push(filled)
+      start += row.size()
+    }
+
+    layout.layers.push(start)
+  }
+
+  layout
+}
+
+pub fn Layout.size(self) -> Size { @layers[@layers.size - 1] }
+
+pub inline fn Layout.slot(self, sheet: Sheet) -> Int {
+  row = @rows[sheet.filled]
+  if sheet.needed == 0 or sheet.needed > row.most { return row.start }
+  if sheet.needed < row.least { panic("the filled boxes can't have scored that much") }
+  Int(row.start) + 1 + sheet.needed - row.least
+}
+
+// Returns the sheets in these slots. One whose bonus is settled needs 0.
+pub fn Layout.sheets(self, start: Size, end: Size) -> List<Sheet> {
+  require start <= end <= @size()
+
+  var sheets = List<Sheet>()
+  var at = @order.partition_point(filled => @rows[filled].start <= start) - 1
+  for slot in start..end {
+    if slot == @rows[@order[at]].start + @rows[@order[at]].size() { at += 1 }
+    row = @rows[@order[at]]
+    needed = if slot == row.start { 0 } else { row.least + (slot - row.start - 1) }
+    sheets.push(Sheet { filled: @order[at], needed })
+  }
+
+  sheets
+}
+
+fn Row.size(self) -> Int { 1 + max(Int(@most) - @least + 1, 0) }
+
+// highest[box] is the most that the box can score.
+fn make_row(game: Game, highest: [Int], filled: BoxSet, start: Size) -> Row {
+  var in_filled = 0, in_open = 0
+  for box, points in highest {
+    if not game.counts_for_bonus(box) { continue }
+    if has_box(filled, box) { in_filled += points } else { in_open += points }
+  }
+
+  target = Sheet.blank(game).needed
+  Row { start: u32(start), least: u32(max(target - in_filled, 1)), most: u32(min(target, in_open)) }
+}
+
+// Only the bonus boxes affect a row's size, so this visits each set of those.
+fn count_slots(game: Game, highest: [Int]) -> Int {
+  bonus_boxes: BoxSet = game.bonus?.boxes else 0
+  var slots = 0, filled = bonus_boxes
+  loop {
+    slots += make_row(game, highest, filled, 0).size()
+    if filled == 0 { break }
+    filled = (filled - 1) & bonus_boxes  // This is the next smaller subset.
+  }
+
+  slots << (game.boxes.size - bonus_boxes.count_ones())
+}

@@ -1,0 +1,57 @@
+import ./game_file
+import ./numbering { Numbering }
+import ./samples
+
+fn outcomes_of(game: Game) -> Outcomes {
+  Outcomes(game, Numbering(game.faces.size, game.dice).hands())
+}
+
+test "each slot has its own sheet, in the layer for its open boxes" (small: samples.Small) {
+  game = small.game()
+  layout = Layout(game, outcomes_of(game))
+  for slot, sheet in layout.sheets(0, layout.size()) {
+    open = game.boxes.size - sheet.filled.count_ones()
+    expect layout.slot(sheet) == slot and layout.sheets(slot, slot + 1) == [sheet]
+    expect layout.layers[open] <= slot < layout.layers[open + 1]
+  }
+}
+
+test "a sheet only shares a slot if its bonus is out of reach" (small: samples.Small) {
+  game = small.game()
+  outcomes = outcomes_of(game)
+  layout = Layout(game, outcomes)
+  var reached = Set.of([Sheet.blank(game)])
+  while not reached.is_empty() {
+    var next = Set<Sheet>()
+    for sheet in reached {
+      var in_reach = 0
+      for box in 0..game.boxes.size {
+        if not sheet.is_open(box) { continue }
+        if game.counts_for_bonus(box) { in_reach += outcomes.scores(box).max() else 0 }
+        for points in outcomes.scores(box) { next.add(sheet.fill(game, box, points).0) }
+      }
+
+      slot = layout.slot(sheet)
+      needed = if sheet.needed > in_reach { 0 } else { sheet.needed }
+      expect layout.sheets(slot, slot + 1) == [Sheet { ..sheet, needed }]
+    }
+
+    reached = next
+  }
+}
+
+test "the slots are counted before the table is made" (small: samples.Small) {
+  game = small.game()
+  outcomes = outcomes_of(game)
+  highest = List.filled_by(game.boxes.size, box => outcomes.scores(box).max() else 0)
+  expect count_slots(game, highest) == Layout(game, outcomes).size()
+}
+
+test "a table that would be too large is refused" {
+  boxes = List.filled_by(28, at => "box b{at} sum\n").join("")
+  game = game_file.parse("dice 1\nfaces 1 2\nrerolls 0\n{boxes}bonus 1 if b0 reach 2")
+  expect Layout(game, outcomes_of(game)) fails Mistake {
+    message: "this game has over 268,435,456 states",
+    ..,
+  }
+}

@@ -1,0 +1,47 @@
+// Games for the tests.
+import ./game { Game }
+import ./game_file
+
+const classic_file: [u8] = embed "../games/classic.dice"
+
+pub fn classic() -> Game { game_file.parse(classic_file.utf8_lossy()) }
+
+// Box lines for a die whose faces are a, b and c.
+table Line | text: Str {
+  low      | "sum of a"
+  middle   | "2 per b"
+  high     | "sum of b c"
+  chance   | "sum"
+  pair     | "sum of alike 2"
+  triple   | "20 if alike 3"
+  run      | "7 if run 2"
+  small    | "5 if sum <= 3"
+  free     | "4"
+}
+
+type UpToTwo = Int where 0 <= it <= 2
+type Target = Int where 0 <= it <= 14
+
+// A game that's small enough to solve by brute force. Tests generate these.
+pub data Small {
+  extra_dice: UpToTwo,
+  rerolls: UpToTwo,
+  extra_sides: UpToTwo,
+  boxes: [Line; 4],
+  boxes_left_out: UpToTwo,
+  in_bonus: [Bool; 4],
+  target: Target,
+}
+
+pub fn Small.game(self) -> Game {
+  var text = "dice {1 + @extra_dice}\nrerolls {@rerolls}\n"
+  text.add("faces a=1 b=2 {"b=2 ".repeat(@extra_sides)}c=5\n")
+  var bonus_boxes = ""
+  for at in 0..4 - @boxes_left_out {
+    text.add("box b{at} {@boxes[at].text}\n")
+    if @in_bonus[at] { bonus_boxes.add(" b{at}") }
+  }
+
+  if @target > 0 and bonus_boxes != "" { text.add("bonus 9 if{bonus_boxes} reach {@target}\n") }
+  game_file.parse(text)
+}
