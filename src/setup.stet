@@ -1,0 +1,43 @@
+// A game, with all that's worked out about it before it's solved.
+import ./game { Game }
+import ./layout { Layout }
+import ./numbering { Numbering }
+import ./outcomes { Outcomes }
+import ./rolls { roll_counts }
+
+pub type Setup {
+  pub readonly game: Game,
+  pub readonly numbering: Numbering,
+  pub readonly outcomes: Outcomes,
+  pub readonly layout: Layout,
+
+  // The chance that one die shows each face.
+  pub readonly face_chances: List<F64>,
+
+  // How many of the possible rolls of all the dice give each hand.
+  pub readonly hand_counts: List<Int>,
+  pub readonly possible_rolls: Int,
+}
+  claim @hand_counts.sum() == @possible_rolls
+
+pub fn Setup.new(take game: Game) -> Setup {
+  claim if succeeds {
+    result.possible_rolls == game.faces.sum(face => face.sides).power(game.dice)
+  }
+
+  numbering = Numbering(game.faces.size, game.dice)
+  outcomes = Outcomes(game, numbering.hands())
+  layout = Layout(game, outcomes)
+  sides = game.faces.map(face => Int(face.sides))
+  all_sides = sides.sum()
+  hand_counts = roll_counts(numbering, sides, game.dice)
+  Setup {
+    face_chances: sides.map(count => F64(count) / F64(all_sides)),
+    possible_rolls: all_sides.pow(game.dice),
+    game,
+    numbering,
+    outcomes,
+    layout,
+    hand_counts,
+  }
+}

@@ -1,0 +1,42 @@
+// Works out the value of every score sheet, backward from the full one, on all cores.
+import ./setup { Setup }
+import ./sheet { Sheet }
+import ./turn { Turn, lanes }
+
+// How many slots a core takes at a time.
+const chunk_size = 32 * lanes
+
+pub type Solution {
+  pub readonly setup: Setup,
+
+  // For each slot of the layout, the points that perfect play has still to score, on average.
+  pub readonly table: List<F64>,
+}
+
+pub fn solve(take setup: Setup) -> Solution {
+  // The first layer is the full sheet, which has nothing left to score.
+  var table = List.filled(setup.layout.size(), 0.0)
+  for open in 1..=setup.game.boxes.size {
+    start = setup.layout.layers[open]
+    end = setup.layout.layers[open + 1]
+    solve_layer(setup, table[..start], edit table[start..end])
+  }
+
+  Solution { setup, table }
+}
+
+pub fn Solution.value(self, sheet: Sheet) -> F64 { @table[@setup.layout.slot(sheet)] }
+
+// The layer's slots come right after those that are solved.
+fn solve_layer(setup: Setup, solved: [F64], edit layer: [F64]) {
+  layer.parallel_chunks(chunk_size, (offset, edit chunk) => {
+    start = solved.size + offset
+    sheets = setup.layout.sheets(start, start + chunk.size)
+    var turn = Turn(setup)
+    for at in 0..chunk.size by lanes {
+      end = min(at + lanes, chunk.size)
+      values = turn.solve(setup, solved, sheets[at..end])
+      chunk[at..end].copy_from(values[..end - at])
+    }
+  })
+}

@@ -1,0 +1,43 @@
+import ./game_file
+import ./plain { Plain }
+import ./samples
+
+fn expected_score(text: Str) -> F64 {
+  game = game_file.parse(text)
+  solve(Setup(game)).value(Sheet.blank(game))
+}
+
+test "games that can be solved by hand" {
+  die = "faces 1 2 3 4 5 6\n"
+  expect expected_score("{die}dice 1\nrerolls 0\nbox a sum") == 3.5
+  expect expected_score("{die}dice 1\nrerolls 1\nbox a sum").to_fixed(9) == "4.250000000"
+
+  // Each die is worth 14/3 with two rerolls.
+  expect expected_score("{die}dice 5\nrerolls 2\nbox a sum").to_fixed(9) == "23.333333333"
+
+  // The chance of five alike in three rolls is 347,897 in 7,558,272.
+  expect expected_score("{die}dice 5\nrerolls 2\nbox a 1000000 if alike 5").to_fixed(6)
+    == (1e6 * 347_897.0 / 7_558_272.0).to_fixed(6)
+
+  // Half of all rolls earn the bonus.
+  expect expected_score("{die}dice 1\nrerolls 0\nbox a sum\nbonus 10 if a reach 4") == 8.5
+}
+
+test "every sheet has the plain solver's value" (small: samples.Small, choices: [u8; 4]) {
+  game = small.game()
+  solution = solve(Setup(game))
+  var plain = Plain(game), card = plain.blank(), sheet = Sheet.blank(game)
+  for turn in 0..game.boxes.size {
+    value = F64(plain.total(card)) + solution.value(sheet)
+    expect (value - plain.final_score(card)).abs() < 1e-9
+
+    // Go on to a sheet with one more box filled.
+    box = (turn + Int(choices[0])) % game.boxes.size
+    scores = solution.setup.outcomes.scores(box)
+    points = scores[Int(choices[turn]) % scores.size]
+    card[box] = points
+    sheet = sheet.fill(game, box, points).0
+  }
+
+  expect solution.value(sheet) == 0.0
+}
