@@ -1,0 +1,25 @@
+// Expected scores, as the coach compares and prints them.
+
+// Millionths of a point. Rounding to these makes choices tie when only the order of a float sum
+// would tell them apart, and lets costs add up exactly.
+pub type Millionths = Int
+
+// This is a whole number, but it stays a float so that vector code can use it.
+pub inline fn rounded(points: F64) -> F64 { (points * 1e6 + 0.5).floor() }
+
+pub fn millionths(points: F64) -> Millionths {
+  rounded(points).to_int() else panic("a table value is out of range")
+}
+
+pub fn exactly(points: Int) -> Millionths { points * 1_000_000 }
+
+// Gives two decimal places, and rounds a half away from zero.
+pub fn show(value: Millionths) -> Text {
+  hundredths = (value.abs() + 5000) / 10_000
+  sign = if value < 0 and hundredths > 0 { "-" } else { "" }
+  "{sign}{hundredths / 100}.{(hundredths % 100).zero_pad(2)}"
+}
+
+expect millionths(0.1 + 0.2) == millionths(0.3)
+expect show(exactly(7)) == "7.00" and show(1_005_000) == "1.01" and show(1_004_999) == "1.00"
+expect show(-250_000) == "-0.25" and show(-4999) == "0.00"
