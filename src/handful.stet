@@ -9,3 +9,56 @@ pub type DiceCount = Int where 1 <= it <= max_dice
 pub type Handful = List<u8>
 
 pub fn dice_in(handful: [u8]) -> Int { handful.sum(count => Int(count)) }
+
+// Says whether all of the dice in `part` are in `whole`.
+pub spec fn is_part(part: [u8], whole: [u8]) -> Bool {
+  part.size == whole.size and every face in 0..whole.size { part[face] <= whole[face] }
+}
+
+// Lists the handfuls that can be picked out of this one, from none of its dice to all of them.
+pub fn parts(whole: [u8]) -> List<Handful> {
+  claim every part in result { is_part(part, whole) }
+  claim every part: Handful {
+    if is_part(part, whole) { result.has(part) }
+  }
+
+  var found: List<Handful> = [[]]
+  for face, count in whole {
+    invariant every part in found { is_part(part, whole[..face]) }
+    invariant every part: Handful {
+      if is_part(part, whole[..face]) { found.has(part) }
+    }
+
+    spec starts = found
+    found = with_next_face(found, count)
+    prove every part: Handful {
+      if is_part(part, whole[..face + 1]) { found.has(part) }
+    } by {
+      prove is_part(part[..face], whole[..face])
+      prove starts.has(part[..face])
+      prove part == part[..face] + [part[face]]
+    }
+  }
+
+  found
+}
+
+// Follows each of these lists of counts with every count up to `most`.
+fn with_next_face(starts: [Handful], most: u8) -> List<Handful> {
+  claim every longer in result {
+    longer.size > 0 and starts.has(longer[..longer.size - 1]) and longer[longer.size - 1] <= most
+  }
+
+  claim every start in starts {
+    every count in 0..=most { result.has(start + [u8(count)]) }
+  }
+
+  var found = List<Handful>()
+  for start in starts {
+    for count in 0..Int(most) + 1 { found.push(start + [u8(count)]) }
+  }
+
+  found
+}
+
+expect parts([2, 0, 1]) == [[0, 0, 0], [0, 0, 1], [1, 0, 0], [1, 0, 1], [2, 0, 0], [2, 0, 1]]
