@@ -89,3 +89,9 @@ pub fn Plain.total(self, card: Card) -> Int {
 
   if toward_bonus >= bonus.target { total + bonus.points } else { total }
 }
+
+pub fn dice_of(counts: [u8]) -> Dice {
+  var dice = Dice()
+  for face, count in counts { dice.grow_by(count, face) }
+  dice
+}

@@ -1,0 +1,57 @@
+import ./game_file
+import ./plain { Plain, dice_of }
+import ./samples
+import ./setup { Setup }
+import ./sheet { Sheet }
+import ./solver { solve }
+
+fn ranked_at_start(game_text: Str, take hand: List<u8>, rerolls: Int) -> List<Choice> {
+  game = game_file.parse(game_text)
+  position = Position { sheet: Sheet.blank(game), hand, rerolls }
+  ranked_choices(solve(Setup(game)), position).map(priced => priced.choice)
+}
+
+test "a 4 is worth keeping with one reroll left, but not with two" {
+  game = "dice 2\nfaces 1 2 3 4 5 6\nrerolls 2\nbox chance sum"
+  expect ranked_at_start(game, [0, 0, 0, 1, 0, 1], 1)[0] == :score(0)
+  expect ranked_at_start(game, [0, 0, 0, 1, 0, 1], 2)[0] == :keep([0, 0, 0, 0, 0, 1])
+}
+
+test "when nothing matters, scoring comes first, and then keeping the most" {
+  game = "dice 2\nfaces a b b c c c c\nrerolls 2\nbox one 7\nbox two 7"
+  expect ranked_at_start(game, [1, 0, 1], 2)
+    == [:score(0), :score(1), :keep([0, 0, 1]), :keep([1, 0, 0]), :keep([0, 0, 0])]
+}
+
+test "each choice has the plain solver's value" (small: samples.Small, draws: [u8; 4]) {
+  game = small.game()
+  solution = solve(Setup(game))
+  hands = solution.setup.numbering.hands()
+  var plain = Plain(game), card = plain.blank(), sheet = Sheet.blank(game)
+  for draw in draws[..game.boxes.size] {
+    hand = hands[Int(draw) % hands.size]
+    dice = dice_of(hand)
+    so_far = F64(plain.total(card))
+    for rerolls in 0..=game.rerolls {
+      ranked = ranked_choices(solution, Position { sheet, hand, rerolls })
+      expect is_near(ranked[0].value, plain.best(card, dice, rerolls) - so_far)
+      expect ranked.map(priced => -priced.value).is_sorted()
+      for priced in ranked {
+        expected = match priced.choice {
+          :score(box) => plain.final_score(plain.scored(card, dice, box))
+          :keep(kept) => plain.after_keeping(card, dice_of(kept), rerolls - 1)
+        }
+
+        expect is_near(priced.value, expected - so_far)
+      }
+    }
+
+    // Make the worst choice, to reach sheets that good play wouldn't.
+    ranked = ranked_choices(solution, Position { sheet, hand, rerolls: 0 })
+    :score(box) = ranked[ranked.size - 1].choice else panic("there's no reroll")
+    card = plain.scored(card, dice, box)
+    sheet = sheet.fill(game, box, game.score(box, hand)).0
+  }
+}
+
+fn is_near(value: Millionths, points: F64) -> Bool { (F64(value) - points * 1e6).abs() < 0.501 }
