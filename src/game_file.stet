@@ -7,8 +7,8 @@ import ./input { Mistake, each_line, number_between }
 import ./numbering
 import ./scoring { Condition, Face, Formula, Points, ScoreBox, max_points }
 
-// These end a list of names, in a game file or a record.
-const reserved_words: List<Text> = ["if", "and", "alike", "keep", "score", "game"]
+// These have a meaning of their own where a name could be, in a game file or a record.
+const reserved_words: List<Text> = ["if", "and", "alike", "keep", "nothing", "score", "game"]
 
 // What the lines have said so far.
 type Draft {

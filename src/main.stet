@@ -2,17 +2,32 @@
 import cli
 import io
 import system
+import ./advice { ranked_choices }
 import ./game_file
 import ./input { Mistake }
+import ./notation { parse_card, parse_position }
 import ./report
 import ./setup { Setup }
 import ./solver { solve }
 
 // Solves a roll-and-score dice game, and prices a player's decisions.
 type Command =
-  | solve(game: cli.File)  // print what perfect play scores, on average
+  | solve(game: cli.File)                             // print what perfect play scores, on average
+  | advise(game: cli.File, dice: List<Text>, Advise)  // say what to do with these dice
+
+data Advise {
+  filled: List<Text>,  // the boxes that are filled, as in ones=3,chance=21
+  rerolls: Size?,      // how many rerolls are left, if not all of them
+  top: Top = 5,        // how many choices to list
+}
+
+type Top = Int where it >= 1
 
 Command is cli.Cli
+
+Advise is cli.Cli {
+  filled as "-f --filled BOX=SCORE", rerolls as "-r --rerolls", top as "-n --top"
+}
 
 // The command can't be carried out, for the reason in this message.
 type Refusal { message: Text }
@@ -33,7 +48,20 @@ fn main() -> u8 {
 fn run(command: Command) -> Text {
   match command {
     :solve(game) => report.summary(solve(load_game(game)))
+    :advise(game, dice, options) => {
+      setup = load_game(game)
+      advise(setup, dice, options) catch mistake { fail Refusal { message: mistake.message } }
+    }
   }
+}
+
+fn advise(take setup: Setup, dice: [Text], options: Advise) -> Text {
+  card = parse_card(setup, options.filled)
+  rerolls = options.rerolls else setup.game.rerolls
+  position = parse_position(setup.game, card.sheet, dice.map(die => die[..]), rerolls)
+  solution = solve(setup)
+  ranked = ranked_choices(solution, position)
+  report.advice(solution.setup.game, card, position.hand, ranked.first_items(options.top))
 }
 
 fn load_game(file: cli.File) -> Setup {

@@ -26,6 +26,54 @@ test "solve prints the game's size and value" with scenarios {
   })
 }
 
+test "advise lists the best choices, with the total that each leads to" with scenarios {
+  with_tool(() => {
+    expect run_command("advise tiny 5") == printed([
+      "Advice: score any (5)",
+      "",
+      "Choice         Expected total  Cost",
+      "score any (5)            8.67  0.00",
+      "keep nothing             8.26  0.40",
+      "score six (0)            4.25  4.42",
+    ])
+    expect run_command("advise tiny 3 --filled six=12 --top 1") == printed([
+      "Advice: keep nothing",
+      "",
+      "Choice        Expected total  Cost",
+      "keep nothing           15.50  0.00",
+    ])
+    expect run_command("advise tiny 3 --filled six=0 --rerolls 0") == printed([
+      "Advice: score any (3)",
+      "",
+      "Choice         Expected total  Cost",
+      "score any (3)            3.00  0.00",
+    ])
+  })
+}
+
+test "advise counts a bonus once, whether it's been paid or is still to come" with scenarios {
+  with_tool(() => {
+    write_file("x", "{tiny}box last 0\nbonus 100 if any six reach 12")
+    expect run_command("advise x 1 -f six=12 -f any=2").stdout.contains(" 114.00 ")
+    expect run_command("advise x 6 -f last=0,any=2").stdout.contains(" 114.00 ")
+  })
+}
+
+test "advise refuses a position that the game can't have" with scenarios {
+  with_tool(() => {
+    expect run_command("advise tiny") == refused("expected 1 die, but found 0")
+    expect run_command("advise tiny 1 2") == refused("expected 1 die, but found 2")
+    expect run_command("advise tiny 7") == refused("there's no face called '7'")
+    expect run_command("advise tiny 1 -r 2") == refused("a turn has only 1 reroll")
+    expect run_command("advise tiny 1 -f six") == refused("expected BOX=SCORE, but found 'six'")
+    expect run_command("advise tiny 1 -f two=2") == refused("there's no box called 'two'")
+    expect run_command("advise tiny 1 -f any=0") == refused("no hand scores '0' in the box 'any'")
+    expect run_command("advise tiny 1 -f any=x") == refused("no hand scores 'x' in the box 'any'")
+    expect run_command("advise tiny 1 -f any=1,any=1") == refused("the box 'any' is already filled")
+    expect run_command("advise tiny 1 -f any=1,six=0") == refused("every box is already filled")
+  })
+}
+
 test "a game that can't be read is refused" with scenarios {
   with_tool(() => {
     expect run_command("solve x") == refused("x: no such file or folder")

@@ -1,7 +1,10 @@
 // Words the answer to each command.
 import unicode
-import ./points { millionths, show }
-import ./sheet { Sheet }
+import ./advice { Priced }
+import ./game { Game }
+import ./notation { show_choice }
+import ./points { exactly, millionths, show }
+import ./sheet { Card, Sheet }
 import ./solver { Solution }
 
 pub fn summary(solution: Solution) -> Text {
@@ -13,4 +16,20 @@ pub fn summary(solution: Solution) -> Text {
     ["Expected score", show(millionths(solution.value(Sheet.blank(setup.game))))],
   ]
   unicode.format_table(rows, [:left, :right])
+}
+
+// `ranked` has at least one choice, and the best is first.
+pub fn advice(game: Game, card: Card, hand: [u8], ranked: [Priced]) -> Text {
+  best = ranked[0]
+  var rows: List<List<Text>> = [["Choice", "Expected total", "Cost"]]
+  for priced in ranked {
+    rows.push([
+      show_choice(game, hand, priced.choice),
+      show(exactly(card.total) + priced.value),
+      show(best.value - priced.value),
+    ])
+  }
+
+  "Advice: {show_choice(game, hand, best.choice)}\n\n"
+    + unicode.format_table(rows, [:left, :right, :right])
 }

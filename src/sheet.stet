@@ -15,3 +15,14 @@ pub inline fn Sheet.fill(self, game: Game, box: BoxId, points: Int) -> (Sheet, I
   earned = if @needed > 0 and needed == 0 { game.bonus?.points else 0 } else { 0 }
   (Sheet { filled: with_box(@filled, box), needed }, earned)
 }
+
+// A sheet, with the points that are on it so far. Those include the bonus once it's been paid.
+pub data Card { sheet: Sheet, total: Int = 0 }
+
+pub fn Card.blank(game: Game) -> Card { Card { sheet: Sheet.blank(game) } }
+
+pub fn Card.write(edit self, game: Game, box: BoxId, points: Int) {
+  (sheet, bonus) = @sheet.fill(game, box, points)
+  @sheet = sheet
+  @total += points + bonus
+}

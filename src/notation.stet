@@ -1,0 +1,87 @@
+// How a player writes dice, choices and score cards, and how the coach writes them back.
+import ./game { BoxId, Game, find_box, find_face }
+import ./handful { Handful }
+import ./input { Mistake }
+import ./position { Choice, Position }
+import ./setup { Setup }
+import ./sheet { Card, Sheet }
+
+// Reads the faces of all of the dice, in any order.
+pub fn parse_hand(game: Game, names: [Str]) -> Handful {
+  if names.size != game.dice {
+    fail Mistake {
+      message: "expected {game.dice.with_noun("die", "dice")}, but found {names.size}",
+    }
+  }
+
+  parse_dice(game, names)
+}
+
+pub fn parse_dice(game: Game, names: [Str]) -> Handful {
+  if names.size > game.dice {
+    fail Mistake { message: "that's more dice than the game has" }
+  }
+
+  var handful = List.filled(game.faces.size, u8(0))
+  for name in names { handful[find_face(game.faces, name)] += 1 }
+  handful
+}
+
+pub fn parse_open_box(game: Game, sheet: Sheet, name: Str) -> BoxId {
+  claim if succeeds { result < game.boxes.size and sheet.is_open(result) }
+
+  box = find_box(game.boxes, name)
+  if not sheet.is_open(box) {
+    fail Mistake { message: "the box '{name}' is already filled" }
+  }
+
+  box
+}
+
+// Reads the filled boxes, from lists such as ones=3,chance=21.
+pub fn parse_card(setup: Setup, lists: [Text]) -> Card {
+  var card = Card.blank(setup.game)
+  for list in lists {
+    for entry in list.split(',') {
+      if entry.is_empty() { continue }
+      (name, some(digits)) = entry.cut('=')
+        else fail Mistake { message: "expected BOX=SCORE, but found '{entry}'" }
+      box = parse_open_box(setup.game, card.sheet, name)
+      points = digits.parse_digits(10) else fail impossible_score(name, digits)
+      if not setup.outcomes.scores(box).has(points) { fail impossible_score(name, digits) }
+      card.write(setup.game, box, points)
+    }
+  }
+
+  card
+}
+
+pub fn parse_position(game: Game, sheet: Sheet, dice: [Str], rerolls: Size) -> Position {
+  if sheet.filled == game.all_boxes() { fail Mistake { message: "every box is already filled" } }
+  if rerolls > game.rerolls {
+    fail Mistake { message: "a turn has only {game.rerolls.with_noun("reroll", "rerolls")}" }
+  }
+
+  Position { sheet, hand: parse_hand(game, dice), rerolls }
+}
+
+pub fn show_dice(game: Game, handful: [u8]) -> Text {
+  var names = List<Str>()
+  for face, count in handful {
+    for _ in 0..count { names.push(game.faces[face].name) }
+  }
+
+  if names.is_empty() { "nothing" } else { names.join(" ") }
+}
+
+// A box is followed by the points that this hand scores there.
+pub fn show_choice(game: Game, hand: [u8], choice: Choice) -> Text {
+  match choice {
+    :score(box) => "score {game.boxes[box].name} ({game.score(box, hand)})"
+    :keep(kept) => "keep {show_dice(game, kept)}"
+  }
+}
+
+fn impossible_score(box: Str, score: Str) -> Mistake {
+  Mistake { message: "no hand scores '{score}' in the box '{box}'" }
+}
