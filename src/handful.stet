@@ -15,6 +15,17 @@ pub spec fn is_part(part: [u8], whole: [u8]) -> Bool {
   part.size == whole.size and every face in 0..whole.size { part[face] <= whole[face] }
 }
 
+pub fn contains(whole: [u8], part: [u8]) -> Bool {
+  require whole.size == part.size
+  claim result == is_part(part, whole)
+
+  for face, count in part {
+    if count > whole[face] { return false }
+  }
+
+  true
+}
+
 // Lists the handfuls that can be picked out of this one, from none of its dice to all of them.
 pub fn parts(whole: [u8]) -> List<Handful> {
   claim every part in result { is_part(part, whole) }
