@@ -6,6 +6,7 @@ import ./advice { ranked_choices }
 import ./game_file
 import ./input { Mistake }
 import ./notation { parse_card, parse_position }
+import ./record
 import ./report
 import ./setup { Setup }
 import ./solver { solve }
@@ -14,6 +15,7 @@ import ./solver { solve }
 type Command =
   | solve(game: cli.File)                             // print what perfect play scores, on average
   | advise(game: cli.File, dice: List<Text>, Advise)  // say what to do with these dice
+  | review(game: cli.File, record: cli.File)          // price each decision in some played games
 
 data Advise {
   filled: List<Text>,  // the boxes that are filled, as in ones=3,chance=21
@@ -52,6 +54,7 @@ fn run(command: Command) -> Text {
       setup = load_game(game)
       advise(setup, dice, options) catch mistake { fail Refusal { message: mistake.message } }
     }
+    :review(game, record_file) => review(load_game(game), record_file)
   }
 }
 
@@ -62,6 +65,12 @@ fn advise(take setup: Setup, dice: [Text], options: Advise) -> Text {
   solution = solve(setup)
   ranked = ranked_choices(solution, position)
   report.advice(solution.setup.game, card, position.hand, ranked.first_items(options.top))
+}
+
+fn review(take setup: Setup, file: cli.File) -> Text {
+  text = read_text(file)
+  games = record.parse(setup.game, text) catch mistake { fail mistake_in(file, mistake) }
+  report.reviews(solve(setup), games)
 }
 
 fn load_game(file: cli.File) -> Setup {

@@ -74,6 +74,45 @@ test "advise refuses a position that the game can't have" with scenarios {
   })
 }
 
+test "review prices each decision, in finished and unfinished games" with scenarios {
+  with_tool(() => {
+    write_file("x", "5 keep nothing\n6 score six\n2 score any\ngame Ann\u{1b}\n6 score six\n")
+    expect run_command("review tiny x") == printed([
+      "Game 1",
+      "",
+      "Turn  Dice  Played          Cost  Better",
+      "   1  5     keep nothing    0.40  score any (5)",
+      "   1  6     score six (12)  0.00",
+      "   2  2     score any (2)   1.50  keep nothing",
+      "",
+      "Expected at the start   9.66",
+      "Decisions              -1.90",
+      "Luck                    6.24",
+      "Final total            14.00",
+      "",
+      "Game 2: Ann\u{fffd}",
+      "",
+      "Turn  Dice  Played          Cost  Better",
+      "   1  6     score six (12)  0.00",
+      "",
+      "Expected at the start   9.66",
+      "Decisions               0.00",
+      "Luck                    6.59",
+      "Expected total now     16.25",
+      "",
+      "Decisions cost 0.95 a game, over 2 games.",
+    ])
+  })
+}
+
+test "review prints nothing if any game is impossible" with scenarios {
+  with_tool(() => {
+    expect run_command("review tiny x") == refused("x: no such file or folder")
+    write_file("x", "6 score six\ngame\n6 score six\n6 score six")
+    expect run_command("review tiny x") == refused("x:4: the box 'six' is already filled")
+  })
+}
+
 test "a game that can't be read is refused" with scenarios {
   with_tool(() => {
     expect run_command("solve x") == refused("x: no such file or folder")

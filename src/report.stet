@@ -1,9 +1,12 @@
 // Words the answer to each command.
+import printf
 import unicode
 import ./advice { Priced }
 import ./game { Game }
-import ./notation { show_choice }
+import ./notation { show_choice, show_dice }
 import ./points { exactly, millionths, show }
+import ./record { Played }
+import ./review { Review, review_game }
 import ./sheet { Card, Sheet }
 import ./solver { Solution }
 
@@ -32,4 +35,50 @@ pub fn advice(game: Game, card: Card, hand: [u8], ranked: [Priced]) -> Text {
 
   "Advice: {show_choice(game, hand, best.choice)}\n\n"
     + unicode.format_table(rows, [:left, :right, :right])
+}
+
+pub fn reviews(solution: Solution, games: [Played]) -> Text {
+  var sections = List<Text>(), cost = 0
+  for at, played in games {
+    review = review_game(solution, played)
+    title = if played.title.is_empty() { "" } else { ": {played.title}" }
+    sections.push("Game {at + 1}{printf.replace_control_chars(title)}\n")
+    sections.push(decision_table(solution.setup.game, review))
+    sections.push(account(review, played.card.sheet.filled == solution.setup.game.all_boxes()))
+    cost += review.cost()
+  }
+
+  if games.size > 1 {
+    sections.push("Decisions cost {show(cost / games.size)} a game, over {games.size} games.\n")
+  }
+
+  sections.join("\n")
+}
+
+fn decision_table(game: Game, review: Review) -> Text {
+  var rows: List<List<Text>> = [["Turn", "Dice", "Played", "Cost", "Better"]]
+  for verdict in review.verdicts {
+    position = verdict.decision.position
+    var row: List<Text> = [
+      "{position.sheet.filled.count_ones() + 1}",
+      show_dice(game, position.hand),
+      show_choice(game, position.hand, verdict.decision.choice),
+      show(verdict.cost),
+    ]
+    if verdict.cost > 0 { row.push(show_choice(game, position.hand, verdict.best)) }
+    rows.push(row)
+  }
+
+  unicode.format_table(rows, [:right, :left, :left, :right])
+}
+
+// Explains the gap between what was expected and what was scored.
+fn account(review: Review, is_finished: Bool) -> Text {
+  rows: List<List<Text>> = [
+    ["Expected at the start", show(review.par)],
+    ["Decisions", show(-review.cost())],
+    ["Luck", show(review.luck())],
+    [if is_finished { "Final total" } else { "Expected total now" }, show(review.outlook())],
+  ]
+  unicode.format_table(rows, [:left, :right])
 }
