@@ -46,6 +46,7 @@ pub fn ranked_choices(solution: Solution, position: Position) -> List<Priced> {
 
 // Between choices of equal value, this prefers scoring to rerolling, then the earlier box, and then
 // the keep with the higher number, which is the one with more dice or later faces.
+// flow.stet has to do the same.
 fn tie_break(solution: Solution, choice: Choice) -> (Int, Int) {
   match choice {
     :score(box) => (0, box)
