@@ -1,34 +1,6 @@
-import ./advice { ranked_choices }
-import ./plain { Plain, dice_of }
-import ./position { Position }
+import ./asking
 import ./samples
-import ./solver { Solution, solve }
-
-// Asks for advice on every ordered roll, and returns the chance of ending in each box and score.
-fn by_asking(solution: Solution, sheet: Sheet) -> Map<(Int, Int), F64> {
-  game = solution.setup.game
-  plain = Plain(game)
-  var endings = Map<(Int, Int), F64>(), keeps = Map.of_pairs([(List<Int>(), 1.0)])
-  for rerolls in reverse 0..=game.rerolls {
-    var hands = Map<List<u8>, F64>()
-    for kept, chance in keeps {
-      rolls = plain.rolls(kept)
-      for dice in rolls {
-        hands.get_or_insert(plain.counts(dice), 0.0) += chance / F64(rolls.size)
-      }
-    }
-
-    keeps = Map()
-    for hand, chance in hands {
-      match ranked_choices(solution, Position { sheet, hand, rerolls })[0].choice {
-        :score(box) => endings.get_or_insert((box, game.score(box, hand)), 0.0) += chance
-        :keep(kept) => keeps.get_or_insert(dice_of(kept), 0.0) += chance
-      }
-    }
-  }
-
-  endings
-}
+import ./solver { solve }
 
 test "a turn ends as it would by following the advice" (small: samples.Small, draws: [u8; 3]) {
   solution = solve(Setup(small.game()))
@@ -39,7 +11,7 @@ test "a turn ends as it would by following the advice" (small: samples.Small, dr
   flow.follow(setup, solution.table, unfinished.last_items(lanes))  // This must leave no trace.
   flow.follow(setup, solution.table, sheets)
   for lane, sheet in sheets {
-    expected = by_asking(solution, sheet)
+    expected = asking.endings(solution, sheet)
     for box in 0..setup.game.boxes.size {
       for at, points in setup.outcomes.scores(box) {
         chance = flow.chance(setup, lane, setup.outcomes.starts[box] + at)
