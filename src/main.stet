@@ -3,6 +3,7 @@ import cli
 import io
 import system
 import ./advice { ranked_choices }
+import ./forecast { forecast }
 import ./game_file
 import ./input { Mistake }
 import ./notation { parse_card, parse_position }
@@ -13,9 +14,10 @@ import ./solver { solve }
 
 // Solves a roll-and-score dice game, and prices a player's decisions.
 type Command =
-  | solve(game: cli.File)                             // print what perfect play scores, on average
+  | solve(game: cli.File)  // print what perfect play scores, on average
   | advise(game: cli.File, dice: List<Text>, Advise)  // say what to do with these dice
-  | review(game: cli.File, record: cli.File)          // price each decision in some played games
+  | review(game: cli.File, record: cli.File)  // price each decision in some played games
+  | boxes(game: cli.File, Boxes)  // show how often perfect play sacrifices each box
 
 data Advise {
   filled: List<Text>,  // the boxes that are filled, as in ones=3,chance=21
@@ -23,9 +25,15 @@ data Advise {
   top: Top = 5,        // how many choices to list
 }
 
+data Boxes {
+  threshold: Percent = 90,  // name the boxes that score 0 in at least this many games in 100
+}
+
 type Top = Int where it >= 1
+type Percent = Int where 1 <= it <= 100
 
 Command is cli.Cli
+Boxes is cli.Cli { threshold as "-t --threshold PERCENT" }
 
 Advise is cli.Cli {
   filled as "-f --filled BOX=SCORE", rerolls as "-r --rerolls", top as "-n --top"
@@ -55,6 +63,10 @@ fn run(command: Command) -> Text {
       advise(setup, dice, options) catch mistake { fail Refusal { message: mistake.message } }
     }
     :review(game, record_file) => review(load_game(game), record_file)
+    :boxes(game, options) => {
+      solution = solve(load_game(game))
+      report.boxes(solution.setup.game, forecast(solution), options.threshold)
+    }
   }
 }
 

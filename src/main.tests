@@ -113,6 +113,41 @@ test "review prints nothing if any game is impossible" with scenarios {
   })
 }
 
+// `six` is left for last in 26 games of 36, and then missed in 25 of 36.
+test "boxes says how often each box is sacrificed" with scenarios {
+  with_tool(() => {
+    expect run_command("boxes tiny") == printed([
+      "Box  Average  Sacrificed",
+      "any     3.68       0.00%",
+      "six     5.98      50.15%",
+      "",
+      "No box is sacrificed in 90% of games or more.",
+    ])
+    expect run_command("boxes tiny --threshold 50").stdout
+      .ends_with("Sacrificed in 50% of games or more: six\n")
+    expect run_command("boxes tiny --threshold 101").exit_code == 2
+  })
+}
+
+test "boxes gives the bonus's chance, and names boxes that can never score" with scenarios {
+  with_tool(() => {
+    write_file(
+      "x",
+      "dice 1\nfaces 1 2 3\nrerolls 0\nbox a 1 if run 2\nbox b 0\nbox c sum\n"
+        + "bonus 5 if c reach 3",
+    )
+    expect run_command("boxes x -t 100") == printed([
+      "Box  Average  Sacrificed",
+      "a       0.00     100.00%",
+      "b       0.00     100.00%",
+      "c       2.56       0.00%",
+      "",
+      "The bonus of 5 is earned in 70.37% of games.",
+      "Sacrificed in 100% of games or more: a, b",
+    ])
+  })
+}
+
 test "a game that can't be read is refused" with scenarios {
   with_tool(() => {
     expect run_command("solve x") == refused("x: no such file or folder")

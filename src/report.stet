@@ -2,6 +2,7 @@
 import printf
 import unicode
 import ./advice { Priced }
+import ./forecast { Forecast }
 import ./game { Game }
 import ./notation { show_choice, show_dice }
 import ./points { exactly, millionths, show }
@@ -81,4 +82,27 @@ fn account(review: Review, is_finished: Bool) -> Text {
     [if is_finished { "Final total" } else { "Expected total now" }, show(review.outlook())],
   ]
   unicode.format_table(rows, [:left, :right])
+}
+
+// A box is nearly always sacrificed if that happens in at least `threshold` percent of games.
+pub fn boxes(game: Game, forecast: Forecast, threshold: Int) -> Text {
+  var rows: List<List<Text>> = [["Box", "Average", "Sacrificed"]], doomed = List<Str>()
+  for box, expected in forecast.boxes {
+    name = game.boxes[box].name
+    percent = millionths(100.0 * expected.sacrifice_chance)
+    rows.push([name, show(millionths(expected.average)), "{show(percent)}%"])
+    if percent >= exactly(threshold) { doomed.push(name) }
+  }
+
+  var text = unicode.format_table(rows, [:left, :right, :right]) + "\n"
+  if game.bonus is some(bonus) {
+    percent = millionths(100.0 * forecast.bonus_chance)
+    text.add("The bonus of {bonus.points} is earned in {show(percent)}% of games.\n")
+  }
+
+  if doomed.is_empty() {
+    text + "No box is sacrificed in {threshold}% of games or more.\n"
+  } else {
+    text + "Sacrificed in {threshold}% of games or more: {doomed.join(", ")}\n"
+  }
 }
