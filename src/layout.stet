@@ -2,7 +2,9 @@
 //
 // Each set of filled boxes has a row of slots. The first is for sheets whose bonus is settled,
 // since one that's been paid and one that's out of reach leave the same game to play. The others
-// are for each number of points that could still be needed.
+// are for each number of steps that could still be needed. A step is the largest number that
+// divides every score in the bonus boxes, so a game that scores in hundreds needs no more slots
+// than one that scores in ones.
 //
 // Rows are grouped in layers by how many boxes are open, starting from the full sheet. A turn leads
 // from one layer to the one before, so the sheets of a layer can be solved in any order.
@@ -14,10 +16,12 @@ import ./sheet { Sheet }
 // A table of this size takes 2 GiB.
 pub const max_slots = 1 << 28
 
-// After its first slot, a row has one for each number of points needed in least..=most.
-pub type Row { start: u32, least: u32, most: u32 }
+// After its first slot, a row has one for each number of steps needed in least..=most.
+type Row { start: u32, least: u32, most: u32 }
 
 pub type Layout {
+  step: Int,
+
   // Indexed by the set of filled boxes.
   rows: List<Row>,
 
@@ -29,12 +33,13 @@ pub type Layout {
 }
 
 pub fn Layout.new(game: Game, outcomes: Outcomes) -> Layout {
-  highest = List.filled_by(game.boxes.size, box => outcomes.scores(box).max() else 0)
-  if count_slots(game, highest) > max_slots {
+  scale = Scale(game, outcomes)
+  if count_slots(game, scale) > max_slots {
     fail Mistake { message: "this game has over {max_slots.with_commas()} states" }
   }
 
   var layout = Layout {
+    step: scale.step,
     rows: List.filled(1 << game.boxes.size, Row { start: 0, least: 1, most: 0 }),
     order: [],
     layers: [0],
@@ -44,7 +49,7 @@ pub fn Layout.new(game: Game, outcomes: Outcomes) -> Layout {
   for open in 0..=game.boxes.size {
     for filled in u32(0)..=game.all_boxes() {
       if filled.count_ones() + open != game.boxes.size { continue }
-      row = make_row(game, highest, filled, start)
+      row = scale.row(filled, start)
       layout.rows[filled] = row
       layout.order.push(filled)
       start += row.size()
@@ -60,12 +65,14 @@ pub fn Layout.size(self) -> Size { @layers[@layers.size - 1] }
 
 pub inline fn Layout.slot(self, sheet: Sheet) -> Int {
   row = @rows[sheet.filled]
-  if sheet.needed == 0 or sheet.needed > row.most { return row.start }
-  if sheet.needed < row.least { panic("the filled boxes can't have scored that much") }
-  Int(row.start) + 1 + sheet.needed - row.least
+  steps = if @step == 1 { sheet.needed } else { sheet.needed.ceil_div(@step) }  // Division is slow.
+  if steps == 0 or steps > row.most { return row.start }
+  if steps < row.least { panic("the filled boxes can't have scored that much") }
+  Int(row.start) + 1 + steps - row.least
 }
 
-// Returns the sheets in these slots. One whose bonus is settled needs 0.
+// Returns the sheets in these slots. Each needs a whole number of steps, or 0 if its bonus is
+// settled.
 pub fn Layout.sheets(self, start: Size, end: Size) -> List<Sheet> {
   require start <= end <= @size()
 
@@ -74,8 +81,8 @@ pub fn Layout.sheets(self, start: Size, end: Size) -> List<Sheet> {
   for slot in start..end {
     if slot == @rows[@order[at]].start + @rows[@order[at]].size() { at += 1 }
     row = @rows[@order[at]]
-    needed = if slot == row.start { 0 } else { row.least + (slot - row.start - 1) }
-    sheets.push(Sheet { filled: @order[at], needed })
+    steps = if slot == row.start { 0 } else { row.least + (slot - row.start - 1) }
+    sheets.push(Sheet { filled: @order[at], needed: steps * @step })
   }
 
   sheets
@@ -83,24 +90,46 @@ pub fn Layout.sheets(self, start: Size, end: Size) -> List<Sheet> {
 
 fn Row.size(self) -> Int { 1 + max(Int(@most) - @least + 1, 0) }
 
-// highest[box] is the most that the box can score.
-fn make_row(game: Game, highest: [Int], filled: BoxSet, start: Size) -> Row {
-  var in_filled = 0, in_open = 0
-  for box, points in highest {
+// The bonus's target in steps, and the most steps that each box can add toward it.
+type Scale { step: Int, target: Int, highest: List<Int> }
+
+fn Scale.new(game: Game, outcomes: Outcomes) -> Scale {
+  var divisor = 0, highest = List.filled(game.boxes.size, 0)
+  for box in 0..game.boxes.size {
     if not game.counts_for_bonus(box) { continue }
-    if has_box(filled, box) { in_filled += points } else { in_open += points }
+    for points in outcomes.scores(box) {
+      divisor = divisor.gcd(points)
+      highest[box] = max(highest[box], points)
+    }
   }
 
-  target = Sheet.blank(game).needed
-  Row { start: u32(start), least: u32(max(target - in_filled, 1)), most: u32(min(target, in_open)) }
+  step = if divisor == 0 { 1 } else { divisor }  // It's 0 if nothing scores toward a bonus.
+  Scale {
+    step,
+    target: Sheet.blank(game).needed.ceil_div(step),
+    highest: highest.map(points => points / step),
+  }
+}
+
+fn Scale.row(self, filled: BoxSet, start: Size) -> Row {
+  var in_filled = 0, in_open = 0
+  for box, steps in @highest {
+    if has_box(filled, box) { in_filled += steps } else { in_open += steps }
+  }
+
+  Row {
+    start: u32(start),
+    least: u32(max(@target - in_filled, 1)),
+    most: u32(min(@target, in_open)),
+  }
 }
 
 // Only the bonus boxes affect a row's size, so this visits each set of those.
-fn count_slots(game: Game, highest: [Int]) -> Int {
+fn count_slots(game: Game, scale: Scale) -> Int {
   bonus_boxes: BoxSet = game.bonus?.boxes else 0
   var slots = 0, filled = bonus_boxes
   loop {
-    slots += make_row(game, highest, filled, 0).size()
+    slots += scale.row(filled, 0).size()
     if filled == 0 { break }
     filled = (filled - 1) & bonus_boxes  // This is the next smaller subset.
   }

@@ -16,7 +16,9 @@ test "each slot has its own sheet, in the layer for its open boxes" (small: samp
   }
 }
 
-test "a sheet only shares a slot if its bonus is out of reach" (small: samples.Small) {
+test "a sheet only shares a slot if its bonus is out of reach, or as many steps away" (
+  small: samples.Small,
+) {
   game = small.game()
   outcomes = outcomes_of(game)
   layout = Layout(game, outcomes)
@@ -32,7 +34,7 @@ test "a sheet only shares a slot if its bonus is out of reach" (small: samples.S
       }
 
       slot = layout.slot(sheet)
-      needed = if sheet.needed > in_reach { 0 } else { sheet.needed }
+      needed = if sheet.needed > in_reach { 0 } else { sheet.needed.round_up(layout.step) }
       expect layout.sheets(slot, slot + 1) == [Sheet { ..sheet, needed }]
     }
 
@@ -43,8 +45,16 @@ test "a sheet only shares a slot if its bonus is out of reach" (small: samples.S
 test "the slots are counted before the table is made" (small: samples.Small) {
   game = small.game()
   outcomes = outcomes_of(game)
-  highest = List.filled_by(game.boxes.size, box => outcomes.scores(box).max() else 0)
-  expect count_slots(game, highest) == Layout(game, outcomes).size()
+  expect count_slots(game, Scale(game, outcomes)) == Layout(game, outcomes).size()
+}
+
+test "scoring in hundreds takes no more slots than scoring in ones" {
+  (unit, target) = each((1, 4), (100, 400), (100, 301))
+  game = game_file.parse(
+    "dice 3\nfaces a b\nrerolls 0\nbox a {unit} per a\nbox b {unit} per b\n"
+      + "bonus 1 if a b reach {target}"
+  )
+  expect Layout(game, outcomes_of(game)).layers == [0, 1, 9, 11]
 }
 
 test "a table that would be too large is refused" {

@@ -21,6 +21,10 @@ test "games that can be solved by hand" {
 
   // Half of all rolls earn the bonus.
   expect expected_score("{die}dice 1\nrerolls 0\nbox a sum\nbonus 10 if a reach 4") == 8.5
+
+  // So do half of these, since 100 is short of the target.
+  expect expected_score("faces a b\ndice 3\nrerolls 0\nbox a 100 per a\nbonus 10 if a reach 101")
+    == 155.0
 }
 
 test "every sheet has the plain solver's value" (small: samples.Small, choices: [u8; 4]) {
