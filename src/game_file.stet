@@ -2,7 +2,7 @@
 import ./game {
   Bonus, BoxSet, Game, Rerolls, find_box, find_face, max_boxes, max_rerolls, has_box, with_box,
 }
-import ./handful { DiceCount, max_dice }
+import ./handful { DiceCount, max_dice, max_faces }
 import ./input { Mistake, each_line, number_between }
 import ./numbering
 import ./scoring { Condition, Face, Formula, Points, ScoreBox, max_points }
@@ -87,6 +87,10 @@ fn Draft.add_side(edit self, word: Str) {
     if face.points != points { fail Mistake { message: "the face '{name}' has two values" } }
     face.sides += 1
   } else {
+    if @faces.size == max_faces {
+      fail Mistake { message: "a die has at most {max_faces} faces" }
+    }
+
     @faces.push(Face { name, points, sides: 1 })
   }
 }

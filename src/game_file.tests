@@ -81,6 +81,9 @@ test "a game that's too large" {
   boxes = List.filled_by(29, at => "box b{at} 1\n")
   expect mistake_in(start + boxes[..28].join("")) == "no mistake"
   expect mistake_in(start + boxes.join("")) == "32: a game has at most 28 boxes"
+  faces = List.filled_by(1001, at => " {at}")
+  expect mistake_in("dice 2\nfaces{faces[..1000].join("")} 0\nrerolls 0\nbox a 1") == "no mistake"
+  expect mistake_in("faces{faces.join("")}") == "1: a die has at most 1000 faces"
   expect mistake_in("dice 24\nfaces 1 2 3 4 5 6\nrerolls 0\nbox a 1") == "no mistake"
   expect mistake_in("dice 25\nfaces 1 2 3 4 5 6\nrerolls 0\nbox a 1")
     == "these dice have too many possible rolls to count in 63 bits"

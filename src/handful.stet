@@ -3,6 +3,9 @@
 // With two sides to a die, one more would make too many rolls to count in an Int.
 pub const max_dice = 62
 
+// Each handful has a byte for every face, so their memory grows with the square of this or more.
+pub const max_faces = 1000
+
 pub type DiceCount = Int where 1 <= it <= max_dice
 
 // How many of the dice show each face, in the order that the game lists its faces.
