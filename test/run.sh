@@ -12,7 +12,13 @@ expect_line() {
 expect_line 'Possible rolls +7,776'
 expect_line 'Expected score +245\.87'
 
-# So is this, for its Scandinavian cousin.
+# So are these averages.
+"$PROGRAM" boxes "$games/classic.dice" > out
+expect_line 'ones +1\.82 .*'
+expect_line 'four-alike +13\.04 .*'
+expect_line 'five-alike +15\.89 .*'
+
+# And so is this value, for its Scandinavian cousin.
 cat > nordic.dice <<END
 $(sed -n '/^dice/,/^box sixes/p' "$games/classic.dice")
 bonus 50 if ones twos threes fours fives sixes reach 63
@@ -29,6 +35,15 @@ END
 "$PROGRAM" solve nordic.dice > out
 expect_line 'Expected score +248\.44'
 
+# The examples in README.md.
+"$PROGRAM" advise "$games/harbor.dice" fish fish pearl eel --filled nets=9 --rerolls 1 > out
+expect_line 'Advice: keep eel'
+"$PROGRAM" review "$games/harbor.dice" "$games/harbor.played" > out
+expect_line 'Final total +94\.00'
+"$PROGRAM" boxes "$games/harbor.dice" > out
+expect_line 'Sacrificed in 90% of games or more: necklace'
+
+# Millions of states.
 "$PROGRAM" solve "$games/grand.dice" > out
 expect_line 'States in the table +9,396,224'
 expect_line 'Expected score +320\.24'
