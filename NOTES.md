@@ -18,3 +18,16 @@ SPEC.md is a brief, so these were decided here. Each could be changed.
 5. A sheet's table value is what perfect play scores from there, on average.
 6. A review never prices a game that couldn't have been played, and never gives a decision a
    negative cost.
+
+## Other rules
+- A reroll has to throw at least one die, so a record that keeps them all is refused.
+- A die that was kept may be thrown in a later reroll of the same turn.
+- Between choices of equal value, the advice is to score before rerolling, to use the earlier box,
+  and to keep more dice, and then later faces. `boxes` follows the same advice, so of two boxes that
+  are exactly alike, it may show one as sacrificed more often.
+- A score in `--filled` has to be one that some hand makes in that box.
+- Nothing is reviewed if any game in the record is impossible.
+- A review names a better choice whenever there was one, even if the cost prints as 0.00. Each figure
+  is rounded by itself, so printed ones may not quite add up.
+- A name can't start with `-`, or contain `=`, `,`, `#` or a control character. Nor can it be `if`,
+  `and`, `alike`, `keep`, `nothing`, `score` or `game`.
