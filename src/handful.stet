@@ -39,6 +39,8 @@ pub fn parts(whole: [u8]) -> List<Handful> {
   var found: List<Handful> = [[]]
   for face, count in whole {
     invariant every part in found { is_part(part, whole[..face]) }
+
+    // Nothing is missing for the faces so far, and each longer part starts with one of these.
     invariant every part: Handful {
       if is_part(part, whole[..face]) { found.has(part) }
     }
@@ -48,7 +50,6 @@ pub fn parts(whole: [u8]) -> List<Handful> {
     prove every part: Handful {
       if is_part(part, whole[..face + 1]) { found.has(part) }
     } by {
-      prove is_part(part[..face], whole[..face])
       prove starts.has(part[..face])
       prove part == part[..face] + [part[face]]
     }

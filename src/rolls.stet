@@ -11,6 +11,7 @@ pub fn roll_counts(numbering: Numbering, sides: [Int], dice: Size) -> List<Int> 
 
   var counts: List<Int> = [1]
   for rolled in 0..dice {
+    // Each die multiplies the total by its number of sides.
     invariant counts.sum() == sides.sum().power(rolled)
 
     counts = roll_one_more(numbering, sides, rolled, counts)
