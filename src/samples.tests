@@ -45,3 +45,61 @@ pub fn Small.game(self) -> Game {
   if @target > 0 and bonus_boxes != "" { text.add("bonus 9 if{bonus_boxes} reach {@target}\n") }
   game_file.parse(text)
 }
+
+// Numbers of faces and dice, from a single face or die to many of each.
+pub const shapes: List<(Int, Int)> = [
+  (1, 3),
+  (2, 9),
+  (3, 8),
+  (4, 7),
+  (5, 4),
+  (6, 1),
+  (6, 6),
+  (7, 5),
+  (8, 5),
+  (9, 3),
+  (12, 2),
+]
+
+// Three boxes and a bonus, for dice of any shape. Tests generate these.
+pub data Wide {
+  rerolls: UpToTwo,
+  doubled_face: u8,
+  boxes: [Line; 3],
+  in_bonus: [Bool; 3],
+  target: Target,
+}
+
+pub fn Wide.game(self, shape: (Int, Int)) -> Game {
+  (faces, dice) = shape
+  names = List.filled_by(faces, face => "f{face}")
+  var text = "dice {dice}\nrerolls {@rerolls}\nfaces"
+  for face, name in names {
+    text.add(" {name}={face + 1}".repeat(1 + Int(face == Int(@doubled_face) % (faces + 1))))
+  }
+
+  var bonus_boxes = ""
+  for at, line in @boxes {
+    // The lines' faces become the last, the first and the middle one.
+    words = line.text.words().map(word => match word {
+      "a" => names[faces - 1][..]
+      "b" => names[0][..]
+      "c" => names[faces / 2][..]
+      else => word
+    })
+
+    text.add("\nbox b{at} {words.join(" ")}")
+    if @in_bonus[at] { bonus_boxes.add(" b{at}") }
+  }
+
+  if @target > 0 and bonus_boxes != "" { text.add("\nbonus 9 if{bonus_boxes} reach {@target}") }
+  game_file.parse(text)
+}
+
+pub const wide = Wide {
+  rerolls: 2,
+  doubled_face: 4,
+  boxes: [:low, :pair, :run],
+  in_bonus: [true, false, true],
+  target: 12,
+}

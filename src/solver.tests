@@ -1,6 +1,7 @@
 import ./game_file
 import ./plain { Plain }
 import ./samples
+import ./stepwise { Stepwise }
 
 fn expected_score(text: Str) -> F64 {
   game = game_file.parse(text)
@@ -44,4 +45,11 @@ test "every sheet has the plain solver's value" (small: samples.Small, choices: 
   }
 
   expect solution.value(sheet) == 0.0
+}
+
+test "dice of every shape have the stepwise solver's value" (wide: samples.Wide, shape: u8) {
+  game = wide.game(samples.shapes[Int(shape) % samples.shapes.size])
+  var stepwise = Stepwise(game)
+  blank = Sheet.blank(game)
+  expect (solve(Setup(game)).value(blank) - stepwise.value(blank)).abs() < 1e-9
 }
