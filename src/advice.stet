@@ -57,7 +57,7 @@ fn tie_break(solution: Solution, choice: Choice) -> (Int, Int) {
 fn Prices.new(solution: Solution, position: Position) -> Prices {
   setup = solution.setup
   var turn = Turn(setup)
-  turn.start(setup, solution.table, [position.sheet])
+  turn.start(setup, solution.layout, solution.table, [position.sheet])
 
   boxes = setup.game.boxes.size
   hand = setup.numbering.number(position.hand) - setup.numbering.first_hand()

@@ -3,7 +3,7 @@ import ./plain { Plain, dice_of }
 import ./samples
 import ./setup { Setup }
 import ./sheet { Sheet }
-import ./solver { solve }
+import ./solver { solve, solve_from }
 
 fn ranked_at_start(game_text: Str, take hand: List<u8>, rerolls: Int) -> List<Choice> {
   game = game_file.parse(game_text)
@@ -32,8 +32,10 @@ test "each choice has the plain solver's value" (small: samples.Small, draws: [u
     hand = hands[Int(draw) % hands.size]
     dice = dice_of(hand)
     so_far = F64(plain.total(card))
+    from_here = solve_from(Setup(game), sheet)
     for rerolls in 0..=game.rerolls {
       ranked = ranked_choices(solution, Position { sheet, hand, rerolls })
+      expect ranked == ranked_choices(from_here, Position { sheet, hand, rerolls })
       expect is_near(ranked[0].value, plain.best(card, dice, rerolls) - so_far)
       expect ranked.map(priced => -priced.value).is_sorted()
       for priced in ranked {

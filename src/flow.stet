@@ -3,6 +3,7 @@
 import ./points { rounded }
 import ./setup { Setup }
 import ./sheet { Sheet }
+import ./solver { Solution }
 import ./turn { Lanes, Turn, each_box, lanes }
 
 // Where a choice leads on each sheet, as an index into `chances`.
@@ -38,8 +39,9 @@ pub fn Flow.new(setup: Setup) -> Flow {
 }
 
 // Works out how a turn that starts from each of these sheets ends.
-pub fn Flow.follow(edit self, setup: Setup, table: [F64], sheets: [Sheet]) {
-  @turn.start(setup, table, sheets)
+pub fn Flow.follow(edit self, solution: Solution, sheets: [Sheet]) {
+  setup = solution.setup
+  @turn.start(setup, solution.layout, solution.table, sheets)
   @pick_boxes(setup)
   for rerolls in 1..=setup.game.rerolls {
     if rerolls > 1 { @turn.choose_keeps(setup) }

@@ -7,11 +7,11 @@ import ./stepwise { Stepwise }
 test "a turn ends as it would by following the advice" (small: samples.Small, draws: [u8; 3]) {
   solution = solve(Setup(small.game()))
   setup = solution.setup
-  unfinished = setup.layout.sheets(setup.layout.layers[1], setup.layout.size())
+  unfinished = solution.layout.sheets(solution.layout.layers[1], solution.layout.size())
   sheets = draws.map(draw => unfinished[Int(draw) % unfinished.size])
   var flow = Flow(setup)
-  flow.follow(setup, solution.table, unfinished.last_items(lanes))  // This must leave no trace.
-  flow.follow(setup, solution.table, sheets)
+  flow.follow(solution, unfinished.last_items(lanes))  // This must leave no trace.
+  flow.follow(solution, sheets)
   for lane, sheet in sheets {
     expected = asking.endings(solution, sheet)
     for box in 0..setup.game.boxes.size {
@@ -27,7 +27,7 @@ fn check_first_turn(game: Game) {
   solution = solve(Setup(game))
   setup = solution.setup
   var flow = Flow(setup), stepwise = Stepwise(game)
-  flow.follow(setup, solution.table, [Sheet.blank(game)])
+  flow.follow(solution, [Sheet.blank(game)])
   expected = stepwise.endings(Sheet.blank(game))
   for box in 0..game.boxes.size {
     for at, points in setup.outcomes.scores(box) {

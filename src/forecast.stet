@@ -27,10 +27,10 @@ pub fn forecast(solution: Solution) -> Forecast { forecast_in_batches(solution, 
 fn forecast_in_batches(solution: Solution, batch: Size) -> Forecast {
   setup = solution.setup
   var tally = Tally(setup), reached = List.filled(solution.table.size, 0.0)
-  reached[setup.layout.slot(Sheet.blank(setup.game))] = 1.0
+  reached[solution.layout.slot(Sheet.blank(setup.game))] = 1.0
   for open in reverse 1..=setup.game.boxes.size {
-    layer_end = setup.layout.layers[open + 1]
-    for start in setup.layout.layers[open]..layer_end by batch {
+    layer_end = solution.layout.layers[open + 1]
+    for start in solution.layout.layers[open]..layer_end by batch {
       end = min(start + batch, layer_end)
       chunks = parallel.filled_by((end - start).ceil_div(chunk_size), chunk => {
         first = start + chunk * chunk_size
@@ -55,7 +55,7 @@ fn forecast_in_batches(solution: Solution, batch: Size) -> Forecast {
 fn play_turn(solution: Solution, start: Size, reached: [F64]) -> Results {
   setup = solution.setup
   var sheets = List<Sheet>(), chances = List<F64>()
-  for at, sheet in setup.layout.sheets(start, start + reached.size) {
+  for at, sheet in solution.layout.sheets(start, start + reached.size) {
     if reached[at] == 0.0 { continue }
     sheets.push(sheet)
     chances.push(reached[at])
@@ -66,16 +66,24 @@ fn play_turn(solution: Solution, start: Size, reached: [F64]) -> Results {
   var flow = Flow(setup)
   for at in 0..sheets.size by lanes {
     group = sheets[at..].first_items(lanes)
-    flow.follow(setup, solution.table, group)
+    flow.follow(solution, group)
     for lane, sheet in group {
-      results.add_turn(setup, flow, lane, sheet, chances[at + lane])
+      results.add_turn(solution, flow, lane, sheet, chances[at + lane])
     }
   }
 
   results
 }
 
-fn Results.add_turn(edit self, setup: Setup, flow: Flow, lane: Int, sheet: Sheet, reached: F64) {
+fn Results.add_turn(
+  edit self,
+  solution: Solution,
+  flow: Flow,
+  lane: Int,
+  sheet: Sheet,
+  reached: F64,
+) {
+  setup = solution.setup
   each_box(setup.game.all_boxes() & ~sheet.filled, box => {
     for outcome in setup.outcomes.starts[box]..setup.outcomes.starts[box + 1] {
       chance = reached * flow.chance(setup, lane, outcome)
@@ -83,7 +91,7 @@ fn Results.add_turn(edit self, setup: Setup, flow: Flow, lane: Int, sheet: Sheet
       (next, _) = sheet.fill(setup.game, box, setup.outcomes.points[outcome])
       @tally.outcomes[outcome] += chance
       if sheet.needed > 0 and next.needed == 0 { @tally.bonus += chance }
-      @arrivals.push((setup.layout.slot(next), chance))
+      @arrivals.push((solution.layout.slot(next), chance))
     }
   })
 }

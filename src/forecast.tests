@@ -58,7 +58,7 @@ test "the averages add up to the expected score, in a game of several chunks" {
   boxes = List.filled_by(12, at => "box b{at} {at + 1} per {at % 3}\n").join("")
   game = game_file.parse("dice 2\nfaces 0 1 2\nrerolls 1\n{boxes}bonus 9 if b0 b1 b2 reach 7")
   solution = solve(Setup(game))
-  expect solution.setup.layout.layers[7] - solution.setup.layout.layers[6] > 2 * chunk_size
+  expect solution.layout.layers[7] - solution.layout.layers[6] > 2 * chunk_size
   found = forecast(solution)
   var total = 9.0 * found.bonus_chance
   for box in found.boxes { total += box.average }

@@ -14,7 +14,7 @@ import ./outcomes { Outcomes }
 import ./sheet { Sheet }
 
 // A table of this size takes 2 GiB.
-pub const max_slots = 1 << 28
+pub const max_states = 1 << 28
 
 // After its first slot, a row has one for each number of steps needed in least..=most.
 type Row { start: u32, least: u32, most: u32 }
@@ -32,26 +32,23 @@ pub type Layout {
   pub readonly layers: List<Size>,
 }
 
-pub fn Layout.new(game: Game, outcomes: Outcomes) -> Layout {
-  scale = Scale(game, outcomes)
-  if count_slots(game, scale) > max_slots {
-    fail Mistake { message: "this game has over {max_slots.with_commas()} states" }
-  }
-
+// Has slots only for this sheet and those that can follow it.
+pub fn Layout.new(game: Game, outcomes: Outcomes, first: Sheet) -> Layout {
+  scale = Scale(game, outcomes, first)
+  open = game.all_boxes() & ~first.filled
   var layout = Layout {
     step: scale.step,
-    rows: List.filled(1 << game.boxes.size, Row { start: 0, least: 1, most: 0 }),
+    rows: List.filled(1 << game.boxes.size, Row { start: 0, least: 0, most: 0 }),
     order: [],
     layers: [0],
   }
 
   var start = 0
-  for open in 0..=game.boxes.size {
-    for filled in u32(0)..=game.all_boxes() {
-      if filled.count_ones() + open != game.boxes.size { continue }
-      row = scale.row(filled, start)
-      layout.rows[filled] = row
-      layout.order.push(filled)
+  for sets in reverse by_size(open) {
+    for added in sets {
+      row = scale.row(first.filled | added, start)
+      layout.rows[first.filled | added] = row
+      layout.order.push(first.filled | added)
       start += row.size()
     }
 
@@ -59,6 +56,21 @@ pub fn Layout.new(game: Game, outcomes: Outcomes) -> Layout {
   }
 
   layout
+}
+
+// Counts the states of a whole game. Only the bonus boxes affect a row's size, so this visits each
+// set of those.
+pub fn count_states(game: Game, outcomes: Outcomes) -> Size {
+  scale = Scale(game, outcomes, Sheet.blank(game))
+  bonus_boxes: BoxSet = game.bonus?.boxes else 0
+  var slots = 0
+  each_subset(bonus_boxes, filled => { slots += scale.row(filled, 0).size() })
+  states = slots << (game.boxes.size - bonus_boxes.count_ones())
+  if states > max_states {
+    fail Mistake { message: "this game has over {max_states.with_commas()} states" }
+  }
+
+  states
 }
 
 pub fn Layout.size(self) -> Size { @layers[@layers.size - 1] }
@@ -90,13 +102,13 @@ pub fn Layout.sheets(self, start: Size, end: Size) -> List<Sheet> {
 
 fn Row.size(self) -> Int { 1 + max(Int(@most) - @least + 1, 0) }
 
-// The bonus's target in steps, and the most steps that each box can add toward it.
+// The steps that the first sheet needs, and the most that each of its open boxes can add.
 type Scale { step: Int, target: Int, highest: List<Int> }
 
-fn Scale.new(game: Game, outcomes: Outcomes) -> Scale {
+fn Scale.new(game: Game, outcomes: Outcomes, first: Sheet) -> Scale {
   var divisor = 0, highest = List.filled(game.boxes.size, 0)
   for box in 0..game.boxes.size {
-    if not game.counts_for_bonus(box) { continue }
+    if not game.counts_for_bonus(box) or not first.is_open(box) { continue }
     for points in outcomes.scores(box) {
       divisor = divisor.gcd(points)
       highest[box] = max(highest[box], points)
@@ -104,11 +116,7 @@ fn Scale.new(game: Game, outcomes: Outcomes) -> Scale {
   }
 
   step = if divisor == 0 { 1 } else { divisor }  // It's 0 if nothing scores toward a bonus.
-  Scale {
-    step,
-    target: Sheet.blank(game).needed.ceil_div(step),
-    highest: highest.map(points => points / step),
-  }
+  Scale { step, target: first.needed.ceil_div(step), highest: highest.map(points => points / step) }
 }
 
 fn Scale.row(self, filled: BoxSet, start: Size) -> Row {
@@ -124,15 +132,19 @@ fn Scale.row(self, filled: BoxSet, start: Size) -> Row {
   }
 }
 
-// Only the bonus boxes affect a row's size, so this visits each set of those.
-fn count_slots(game: Game, scale: Scale) -> Int {
-  bonus_boxes: BoxSet = game.bonus?.boxes else 0
-  var slots = 0, filled = bonus_boxes
-  loop {
-    slots += scale.row(filled, 0).size()
-    if filled == 0 { break }
-    filled = (filled - 1) & bonus_boxes  // This is the next smaller subset.
-  }
+// Lists the subsets of these boxes, by how many boxes they have.
+fn by_size(boxes: BoxSet) -> List<List<BoxSet>> {
+  var sets = List.filled(boxes.count_ones() + 1, List<BoxSet>())
+  each_subset(boxes, subset => sets[subset.count_ones()].push(subset))
+  sets
+}
 
-  slots << (game.boxes.size - bonus_boxes.count_ones())
+// Goes in rising order, from the empty set to the whole one.
+inline fn each_subset(boxes: BoxSet, visit: fn(BoxSet)) {
+  var subset: BoxSet = 0
+  loop {
+    visit(subset)
+    if subset == boxes { break }
+    subset = ((subset | ~boxes) +% 1) & boxes  // The carry passes over the other boxes.
+  }
 }

@@ -6,9 +6,11 @@ fn outcomes_of(game: Game) -> Outcomes {
   Outcomes(game, Numbering(game.faces.size, game.dice).hands())
 }
 
+fn layout_of(game: Game) -> Layout { Layout(game, outcomes_of(game), Sheet.blank(game)) }
+
 test "each slot has its own sheet, in the layer for its open boxes" (small: samples.Small) {
   game = small.game()
-  layout = Layout(game, outcomes_of(game))
+  layout = layout_of(game)
   for slot, sheet in layout.sheets(0, layout.size()) {
     open = game.boxes.size - sheet.filled.count_ones()
     expect layout.slot(sheet) == slot and layout.sheets(slot, slot + 1) == [sheet]
@@ -21,7 +23,7 @@ test "a sheet only shares a slot if its bonus is out of reach, or as many steps 
 ) {
   game = small.game()
   outcomes = outcomes_of(game)
-  layout = Layout(game, outcomes)
+  layout = layout_of(game)
   var reached = Set.of([Sheet.blank(game)])
   while not reached.is_empty() {
     var next = Set<Sheet>()
@@ -45,7 +47,7 @@ test "a sheet only shares a slot if its bonus is out of reach, or as many steps 
 test "the slots are counted before the table is made" (small: samples.Small) {
   game = small.game()
   outcomes = outcomes_of(game)
-  expect count_slots(game, Scale(game, outcomes)) == Layout(game, outcomes).size()
+  expect count_states(game, outcomes) == layout_of(game).size()
 }
 
 test "scoring in hundreds takes no more slots than scoring in ones" {
@@ -54,13 +56,13 @@ test "scoring in hundreds takes no more slots than scoring in ones" {
     "dice 3\nfaces a b\nrerolls 0\nbox a {unit} per a\nbox b {unit} per b\n"
       + "bonus 1 if a b reach {target}"
   )
-  expect Layout(game, outcomes_of(game)).layers == [0, 1, 9, 11]
+  expect layout_of(game).layers == [0, 1, 9, 11]
 }
 
 test "a table that would be too large is refused" {
   boxes = List.filled_by(28, at => "box b{at} sum\n").join("")
   game = game_file.parse("dice 1\nfaces 1 2\nrerolls 0\n{boxes}bonus 1 if b0 reach 2")
-  expect Layout(game, outcomes_of(game)) fails Mistake {
+  expect count_states(game, outcomes_of(game)) fails Mistake {
     message: "this game has over 268,435,456 states",
     ..,
   }

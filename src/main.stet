@@ -10,7 +10,7 @@ import ./notation { parse_card, parse_position }
 import ./record
 import ./report
 import ./setup { Setup }
-import ./solver { solve }
+import ./solver { solve, solve_from }
 
 // Solves a roll-and-score dice game, and prices a player's decisions.
 type Command =
@@ -74,7 +74,7 @@ fn advise(take setup: Setup, dice: [Text], options: Advise) -> Text {
   card = parse_card(setup, options.filled)
   rerolls = options.rerolls else setup.game.rerolls
   position = parse_position(setup.game, card.sheet, dice.map(die => die[..]), rerolls)
-  solution = solve(setup)
+  solution = solve_from(setup, card.sheet)
   ranked = ranked_choices(solution, position)
   report.advice(solution.setup.game, card, position.hand, ranked.first_items(options.top))
 }

@@ -1,6 +1,6 @@
 // A game, with all that's worked out about it before it's solved.
 import ./game { Game }
-import ./layout { Layout }
+import ./layout { count_states }
 import ./numbering { Numbering }
 import ./outcomes { Outcomes }
 import ./rolls { roll_counts }
@@ -9,7 +9,7 @@ pub type Setup {
   pub readonly game: Game,
   pub readonly numbering: Numbering,
   pub readonly outcomes: Outcomes,
-  pub readonly layout: Layout,
+  pub readonly states: Size,
 
   // The chance that one die shows each face.
   pub readonly face_chances: List<F64>,
@@ -27,7 +27,7 @@ pub fn Setup.new(take game: Game) -> Setup {
 
   numbering = Numbering(game.faces.size, game.dice)
   outcomes = Outcomes(game, numbering.hands())
-  layout = Layout(game, outcomes)
+  states = count_states(game, outcomes)
   sides = game.faces.map(face => Int(face.sides))
   all_sides = sides.sum()
   hand_counts = roll_counts(numbering, sides, game.dice)
@@ -37,7 +37,7 @@ pub fn Setup.new(take game: Game) -> Setup {
     game,
     numbering,
     outcomes,
-    layout,
+    states,
     hand_counts,
   }
 }

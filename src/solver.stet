@@ -1,4 +1,5 @@
 // Works out the value of every score sheet, backward from the full one, on all cores.
+import ./layout { Layout }
 import ./setup { Setup }
 import ./sheet { Sheet }
 import ./turn { Turn, lanes }
@@ -8,34 +9,43 @@ const chunk_size = 32 * lanes
 
 pub type Solution {
   pub readonly setup: Setup,
+  pub readonly layout: Layout,
 
   // For each slot of the layout, the points that perfect play has still to score, on average.
   pub readonly table: List<F64>,
 }
 
 pub fn solve(take setup: Setup) -> Solution {
-  // The first layer is the full sheet, which has nothing left to score.
-  var table = List.filled(setup.layout.size(), 0.0)
-  for open in 1..=setup.game.boxes.size {
-    start = setup.layout.layers[open]
-    end = setup.layout.layers[open + 1]
-    solve_layer(setup, table[..start], edit table[start..end])
-  }
-
-  Solution { setup, table }
+  blank = Sheet.blank(setup.game)
+  solve_from(setup, blank)
 }
 
-pub fn Solution.value(self, sheet: Sheet) -> F64 { @table[@setup.layout.slot(sheet)] }
+// Solves only this sheet and those that can follow it.
+pub fn solve_from(take setup: Setup, first: Sheet) -> Solution {
+  layout = Layout(setup.game, setup.outcomes, first)
+
+  // The first layer is the full sheet, which has nothing left to score.
+  var table = List.filled(layout.size(), 0.0)
+  for open in 1..layout.layers.size - 1 {
+    start = layout.layers[open]
+    end = layout.layers[open + 1]
+    solve_layer(setup, layout, table[..start], edit table[start..end])
+  }
+
+  Solution { setup, layout, table }
+}
+
+pub fn Solution.value(self, sheet: Sheet) -> F64 { @table[@layout.slot(sheet)] }
 
 // The layer's slots come right after those that are solved.
-fn solve_layer(setup: Setup, solved: [F64], edit layer: [F64]) {
+fn solve_layer(setup: Setup, layout: Layout, solved: [F64], edit layer: [F64]) {
   layer.parallel_chunks(chunk_size, (offset, edit chunk) => {
     start = solved.size + offset
-    sheets = setup.layout.sheets(start, start + chunk.size)
+    sheets = layout.sheets(start, start + chunk.size)
     var turn = Turn(setup)
     for at in 0..chunk.size by lanes {
       end = min(at + lanes, chunk.size)
-      values = turn.solve(setup, solved, sheets[at..end])
+      values = turn.solve(setup, layout, solved, sheets[at..end])
       chunk[at..end].copy_from(values[..end - at])
     }
   })

@@ -3,6 +3,7 @@
 // The steps are the same for every sheet, so several sheets are solved side by side, one in each
 // lane of a vector. A value is the number of points that are still to come, on average.
 import ./game { BoxId, BoxSet }
+import ./layout { Layout }
 import ./setup { Setup }
 import ./sheet { Sheet }
 
@@ -35,8 +36,8 @@ pub fn Turn.new(setup: Setup) -> Turn {
 }
 
 // Returns the value of each sheet, before its first roll.
-pub fn Turn.solve(edit self, setup: Setup, table: [F64], sheets: [Sheet]) -> Lanes {
-  @start(setup, table, sheets)
+pub fn Turn.solve(edit self, setup: Setup, layout: Layout, table: [F64], sheets: [Sheet]) -> Lanes {
+  @start(setup, layout, table, sheets)
   for _ in 0..setup.game.rerolls {
     @value_keeps(setup)
     @choose_keeps(setup)
@@ -46,14 +47,21 @@ pub fn Turn.solve(edit self, setup: Setup, table: [F64], sheets: [Sheet]) -> Lan
 }
 
 // Gives each hand the value of its best box. `table` has to cover the sheets with fewer open boxes.
-pub fn Turn.start(edit self, setup: Setup, table: [F64], sheets: [Sheet]) {
+pub fn Turn.start(edit self, setup: Setup, layout: Layout, table: [F64], sheets: [Sheet]) {
   require 1 <= sheets.size <= lanes
 
   @open = 0
   for sheet in sheets { @open |= setup.game.all_boxes() & ~sheet.filled }
   each_box(@open, box => {
     endings = setup.outcomes.starts
-    look_up_endings(setup, table, sheets, box, edit @endings[endings[box]..endings[box + 1]])
+    look_up_endings(
+      setup,
+      layout,
+      table,
+      sheets,
+      box,
+      edit @endings[endings[box]..endings[box + 1]],
+    )
   })
 
   choose_boxes(setup, @open, @endings, edit @values[setup.numbering.first_hand()..])
@@ -101,7 +109,14 @@ pub inline fn each_box(boxes: BoxSet, visit: fn(Int)) {
 }
 
 // Fills in the value of each of one box's outcomes. Lanes that have no sheet keep what they had.
-fn look_up_endings(setup: Setup, table: [F64], sheets: [Sheet], box: BoxId, edit endings: [Lanes]) {
+fn look_up_endings(
+  setup: Setup,
+  layout: Layout,
+  table: [F64],
+  sheets: [Sheet],
+  box: BoxId,
+  edit endings: [Lanes],
+) {
   scores = setup.outcomes.scores(box)
   for k, sheet in sheets {
     if not sheet.is_open(box) {
@@ -111,7 +126,7 @@ fn look_up_endings(setup: Setup, table: [F64], sheets: [Sheet], box: BoxId, edit
 
     for at, points in scores {
       (next, bonus) = sheet.fill(setup.game, box, points)
-      endings[at][k] = F64(points + bonus) + table[setup.layout.slot(next)]
+      endings[at][k] = F64(points + bonus) + table[layout.slot(next)]
     }
   }
 }
