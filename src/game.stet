@@ -36,6 +36,16 @@ pub fn with_box(set: BoxSet, box: BoxId) -> BoxSet {
   set | (u32(1) << box)
 }
 
+// Goes in rising order, from the empty set to the whole one.
+pub inline fn each_subset(boxes: BoxSet, visit: fn(BoxSet)) {
+  var subset: BoxSet = 0
+  loop {
+    visit(subset)
+    if subset == boxes { break }
+    subset = ((subset | ~boxes) +% 1) & boxes  // The carry passes over the other boxes.
+  }
+}
+
 pub fn Game.all_boxes(self) -> BoxSet { (u32(1) << @boxes.size) - 1 }
 
 pub fn Game.counts_for_bonus(self, box: BoxId) -> Bool {

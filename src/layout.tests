@@ -18,7 +18,19 @@ test "each slot has its own sheet, in the layer for its open boxes" (small: samp
   }
 }
 
-test "a sheet only shares a slot if its bonus is out of reach, or as many steps away" (
+// Every total that the open bonus boxes can add up to.
+fn totals_in_reach(game: Game, outcomes: Outcomes, sheet: Sheet) -> Set<Int> {
+  var totals = Set.of([0])
+  for box in 0..game.boxes.size {
+    if not sheet.is_open(box) or not game.counts_for_bonus(box) { continue }
+    sums = totals.keys().flat_map(total => outcomes.scores(box).map(points => total + points))
+    totals = Set.of(sums)
+  }
+
+  totals
+}
+
+test "a sheet only shares a slot with one whose bonus the same play would earn" (
   small: samples.Small,
 ) {
   game = small.game()
@@ -28,26 +40,32 @@ test "a sheet only shares a slot if its bonus is out of reach, or as many steps 
   while not reached.is_empty() {
     var next = Set<Sheet>()
     for sheet in reached {
-      var in_reach = 0
       for box in 0..game.boxes.size {
         if not sheet.is_open(box) { continue }
-        if game.counts_for_bonus(box) { in_reach += outcomes.scores(box).max() else 0 }
         for points in outcomes.scores(box) { next.add(sheet.fill(game, box, points).0) }
       }
 
       slot = layout.slot(sheet)
-      needed = if sheet.needed > in_reach { 0 } else { sheet.needed.round_up(layout.step) }
-      expect layout.sheets(slot, slot + 1) == [Sheet { ..sheet, needed }]
+      other = layout.sheets(slot, slot + 1)[0]
+      expect other.filled == sheet.filled
+      for total in totals_in_reach(game, outcomes, sheet) {
+        expect (0 < other.needed <= total) == (0 < sheet.needed <= total)
+      }
     }
 
     reached = next
   }
 }
 
-test "the slots are counted before the table is made" (small: samples.Small) {
+test "the table has no more slots than the states that were counted" (small: samples.Small) {
   game = small.game()
-  outcomes = outcomes_of(game)
-  expect count_states(game, outcomes) == layout_of(game).size()
+  expect layout_of(game).size() <= count_states(game, outcomes_of(game))
+}
+
+test "the classic game's states, and the slots that they take" {
+  game = samples.classic()
+  expect count_states(game, outcomes_of(game)) == 269_568
+  expect layout_of(game).size() == 207_104
 }
 
 test "scoring in hundreds takes no more slots than scoring in ones" {
@@ -56,7 +74,7 @@ test "scoring in hundreds takes no more slots than scoring in ones" {
     "dice 3\nfaces a b\nrerolls 0\nbox a {unit} per a\nbox b {unit} per b\n"
       + "bonus 1 if a b reach {target}"
   )
-  expect layout_of(game).layers == [0, 1, 9, 11]
+  expect layout_of(game).layers == [0, 1, 9, 10]
 }
 
 test "a table that would be too large is refused" {
