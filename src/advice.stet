@@ -74,7 +74,8 @@ fn Prices.new(solution: Solution, position: Position) -> Prices {
     turn.value_keeps(setup)
   }
 
-  keeps = turn.values[..setup.numbering.first_hand()].map(value => millionths(value[0]))
+  places = setup.blocks.places[..setup.numbering.first_hand()]
+  keeps = places.map(place => millionths(turn.values[place][0]))
   Prices { scores, keeps }
 }
 

@@ -1,10 +1,11 @@
 // Follows the coach's advice forward through one turn, to find the chance of each outcome. Like a
 // Turn, it works on several sheets side by side. It has to break ties as advice.stet does.
+import ./lanes { Lanes, lanes }
 import ./points { rounded }
 import ./setup { Setup }
 import ./sheet { Sheet }
 import ./solver { Solution }
-import ./turn { Lanes, Turn, each_box, lanes }
+import ./turn { Turn, each_box }
 
 // Where a choice leads on each sheet, as an index into `chances`.
 type Targets = [Int; lanes]
@@ -92,7 +93,7 @@ simd fn Flow.pick_keeps(edit self, setup: Setup, rerolls: Int) {
   for number in 0..setup.numbering.handfuls.size {
     var best = no_pick
     if number < first_hand {
-      value = @turn.values[number]
+      value = @turn.values[setup.blocks.places[number]]
       for k in 0..lanes { best.value[k] = rounded(value[k]) }
       best.target = [number; lanes]
     } else {

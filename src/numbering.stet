@@ -59,6 +59,14 @@ pub fn Numbering.first_hand(self) -> Size { @starts[@dice] }
 
 pub fn Numbering.hands(self) -> [Handful] { @handfuls[@first_hand()..] }
 
+// The numbers of a keep with one more die, for each face.
+pub inline fn Numbering.plus_one(self, number: Size) -> [u32] { @larger.chunk(number, @faces) }
+
+// The numbers of a handful less one die, for each face that it shows.
+pub inline fn Numbering.less_one(self, number: Size) -> [u32] {
+  @smaller[@smaller_starts[number]..@smaller_starts[number + 1]]
+}
+
 // Counts the handfuls that come before this one, a die at a time from its lowest.
 pub fn Numbering.number(self, handful: [u8]) -> Size {
   require handful.size == @faces, dice_in(handful) <= @dice

@@ -1,4 +1,5 @@
 // A game, with all that's worked out about it before it's solved.
+import ./blocks { Blocks }
 import ./game { Game }
 import ./layout { count_states }
 import ./numbering { Numbering }
@@ -8,6 +9,7 @@ import ./rolls { roll_counts }
 pub type Setup {
   pub readonly game: Game,
   pub readonly numbering: Numbering,
+  pub readonly blocks: Blocks,
   pub readonly outcomes: Outcomes,
   pub readonly states: Size,
 
@@ -31,8 +33,10 @@ pub fn Setup.new(take game: Game) -> Setup {
   sides = game.faces.map(face => Int(face.sides))
   all_sides = sides.sum()
   hand_counts = roll_counts(numbering, sides, game.dice)
+  face_chances = sides.map(count => F64(count) / F64(all_sides))
   Setup {
-    face_chances: sides.map(count => F64(count) / F64(all_sides)),
+    blocks: Blocks(numbering, face_chances),
+    face_chances,
     possible_rolls: all_sides.pow(game.dice),
     game,
     numbering,
@@ -41,3 +45,6 @@ pub fn Setup.new(take game: Game) -> Setup {
     hand_counts,
   }
 }
+
+// The place of each hand, in the order of their numbers.
+pub inline fn Setup.hand_places(self) -> [u32] { @blocks.places[@numbering.first_hand()..] }

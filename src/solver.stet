@@ -1,11 +1,12 @@
 // Works out the value of every score sheet, backward from the full one, on all cores.
+import ./lanes { lanes }
 import ./layout { Layout }
 import ./setup { Setup }
 import ./sheet { Sheet }
-import ./turn { Turn, lanes }
+import ./turn { Turn }
 
 // How many slots a core takes at a time.
-const chunk_size = 32 * lanes
+const chunk_size = 64 * lanes
 
 pub type Solution {
   pub readonly setup: Setup,

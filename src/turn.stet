@@ -1,17 +1,11 @@
-// Solves one turn, backward from its last roll. Nearly all of the program's time is spent here.
-//
-// The steps are the same for every sheet, so several sheets are solved side by side, one in each
-// lane of a vector. A value is the number of points that are still to come, on average.
+// Solves one turn, backward from its last roll, for a sheet in each lane. A value is the number of
+// points that are still to come, on average.
 import ./game { BoxId, BoxSet }
+import ./lanes { Lanes, add_times, lanes, raise }
 import ./layout { Layout }
 import ./setup { Setup }
 import ./sheet { Sheet }
-
-// With 8, a large game took half as long again. With 32 it was only a tenth faster.
-pub const lanes = 16
-
-// A number for each of the sheets.
-pub type Lanes = [F64; lanes]
+import ./sweeps
 
 // The value of scoring in a box that's already filled.
 const forbidden = -F64.infinity()
@@ -23,7 +17,7 @@ pub type Turn {
   // For each outcome of those boxes: its points, any bonus, and the value of the next sheet.
   pub readonly endings: List<Lanes>,
 
-  // A value for each handful. Each step says what it leaves here.
+  // A value at the place of each handful. Each step says what it leaves here.
   pub readonly values: List<Lanes>,
 }
 
@@ -43,7 +37,7 @@ pub fn Turn.solve(edit self, setup: Setup, layout: Layout, table: [F64], sheets:
     @choose_keeps(setup)
   }
 
-  average_first_roll(setup, @values[setup.numbering.first_hand()..])
+  average_first_roll(setup, @values)
 }
 
 // Gives each hand the value of its best box. `table` has to cover the sheets with fewer open boxes.
@@ -64,40 +58,17 @@ pub fn Turn.start(edit self, setup: Setup, layout: Layout, table: [F64], sheets:
     )
   })
 
-  choose_boxes(setup, @open, @endings, edit @values[setup.numbering.first_hand()..])
+  choose_boxes(setup, @open, @endings, edit @values)
 }
 
 // Gives each smaller handful the value of keeping it, and rolling the rest to make a hand.
-//
-// Rolling several dice is the same as rolling one at a time. So this is an average over the faces
-// of a single die, and not over all the ways that the rest could fall.
-pub simd fn Turn.value_keeps(edit self, setup: Setup) {
-  faces = setup.face_chances.size
-  for kept in reverse 0..setup.numbering.first_hand() {
-    larger = setup.numbering.larger[kept * faces..][..faces]
-    var sum = [0.0; lanes]
-    for face, chance in setup.face_chances {
-      value = @values[larger[face]]
-      for k in 0..lanes { sum[k] += chance * value[k] }
-    }
-
-    @values[kept] = sum
-  }
+pub inline fn Turn.value_keeps(edit self, setup: Setup) {
+  sweeps.value_keeps(setup.blocks, edit @values)
 }
 
 // Gives each hand its value with one more reroll: the best of what it had and of its keeps.
-//
-// The best part of a handful is the whole, or else the best part of what's left without one die.
-pub simd fn Turn.choose_keeps(edit self, setup: Setup) {
-  starts = setup.numbering.smaller_starts
-  for number in 1..@values.size {
-    var best = @values[number]
-    for smaller in setup.numbering.smaller[starts[number]..starts[number + 1]] {
-      raise(edit best, @values[smaller])
-    }
-
-    @values[number] = best
-  }
+pub inline fn Turn.choose_keeps(edit self, setup: Setup) {
+  sweeps.choose_keeps(setup.blocks, edit @values)
 }
 
 pub inline fn each_box(boxes: BoxSet, visit: fn(Int)) {
@@ -131,29 +102,22 @@ fn look_up_endings(
   }
 }
 
-simd fn choose_boxes(setup: Setup, open: BoxSet, endings: [Lanes], edit hands: [Lanes]) {
+simd fn choose_boxes(setup: Setup, open: BoxSet, endings: [Lanes], edit values: [Lanes]) {
   boxes = setup.game.boxes.size
-  for hand in 0..hands.size {
+  for hand, place in setup.hand_places() {
     outcomes = setup.outcomes.of_hand[hand * boxes..][..boxes]
     var best = [forbidden; lanes]
     each_box(open, box => raise(edit best, endings[outcomes[box]]))
-    hands[hand] = best
+    values[place] = best
   }
 }
 
-simd fn average_first_roll(setup: Setup, hands: [Lanes]) -> Lanes {
+simd fn average_first_roll(setup: Setup, values: [Lanes]) -> Lanes {
   var sum = [0.0; lanes]
-  for hand, count in setup.hand_counts {
-    value = hands[hand]
-    for k in 0..lanes { sum[k] += F64(count) * value[k] }
+  for hand, place in setup.hand_places() {
+    add_times(edit sum, F64(setup.hand_counts[hand]), values[place])
   }
 
   for k in 0..lanes { sum[k] /= F64(setup.possible_rolls) }
   sum
-}
-
-inline fn raise(edit best: Lanes, other: Lanes) {
-  for k in 0..lanes {
-    best[k] = if best[k] > other[k] { best[k] } else { other[k] }
-  }
 }

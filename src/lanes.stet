@@ -1,0 +1,20 @@
+// The steps of a turn are the same for every sheet, so several sheets are worked on side by side,
+// one in each lane of a vector.
+
+// With 8, a turn of six ordinary dice nearly fits in the processor's fastest cache.
+pub const lanes = 8
+
+// A number for each of the sheets.
+pub type Lanes = [F64; lanes]
+
+pub const zeros: Lanes = [0.0; lanes]
+
+pub inline fn raise(edit best: Lanes, other: Lanes) {
+  for k in 0..lanes {
+    best[k] = if best[k] > other[k] { best[k] } else { other[k] }
+  }
+}
+
+pub inline fn add_times(edit sum: Lanes, factor: F64, other: Lanes) {
+  for k in 0..lanes { sum[k] = factor.mul_add(other[k], sum[k]) }
+}
