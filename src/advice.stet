@@ -63,7 +63,11 @@ fn Prices.new(solution: Solution, position: Position) -> Prices {
   hand = setup.numbering.number(position.hand) - setup.numbering.first_hand()
   scores = List.filled_by(boxes, box => {
     outcome = setup.outcomes.of_hand[hand * boxes + box]
-    if position.sheet.is_open(box) { some(millionths(turn.endings[outcome][0])) } else { none }
+    if position.sheet.is_open(box) {
+      some(millionths(turn.endings.values[outcome][0]))
+    } else {
+      none
+    }
   })
 
   if position.rerolls == 0 { return Prices { scores, keeps: [] } }

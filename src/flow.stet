@@ -1,11 +1,12 @@
 // Follows the coach's advice forward through one turn, to find the chance of each outcome. Like a
 // Turn, it works on several sheets side by side. It has to break ties as advice.stet does.
+import ./game { each_box }
 import ./lanes { Lanes, lanes }
 import ./points { rounded }
 import ./setup { Setup }
 import ./sheet { Sheet }
 import ./solver { Solution }
-import ./turn { Turn, each_box }
+import ./turn { Turn }
 
 // Where a choice leads on each sheet, as an index into `chances`.
 type Targets = [Int; lanes]
@@ -70,9 +71,9 @@ simd fn Flow.pick_boxes(edit self, setup: Setup) {
   boxes = setup.game.boxes.size
   for hand in 0..@best_boxes.size {
     var best = no_pick
-    each_box(@turn.open, box => {
+    each_box(@turn.endings.open, box => {
       outcome = Int(setup.outcomes.of_hand[hand * boxes + box])
-      ending = @turn.endings[outcome]
+      ending = @turn.endings.values[outcome]
       target = first_outcome(setup) + outcome
       for k in 0..lanes {
         value = rounded(ending[k])

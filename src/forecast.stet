@@ -2,11 +2,11 @@
 // each sheet is carried forward from the blank one, through a second table with the same layout.
 import parallel
 import ./flow { Flow }
+import ./game { each_box }
 import ./lanes { lanes }
 import ./setup { Setup }
 import ./sheet { Sheet }
 import ./solver { Solution }
-import ./turn { each_box }
 
 // A core takes a chunk of slots at a time. Their results wait in memory until a batch is done.
 const chunk_size = 64 * lanes

@@ -36,6 +36,14 @@ pub fn with_box(set: BoxSet, box: BoxId) -> BoxSet {
   set | (u32(1) << box)
 }
 
+pub inline fn each_box(boxes: BoxSet, visit: fn(BoxId)) {
+  var remaining = boxes
+  while remaining != 0 {
+    visit(remaining.trailing_zeros())
+    remaining &= remaining - 1  // This clears the lowest bit that's set.
+  }
+}
+
 // Goes in rising order, from the empty set to the whole one.
 pub inline fn each_subset(boxes: BoxSet, visit: fn(BoxSet)) {
   var subset: BoxSet = 0

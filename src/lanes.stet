@@ -18,3 +18,12 @@ pub inline fn raise(edit best: Lanes, other: Lanes) {
 pub inline fn add_times(edit sum: Lanes, factor: F64, other: Lanes) {
   for k in 0..lanes { sum[k] = factor.mul_add(other[k], sum[k]) }
 }
+
+pub inline fn is_any_above(a: Lanes, b: Lanes) -> Bool {
+  var above: u8 = 0
+  for k in 0..lanes {
+    above |= if a[k] > b[k] { u8(1) << k } else { 0 }
+  }
+
+  above != 0
+}

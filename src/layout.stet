@@ -3,9 +3,10 @@
 // Each set of filled boxes has a row of slots, one for each different need toward the bonus. Rows
 // are grouped in layers by how many boxes are open, starting from the full sheet. A turn leads from
 // one layer to the one before, so the sheets of a layer can be solved in any order.
-import ./game { BoxSet, Game, each_subset }
+import ./game { BoxId, BoxSet, Game, each_subset }
 import ./input { Mistake }
-import ./needs { Needs, count_cells }
+import ./lanes { lanes }
+import ./needs { Needs, count_cells, no_stage }
 import ./outcomes { Outcomes }
 import ./sheet { Sheet }
 
@@ -13,6 +14,11 @@ import ./sheet { Sheet }
 pub const max_states = 1 << 28
 
 type Row { start: u32, stage: u32 }
+
+pub type Slots = [u32; lanes]
+
+// A sheet in each lane, with its need in steps and its slot's position in its row.
+pub type Group { pub readonly filled: [BoxSet; lanes], steps: [i32; lanes], indexes: [u32; lanes] }
 
 pub type Layout {
   needs: Needs,
@@ -65,9 +71,65 @@ pub fn Layout.size(self) -> Size { @layers[@layers.size - 1] }
 
 pub inline fn Layout.slot(self, sheet: Sheet) -> Int {
   row = @rows[sheet.filled]
+  Int(row.start) + @needs.index(@needs.stages[row.stage], @steps(sheet))
+}
+
+// Puts a sheet in each lane. Spare lanes repeat the last.
+pub inline fn Layout.group(self, sheets: [Sheet]) -> Group {
+  var group = Group { filled: [0; lanes], steps: [0; lanes], indexes: [0; lanes] }
+  for k in 0..lanes {
+    sheet = sheets[min(k, sheets.size - 1)]
+    steps = @steps(sheet)
+    group.filled[k] = sheet.filled
+    group.steps[k] = i32(steps)
+    group.indexes[k] = u32(@needs.index(@needs.stages[@rows[sheet.filled].stage], steps))
+  }
+
+  group
+}
+
+// Where each sheet goes when a box outside the bonus is filled, or 0 if it's filled already.
+pub inline fn Layout.next(self, group: Group, box: BoxId) -> Slots {
+  var slots: Slots = [0; lanes]
+  for k in 0..lanes {
+    next = group.filled[k] | (u32(1) << box)
+    slot = @rows[next].start + group.indexes[k]
+    slots[k] = if next == group.filled[k] { 0 } else { slot }
+  }
+
+  slots
+}
+
+// The same for each score in a bonus box, along with the lanes in which it earns the bonus.
+pub inline fn Layout.each_next(
+  self,
+  group: Group,
+  box: BoxId,
+  visit: fn(Size, Slots, [u32; lanes]),
+) {
+  var starts: Slots = [0; lanes], stages = [no_stage; lanes], is_open = [u32(0); lanes]
+  for k in 0..lanes {
+    next = group.filled[k] | (u32(1) << box)
+    starts[k] = @rows[next].start
+    stages[k] = @needs.stages[@rows[next].stage]
+    is_open[k] = u32(next != group.filled[k])
+    if is_open[k] == 0 { stages[k] = no_stage }
+  }
+
+  @needs.each_index(stages, group.steps, box, (at, score, indexes) => {
+    var slots: Slots = [0; lanes], earns = [u32(0); lanes]
+    for k in 0..lanes {
+      slots[k] = if is_open[k] != 0 { starts[k] +% indexes[k] } else { 0 }
+      earns[k] = if (group.steps[k] > 0) & (group.steps[k] <= score) { 1 } else { 0 }
+    }
+
+    visit(at, slots, earns)
+  })
+}
+
+inline fn Layout.steps(self, sheet: Sheet) -> Int {
   step = @needs.step
-  steps = if step == 1 { sheet.needed } else { sheet.needed.ceil_div(step) }  // Division is slow.
-  Int(row.start) + @needs.index(@needs.stages[row.stage], steps)
+  if step == 1 { sheet.needed } else { sheet.needed.ceil_div(step) }  // Division is slow.
 }
 
 // Returns a sheet for each of these slots.

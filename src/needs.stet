@@ -6,7 +6,8 @@
 // boxes can't meet one without meeting the other, as with 7 and 12 when only sixes are open. A
 // bonus that's been paid and one that's out of reach leave the same game too. Both are settled, and
 // need 0.
-import ./game { BoxSet, Game, has_box }
+import ./game { BoxId, BoxSet, Game, has_box }
+import ./lanes { lanes }
 import ./outcomes { Outcomes }
 import ./sheet { Sheet }
 
@@ -27,11 +28,16 @@ pub type Stage {
   pub readonly size: u32 = 0,
 }
 
+pub const no_stage = Stage { least: 1, most: 0, first_cell: 0 }
+
 pub type Needs {
   pub readonly step: Int,
 
   // The bonus boxes that are open on the first sheet.
   boxes: BoxSet,
+
+  // By box: its scores in steps, if it's one of those.
+  scores: List<List<i32>>,
 
   // In a stage's number, bit n is set if the nth of those boxes is filled.
   pub readonly stages: List<Stage>,
@@ -44,7 +50,15 @@ pub type Needs {
 // Covers this sheet and those that can follow it.
 pub fn Needs.new(game: Game, outcomes: Outcomes, first: Sheet) -> Needs {
   scale = Scale(game, outcomes, first)
-  var needs = Needs { step: scale.step, boxes: scale.boxes, stages: [] }, cells = 0
+  scores = List.filled_by(game.boxes.size, box => {
+    if has_box(scale.boxes, box) {
+      outcomes.scores(box).map(points => i32(points / scale.step))
+    } else {
+      []
+    }
+  })
+
+  var needs = Needs { step: scale.step, boxes: scale.boxes, scores, stages: [] }, cells = 0
   for number in 0..1 << scale.scores.size {
     stage = scale.stage(number, cells)
     needs.stages.push(stage)
@@ -89,6 +103,34 @@ pub inline fn Needs.index(self, stage: Stage, steps: Int) -> Int {
   }
 
   index
+}
+
+// Adds each of a box's scores to a need in each lane, and says which of that lane's stage's needs
+// is left. A lane whose stage is `Stage.none` is given 0.
+pub inline fn Needs.each_index(
+  self,
+  stages: [Stage; lanes],
+  steps: [i32; lanes],
+  box: BoxId,
+  visit: fn(Size, i32, [u32; lanes]),
+) {
+  var settled = [u32(0); lanes], before = [u32(0); lanes], most = [u32(0); lanes]
+  for k in 0..lanes {
+    settled[k] = stages[k].first_cell
+    before[k] = stages[k].first_cell +% 1 -% stages[k].least
+    most[k] = stages[k].most
+  }
+
+  for at, score in @scores[box] {
+    var indexes = [u32(0); lanes]
+    for k in 0..lanes {
+      left = u32.wrap(steps[k] -% score)
+      indexes[k] = if left -% 1 < most[k] { before[k] +% left } else { settled[k] }
+    }
+
+    for k in 0..lanes { indexes[k] = @indexes[Int(indexes[k])] }
+    visit(at, score, indexes)
+  }
 }
 
 // Lists a stage's needs. Each is rounded up to a sum that the open boxes can score.

@@ -5,12 +5,14 @@ import ./layout { count_states }
 import ./numbering { Numbering }
 import ./outcomes { Outcomes }
 import ./rolls { roll_counts }
+import ./scorers { Scorers }
 
 pub type Setup {
   pub readonly game: Game,
   pub readonly numbering: Numbering,
   pub readonly blocks: Blocks,
   pub readonly outcomes: Outcomes,
+  pub readonly scorers: Scorers,
   pub readonly states: Size,
 
   // The chance that one die shows each face.
@@ -34,8 +36,10 @@ pub fn Setup.new(take game: Game) -> Setup {
   all_sides = sides.sum()
   hand_counts = roll_counts(numbering, sides, game.dice)
   face_chances = sides.map(count => F64(count) / F64(all_sides))
+  blocks = Blocks(numbering, face_chances)
   Setup {
-    blocks: Blocks(numbering, face_chances),
+    scorers: Scorers(outcomes, blocks.places[numbering.first_hand()..]),
+    blocks,
     face_chances,
     possible_rolls: all_sides.pow(game.dice),
     game,
