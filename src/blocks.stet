@@ -5,25 +5,36 @@
 // leads to the same position in another block, and adding an inner one leads along the block, in a
 // pattern that's the same for every game. A sweep then follows a few links for each block, and not
 // for each handful.
-import ./numbering { Numbering }
+import ./numbering { Numbering, max_handfuls }
 
 pub const inner_faces = 3
 
+type Place = Int where 0 <= it <= max_handfuls
+
 // Neighboring blocks that have the same size and number of links. None of them links to another.
 pub data Run {
-  start: u32,
-  blocks: u32,
+  start: Place,
+  blocks: Place,
 
   // Each block has this many handfuls. Its keeps come first, and then its hands.
-  size: u32,
-  keeps: u32,
+  size: Place,
+  keeps: Place,
 
   // For each block in turn, the places where its linked blocks start, and the chance of the face
   // that each differs by.
-  links_each: u32,
-  links: List<u32> = [],
-  chances: List<F64> = [],
+  links_each: Place,
+  links: List<u32>,
+  chances: List<F64>,
+
+  // This much of each linked block is read. The run stays within the first `reach` places.
+  shared: Place,
+  reach: Place,
 }
+  // These take the guards out of the sweeps' inner loops.
+  where start + blocks * size <= reach,
+    links.size == blocks * links_each,
+    chances.size == links.size,
+    links.all(link => Int(link) + shared <= reach)
 
 pub type Blocks {
   // By the handful's number.
@@ -33,8 +44,10 @@ pub type Blocks {
   pub readonly inner: Numbering,
   pub readonly inner_chances: List<F64>,
 
-  // These link each block to those with one more outer die, which come after its run. The places
-  // are counted from the run's end.
+  // The chance of the face that each of `inner.smaller` lacks.
+  pub readonly inner_link_chances: List<F64>,
+
+  // These link each block to those with one more outer die, which come after its run.
   pub readonly upward: List<Run> = [],
 
   // These link each block to those with one outer die fewer, which come before its run.
@@ -47,6 +60,7 @@ pub fn Blocks.new(numbering: Numbering, chances: [F64]) -> Blocks {
   var blocks = Blocks {
     places: List.filled(numbering.handfuls.size, u32(0)),
     inner_chances: copy chances[..inner.faces],
+    inner_link_chances: inner.handfuls.flat_map(handful => shown(handful, chances)),
     inner,
   }
 
@@ -70,7 +84,15 @@ pub fn Blocks.new(numbering: Numbering, chances: [F64]) -> Blocks {
   blocks
 }
 
-pub inline fn Run.end(self) -> Int { Int(@start) + Int(@blocks) * @size }
+// The chance of each face that the handful shows.
+fn shown(handful: [u8], chances: [F64]) -> List<F64> {
+  var found = List<F64>()
+  for face, count in handful {
+    if count > 0 { found.push(chances[face]) }
+  }
+
+  found
+}
 
 // Lists the handfuls of this many outer dice, with those that show fewer faces first.
 fn first_handfuls(numbering: Numbering, dice: Size) -> List<Size> {
@@ -97,17 +119,20 @@ fn Blocks.place(edit self, numbering: Numbering, first: Size, room: Size, start:
 }
 
 fn Blocks.link_upward(edit self, numbering: Numbering, chances: [F64], firsts: [Size], room: Size) {
-  var run = @unlinked_run(firsts, room, numbering.faces - @inner.faces)
-  end = u32(run.end())
-  for first in firsts {
-    for larger in numbering.plus_one(first)[@inner.faces..] {
-      run.links.push(@places[larger] - end)
-    }
-
-    run.chances.extend(chances[@inner.faces..])
-  }
-
-  @upward.push(run)
+  (keeps, size) = (@inner.starts[room], @inner.starts[room + 1])
+  @upward.push(Run {
+    start: @places[firsts[0]],
+    blocks: firsts.size,
+    size,
+    keeps,
+    links_each: numbering.faces - @inner.faces,
+    links: firsts.flat_map(first => {
+      numbering.plus_one(first)[@inner.faces..].map(larger => @places[larger])
+    }),
+    chances: chances[@inner.faces..].repeat(firsts.size),
+    shared: keeps,
+    reach: @places.size,
+  })
 }
 
 fn Blocks.link_downward(
@@ -117,23 +142,16 @@ fn Blocks.link_downward(
   firsts: [Size],
   room: Size,
 ) {
-  var run = @unlinked_run(firsts, room, numbering.less_one(firsts[0]).size)
-  for first in firsts {
-    for smaller in numbering.less_one(first) { run.links.push(@places[smaller]) }
-    for face, count in numbering.handfuls[first] {
-      if count > 0 { run.chances.push(chances[face]) }
-    }
-  }
-
-  @downward.push(run)
-}
-
-fn Blocks.unlinked_run(self, firsts: [Size], room: Size, links_each: Size) -> Run {
-  Run {
+  (keeps, size) = (@inner.starts[room], @inner.starts[room + 1])
+  @downward.push(Run {
     start: @places[firsts[0]],
-    blocks: u32(firsts.size),
-    size: u32(@inner.starts[room + 1]),
-    keeps: u32(@inner.starts[room]),
-    links_each: u32(links_each),
-  }
+    blocks: firsts.size,
+    size,
+    keeps,
+    links_each: numbering.less_one(firsts[0]).size,
+    links: firsts.flat_map(first => numbering.less_one(first).map(smaller => @places[smaller])),
+    chances: firsts.flat_map(first => shown(numbering.handfuls[first], chances)),
+    shared: size,
+    reach: @places.size,
+  })
 }

@@ -16,7 +16,7 @@ test "each handful has its own place, and each link adds or takes away one outer
         for at in 0..if is_upward { run.keeps } else { run.size } {
           var expected = copy held[own + at]
           expected[face] = if is_upward { expected[face] + 1 } else { expected[face] - 1 }
-          expect held[(if is_upward { run.end() } else { 0 }) + start + at] == expected
+          expect held[start + at] == expected
         }
       }
     }

@@ -1,5 +1,6 @@
 // Values each way that a turn can end, and finds the best for each hand, for a sheet in each lane.
 import cpu/simd
+import cpu/simd512
 import ./game { BoxId, BoxSet, each_box, has_box }
 import ./lanes { Lanes, is_any_above, lanes, raise, zeros }
 import ./layout { Layout, Slots }
@@ -33,6 +34,7 @@ pub simd fn Endings.look_up(
   require 1 <= sheets.size <= lanes
 
   simd.enable_gathers()
+  simd512.enable()
   group = layout.group(sheets)
   bonus = F64(setup.game.bonus?.points else 0)
   @open = 0

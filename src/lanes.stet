@@ -15,6 +15,12 @@ pub inline fn raise(edit best: Lanes, other: Lanes) {
   }
 }
 
+pub inline fn times(factor: F64, other: Lanes) -> Lanes {
+  var product = zeros
+  for k in 0..lanes { product[k] = factor * other[k] }
+  product
+}
+
 pub inline fn add_times(edit sum: Lanes, factor: F64, other: Lanes) {
   for k in 0..lanes { sum[k] = factor.mul_add(other[k], sum[k]) }
 }

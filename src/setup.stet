@@ -21,6 +21,9 @@ pub type Setup {
   // How many of the possible rolls of all the dice give each hand.
   pub readonly hand_counts: List<Int>,
   pub readonly possible_rolls: Int,
+
+  // The same counts by place, with 0 for each keep.
+  pub readonly weights: List<F64>,
 }
   claim @hand_counts.sum() == @possible_rolls
 
@@ -37,7 +40,13 @@ pub fn Setup.new(take game: Game) -> Setup {
   hand_counts = roll_counts(numbering, sides, game.dice)
   face_chances = sides.map(count => F64(count) / F64(all_sides))
   blocks = Blocks(numbering, face_chances)
+  var weights = List.filled(blocks.places.size, 0.0)
+  for hand, count in hand_counts {
+    weights[blocks.places[numbering.first_hand() + hand]] = F64(count)
+  }
+
   Setup {
+    weights,
     scorers: Scorers(outcomes, blocks.places[numbering.first_hand()..]),
     blocks,
     face_chances,

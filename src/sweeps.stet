@@ -4,7 +4,7 @@
 // which fit in the processor's registers: positions 0..20 have up to three inner dice, 20..35 have
 // four, 35..56 five and 56..84 six. Plain loops do the rest, and dice with under three faces.
 import ./blocks { Blocks, Run, inner_faces }
-import ./lanes { Lanes, add_times, lanes, raise, zeros }
+import ./lanes { Lanes, add_times, raise, times, zeros }
 import ./numbering { Numbering }
 
 const unrolled_keeps = 56
@@ -21,24 +21,20 @@ const less_one: List<Int> = reverse_links(plus_one)
 // Rolling several dice is the same as rolling one at a time. So this is an average over the faces
 // of a single die, and not over all the ways that the rest could fall.
 pub simd fn value_keeps(blocks: Blocks, edit values: [Lanes]) {
-  is_unrolled = blocks.inner.faces == inner_faces
+  require values.size == blocks.places.size
+
+  done = if blocks.inner.faces == inner_faces { unrolled_keeps } else { 0 }
+  chances = blocks.inner_chances
   for run in reverse blocks.upward {
-    (start, end) = (Int(run.start), run.end())
-    done = if is_unrolled { unrolled_keeps } else { 0 }
-    if run.keeps > done {
-      average_rest(blocks, run, done, edit values[start..end], values[end..])
-    }
-
-    if not is_unrolled { continue }
-
-    chances = blocks.inner_chances
+    if run.keeps > done { average_rest(blocks, run, done, edit values) }
+    if done == 0 { continue }
     match run.keeps {
-      1 => average_run<1, 4>(run, chances, edit values[start..end], values[end..])
-      4 => average_run<4, 10>(run, chances, edit values[start..end], values[end..])
-      10 => average_run<10, 20>(run, chances, edit values[start..end], values[end..])
-      20 => average_run<20, 35>(run, chances, edit values[start..end], values[end..])
-      35 => average_run<35, 56>(run, chances, edit values[start..end], values[end..])
-      else => average_run<56, 84>(run, chances, edit values[start..end], values[end..])
+      1 => average_run<1, 4>(run, chances, edit values)
+      4 => average_run<4, 10>(run, chances, edit values)
+      10 => average_run<10, 20>(run, chances, edit values)
+      20 => average_run<20, 35>(run, chances, edit values)
+      35 => average_run<35, 56>(run, chances, edit values)
+      else => average_run<56, 84>(run, chances, edit values)
     }
   }
 }
@@ -47,30 +43,77 @@ pub simd fn value_keeps(blocks: Blocks, edit values: [Lanes]) {
 //
 // The best part of a handful is the whole, or else the best part of what's left without one die.
 pub simd fn choose_keeps(blocks: Blocks, edit values: [Lanes]) {
-  is_unrolled = blocks.inner.faces == inner_faces
+  var best = Best {}
+  build_up(blocks, edit best, edit values)
+}
+
+// Does the same, but adds up the hands' values in place of storing them. `weights` is by place.
+pub simd fn total_of_best(blocks: Blocks, weights: [F64], edit values: [Lanes]) -> Lanes {
+  var total = Total { weights }
+  build_up(blocks, edit total, edit values)
+  add_times(edit total.sums[0], 1.0, total.sums[1])
+  total.sums[0]
+}
+
+// A sweep that builds each handful's value from those with one die fewer.
+trait Building {
+  // Takes in the value of a handful that lacks a die, whose face has this chance.
+  absorb(self, edit value: Lanes, chance: F64, smaller: Lanes)
+
+  // No other handful is built on a hand, so its value needn't be stored. `turn` is 0 or 1.
+  finish_hand(edit self, edit stored: Lanes, value: Lanes, place: Int, turn: Int)
+}
+
+type Best {}
+
+Best is Building {
+  inline fn absorb(self, edit value: Lanes, _chance: F64, smaller: Lanes) {
+    raise(edit value, smaller)
+  }
+
+  inline fn finish_hand(edit self, edit stored: Lanes, value: Lanes, _place: Int, _turn: Int) {
+    stored = value
+  }
+}
+
+// The two sums take turns, so that an addition needn't wait for the last.
+type Total { weights: [F64], sums: [Lanes; 2] = [zeros; 2] }
+
+Total is Building {
+  inline fn absorb(self, edit value: Lanes, _chance: F64, smaller: Lanes) {
+    raise(edit value, smaller)
+  }
+
+  inline fn finish_hand(edit self, edit _stored: Lanes, value: Lanes, place: Int, turn: Int) {
+    add_times(edit @sums[turn], @weights[place], value)
+  }
+}
+
+inline fn build_up<B: Building>(blocks: Blocks, edit job: B, edit values: [Lanes]) {
+  require values.size == blocks.places.size
+
+  done = if blocks.inner.faces == inner_faces { unrolled_size } else { 0 }
+  chances = blocks.inner_chances
   for run in blocks.downward {
-    (start, end) = (Int(run.start), run.end())
-    if is_unrolled {
+    if done > 0 {
       match run.size {
-        1 => choose_run<1>(run, values[..start], edit values[start..end])
-        4 => choose_run<4>(run, values[..start], edit values[start..end])
-        10 => choose_run<10>(run, values[..start], edit values[start..end])
-        20 => choose_run<20>(run, values[..start], edit values[start..end])
-        35 => choose_run<35>(run, values[..start], edit values[start..end])
-        56 => choose_run<56>(run, values[..start], edit values[start..end])
-        else => choose_run<84>(run, values[..start], edit values[start..end])
+        1 => build_run<B, 0, 1>(run, chances, edit job, edit values)
+        4 => build_run<B, 1, 4>(run, chances, edit job, edit values)
+        10 => build_run<B, 4, 10>(run, chances, edit job, edit values)
+        20 => build_run<B, 10, 20>(run, chances, edit job, edit values)
+        35 => build_run<B, 20, 35>(run, chances, edit job, edit values)
+        56 => build_run<B, 35, 56>(run, chances, edit job, edit values)
+        84 => build_run<B, 56, 84>(run, chances, edit job, edit values)
+        else => build_run<B, 84, 84>(run, chances, edit job, edit values)
       }
     }
 
-    done = if is_unrolled { unrolled_size } else { 0 }
-    if run.size > done {
-      choose_rest(blocks, run, done, values[..start], edit values[start..end])
-    }
+    if run.size > done { build_rest(blocks, run, done, edit job, edit values) }
   }
 }
 
 // Passes a small count as a literal, so that the loops over it are unrolled.
-inline fn with_literal(count: u32, work: fn(Int)) {
+inline fn with_literal(count: Int, work: fn(Int)) {
   match count {
     1 => work(1)
     2 => work(2)
@@ -80,115 +123,182 @@ inline fn with_literal(count: u32, work: fn(Int)) {
   }
 }
 
-simd fn average_run<keeps, size>(run: Run, chances: [F64], edit own: [Lanes], later: [Lanes]) {
+// Works on the first `keeps` positions of each block, and reads the first `size`.
+simd fn average_run<keeps, size>(run: Run, chances: [F64], edit values: [Lanes]) {
+  require run.reach <= values.size, keeps <= run.shared, chances.size == inner_faces
+  require if keeps < unrolled_keeps { size == run.size } else { size <= run.size }
+
   inner = [chances[0], chances[1], chances[2]]
-  stride = if size < unrolled_size { size } else { Int(run.size) }
+  stride = if keeps < unrolled_keeps { size } else { run.size }
   with_literal(run.links_each, count => {
-    outer = run.chances[..count]
-    for at in reverse 0..Int(run.blocks) {
-      edit block = own[at * stride..at * stride + size]
+    for at in reverse 0..run.blocks {
+      start = run.start + at * stride
       links = run.links[at * count..at * count + count]
-      if keeps > 35 { average_part<35, 21>(edit block, inner, later, links, outer) }
-      if keeps > 20 { average_part<20, 15>(edit block, inner, later, links, outer) }
+      outer = run.chances[..count]
+      if keeps > 35 {
+        average_part<35, 21>(edit values, start, inner, links, outer)
+      }
+
+      if keeps > 20 {
+        average_part<20, 15>(edit values, start, inner, links, outer)
+      }
+
       if keeps >= 20 {
-        average_part<0, 20>(edit block, inner, later, links, outer)
+        average_part<0, 20>(edit values, start, inner, links, outer)
       } else {
-        average_part<0, keeps>(edit block, inner, later, links, outer)
+        average_part<0, keeps>(edit values, start, inner, links, outer)
       }
     }
   })
 }
 
+// Works on n positions of the block that's at `start`.
 inline fn average_part<first, n>(
-  edit block: [Lanes],
+  edit values: [Lanes],
+  start: Int,
   inner: [F64; inner_faces],
-  later: [Lanes],
   links: [u32],
   outer: [F64],
 ) {
   var sums = [zeros; n]
-  for link in 0..outer.size {
-    at = Int(links[link]) + first
-    larger = later[at..at + n]
-    for i in 0..n { add_times(edit sums[i], outer[link], larger[i]) }
+  for link, chance in outer {
+    for i in 0..n {
+      larger = values[Int(links[link]) + first + i]
+      if link == 0 {
+        sums[i] = times(chance, larger)
+      } else {
+        add_times(edit sums[i], chance, larger)
+      }
+    }
   }
 
   for i in reverse 0..n {
     for face in 0..inner_faces {
       at = Int(plus_one[(first + i) * inner_faces + face])
-      larger = if at < first + n { sums[at - first] } else { block[at] }
+      larger = if at < first + n { sums[at - first] } else { values[start + at] }
       add_times(edit sums[i], inner[face], larger)
     }
 
-    block[first + i] = sums[i]
+    values[start + first + i] = sums[i]
   }
 }
 
-simd fn average_rest(blocks: Blocks, run: Run, first: Size, edit own: [Lanes], later: [Lanes]) {
+simd fn average_rest(blocks: Blocks, run: Run, first: Size, edit values: [Lanes]) {
   for at in 0..run.blocks {
-    edit block = own.chunk(at, run.size)
+    start = run.start + at * run.size
     links = run.links.chunk(at, run.links_each)
     for i in reverse first..run.keeps {
       var sum = zeros
-      for link, start in links { add_times(edit sum, run.chances[link], later[start + i]) }
+      for link, other in links { add_times(edit sum, run.chances[link], values[other + i]) }
       for face, larger in blocks.inner.plus_one(i) {
-        add_times(edit sum, blocks.inner_chances[face], block[larger])
+        add_times(edit sum, blocks.inner_chances[face], values[start + larger])
       }
 
-      block[i] = sum
+      values[start + i] = sum
     }
   }
 }
 
-simd fn choose_run<size>(run: Run, earlier: [Lanes], edit own: [Lanes]) {
-  stride = if size < unrolled_size { size } else { Int(run.size) }
+// Works on the first `size` positions of each block, of which the first `keeps` are keeps.
+simd fn build_run<B: Building, keeps, size>(
+  run: Run,
+  chances: [F64],
+  edit job: B,
+  edit values: [Lanes],
+) {
+  require run.reach <= values.size, size <= run.shared, chances.size == inner_faces
+  require if keeps < size { size == run.size } else { size <= run.size }
+
+  inner = [chances[0], chances[1], chances[2]]
+  stride = if keeps < size { size } else { run.size }
   with_literal(run.links_each, count => {
-    for at in 0..Int(run.blocks) {
-      edit block = own[at * stride..at * stride + size]
-      links = run.links[at * count..at * count + count]
-      if size >= 20 {
-        choose_part<0, 20>(edit block, earlier, links, count)
-      } else {
-        choose_part<0, size>(edit block, earlier, links, count)
+    for at in 0..run.blocks {
+      block = Block {
+        start: run.start + at * stride,
+        links: run.links[at * count..at * count + count],
+        outer: run.chances[at * count..at * count + count],
+        inner,
       }
 
-      if size > 20 { choose_part<20, 15>(edit block, earlier, links, count) }
-      if size > 35 { choose_part<35, 21>(edit block, earlier, links, count) }
-      if size > 56 { choose_part<56, 28>(edit block, earlier, links, count) }
+      if size >= 20 {
+        build_part<B, 0, 20, keeps>(block, count, edit job, edit values)
+      } else {
+        build_part<B, 0, size, keeps>(block, count, edit job, edit values)
+      }
+
+      if size > 20 {
+        build_part<B, 20, 15, keeps>(block, count, edit job, edit values)
+      }
+
+      if size > 35 {
+        build_part<B, 35, 21, keeps>(block, count, edit job, edit values)
+      }
+
+      if size > 56 {
+        build_part<B, 56, 28, keeps>(block, count, edit job, edit values)
+      }
     }
   })
 }
 
-inline fn choose_part<first, n>(edit block: [Lanes], earlier: [Lanes], links: [u32], count: Int) {
-  var best = [zeros; n]
-  for i in 0..n { best[i] = block[first + i] }
+// Where a block starts, where its linked blocks do, and the chances of the faces.
+type Block { start: Int, links: [u32], outer: [F64], inner: [F64; inner_faces] }
+
+inline fn build_part<B: Building, first, n, keeps>(
+  block: Block,
+  count: Int,
+  edit job: B,
+  edit values: [Lanes],
+) {
+  var built = [zeros; n]
+  for i in 0..n { built[i] = values[block.start + first + i] }
   for link in 0..count {
-    at = Int(links[link]) + first
-    smaller = earlier[at..at + n]
-    for i in 0..n { raise(edit best[i], smaller[i]) }
+    for i in 0..n {
+      job.absorb(edit built[i], block.outer[link], values[Int(block.links[link]) + first + i])
+    }
   }
 
   for i in 0..n {
     for face in 0..inner_faces {
       at = less_one[(first + i) * inner_faces + face]
-      if at >= 0 {
-        raise(edit best[i], if at >= first { best[at - first] } else { block[at] })
-      }
+      if at < 0 { continue }
+      smaller = if at >= first { built[at - first] } else { values[block.start + at] }
+      job.absorb(edit built[i], block.inner[face], smaller)
     }
 
-    block[first + i] = best[i]
+    place = block.start + first + i
+    if first + i < keeps {
+      values[place] = built[i]
+    } else {
+      job.finish_hand(edit values[place], built[i], place, i % 2)
+    }
   }
 }
 
-simd fn choose_rest(blocks: Blocks, run: Run, first: Size, earlier: [Lanes], edit own: [Lanes]) {
+simd fn build_rest<B: Building>(
+  blocks: Blocks,
+  run: Run,
+  first: Size,
+  edit job: B,
+  edit values: [Lanes],
+) {
+  inner = blocks.inner
   for at in 0..run.blocks {
-    edit block = own.chunk(at, run.size)
+    start = run.start + at * run.size
     links = run.links.chunk(at, run.links_each)
+    outer = run.chances.chunk(at, run.links_each)
     for i in first..run.size {
-      var best = block[i]
-      for start in links { raise(edit best, earlier[start + i]) }
-      for smaller in blocks.inner.less_one(i) { raise(edit best, block[smaller]) }
-      block[i] = best
+      var built = values[start + i]
+      for link, other in links { job.absorb(edit built, outer[link], values[other + i]) }
+      for link in inner.smaller_starts[i]..inner.smaller_starts[i + 1] {
+        job.absorb(edit built, blocks.inner_link_chances[link], values[start + inner.smaller[link]])
+      }
+
+      if i < run.keeps {
+        values[start + i] = built
+      } else {
+        job.finish_hand(edit values[start + i], built, start + i, 0)
+      }
     }
   }
 }

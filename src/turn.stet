@@ -1,7 +1,7 @@
 // Solves one turn, backward from its last roll, for a sheet in each lane. A value is the number of
 // points that are still to come, on average.
 import ./endings { Endings }
-import ./lanes { Lanes, add_times, lanes }
+import ./lanes { Lanes, add_times, lanes, zeros }
 import ./layout { Layout }
 import ./setup { Setup }
 import ./sheet { Sheet }
@@ -16,18 +16,25 @@ pub type Turn {
 
 // A Turn is scratch space, which can be used for one group of sheets after another.
 pub fn Turn.new(setup: Setup) -> Turn {
-  Turn { endings: Endings(setup), values: List.filled(setup.numbering.handfuls.size, [0.0; lanes]) }
+  Turn { endings: Endings(setup), values: List.filled(setup.numbering.handfuls.size, zeros) }
 }
 
 // Returns the value of each sheet, before its first roll.
 pub fn Turn.solve(edit self, setup: Setup, layout: Layout, table: [F64], sheets: [Sheet]) -> Lanes {
   @start(setup, layout, table, sheets)
-  for _ in 0..setup.game.rerolls {
+  for reroll in 0..setup.game.rerolls {
+    if reroll > 0 { @choose_keeps(setup) }
     @value_keeps(setup)
-    @choose_keeps(setup)
   }
 
-  average_first_roll(setup, @values)
+  var sum = if setup.game.rerolls > 0 {
+    sweeps.total_of_best(setup.blocks, setup.weights, edit @values)
+  } else {
+    total_of_hands(setup, @values)
+  }
+
+  for k in 0..lanes { sum[k] /= F64(setup.possible_rolls) }
+  sum
 }
 
 // Gives each hand the value of its best box. `table` has to cover the sheets with fewer open boxes.
@@ -46,12 +53,8 @@ pub inline fn Turn.choose_keeps(edit self, setup: Setup) {
   sweeps.choose_keeps(setup.blocks, edit @values)
 }
 
-simd fn average_first_roll(setup: Setup, values: [Lanes]) -> Lanes {
-  var sum = [0.0; lanes]
-  for hand, place in setup.hand_places() {
-    add_times(edit sum, F64(setup.hand_counts[hand]), values[place])
-  }
-
-  for k in 0..lanes { sum[k] /= F64(setup.possible_rolls) }
+simd fn total_of_hands(setup: Setup, values: [Lanes]) -> Lanes {
+  var sum = zeros
+  for place in setup.hand_places() { add_times(edit sum, setup.weights[place], values[place]) }
   sum
 }
