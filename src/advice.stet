@@ -78,8 +78,7 @@ fn Prices.new(solution: Solution, position: Position) -> Prices {
     turn.value_keeps(setup)
   }
 
-  places = setup.blocks.places[..setup.numbering.first_hand()]
-  keeps = places.map(place => millionths(turn.values[place][0]))
+  keeps = setup.keep_places().map(place => millionths(turn.values[place][0]))
   Prices { scores, keeps }
 }
 

@@ -74,22 +74,22 @@ pub simd fn Endings.look_up(
 // A box's lowest score is the least that any hand makes there, so the best of those is a floor
 // under every hand. Most hands score no more in most boxes, so this visits just the hands that beat
 // it.
-pub simd fn Endings.choose_boxes(self, setup: Setup, edit values: [Lanes]) {
+pub simd fn choose_boxes(setup: Setup, open: BoxSet, endings: [Lanes], edit values: [Lanes]) {
   starts = setup.outcomes.starts
   var floor = [forbidden; lanes]
-  each_box(@open, box => raise(edit floor, @values[starts[box]]))
+  each_box(open, box => raise(edit floor, endings[starts[box]]))
 
   // One box has to visit every hand, to clear what was there.
-  first = setup.scorers.busiest(@open)
+  first = setup.scorers.busiest(open)
   for outcome in starts[first]..starts[first + 1] {
     var value = floor
-    raise(edit value, @values[outcome])
+    raise(edit value, endings[outcome])
     setup.scorers.each_place(outcome, place => { values[place] = value })
   }
 
-  each_box(@open & ~(u32(1) << first), box => {
+  each_box(open & ~(u32(1) << first), box => {
     for outcome in starts[box] + 1..starts[box + 1] {
-      value = @values[outcome]
+      value = endings[outcome]
       if not is_any_above(value, floor) { continue }
       setup.scorers.each_place(outcome, place => {
         var best = value

@@ -1,5 +1,6 @@
 import ./asking
 import ./game { Game }
+import ./game_file
 import ./samples
 import ./solver { solve }
 import ./stepwise { Stepwise }
@@ -16,7 +17,7 @@ test "a turn ends as it would by following the advice" (small: samples.Small, dr
     expected = asking.endings(solution, sheet)
     for box in 0..setup.game.boxes.size {
       for at, points in setup.outcomes.scores(box) {
-        chance = flow.chance(setup, lane, setup.outcomes.starts[box] + at)
+        chance = flow.chances(setup, setup.outcomes.starts[box] + at)[lane]
         expect (chance - (expected.get((box, points)) else 0.0)).abs() < 1e-12
       }
     }
@@ -31,7 +32,7 @@ fn check_first_turn(game: Game) {
   expected = stepwise.endings(Sheet.blank(game))
   for box in 0..game.boxes.size {
     for at, points in setup.outcomes.scores(box) {
-      chance = flow.chance(setup, 0, setup.outcomes.starts[box] + at)
+      chance = flow.chances(setup, setup.outcomes.starts[box] + at)[0]
       expect (chance - (expected.get((box, points)) else 0.0)).abs() < 1e-12
     }
   }
@@ -43,4 +44,15 @@ test "a turn ends as the stepwise solver's does" (wide: samples.Wide, shape: u8)
 
 test "it does so for dice of every shape" {
   check_first_turn(samples.wide.game(samples.shapes[each(0..samples.shapes.size)]))
+}
+
+// The keys for 4 dice have room for these values, and those for 40 dice don't.
+test "it does so when the values are too far apart to pack into keys" {
+  dice = each(4, 40)
+  check_first_turn(
+    game_file.parse(
+      "dice {dice}\nfaces a b\nrerolls 2\nbox a 1000000 per a\nbox b 1000000 per b\n"
+        + "box c 3 if alike 4\nbonus 7 if c reach 3"
+    )
+  )
 }

@@ -87,7 +87,7 @@ fn Results.add_turn(
   setup = solution.setup
   each_box(setup.game.all_boxes() & ~sheet.filled, box => {
     for outcome in setup.outcomes.starts[box]..setup.outcomes.starts[box + 1] {
-      chance = reached * flow.chance(setup, lane, outcome)
+      chance = reached * flow.chances(setup, outcome)[lane]
       if chance == 0.0 { continue }
       (next, _) = sheet.fill(setup.game, box, setup.outcomes.points[outcome])
       @tally.outcomes[outcome] += chance

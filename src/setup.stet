@@ -15,9 +15,6 @@ pub type Setup {
   pub readonly scorers: Scorers,
   pub readonly states: Size,
 
-  // The chance that one die shows each face.
-  pub readonly face_chances: List<F64>,
-
   // How many of the possible rolls of all the dice give each hand.
   pub readonly hand_counts: List<Int>,
   pub readonly possible_rolls: Int,
@@ -49,7 +46,6 @@ pub fn Setup.new(take game: Game) -> Setup {
     weights,
     scorers: Scorers(outcomes, blocks.places[numbering.first_hand()..]),
     blocks,
-    face_chances,
     possible_rolls: all_sides.pow(game.dice),
     game,
     numbering,
@@ -58,6 +54,9 @@ pub fn Setup.new(take game: Game) -> Setup {
     hand_counts,
   }
 }
+
+// The place of each smaller handful, by its number.
+pub inline fn Setup.keep_places(self) -> [u32] { @blocks.places[..@numbering.first_hand()] }
 
 // The place of each hand, in the order of their numbers.
 pub inline fn Setup.hand_places(self) -> [u32] { @blocks.places[@numbering.first_hand()..] }

@@ -55,8 +55,17 @@ pub simd fn total_of_best(blocks: Blocks, weights: [F64], edit values: [Lanes]) 
   total.sums[0]
 }
 
+// Moves the chance of each keep on to the hands that it's rolled into, a die at a time. What the
+// hands had is overwritten.
+pub simd fn roll(blocks: Blocks, edit chances: [Lanes]) {
+  var rolling = Rolling {}
+  build_up(blocks, edit rolling, edit chances)
+}
+
 // A sweep that builds each handful's value from those with one die fewer.
 trait Building {
+  start_hand(self, stored: Lanes) -> Lanes
+
   // Takes in the value of a handful that lacks a die, whose face has this chance.
   absorb(self, edit value: Lanes, chance: F64, smaller: Lanes)
 
@@ -67,6 +76,8 @@ trait Building {
 type Best {}
 
 Best is Building {
+  inline fn start_hand(self, stored: Lanes) -> Lanes { stored }
+
   inline fn absorb(self, edit value: Lanes, _chance: F64, smaller: Lanes) {
     raise(edit value, smaller)
   }
@@ -80,12 +91,28 @@ Best is Building {
 type Total { weights: [F64], sums: [Lanes; 2] = [zeros; 2] }
 
 Total is Building {
+  inline fn start_hand(self, stored: Lanes) -> Lanes { stored }
+
   inline fn absorb(self, edit value: Lanes, _chance: F64, smaller: Lanes) {
     raise(edit value, smaller)
   }
 
   inline fn finish_hand(edit self, edit _stored: Lanes, value: Lanes, place: Int, turn: Int) {
     add_times(edit @sums[turn], @weights[place], value)
+  }
+}
+
+type Rolling {}
+
+Rolling is Building {
+  inline fn start_hand(self, _stored: Lanes) -> Lanes { zeros }
+
+  inline fn absorb(self, edit value: Lanes, chance: F64, smaller: Lanes) {
+    add_times(edit value, chance, smaller)
+  }
+
+  inline fn finish_hand(edit self, edit stored: Lanes, value: Lanes, _place: Int, _turn: Int) {
+    stored = value
   }
 }
 
@@ -251,7 +278,11 @@ inline fn build_part<B: Building, first, n, keeps>(
   edit values: [Lanes],
 ) {
   var built = [zeros; n]
-  for i in 0..n { built[i] = values[block.start + first + i] }
+  for i in 0..n {
+    stored = values[block.start + first + i]
+    built[i] = if first + i < keeps { stored } else { job.start_hand(stored) }
+  }
+
   for link in 0..count {
     for i in 0..n {
       job.absorb(edit built[i], block.outer[link], values[Int(block.links[link]) + first + i])
@@ -288,7 +319,7 @@ simd fn build_rest<B: Building>(
     links = run.links.chunk(at, run.links_each)
     outer = run.chances.chunk(at, run.links_each)
     for i in first..run.size {
-      var built = values[start + i]
+      var built = if i < run.keeps { values[start + i] } else { job.start_hand(values[start + i]) }
       for link, other in links { job.absorb(edit built, outer[link], values[other + i]) }
       for link in inner.smaller_starts[i]..inner.smaller_starts[i + 1] {
         job.absorb(edit built, blocks.inner_link_chances[link], values[start + inner.smaller[link]])

@@ -1,6 +1,6 @@
 // Solves one turn, backward from its last roll, for a sheet in each lane. A value is the number of
 // points that are still to come, on average.
-import ./endings { Endings }
+import ./endings { Endings, choose_boxes }
 import ./lanes { Lanes, add_times, lanes, zeros }
 import ./layout { Layout }
 import ./setup { Setup }
@@ -40,7 +40,7 @@ pub fn Turn.solve(edit self, setup: Setup, layout: Layout, table: [F64], sheets:
 // Gives each hand the value of its best box. `table` has to cover the sheets with fewer open boxes.
 pub fn Turn.start(edit self, setup: Setup, layout: Layout, table: [F64], sheets: [Sheet]) {
   @endings.look_up(setup, layout, table, sheets)
-  @endings.choose_boxes(setup, edit @values)
+  choose_boxes(setup, @endings.open, @endings.values, edit @values)
 }
 
 // Gives each smaller handful the value of keeping it, and rolling the rest to make a hand.
