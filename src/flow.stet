@@ -1,10 +1,12 @@
 // Follows the coach's advice forward through one turn, to find the chance of each outcome. Like a
 // Turn, it works on several sheets side by side. It has to break ties as advice.stet does.
+import cpu/simd512
+import ./game { BoxSet }
 import ./lanes { Lanes, lanes, times, zeros }
+import ./layout { Layout }
 import ./picks { Picks, Targets, outcome_target }
 import ./setup { Setup }
 import ./sheet { Sheet }
-import ./solver { Solution }
 import ./sweeps
 import ./turn { Turn }
 
@@ -29,10 +31,18 @@ pub fn Flow.new(setup: Setup) -> Flow {
   }
 }
 
-// Works out how a turn that starts from each of these sheets ends.
-pub simd fn Flow.follow(edit self, solution: Solution, sheets: [Sheet]) {
-  setup = solution.setup
-  @turn.start(setup, solution.layout, solution.table, sheets)
+// Works out how a turn that starts from each of these sheets ends, given the chance of reaching
+// them.
+pub simd fn Flow.follow(
+  edit self,
+  setup: Setup,
+  layout: Layout,
+  table: [F64],
+  sheets: [Sheet],
+  reached: Lanes,
+) {
+  simd512.enable()
+  @turn.start(setup, layout, table, sheets)
   @picks.pick_boxes(setup, @turn.endings)
   for rerolls in 1..=setup.game.rerolls {
     if rerolls > 1 { @turn.choose_keeps(setup) }
@@ -41,7 +51,7 @@ pub simd fn Flow.follow(edit self, solution: Solution, sheets: [Sheet]) {
   }
 
   for edit chance in @chosen[setup.numbering.first_hand()..] { chance = zeros }
-  one_roll = [1.0 / F64(setup.possible_rolls); lanes]
+  one_roll = times(1.0 / F64(setup.possible_rolls), reached)
   for place in setup.hand_places() { @held[place] = times(setup.weights[place], one_roll) }
   for rerolls in reverse 0..=setup.game.rerolls {
     decide(setup, @picks.advice[rerolls], @held, edit @chosen)
@@ -50,6 +60,9 @@ pub simd fn Flow.follow(edit self, solution: Solution, sheets: [Sheet]) {
     sweeps.roll(setup.blocks, edit @held)
   }
 }
+
+// The boxes that are open on any of the sheets.
+pub inline fn Flow.open(self) -> BoxSet { @turn.endings.open }
 
 // The chance that the turn ends this way, for the sheet in each lane.
 pub inline fn Flow.chances(self, setup: Setup, outcome: Int) -> Lanes {

@@ -2,8 +2,12 @@ import ./asking
 import ./game { Game }
 import ./game_file
 import ./samples
-import ./solver { solve }
+import ./solver { Solution, solve }
 import ./stepwise { Stepwise }
+
+fn Flow.play(edit self, solution: Solution, sheets: [Sheet]) {
+  @follow(solution.setup, solution.layout, solution.table, sheets, [1.0; lanes])
+}
 
 test "a turn ends as it would by following the advice" (small: samples.Small, draws: [u8; 3]) {
   solution = solve(Setup(small.game()))
@@ -11,8 +15,8 @@ test "a turn ends as it would by following the advice" (small: samples.Small, dr
   unfinished = solution.layout.sheets(solution.layout.layers[1], solution.layout.size())
   sheets = draws.map(draw => unfinished[Int(draw) % unfinished.size])
   var flow = Flow(setup)
-  flow.follow(solution, unfinished.last_items(lanes))  // This must leave no trace.
-  flow.follow(solution, sheets)
+  flow.play(solution, unfinished.last_items(lanes))  // This must leave no trace.
+  flow.play(solution, sheets)
   for lane, sheet in sheets {
     expected = asking.endings(solution, sheet)
     for box in 0..setup.game.boxes.size {
@@ -28,7 +32,7 @@ fn check_first_turn(game: Game) {
   solution = solve(Setup(game))
   setup = solution.setup
   var flow = Flow(setup), stepwise = Stepwise(game)
-  flow.follow(solution, [Sheet.blank(game)])
+  flow.play(solution, [Sheet.blank(game)])
   expected = stepwise.endings(Sheet.blank(game))
   for box in 0..game.boxes.size {
     for at, points in setup.outcomes.scores(box) {

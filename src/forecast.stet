@@ -1,65 +1,79 @@
 // Works out how each box ends up under perfect play. Nothing is sampled: the chance of reaching
-// each sheet is carried forward from the blank one, through a second table with the same layout.
-import parallel
+// each sheet is carried forward from the blank one, a layer at a time.
+import cores
+import cpu/simd512
 import ./flow { Flow }
 import ./game { each_box }
-import ./lanes { lanes }
+import ./lanes { Lanes, add, is_any_above, lanes, sum_of, zeros }
+import ./layout { Layout, Slots }
 import ./setup { Setup }
 import ./sheet { Sheet }
-import ./solver { Solution }
-
-// A core takes a chunk of slots at a time. Their results wait in memory until a batch is done.
-const chunk_size = 64 * lanes
-const batch_size = 64 * chunk_size
+import ./solver { Solution, chunk_size }
 
 // A box is sacrificed when it's filled for 0 points.
 pub data BoxForecast { average: F64, sacrifice_chance: F64 }
 
 pub data Forecast { boxes: List<BoxForecast>, bonus_chance: F64 }
 
-// The chance that a game has each outcome in one of its turns, and that it earns the bonus.
-type Tally { outcomes: List<F64>, bonus: F64 = 0.0 }
+// The chance that a game has each outcome in one of its turns, and that it earns the bonus. Each is
+// the sum of its lanes.
+type Tally { outcomes: List<Lanes>, bonus: Lanes = zeros }
 
-// What comes of one turn from some sheets. Each arrival adds to the chance of reaching a slot.
-type Results { tally: Tally, arrivals: List<(Int, F64)> = [] }
+// Each lane adds to the chance of reaching a slot, which is counted from the start of its layer.
+type Arrival { slots: Slots, chances: Lanes }
 
-pub fn forecast(solution: Solution) -> Forecast { forecast_in_batches(solution, batch_size) }
+// What comes of one turn from some sheets.
+type Results { tally: Tally, arrivals: List<Arrival> = [] }
 
-fn forecast_in_batches(solution: Solution, batch: Size) -> Forecast {
-  setup = solution.setup
-  var tally = Tally(setup), reached = List.filled(solution.table.size, 0.0)
-  reached[solution.layout.slot(Sheet.blank(setup.game))] = 1.0
+// `reached` is the chance of reaching each slot of the next layer.
+type Totals { tally: Tally, reached: List<F64> }
+
+// The solution has to start from the blank sheet. Once the games have arrived in a layer, its
+// values aren't needed again, so its part of the table takes the chance of reaching each slot.
+pub fn forecast(take solution: Solution) -> Forecast {
+  (setup, layout, values) = solution.into_parts()
+  var table = values
+  table[layout.slot(Sheet.blank(setup.game))] = 1.0
+
+  var totals = Totals { tally: Tally(setup), reached: [] }
+  totals.reached.reserve_exact(layout.largest_layer())
   for open in reverse 1..=setup.game.boxes.size {
-    layer_end = solution.layout.layers[open + 1]
-    for start in solution.layout.layers[open]..layer_end by batch {
-      end = min(start + batch, layer_end)
-      chunks = parallel.filled_by((end - start).ceil_div(chunk_size), chunk => {
-        first = start + chunk * chunk_size
-        play_turn(solution, first, reached[first..min(first + chunk_size, end)])
-      })
+    (next, start, end) = (layout.layers[open - 1], layout.layers[open], layout.layers[open + 1])
+    totals.reached.clear()
+    totals.reached.grow_to(start - next, 0.0)
 
-      // Adding these up in order gives the same floats on any number of cores.
-      for results in chunks {
-        tally.add(results.tally)
-        for (slot, chance) in results.arrivals { reached[slot] += chance }
-      }
-    }
+    // Adding these up in order gives the same floats on any number of cores.
+    size = chunk_size(end - start)
+    totals = cores.fold(
+      List.filled_by((end - start).ceil_div(size), chunk => start + chunk * size),
+      :in_order,
+      totals,
+      first => play_turn(setup, layout, table, first, min(first + size, end), next),
+      (edit sums, take results) => sums.add(results),
+    )
+    table[next..start].copy_from(totals.reached)
   }
 
   Forecast {
-    boxes: List.filled_by(setup.game.boxes.size, box => tally.for_box(setup, box)),
-    bonus_chance: tally.bonus,
+    boxes: List.filled_by(setup.game.boxes.size, box => totals.tally.for_box(setup, box)),
+    bonus_chance: sum_of(totals.tally.bonus),
   }
 }
 
-// `reached` has the chance of reaching each slot from `start` on. Most are never reached.
-fn play_turn(solution: Solution, start: Size, reached: [F64]) -> Results {
-  setup = solution.setup
+// Plays from the slots start..end that are ever reached, into the layer that starts at `next`.
+fn play_turn(
+  setup: Setup,
+  layout: Layout,
+  table: [F64],
+  start: Size,
+  end: Size,
+  next: Size,
+) -> Results {
   var sheets = List<Sheet>(), chances = List<F64>()
-  for at, sheet in solution.layout.sheets(start, start + reached.size) {
-    if reached[at] == 0.0 { continue }
+  for at, sheet in layout.sheets(start, end) {
+    if table[start + at] == 0.0 { continue }
     sheets.push(sheet)
-    chances.push(reached[at])
+    chances.push(table[start + at])
   }
 
   var results = Results { tally: Tally(setup) }
@@ -67,49 +81,76 @@ fn play_turn(solution: Solution, start: Size, reached: [F64]) -> Results {
   var flow = Flow(setup)
   for at in 0..sheets.size by lanes {
     group = sheets[at..].first_items(lanes)
-    flow.follow(solution, group)
-    for lane, sheet in group {
-      results.add_turn(solution, flow, lane, sheet, chances[at + lane])
-    }
+    var reached = zeros
+    reached[..group.size].copy_from(chances[at..at + group.size])
+    flow.follow(setup, layout, table, group, reached)
+    results.add_turn(setup, layout, flow, group, u32(next))
   }
 
   results
 }
 
-fn Results.add_turn(
+simd fn Results.add_turn(
   edit self,
-  solution: Solution,
+  setup: Setup,
+  layout: Layout,
   flow: Flow,
-  lane: Int,
-  sheet: Sheet,
-  reached: F64,
+  sheets: [Sheet],
+  next: u32,
 ) {
-  setup = solution.setup
-  each_box(setup.game.all_boxes() & ~sheet.filled, box => {
-    for outcome in setup.outcomes.starts[box]..setup.outcomes.starts[box + 1] {
-      chance = reached * flow.chances(setup, outcome)[lane]
-      if chance == 0.0 { continue }
-      (next, _) = sheet.fill(setup.game, box, setup.outcomes.points[outcome])
-      @tally.outcomes[outcome] += chance
-      if sheet.needed > 0 and next.needed == 0 { @tally.bonus += chance }
-      @arrivals.push((solution.layout.slot(next), chance))
+  simd512.enable()
+  group = layout.group(sheets)
+  starts = setup.outcomes.starts
+  each_box(flow.open(), box => {
+    var in_box = zeros
+    for outcome in starts[box]..starts[box + 1] {
+      add(edit in_box, flow.chances(setup, outcome))
+      add(edit @tally.outcomes[outcome], flow.chances(setup, outcome))
     }
+
+    if not setup.game.counts_for_bonus(box) {
+      return @arrive(layout.next(group, box), in_box, next)
+    }
+
+    layout.each_next(group, box, (at, slots, earns) => {
+      chances = flow.chances(setup, starts[box] + at)
+      for k in 0..lanes {
+        @tally.bonus[k] += if earns[k] != 0 { chances[k] } else { 0.0 }
+      }
+
+      @arrive(slots, chances, next)
+    })
   })
 }
 
-fn Tally.new(setup: Setup) -> Tally {
-  Tally { outcomes: List.filled(setup.outcomes.points.size, 0.0) }
+// A lane whose box was already filled has no slot, and no chance.
+inline fn Results.arrive(edit self, slots: Slots, chances: Lanes, next: u32) {
+  if not is_any_above(chances, zeros) { return }
+  var in_layer: Slots = [0; lanes]
+  for k in 0..lanes {
+    in_layer[k] = if slots[k] == 0 { 0 } else { slots[k] - next }
+  }
+
+  @arrivals.push(Arrival { slots: in_layer, chances })
 }
 
-fn Tally.add(edit self, other: Tally) {
-  for outcome, chance in other.outcomes { @outcomes[outcome] += chance }
-  @bonus += other.bonus
+fn Totals.add(edit self, results: Results) {
+  for outcome, chances in results.tally.outcomes { add(edit @tally.outcomes[outcome], chances) }
+
+  add(edit @tally.bonus, results.tally.bonus)
+  for arrival in results.arrivals {
+    for k in 0..lanes { @reached[arrival.slots[k]] += arrival.chances[k] }
+  }
+}
+
+fn Tally.new(setup: Setup) -> Tally {
+  Tally { outcomes: List.filled(setup.outcomes.points.size, zeros) }
 }
 
 fn Tally.for_box(self, setup: Setup, box: Int) -> BoxForecast {
   var average = 0.0, sacrifice_chance = 0.0
   for at, points in setup.outcomes.scores(box) {
-    chance = @outcomes[setup.outcomes.starts[box] + at]
+    chance = sum_of(@outcomes[setup.outcomes.starts[box] + at])
     average += chance * F64(points)
     if points == 0 { sacrifice_chance = chance }
   }

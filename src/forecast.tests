@@ -32,7 +32,7 @@ fn final_cards(solution: Solution) -> Map<Card, F64> {
 test "it matches a tally of every final card" (small: samples.Small) {
   game = small.game()
   solution = solve(Setup(game))
-  found = forecast_in_batches(solution, 5)
+  found = forecast(solution)
   cards = final_cards(solution)
   for box, given in found.boxes {
     var average = 0.0, sacrifice_chance = 0.0
@@ -58,7 +58,8 @@ test "the averages add up to the expected score, in a game of several chunks" {
   boxes = List.filled_by(12, at => "box b{at} {at + 1} per {at % 3}\n").join("")
   game = game_file.parse("dice 2\nfaces 0 1 2\nrerolls 1\n{boxes}bonus 9 if b0 b1 b2 reach 7")
   solution = solve(Setup(game))
-  expect solution.layout.layers[7] - solution.layout.layers[6] > 2 * chunk_size
+  layer_size = solution.layout.layers[7] - solution.layout.layers[6]
+  expect layer_size > 2 * chunk_size(layer_size)
   found = forecast(solution)
   var total = 9.0 * found.bonus_chance
   for box in found.boxes { total += box.average }

@@ -15,6 +15,10 @@ pub inline fn raise(edit best: Lanes, other: Lanes) {
   }
 }
 
+pub inline fn add(edit sum: Lanes, other: Lanes) {
+  for k in 0..lanes { sum[k] += other[k] }
+}
+
 pub inline fn times(factor: F64, other: Lanes) -> Lanes {
   var product = zeros
   for k in 0..lanes { product[k] = factor * other[k] }
@@ -32,4 +36,10 @@ pub inline fn is_any_above(a: Lanes, b: Lanes) -> Bool {
   }
 
   above != 0
+}
+
+pub fn sum_of(numbers: Lanes) -> F64 {
+  var sum = 0.0
+  for number in numbers { sum += number }
+  sum
 }

@@ -69,6 +69,12 @@ pub fn Layout.new(game: Game, outcomes: Outcomes, first: Sheet) -> Layout {
 
 pub fn Layout.size(self) -> Size { @layers[@layers.size - 1] }
 
+pub fn Layout.largest_layer(self) -> Size {
+  var largest = 0
+  for open in 1..@layers.size { largest = max(largest, @layers[open] - @layers[open - 1]) }
+  largest
+}
+
 pub inline fn Layout.slot(self, sheet: Sheet) -> Int {
   row = @rows[sheet.filled]
   Int(row.start) + @needs.index(@needs.stages[row.stage], @steps(sheet))

@@ -64,8 +64,9 @@ fn run(command: Command) -> Text {
     }
     :review(game, record_file) => review(load_game(game), record_file)
     :boxes(game, options) => {
-      solution = solve(load_game(game))
-      report.boxes(solution.setup.game, forecast(solution), options.threshold)
+      setup = load_game(game)
+      rules = copy setup.game
+      report.boxes(rules, forecast(solve(setup)), options.threshold)
     }
   }
 }

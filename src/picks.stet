@@ -4,6 +4,7 @@
 // to the first. Of two choices with the same value in millionths, the advice is the higher target.
 // So a choice's value and target are packed into one float, its key, and the highest key wins. That
 // lets the code that finds the best value find the best choice too.
+import cpu/simd512
 import ./endings { Endings, choose_boxes, forbidden }
 import ./game { each_box }
 import ./lanes { Lanes, is_any_above, lanes, raise, zeros }
@@ -51,6 +52,7 @@ pub fn Picks.new(setup: Setup) -> Picks {
 
 // Finds the advice for when there's no reroll left.
 pub simd fn Picks.pick_boxes(edit self, setup: Setup, endings: Endings) {
+  simd512.enable()
   starts = setup.outcomes.starts
   var floor = [forbidden; lanes], ceiling = [forbidden; lanes]
   each_box(endings.open, box => {
@@ -82,6 +84,7 @@ pub simd fn Picks.pick_boxes(edit self, setup: Setup, endings: Endings) {
 //
 // Each hand still has the key of its last advice. If that was a keep, its new key is no lower.
 pub simd fn Picks.pick_keeps(edit self, setup: Setup, turn: Turn, rerolls: Size) {
+  simd512.enable()
   if not @is_packed {
     return @pick_one_by_one(setup, turn.endings, turn.values, rerolls)
   }
@@ -99,6 +102,7 @@ inline fn Picks.key(self, value: Lanes, target: Int) -> Lanes {
 }
 
 simd fn Picks.read_advice(edit self, setup: Setup, rerolls: Size) {
+  simd512.enable()
   mask = u32(@span - 1)
   edit advice = @advice[rerolls][..]
   for hand, place in setup.hand_places() {

@@ -5,9 +5,6 @@ import ./setup { Setup }
 import ./sheet { Sheet }
 import ./turn { Turn }
 
-// How many slots a core takes at a time.
-const chunk_size = 64 * lanes
-
 pub type Solution {
   pub readonly setup: Setup,
   pub readonly layout: Layout,
@@ -38,9 +35,18 @@ pub fn solve_from(take setup: Setup, first: Sheet) -> Solution {
 
 pub fn Solution.value(self, sheet: Sheet) -> F64 { @table[@layout.slot(sheet)] }
 
+pub fn Solution.into_parts(take self) -> (Setup, Layout, List<F64>) {
+  Solution { setup, layout, table } = take self
+  (setup, layout, table)
+}
+
+// How many of a layer's slots a core takes at a time. A small layer is shared out too, since a turn
+// with many dice is slow.
+pub fn chunk_size(layer_size: Size) -> Size { lanes * (layer_size / (32 * lanes)).clamp(1, 96) }
+
 // The layer's slots come right after those that are solved.
 fn solve_layer(setup: Setup, layout: Layout, solved: [F64], edit layer: [F64]) {
-  layer.parallel_chunks(chunk_size, (offset, edit chunk) => {
+  layer.parallel_chunks(chunk_size(layer.size), (offset, edit chunk) => {
     start = solved.size + offset
     sheets = layout.sheets(start, start + chunk.size)
     var turn = Turn(setup)

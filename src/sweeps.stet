@@ -4,7 +4,7 @@
 // which fit in the processor's registers: positions 0..20 have up to three inner dice, 20..35 have
 // four, 35..56 five and 56..84 six. Plain loops do the rest, and dice with under three faces.
 import ./blocks { Blocks, Run, inner_faces }
-import ./lanes { Lanes, add_times, raise, times, zeros }
+import ./lanes { Lanes, add, add_times, raise, times, zeros }
 import ./numbering { Numbering }
 
 const unrolled_keeps = 56
@@ -51,7 +51,7 @@ pub simd fn choose_keeps(blocks: Blocks, edit values: [Lanes]) {
 pub simd fn total_of_best(blocks: Blocks, weights: [F64], edit values: [Lanes]) -> Lanes {
   var total = Total { weights }
   build_up(blocks, edit total, edit values)
-  add_times(edit total.sums[0], 1.0, total.sums[1])
+  add(edit total.sums[0], total.sums[1])
   total.sums[0]
 }
 
