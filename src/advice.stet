@@ -78,7 +78,9 @@ fn Prices.new(solution: Solution, position: Position) -> Prices {
     turn.value_keeps(setup)
   }
 
-  keeps = setup.keep_places().map(place => millionths(turn.values[place][0]))
+  keeps = setup.blocks.places[..setup.numbering.first_hand()].map(
+    place => millionths(turn.values[place][0])
+  )
   Prices { scores, keeps }
 }
 

@@ -40,6 +40,10 @@ pub type Blocks {
   // By the handful's number.
   pub readonly places: List<u32>,
 
+  // The same places, split in two and in rising order.
+  pub readonly keep_places: List<u32> = [],
+  pub readonly hand_places: List<u32> = [],
+
   // The positions in a block. There may be fewer than three inner faces.
   pub readonly inner: Numbering,
   pub readonly inner_chances: List<F64>,
@@ -114,7 +118,12 @@ fn Blocks.place(edit self, numbering: Numbering, first: Size, room: Size, start:
     }
   }
 
-  for at, number in numbers { @places[number] = u32(start + at) }
+  for at, number in numbers {
+    place = u32(start + at)
+    @places[number] = place
+    if at < @inner.starts[room] { @keep_places.push(place) } else { @hand_places.push(place) }
+  }
+
   numbers.size
 }
 

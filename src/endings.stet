@@ -75,6 +75,8 @@ pub simd fn Endings.look_up(
 // under every hand. Most hands score no more in most boxes, so this visits just the hands that beat
 // it.
 pub simd fn choose_boxes(setup: Setup, open: BoxSet, endings: [Lanes], edit values: [Lanes]) {
+  require values.size == setup.scorers.places
+
   starts = setup.outcomes.starts
   var floor = [forbidden; lanes]
   each_box(open, box => raise(edit floor, endings[starts[box]]))

@@ -1,8 +1,8 @@
 // Follows the coach's advice forward through one turn, to find the chance of each outcome. Like a
-// Turn, it works on several sheets side by side. It has to break ties as advice.stet does.
+// Turn, it works on several sheets side by side.
 import cpu/simd512
 import ./game { BoxSet }
-import ./lanes { Lanes, lanes, times, zeros }
+import ./lanes { Lanes, add_where, any_lane, lanes, times, zeros }
 import ./layout { Layout }
 import ./picks { Picks, Targets, outcome_target }
 import ./setup { Setup }
@@ -14,20 +14,36 @@ pub type Flow {
   turn: Turn,
   picks: Picks,
 
-  // The chance of holding each handful, by its place.
-  held: List<Lanes>,
+  // The chance of holding each handful, by its place, and then the chance of each outcome. Until
+  // the advice is known, the handfuls' part has their keys, so that less has to fit in the cache.
+  chances: List<Lanes>,
 
-  // The chance of each choice, by its target.
-  chosen: List<Lanes>,
+  routes: Routes,
+
+  // Room to list the hands whose advice differs between lanes.
+  split: List<u32>,
 }
+
+// The place of each hand, and where each target's chance is. All of them are below `size`.
+type Routes { hands: List<u32>, destinations: List<u32>, size: Size }
+  where hands.all(place => place < size), destinations.all(at => at < size)
 
 // A Flow is scratch space, which can be used for one group of sheets after another.
 pub fn Flow.new(setup: Setup) -> Flow {
+  (places, outcomes) = (setup.blocks.places, setup.outcomes.points.size)
+  var destinations = copy places[..setup.numbering.first_hand()]
+  destinations.grow_by(outcomes, 0)
+  for outcome in 0..outcomes {
+    destinations[outcome_target(setup, outcome)] = u32(places.size + outcome)
+  }
+
+  size = places.size + outcomes
   Flow {
     turn: Turn(setup),
-    picks: Picks(setup),
-    held: List.filled(setup.blocks.places.size, zeros),
-    chosen: List.filled(outcome_target(setup, 0) + 1, zeros),
+    picks: Picks(setup, size),
+    chances: List.filled(size, zeros),
+    routes: Routes { hands: setup.blocks.hand_places, destinations, size },
+    split: List.filled(setup.hand_counts.size, u32(0)),
   }
 }
 
@@ -42,36 +58,81 @@ pub simd fn Flow.follow(
   reached: Lanes,
 ) {
   simd512.enable()
+  (blocks, places) = (setup.blocks, setup.blocks.places.size)
   @turn.start(setup, layout, table, sheets)
-  @picks.pick_boxes(setup, @turn.endings)
+  if setup.game.rerolls > 0 { @turn.value_keeps(setup) }
+  @picks.pick_boxes(setup, @turn.endings, edit @chances[..places])
   for rerolls in 1..=setup.game.rerolls {
-    if rerolls > 1 { @turn.choose_keeps(setup) }
-    @turn.value_keeps(setup)
-    @picks.pick_keeps(setup, @turn, rerolls)
+    if rerolls > 1 {
+      @turn.choose_keeps(setup)
+      @turn.value_keeps(setup)
+    }
+
+    @picks.pick_keeps(setup, @turn, rerolls, edit @chances[..places])
   }
 
-  for edit chance in @chosen[setup.numbering.first_hand()..] { chance = zeros }
+  for edit chance in @chances[places..] { chance = zeros }
   one_roll = times(1.0 / F64(setup.possible_rolls), reached)
-  for place in setup.hand_places() { @held[place] = times(setup.weights[place], one_roll) }
-  for rerolls in reverse 0..=setup.game.rerolls {
-    decide(setup, @picks.advice[rerolls], @held, edit @chosen)
-    if rerolls == 0 { break }
-    for number, place in setup.keep_places() { @held[place] = replace(edit @chosen[number], zeros) }
-    sweeps.roll(setup.blocks, edit @held)
+  for place in reverse blocks.hand_places {
+    @chances[place] = times(setup.weights[place], one_roll)
   }
+
+  for rerolls in reverse 1..=setup.game.rerolls {
+    for place in blocks.keep_places { @chances[place] = zeros }
+    decide(@routes, @picks.advice[rerolls], edit @chances, edit @split)
+    sweeps.roll(blocks, edit @chances[..places])
+  }
+
+  decide(@routes, @picks.advice[0], edit @chances, edit @split)
 }
 
 // The boxes that are open on any of the sheets.
 pub inline fn Flow.open(self) -> BoxSet { @turn.endings.open }
 
 // The chance that the turn ends this way, for the sheet in each lane.
-pub inline fn Flow.chances(self, setup: Setup, outcome: Int) -> Lanes {
-  @chosen[outcome_target(setup, outcome)]
+pub inline fn Flow.chances_of(self, setup: Setup, outcome: Int) -> Lanes {
+  @chances[setup.blocks.places.size + outcome]
 }
 
-// Moves the chance of each hand on to the keep or the outcome that's advised for it.
-simd fn decide(setup: Setup, advice: [Targets], held: [Lanes], edit chosen: [Lanes]) {
-  for hand, place in setup.hand_places() {
-    for k in 0..lanes { chosen[advice[hand][k]][k] += held[place][k] }
+// Adds the chance of each hand to the keep or the outcome that's advised for it.
+//
+// Neighboring sheets mostly get the same advice. So this first moves all the lanes that agree with
+// the first, then those that agree with the last, and only the few that are left one by one.
+simd fn decide(routes: Routes, advice: [Targets], edit chances: [Lanes], edit split: [u32]) {
+  require advice.size == routes.size, chances.size == routes.size, split.size == routes.hands.size
+
+  simd512.enable()
+  destinations = routes.destinations
+  var count = 0
+  for at, place in routes.hands {
+    invariant 0 <= count <= at
+
+    (targets, held) = (advice[place], chances[place])
+    first = targets[0]
+    add_where(edit chances[destinations[first]], held, k => targets[k] == first)
+    split[count] = place
+    count += Int(any_lane(k => targets[k] != first))
+  }
+
+  var left = 0
+  for at in 0..count {
+    place = split[at]
+    (targets, held) = (advice[place], chances[place])
+    (first, last) = (targets[0], targets[lanes - 1])
+    add_where(
+      edit chances[destinations[last]],
+      held,
+      k => (targets[k] == last) & (targets[k] != first),
+    )
+    split[left] = place
+    left += Int(any_lane(k => (targets[k] != first) & (targets[k] != last)))
+  }
+
+  for place in split[..left] {
+    targets = advice[place]
+    (first, last) = (targets[0], targets[lanes - 1])
+    var rest = zeros
+    add_where(edit rest, chances[place], k => (targets[k] != first) & (targets[k] != last))
+    for k in 1..lanes - 1 { chances[destinations[targets[k]]][k] += rest[k] }
   }
 }

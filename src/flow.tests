@@ -21,7 +21,7 @@ test "a turn ends as it would by following the advice" (small: samples.Small, dr
     expected = asking.endings(solution, sheet)
     for box in 0..setup.game.boxes.size {
       for at, points in setup.outcomes.scores(box) {
-        chance = flow.chances(setup, setup.outcomes.starts[box] + at)[lane]
+        chance = flow.chances_of(setup, setup.outcomes.starts[box] + at)[lane]
         expect (chance - (expected.get((box, points)) else 0.0)).abs() < 1e-12
       }
     }
@@ -36,7 +36,7 @@ fn check_first_turn(game: Game) {
   expected = stepwise.endings(Sheet.blank(game))
   for box in 0..game.boxes.size {
     for at, points in setup.outcomes.scores(box) {
-      chance = flow.chances(setup, setup.outcomes.starts[box] + at)[0]
+      chance = flow.chances_of(setup, setup.outcomes.starts[box] + at)[0]
       expect (chance - (expected.get((box, points)) else 0.0)).abs() < 1e-12
     }
   }

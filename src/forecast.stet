@@ -1,6 +1,7 @@
 // Works out how each box ends up under perfect play. Nothing is sampled: the chance of reaching
 // each sheet is carried forward from the blank one, a layer at a time.
 import cores
+import cpu/simd
 import cpu/simd512
 import ./flow { Flow }
 import ./game { each_box }
@@ -98,14 +99,15 @@ simd fn Results.add_turn(
   sheets: [Sheet],
   next: u32,
 ) {
+  simd.enable_gathers()
   simd512.enable()
   group = layout.group(sheets)
   starts = setup.outcomes.starts
   each_box(flow.open(), box => {
     var in_box = zeros
     for outcome in starts[box]..starts[box + 1] {
-      add(edit in_box, flow.chances(setup, outcome))
-      add(edit @tally.outcomes[outcome], flow.chances(setup, outcome))
+      add(edit in_box, flow.chances_of(setup, outcome))
+      add(edit @tally.outcomes[outcome], flow.chances_of(setup, outcome))
     }
 
     if not setup.game.counts_for_bonus(box) {
@@ -113,7 +115,7 @@ simd fn Results.add_turn(
     }
 
     layout.each_next(group, box, (at, slots, earns) => {
-      chances = flow.chances(setup, starts[box] + at)
+      chances = flow.chances_of(setup, starts[box] + at)
       for k in 0..lanes {
         @tally.bonus[k] += if earns[k] != 0 { chances[k] } else { 0.0 }
       }

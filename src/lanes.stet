@@ -4,6 +4,8 @@
 // With 8, a turn of six ordinary dice nearly fits in the processor's fastest cache.
 pub const lanes = 8
 
+pub type Lane = Int where 0 <= it < lanes
+
 // A number for each of the sheets.
 pub type Lanes = [F64; lanes]
 
@@ -29,14 +31,22 @@ pub inline fn add_times(edit sum: Lanes, factor: F64, other: Lanes) {
   for k in 0..lanes { sum[k] = factor.mul_add(other[k], sum[k]) }
 }
 
-pub inline fn is_any_above(a: Lanes, b: Lanes) -> Bool {
-  var above: u8 = 0
+pub inline fn add_where(edit sum: Lanes, other: Lanes, is_added: fn(Lane) -> Bool) {
   for k in 0..lanes {
-    above |= if a[k] > b[k] { u8(1) << k } else { 0 }
+    sum[k] = if is_added(k) { sum[k] + other[k] } else { sum[k] }
+  }
+}
+
+pub inline fn any_lane(test: fn(Lane) -> Bool) -> Bool {
+  var found: u8 = 0
+  for k in 0..lanes {
+    found |= if test(k) { u8(1) << k } else { 0 }
   }
 
-  above != 0
+  found != 0
 }
+
+pub inline fn is_any_above(a: Lanes, b: Lanes) -> Bool { any_lane(k => a[k] > b[k]) }
 
 pub fn sum_of(numbers: Lanes) -> F64 {
   var sum = 0.0

@@ -10,7 +10,7 @@ import ./game { each_box }
 import ./lanes { Lanes, is_any_above, lanes, raise, zeros }
 import ./points { rounded }
 import ./setup { Setup }
-import ./sweeps
+import ./sweeps { Building, build_up }
 import ./turn { Turn }
 
 // From this up to twice as much, floats are whole numbers, and their low bits are the number's.
@@ -18,41 +18,97 @@ const lowest_key = F64(1 << 52)
 
 pub type Targets = [u32; lanes]
 
+// A key is lowest_key + (millionths - base) * span + target. The span is a power of two.
+type Packing { base: Lanes, span: F64, target_bits: u32 }
+
 pub type Picks {
-  // advice[rerolls][hand] is what to do with that many rerolls left.
+  // advice[rerolls][place] is what to do with that hand, with that many rerolls left.
   pub readonly advice: List<List<Targets>>,
 
-  // A key is lowest_key + (millionths - base) * span + target. The span is a power of two.
-  span: Size,
-  base: Lanes = zeros,
-
-  // This is false if the turn's values are too far apart to pack, which takes millions of points.
-  is_packed: Bool = true,
+  // There's none if the turn's values are too far apart to pack, which takes millions of points.
+  packing: Packing? = none,
 
   outcome_keys: List<Lanes>,
 
-  // By place.
-  keys: List<Lanes>,
+  // For the keep at each place, lowest_key + target.
+  keep_targets: List<F64>,
 }
 
 pub inline fn outcome_target(setup: Setup, outcome: Int) -> Int {
   setup.numbering.first_hand() + setup.outcomes.points.size - 1 - outcome
 }
 
-// Picks are scratch space, which can be used for one group of sheets after another.
-pub fn Picks.new(setup: Setup) -> Picks {
-  hands = setup.hand_counts.size
+// Picks are scratch space, which can be used for one group of sheets after another. Each list
+// of advice gets this size, which is at least the number of places.
+pub fn Picks.new(setup: Setup, size: Size) -> Picks {
+  places = setup.blocks.places
+  var keep_targets = List.filled(places.size, 0.0)
+  for number, place in places { keep_targets[place] = lowest_key + F64(number) }
   Picks {
-    advice: List.filled_by(setup.game.rerolls + 1, _ => List.filled(hands, [u32(0); lanes])),
-    span: 1 << outcome_target(setup, 0).bit_width(),
+    advice: List.filled_by(setup.game.rerolls + 1, _ => List.filled(size, [u32(0); lanes])),
     outcome_keys: List.filled(setup.outcomes.points.size, zeros),
-    keys: List.filled(setup.blocks.places.size, zeros),
+    keep_targets,
   }
 }
 
-// Finds the advice for when there's no reroll left.
-pub simd fn Picks.pick_boxes(edit self, setup: Setup, endings: Endings) {
+// Finds the advice for when there's no reroll left, and leaves each hand's key at its place.
+pub simd fn Picks.pick_boxes(edit self, setup: Setup, endings: Endings, edit keys: [Lanes]) {
   simd512.enable()
+  @packing = find_packing(setup, endings)
+  packing = @packing else return @pick_one_by_one(setup, endings, [], 0)
+  starts = setup.outcomes.starts
+  each_box(endings.open, box => {
+    for outcome in starts[box]..starts[box + 1] {
+      target = lowest_key + F64(outcome_target(setup, outcome))
+      @outcome_keys[outcome] = packing.key(endings.values[outcome], target)
+    }
+  })
+
+  choose_boxes(setup, endings.open, @outcome_keys, edit keys)
+  edit advice = @advice[0][..]
+  for place in setup.blocks.hand_places { advice[place] = packing.targets(keys[place]) }
+}
+
+// Finds the advice for one more reroll than last time. The turn has to have valued its keeps.
+//
+// Each hand still has the key of its last advice. If that was a keep, its new key is no lower.
+pub simd fn Picks.pick_keeps(
+  edit self,
+  setup: Setup,
+  turn: Turn,
+  rerolls: Size,
+  edit keys: [Lanes],
+) {
+  simd512.enable()
+  packing = @packing else return @pick_one_by_one(setup, turn.endings, turn.values, rerolls)
+  var picking = Picking {
+    packing,
+    values: turn.values,
+    keep_targets: @keep_targets,
+    advice: @advice[rerolls].take(),
+  }
+
+  build_up(setup.blocks, edit picking, edit keys)
+  @advice[rerolls] = take picking.advice
+}
+
+// The sweep that finds the highest key among each hand's parts.
+type Picking { packing: Packing, values: [Lanes], keep_targets: [F64], advice: List<Targets> }
+
+Picking is Building {
+  inline fn start(self, stored: Lanes, place: Int, is_hand: Bool) -> Lanes {
+    if is_hand { stored } else { @packing.key(@values[place], @keep_targets[place]) }
+  }
+
+  inline fn absorb(self, edit key: Lanes, _chance: F64, smaller: Lanes) { raise(edit key, smaller) }
+
+  inline fn finish_hand(edit self, edit stored: Lanes, key: Lanes, place: Int, _turn: Int) {
+    stored = key
+    @advice[place] = @packing.targets(key)
+  }
+}
+
+inline fn find_packing(setup: Setup, endings: Endings) -> Packing? {
   starts = setup.outcomes.starts
   var floor = [forbidden; lanes], ceiling = [forbidden; lanes]
   each_box(endings.open, box => {
@@ -61,56 +117,31 @@ pub simd fn Picks.pick_boxes(edit self, setup: Setup, endings: Endings) {
   })
 
   // A keep's value is between those two, give or take far less than a point.
-  var widest = zeros
+  span = 1 << outcome_target(setup, 0).bit_width()
+  var base = zeros, widest = zeros
   for k in 0..lanes {
-    @base[k] = rounded(floor[k] - 1.0)
-    widest[k] = (rounded(ceiling[k] + 1.0) - @base[k]) * F64(@span)
+    base[k] = rounded(floor[k] - 1.0)
+    widest[k] = (rounded(ceiling[k] + 1.0) - base[k]) * F64(span)
   }
 
-  @is_packed = not is_any_above(widest, [lowest_key; lanes])
-  if not @is_packed { return @pick_one_by_one(setup, endings, [], 0) }
-
-  each_box(endings.open, box => {
-    for outcome in starts[box]..starts[box + 1] {
-      @outcome_keys[outcome] = @key(endings.values[outcome], outcome_target(setup, outcome))
-    }
-  })
-
-  choose_boxes(setup, endings.open, @outcome_keys, edit @keys)
-  @read_advice(setup, 0)
+  if is_any_above(widest, [lowest_key; lanes]) { return none }
+  Packing { base, span: F64(span), target_bits: u32(span - 1) }
 }
 
-// Finds the advice for one more reroll than last time. The turn has to have valued its keeps.
-//
-// Each hand still has the key of its last advice. If that was a keep, its new key is no lower.
-pub simd fn Picks.pick_keeps(edit self, setup: Setup, turn: Turn, rerolls: Size) {
-  simd512.enable()
-  if not @is_packed {
-    return @pick_one_by_one(setup, turn.endings, turn.values, rerolls)
-  }
-
-  for number, place in setup.keep_places() { @keys[place] = @key(turn.values[place], number) }
-  sweeps.choose_keeps(setup.blocks, edit @keys)
-  @read_advice(setup, rerolls)
-}
-
-inline fn Picks.key(self, value: Lanes, target: Int) -> Lanes {
+// `target` includes lowest_key.
+inline fn Packing.key(self, value: Lanes, target: F64) -> Lanes {
   var key = zeros
-  (span, rest) = (F64(@span), lowest_key + F64(target))
-  for k in 0..lanes { key[k] = (rounded(value[k]) - @base[k]).mul_add(span, rest) }
+  for k in 0..lanes {
+    key[k] = (rounded(value[k]) - @base[k]).mul_add(@span, target)
+  }
+
   key
 }
 
-simd fn Picks.read_advice(edit self, setup: Setup, rerolls: Size) {
-  simd512.enable()
-  mask = u32(@span - 1)
-  edit advice = @advice[rerolls][..]
-  for hand, place in setup.hand_places() {
-    key = @keys[place]
-    var targets = [u32(0); lanes]
-    for k in 0..lanes { targets[k] = u32.wrap(key[k].bits()) & mask }
-    advice[hand] = targets
-  }
+inline fn Packing.targets(self, key: Lanes) -> Targets {
+  var targets = [u32(0); lanes]
+  for k in 0..lanes { targets[k] = u32.wrap(key[k].bits()) & @target_bits }
+  targets
 }
 
 // Compares values and targets as pairs. `values` has the keeps' by place, if there's a reroll.
@@ -139,7 +170,7 @@ fn Picks.pick_one_by_one(
 
       for smaller in numbering.less_one(number) { pick = better(pick, best[smaller]) }
       best[number] = pick
-      if hand >= 0 { @advice[rerolls][hand][k] = u32(pick.1) }
+      @advice[rerolls][place][k] = u32(pick.1)
     }
   }
 }

@@ -8,33 +8,38 @@ type Four = [u32; 4]
 
 pub type Scorers {
   // An outcome has fours[starts[outcome]..starts[outcome + 1]].
-  fours: List<Four> = [],
-  starts: List<u32> = [0],
+  fours: List<Four>,
+  starts: List<u32>,
+  pub readonly places: Size,
 
   // The boxes, from the one in which the most hands beat its lowest score.
-  busiest_first: List<BoxId> = [],
+  busiest_first: List<BoxId>,
 }
+  where fours.all(
+    four => four[0] < places and four[1] < places and four[2] < places and four[3] < places
+  )
 
-pub fn Scorers.new(outcomes: Outcomes, hand_places: [u32]) -> Scorers {
+pub fn Scorers.new(outcomes: Outcomes, places: [u32], first_hand: Size) -> Scorers {
   boxes = outcomes.starts.size - 1
-  var places = List.filled(outcomes.points.size, List<u32>())
-  for hand, place in hand_places {
-    for outcome in outcomes.of_hand.chunk(hand, boxes) { places[outcome].push(place) }
+  var lists = List.filled(outcomes.points.size, List<u32>())
+  for hand, place in places[first_hand..] {
+    for outcome in outcomes.of_hand.chunk(hand, boxes) { lists[outcome].push(place) }
   }
 
-  var scorers = Scorers { busiest_first: List.filled_by(boxes, box => BoxId(box)) }
-  scorers.busiest_first.sort_by(box => places[outcomes.starts[box]].size)
-  for list in places {
+  var fours = List<Four>(), starts: List<u32> = [0]
+  for list in lists {
     for some_places in list.sorted().chunks(4) {
       var four: Four = [0; 4]
       four[..some_places.size].copy_from(some_places)
-      scorers.fours.push(four)
+      fours.push(four)
     }
 
-    scorers.starts.push(u32(scorers.fours.size))
+    starts.push(u32(fours.size))
   }
 
-  scorers
+  busiest_first =
+    List.filled_by(boxes, box => BoxId(box)).sorted_by(box => lists[outcomes.starts[box]].size)
+  Scorers { fours, starts, places: places.size, busiest_first }
 }
 
 pub inline fn Scorers.busiest(self, boxes: BoxSet) -> BoxId {

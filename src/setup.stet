@@ -44,7 +44,7 @@ pub fn Setup.new(take game: Game) -> Setup {
 
   Setup {
     weights,
-    scorers: Scorers(outcomes, blocks.places[numbering.first_hand()..]),
+    scorers: Scorers(outcomes, blocks.places, numbering.first_hand()),
     blocks,
     possible_rolls: all_sides.pow(game.dice),
     game,
@@ -54,9 +54,3 @@ pub fn Setup.new(take game: Game) -> Setup {
     hand_counts,
   }
 }
-
-// The place of each smaller handful, by its number.
-pub inline fn Setup.keep_places(self) -> [u32] { @blocks.places[..@numbering.first_hand()] }
-
-// The place of each hand, in the order of their numbers.
-pub inline fn Setup.hand_places(self) -> [u32] { @blocks.places[@numbering.first_hand()..] }

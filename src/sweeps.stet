@@ -63,8 +63,9 @@ pub simd fn roll(blocks: Blocks, edit chances: [Lanes]) {
 }
 
 // A sweep that builds each handful's value from those with one die fewer.
-trait Building {
-  start_hand(self, stored: Lanes) -> Lanes
+pub trait Building {
+  // The value that a handful starts with, given what's stored at its place.
+  start(self, stored: Lanes, place: Int, is_hand: Bool) -> Lanes
 
   // Takes in the value of a handful that lacks a die, whose face has this chance.
   absorb(self, edit value: Lanes, chance: F64, smaller: Lanes)
@@ -76,7 +77,7 @@ trait Building {
 type Best {}
 
 Best is Building {
-  inline fn start_hand(self, stored: Lanes) -> Lanes { stored }
+  inline fn start(self, stored: Lanes, _place: Int, _is_hand: Bool) -> Lanes { stored }
 
   inline fn absorb(self, edit value: Lanes, _chance: F64, smaller: Lanes) {
     raise(edit value, smaller)
@@ -91,7 +92,7 @@ Best is Building {
 type Total { weights: [F64], sums: [Lanes; 2] = [zeros; 2] }
 
 Total is Building {
-  inline fn start_hand(self, stored: Lanes) -> Lanes { stored }
+  inline fn start(self, stored: Lanes, _place: Int, _is_hand: Bool) -> Lanes { stored }
 
   inline fn absorb(self, edit value: Lanes, _chance: F64, smaller: Lanes) {
     raise(edit value, smaller)
@@ -105,7 +106,9 @@ Total is Building {
 type Rolling {}
 
 Rolling is Building {
-  inline fn start_hand(self, _stored: Lanes) -> Lanes { zeros }
+  inline fn start(self, stored: Lanes, _place: Int, is_hand: Bool) -> Lanes {
+    if is_hand { zeros } else { stored }
+  }
 
   inline fn absorb(self, edit value: Lanes, chance: F64, smaller: Lanes) {
     add_times(edit value, chance, smaller)
@@ -116,7 +119,7 @@ Rolling is Building {
   }
 }
 
-inline fn build_up<B: Building>(blocks: Blocks, edit job: B, edit values: [Lanes]) {
+pub inline fn build_up<B: Building>(blocks: Blocks, edit job: B, edit values: [Lanes]) {
   require values.size == blocks.places.size
 
   done = if blocks.inner.faces == inner_faces { unrolled_size } else { 0 }
@@ -279,8 +282,8 @@ inline fn build_part<B: Building, first, n, keeps>(
 ) {
   var built = [zeros; n]
   for i in 0..n {
-    stored = values[block.start + first + i]
-    built[i] = if first + i < keeps { stored } else { job.start_hand(stored) }
+    place = block.start + first + i
+    built[i] = job.start(values[place], place, first + i >= keeps)
   }
 
   for link in 0..count {
@@ -319,7 +322,7 @@ simd fn build_rest<B: Building>(
     links = run.links.chunk(at, run.links_each)
     outer = run.chances.chunk(at, run.links_each)
     for i in first..run.size {
-      var built = if i < run.keeps { values[start + i] } else { job.start_hand(values[start + i]) }
+      var built = job.start(values[start + i], start + i, i >= run.keeps)
       for link, other in links { job.absorb(edit built, outer[link], values[other + i]) }
       for link in inner.smaller_starts[i]..inner.smaller_starts[i + 1] {
         job.absorb(edit built, blocks.inner_link_chances[link], values[start + inner.smaller[link]])

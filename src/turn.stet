@@ -55,6 +55,6 @@ pub inline fn Turn.choose_keeps(edit self, setup: Setup) {
 
 simd fn total_of_hands(setup: Setup, values: [Lanes]) -> Lanes {
   var sum = zeros
-  for place in setup.hand_places() { add_times(edit sum, setup.weights[place], values[place]) }
+  for place in setup.blocks.hand_places { add_times(edit sum, setup.weights[place], values[place]) }
   sum
 }
