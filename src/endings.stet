@@ -1,9 +1,9 @@
 // Values each way that a turn can end, and finds the best for each hand, for a sheet in each lane.
 import cpu/simd
 import cpu/simd512
-import ./game { BoxId, BoxSet, each_box, has_box }
+import ./game { BoxSet, each_box, has_box, without_box }
 import ./lanes { Lanes, is_any_above, lanes, raise, zeros }
-import ./layout { Layout, Slots }
+import ./layout { Layout }
 import ./setup { Setup }
 import ./sheet { Sheet }
 
@@ -75,21 +75,23 @@ pub simd fn Endings.look_up(
 // under every hand. Most hands score no more in most boxes, so this visits just the hands that beat
 // it.
 pub simd fn choose_boxes(setup: Setup, open: BoxSet, endings: [Lanes], edit values: [Lanes]) {
-  require values.size == setup.scorers.places
+  require values.size == setup.scorers.places, endings.size == setup.scorers.outcomes
 
   starts = setup.outcomes.starts
   var floor = [forbidden; lanes]
   each_box(open, box => raise(edit floor, endings[starts[box]]))
 
-  // One box has to visit every hand, to clear what was there.
-  first = setup.scorers.busiest(open)
-  for outcome in starts[first]..starts[first + 1] {
-    var value = floor
-    raise(edit value, endings[outcome])
-    setup.scorers.each_place(outcome, place => { values[place] = value })
-  }
+  // Every hand has to be stored once, and reading two boxes meanwhile takes no longer.
+  first = setup.scorers.busiest(open) else panic("no box is open")
+  second = setup.scorers.busiest(without_box(open, first)) else first
+  setup.scorers.each_hand(first, second, (place, in_first, in_second) => {
+    var best = copy floor
+    raise(edit best, endings[in_first])
+    raise(edit best, endings[in_second])
+    values[place] = best
+  })
 
-  each_box(open & ~(u32(1) << first), box => {
+  each_box(without_box(without_box(open, first), second), box => {
     for outcome in starts[box] + 1..starts[box + 1] {
       value = endings[outcome]
       if not is_any_above(value, floor) { continue }

@@ -36,6 +36,8 @@ pub fn with_box(set: BoxSet, box: BoxId) -> BoxSet {
   set | (u32(1) << box)
 }
 
+pub fn without_box(set: BoxSet, box: BoxId) -> BoxSet { set & ~(u32(1) << box) }
+
 pub inline fn each_box(boxes: BoxSet, visit: fn(BoxId)) {
   var remaining = boxes
   while remaining != 0 {

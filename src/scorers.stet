@@ -10,25 +10,37 @@ pub type Scorers {
   // An outcome has fours[starts[outcome]..starts[outcome + 1]].
   fours: List<Four>,
   starts: List<u32>,
-  pub readonly places: Size,
+
+  // The other way around: the place of each hand, and for each box in turn, each hand's outcome.
+  hands: List<u32>,
+  columns: List<u32>,
 
   // The boxes, from the one in which the most hands beat its lowest score.
   busiest_first: List<BoxId>,
+  pub readonly places: Size,
+  pub readonly outcomes: Size,
 }
-  where fours.all(
-    four => four[0] < places and four[1] < places and four[2] < places and four[3] < places
-  )
+  // These take the guards out of the loops over hands.
+  where fours.all(four => max(max(four[0], four[1]), max(four[2], four[3])) < places),
+    hands.all(place => place < places),
+    columns.all(outcome => outcome < outcomes)
 
 pub fn Scorers.new(outcomes: Outcomes, places: [u32], first_hand: Size) -> Scorers {
   boxes = outcomes.starts.size - 1
-  var lists = List.filled(outcomes.points.size, List<u32>())
-  for hand, place in places[first_hand..] {
-    for outcome in outcomes.of_hand.chunk(hand, boxes) { lists[outcome].push(place) }
+  hand_places = places[first_hand..]
+  var lists = List.filled(outcomes.points.size, List<u32>()), columns = List<u32>()
+  order = List.filled_by(hand_places.size, hand => hand).sorted_by(hand => hand_places[hand])
+  for box in 0..boxes {
+    for hand in order {
+      outcome = outcomes.of_hand[hand * boxes + box]
+      lists[outcome].push(hand_places[hand])
+      columns.push(outcome)
+    }
   }
 
   var fours = List<Four>(), starts: List<u32> = [0]
   for list in lists {
-    for some_places in list.sorted().chunks(4) {
+    for some_places in list.chunks(4) {
       var four: Four = [0; 4]
       four[..some_places.size].copy_from(some_places)
       fours.push(four)
@@ -37,13 +49,28 @@ pub fn Scorers.new(outcomes: Outcomes, places: [u32], first_hand: Size) -> Score
     starts.push(u32(fours.size))
   }
 
-  busiest_first =
-    List.filled_by(boxes, box => BoxId(box)).sorted_by(box => lists[outcomes.starts[box]].size)
-  Scorers { fours, starts, places: places.size, busiest_first }
+  Scorers {
+    fours,
+    starts,
+    hands: hand_places.sorted(),
+    columns,
+    busiest_first: List
+      .filled_by(boxes, box => BoxId(box))
+      .sorted_by(box => lists[outcomes.starts[box]].size),
+    places: places.size,
+    outcomes: lists.size,
+  }
 }
 
-pub inline fn Scorers.busiest(self, boxes: BoxSet) -> BoxId {
-  @busiest_first.first_where(box => has_box(boxes, box)) else panic("no box is open")
+pub inline fn Scorers.busiest(self, boxes: BoxSet) -> BoxId? {
+  at = try @busiest_first.find_where(box => has_box(boxes, box))
+  @busiest_first[at]
+}
+
+// Visits every hand, with its place and its outcomes in these two boxes.
+pub inline fn Scorers.each_hand(self, first: BoxId, second: BoxId, visit: fn(u32, u32, u32)) {
+  (in_first, in_second) = (@columns.chunk(first, @hands.size), @columns.chunk(second, @hands.size))
+  for hand, place in @hands { visit(place, in_first[hand], in_second[hand]) }
 }
 
 // Visits the place of each hand that makes this outcome, and may also visit place 0.
