@@ -60,14 +60,10 @@ pub simd fn Flow.follow(
   simd512.enable()
   (blocks, places) = (setup.blocks, setup.blocks.places.size)
   @turn.start(setup, layout, table, sheets)
-  if setup.game.rerolls > 0 { @turn.value_keeps(setup) }
+  if setup.game.rerolls > 0 { @turn.step_back(setup, 1) }  // The hands are still in the cache.
   @picks.pick_boxes(setup, @turn.endings, edit @chances[..places])
   for rerolls in 1..=setup.game.rerolls {
-    if rerolls > 1 {
-      @turn.choose_keeps(setup)
-      @turn.value_keeps(setup)
-    }
-
+    if rerolls > 1 { @turn.step_back(setup, rerolls) }
     @picks.pick_keeps(setup, @turn, rerolls, edit @chances[..places])
   }
 

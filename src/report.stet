@@ -1,4 +1,5 @@
 // Words the answer to each command.
+import parallel
 import printf
 import unicode
 import ./advice { Priced }
@@ -39,14 +40,23 @@ pub fn advice(game: Game, card: Card, hand: [u8], ranked: [Priced]) -> Text {
 }
 
 pub fn reviews(solution: Solution, games: [Played]) -> Text {
-  var sections = List<Text>(), cost = 0
-  for at, played in games {
+  game = solution.setup.game
+  reviewed = parallel.filled_by(games.size, at => {
+    played = games[at]
     review = review_game(solution, played)
     title = if played.title.is_empty() { "" } else { ": {played.title}" }
-    sections.push("Game {at + 1}{printf.replace_control_chars(title)}\n")
-    sections.push(decision_table(solution.setup.game, review))
-    sections.push(account(review, played.card.sheet.filled == solution.setup.game.all_boxes()))
-    cost += review.cost()
+    heading = "Game {at + 1}{printf.replace_control_chars(title)}"
+    is_finished = played.card.sheet.filled == game.all_boxes()
+    (
+      "{heading}\n\n{decision_table(game, played, review)}\n{account(review, is_finished)}",
+      review.cost(),
+    )
+  })
+
+  var sections = List<Text>(), cost = 0
+  for (section, game_cost) in take reviewed {
+    sections.push(section)
+    cost += game_cost
   }
 
   if games.size > 1 {
@@ -56,14 +66,14 @@ pub fn reviews(solution: Solution, games: [Played]) -> Text {
   sections.join("\n")
 }
 
-fn decision_table(game: Game, review: Review) -> Text {
+fn decision_table(game: Game, played: Played, review: Review) -> Text {
   var rows: List<List<Text>> = [["Turn", "Dice", "Played", "Cost", "Better"]]
-  for verdict in review.verdicts {
-    position = verdict.decision.position
+  for at, decision in played.decisions {
+    (position, verdict) = (decision.position, review.verdicts[at])
     var row: List<Text> = [
       "{position.sheet.filled.count_ones() + 1}",
       show_dice(game, position.hand),
-      show_choice(game, position.hand, verdict.decision.choice),
+      show_choice(game, position.hand, decision.choice),
       show(verdict.cost),
     ]
     if verdict.cost > 0 { row.push(show_choice(game, position.hand, verdict.best)) }

@@ -1,13 +1,15 @@
 // Prices each decision in a played game.
-import ./advice { ranked_choices }
+import ./advice { Priced, table_value, tie_break }
+import ./lanes { Lane, lanes }
 import ./points { Millionths, exactly, millionths }
 import ./position { Choice }
 import ./record { Decision, Played }
+import ./setup { Setup }
 import ./sheet { Sheet }
 import ./solver { Solution }
+import ./turn { Turn }
 
 pub data Verdict {
-  decision: Decision,
   best: Choice,
 
   // How much lower the played choice's table value was than the best one's.
@@ -18,17 +20,37 @@ pub data Verdict {
 }
 
 pub data Review {
+  // One for each decision.
   verdicts: List<Verdict>,
 
   // What perfect play scores from a blank sheet, on average.
   par: Millionths,
 }
 
+// Several of the game's turns are solved side by side, and each is taken back a reroll at a time.
 pub fn review_game(solution: Solution, played: Played) -> Review {
-  Review {
-    verdicts: played.decisions.map(decision => judge(solution, decision)),
-    par: millionths(solution.value(Sheet.blank(solution.setup.game))),
+  setup = solution.setup
+  var turn = Turn(setup), verdicts = List<Verdict>()
+  for turns in played.decisions
+      .chunks_by(decision => decision.position.sheet.filled)
+      .chunks(lanes) {
+    turn.start(setup, solution.layout, solution.table, turns.map(one => one[0].position.sheet))
+    var latest_first = List.filled(turns.size, List<Verdict>())
+    for rerolls in 0..=setup.game.rerolls {
+      if rerolls > 0 { turn.step_back(setup, rerolls) }
+      for lane, decisions in turns {
+        decision = decisions.get(setup.game.rerolls - rerolls) else continue
+        latest_first[lane].push(judge(setup, turn, lane, decision))
+      }
+    }
+
+    for edit one_turn in latest_first {
+      one_turn.reverse()
+      verdicts.append(one_turn.take())
+    }
   }
+
+  Review { verdicts, par: millionths(solution.value(Sheet.blank(setup.game))) }
 }
 
 pub fn Review.cost(self) -> Millionths { @verdicts.sum(verdict => verdict.cost) }
@@ -39,17 +61,24 @@ pub fn Review.outlook(self) -> Millionths { @verdicts.last()?.outlook else @par 
 // The outlook only moves when the player decides or the dice fall, so luck is what's left over.
 pub fn Review.luck(self) -> Millionths { @outlook() - @par + @cost() }
 
-fn judge(solution: Solution, decision: Decision) -> Verdict {
-  claim result.cost >= 0
-  claim if decision.choice == result.best { result.cost == 0 }
+fn judge(setup: Setup, turn: Turn, lane: Lane, decision: Decision) -> Verdict {
+  tested claim result.cost >= 0
+  tested claim if decision.choice == result.best { result.cost == 0 }
 
-  ranked = ranked_choices(solution, decision.position)
-  played = ranked.first_where(priced => priced.choice == decision.choice)
-    else panic("a record has only legal choices")
+  position = decision.position
+  played = table_value(setup, turn, lane, position, decision.choice)
+  var best = Priced { choice: decision.choice, value: played }
+  for choice in take position.choices(setup.game) {
+    value = table_value(setup, turn, lane, position, choice)
+    if value < best.value { continue }
+    if value > best.value or tie_break(setup, choice) < tie_break(setup, best.choice) {
+      best = Priced { choice, value }
+    }
+  }
+
   Verdict {
-    decision,
-    best: ranked[0].choice,
-    cost: ranked[0].value - played.value,
-    outlook: exactly(decision.total) + played.value,
+    cost: best.value - played,
+    outlook: exactly(decision.total) + played,
+    best: best.choice,
   }
 }

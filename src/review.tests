@@ -1,4 +1,6 @@
 import random
+import ./advice { ranked_choices }
+import ./game_file
 import ./notation { show_dice }
 import ./plain { Plain, dice_of }
 import ./position { Position }
@@ -36,12 +38,28 @@ test "costs and luck match the plain solver's" (small: samples.Small, seed: u16)
     costs.push(best - outlook)
   }
 
-  review = review_game(solve(Setup(game)), record.parse(game, text)[0])
+  (solution, played) = (solve(Setup(game)), record.parse(game, text)[0])
+  review = review_game(solution, played)
   expect review.verdicts.size == costs.size
   for at, cost in costs {
     expect (F64(review.verdicts[at].cost) - cost * 1e6).abs() < 1.001
+    expect review.verdicts[at].best
+      == ranked_choices(solution, played.decisions[at].position)[0].choice
   }
 
   expect (F64(review.luck()) - luck * 1e6).abs() < F64(costs.size + 1)
   expect review.outlook() == exactly(plain.total(card))
+}
+
+test "a game with more turns than lanes is priced as advice would price it" {
+  boxes = List.filled_by(10, at => "box b{at} {at + 1} per {at % 2}\n").join("")
+  game = game_file.parse("dice 2\nfaces 0 1\nrerolls 2\n{boxes}bonus 9 if b0 b9 reach 11")
+  turns = List.filled_by(10, at => "0 1 keep 1\n".repeat(at % 3) + "1 1 score b{at}\n")
+  (solution, played) = (solve(Setup(game)), record.parse(game, turns.join(""))[0])
+  review = review_game(solution, played)
+  for at, decision in played.decisions {
+    ranked = ranked_choices(solution, decision.position)
+    value = ranked.first_where(priced => priced.choice == decision.choice)?.value
+    expect some(ranked[0].value - review.verdicts[at].cost) == value
+  }
 }

@@ -22,11 +22,7 @@ pub fn Turn.new(setup: Setup) -> Turn {
 // Returns the value of each sheet, before its first roll.
 pub fn Turn.solve(edit self, setup: Setup, layout: Layout, table: [F64], sheets: [Sheet]) -> Lanes {
   @start(setup, layout, table, sheets)
-  for reroll in 0..setup.game.rerolls {
-    if reroll > 0 { @choose_keeps(setup) }
-    @value_keeps(setup)
-  }
-
+  for rerolls in 1..=setup.game.rerolls { @step_back(setup, rerolls) }
   var sum = if setup.game.rerolls > 0 {
     sweeps.total_of_best(setup.blocks, setup.weights, edit @values)
   } else {
@@ -43,14 +39,10 @@ pub fn Turn.start(edit self, setup: Setup, layout: Layout, table: [F64], sheets:
   choose_boxes(setup, @endings.open, @endings.values, edit @values)
 }
 
-// Gives each smaller handful the value of keeping it, and rolling the rest to make a hand.
-pub inline fn Turn.value_keeps(edit self, setup: Setup) {
+// Values the keeps of a player who has this many rerolls, which is one more than last time.
+pub inline fn Turn.step_back(edit self, setup: Setup, rerolls: Int) {
+  if rerolls > 1 { sweeps.choose_keeps(setup.blocks, edit @values) }
   sweeps.value_keeps(setup.blocks, edit @values)
-}
-
-// Gives each hand its value with one more reroll: the best of what it had and of its keeps.
-pub inline fn Turn.choose_keeps(edit self, setup: Setup) {
-  sweeps.choose_keeps(setup.blocks, edit @values)
 }
 
 simd fn total_of_hands(setup: Setup, values: [Lanes]) -> Lanes {
