@@ -44,29 +44,37 @@ type Refusal { message: Text }
 
 fn main() -> u8 {
   command = cli.read<Command>("coach") catch error { return cli.report(error) }
-  answer = run(command) catch refusal {
-    return io.report(1, "coach: {system.unquoted_line(refusal.message)}")
-  }
-
-  io.with_stdout(add => add(answer)) catch error {
-    return io.report(3, "coach: the output is incomplete: {error}")
+  io.with_stdout(add => run(command, text => add(text))) catch error {
+    return match error {
+      Refusal(refusal) => io.report(1, "coach: {system.unquoted_line(refusal.message)}")
+      io.Error(reason) => io.report(3, "coach: the output is incomplete: {reason}")
+    }
   }
 
   0
 }
 
-fn run(command: Command) -> Text {
+// Nothing is printed before a refusal.
+fn run(command: Command, print: fn(Str) fails io.Error) {
   match command {
-    :solve(game) => report.summary(solve(load_game(game)))
+    :solve(game) => print(report.summary(solve(load_game(game))))
     :advise(game, dice, options) => {
       setup = load_game(game)
-      advise(setup, dice, options) catch mistake { fail Refusal { message: mistake.message } }
+      text = advise(setup, dice, options) catch mistake {
+        fail Refusal { message: mistake.message }
+      }
+
+      print(text)
     }
-    :review(game, record_file) => review(load_game(game), record_file)
+    :review(game, record_file) => {
+      setup = load_game(game)
+      games = load_record(setup, record_file)
+      report.reviews(solve(setup), games, print)
+    }
     :boxes(game, options) => {
       setup = load_game(game)
       rules = copy setup.game
-      report.boxes(rules, forecast(solve(setup)), options.threshold)
+      print(report.boxes(rules, forecast(solve(setup)), options.threshold))
     }
   }
 }
@@ -80,10 +88,9 @@ fn advise(take setup: Setup, dice: [Text], options: Advise) -> Text {
   report.advice(solution.setup.game, card, position.hand, ranked.first_items(options.top))
 }
 
-fn review(take setup: Setup, file: cli.File) -> Text {
+fn load_record(setup: Setup, file: cli.File) -> List<record.Played> {
   text = read_text(file)
-  games = record.parse(setup.game, text) catch mistake { fail mistake_in(file, mistake) }
-  report.reviews(solve(setup), games)
+  record.parse(setup.game, text) catch mistake { fail mistake_in(file, mistake) }
 }
 
 fn load_game(file: cli.File) -> Setup {

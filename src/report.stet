@@ -6,11 +6,13 @@ import ./advice { Priced }
 import ./forecast { Forecast }
 import ./game { Game }
 import ./notation { show_choice, show_dice }
-import ./points { exactly, millionths, show }
+import ./points { Millionths, exactly, millionths, show }
 import ./record { Played }
 import ./review { Review, review_game }
 import ./sheet { Card, Sheet }
 import ./solver { Solution }
+
+const games_at_once = 128
 
 pub fn summary(solution: Solution) -> Text {
   setup = solution.setup
@@ -39,31 +41,34 @@ pub fn advice(game: Game, card: Card, hand: [u8], ranked: [Priced]) -> Text {
     + unicode.format_table(rows, [:left, :right, :right])
 }
 
-pub fn reviews(solution: Solution, games: [Played]) -> Text {
-  game = solution.setup.game
-  reviewed = parallel.filled_by(games.size, at => {
-    played = games[at]
-    review = review_game(solution, played)
-    title = if played.title.is_empty() { "" } else { ": {played.title}" }
-    heading = "Game {at + 1}{printf.replace_control_chars(title)}"
-    is_finished = played.card.sheet.filled == game.all_boxes()
-    (
-      "{heading}\n\n{decision_table(game, played, review)}\n{account(review, is_finished)}",
-      review.cost(),
-    )
-  })
-
-  var sections = List<Text>(), cost = 0
-  for (section, game_cost) in take reviewed {
-    sections.push(section)
-    cost += game_cost
+// Passes its text to `add` as it goes, since a long record's is large.
+pub fn reviews<E>(solution: Solution, games: [Played], add: fn(Str) fails E) {
+  var cost = 0
+  for first in 0..games.size by games_at_once {
+    batch = games[first..].first_items(games_at_once)
+    sections = parallel.filled_by(batch.size, at => section(solution, first + at + 1, batch[at]))
+    for at, (text, game_cost) in sections {
+      if first + at > 0 { add("\n") }
+      add(text)
+      cost += game_cost
+    }
   }
 
   if games.size > 1 {
-    sections.push("Decisions cost {show(cost / games.size)} a game, over {games.size} games.\n")
+    add("\nDecisions cost {show(cost / games.size)} a game, over {games.size} games.\n")
   }
+}
 
-  sections.join("\n")
+// Returns the review of one game, and what its decisions cost.
+fn section(solution: Solution, number: Int, played: Played) -> (Text, Millionths) {
+  game = solution.setup.game
+  review = review_game(solution, played)
+  title = if played.title.is_empty() { "" } else { ": {played.title}" }
+  text = "Game {number}{printf.replace_control_chars(title)}\n\n"
+    + decision_table(game, played, review)
+    + "\n"
+    + account(review, played.card.sheet.filled == game.all_boxes())
+  (text, review.cost())
 }
 
 fn decision_table(game: Game, played: Played, review: Review) -> Text {
