@@ -14,21 +14,21 @@ pub fn ranked_choices(solution: Solution, position: Position) -> List<Priced> {
   spec game = solution.setup.game
 
   // No choice uses a filled box, keeps a die that wasn't rolled or needs a reroll that's gone.
-  tested claim every priced in result { is_legal(game, position, priced.choice) }
+  claim every priced in result { is_legal(game, position, priced.choice) }
 
   // Every legal choice is listed, at its table value, and none is higher than the first.
-  tested claim every choice: Choice {
+  claim every choice: Choice {
     if is_legal(game, position, choice) {
       any priced in result { priced.choice == choice }
     }
   }
 
-  tested claim every priced in result {
+  claim every priced in result {
     priced.value
       == table_value(solution.setup, turn_at(solution, position), 0, position, priced.choice)
   }
 
-  tested claim every priced in result { priced.value <= result[0].value }
+  claim every priced in result { priced.value <= result[0].value }
 
   setup = solution.setup
   turn = turn_at(solution, position)

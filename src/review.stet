@@ -62,8 +62,8 @@ pub fn Review.outlook(self) -> Millionths { @verdicts.last()?.outlook else @par 
 pub fn Review.luck(self) -> Millionths { @outlook() - @par + @cost() }
 
 fn judge(setup: Setup, turn: Turn, lane: Lane, decision: Decision) -> Verdict {
-  tested claim result.cost >= 0
-  tested claim if decision.choice == result.best { result.cost == 0 }
+  claim result.cost >= 0
+  claim if decision.choice == result.best { result.cost == 0 }
 
   position = decision.position
   played = table_value(setup, turn, lane, position, decision.choice)
