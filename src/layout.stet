@@ -119,13 +119,13 @@ pub inline fn Layout.each_next(
     starts[k] = @rows[next].start
     stages[k] = @needs.stages[@rows[next].stage]
     is_open[k] = u32(next != group.filled[k])
-    if is_open[k] == 0 { stages[k] = no_stage }
+    if is_open[k] == 0 { (starts[k], stages[k]) = (0, no_stage) }
   }
 
   @needs.each_index(stages, group.steps, box, (at, score, indexes) => {
     var slots: Slots = [0; lanes], earns = [u32(0); lanes]
     for k in 0..lanes {
-      slots[k] = if is_open[k] != 0 { starts[k] +% indexes[k] } else { 0 }
+      slots[k] = starts[k] + if is_open[k] != 0 { indexes[k] } else { 0 }
       earns[k] = if (group.steps[k] > 0) & (group.steps[k] <= score) { 1 } else { 0 }
     }
 

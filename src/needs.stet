@@ -106,7 +106,7 @@ pub inline fn Needs.index(self, stage: Stage, steps: Int) -> Int {
 }
 
 // Adds each of a box's scores to a need in each lane, and says which of that lane's stage's needs
-// is left. A lane whose stage is `Stage.none` is given 0.
+// is left. What a lane with `no_stage` is given means nothing.
 pub inline fn Needs.each_index(
   self,
   stages: [Stage; lanes],
@@ -114,21 +114,22 @@ pub inline fn Needs.each_index(
   box: BoxId,
   visit: fn(Size, i32, [u32; lanes]),
 ) {
-  var settled = [u32(0); lanes], before = [u32(0); lanes], most = [u32(0); lanes]
+  var settled = [i32(0); lanes], before = [i32(0); lanes], most = [i32(0); lanes]
   for k in 0..lanes {
-    settled[k] = stages[k].first_cell
-    before[k] = stages[k].first_cell +% 1 -% stages[k].least
-    most[k] = stages[k].most
+    settled[k] = i32(stages[k].first_cell)
+    before[k] = i32(stages[k].cell(0))
+    most[k] = i32(stages[k].most)
   }
 
   for at, score in @scores[box] {
-    var indexes = [u32(0); lanes]
+    var cells = [i32(0); lanes], indexes = [u32(0); lanes]
     for k in 0..lanes {
-      left = u32.wrap(steps[k] -% score)
-      indexes[k] = if left -% 1 < most[k] { before[k] +% left } else { settled[k] }
+      left = steps[k] - score
+      cell = before[k] + left
+      cells[k] = if (left > 0) & (left <= most[k]) { cell } else { settled[k] }
     }
 
-    for k in 0..lanes { indexes[k] = @indexes[Int(indexes[k])] }
+    for k in 0..lanes { indexes[k] = @indexes[Int(cells[k])] }
     visit(at, score, indexes)
   }
 }
