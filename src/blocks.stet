@@ -129,6 +129,8 @@ fn Blocks.place(edit self, numbering: Numbering, first: Size, room: Size, start:
 
 fn Blocks.link_upward(edit self, numbering: Numbering, chances: [F64], firsts: [Size], room: Size) {
   (keeps, size) = (@inner.starts[room], @inner.starts[room + 1])
+
+  // allow(slow-guard): each link is checked once here, and not in every sweep
   @upward.push(Run {
     start: @places[firsts[0]],
     blocks: firsts.size,
@@ -152,6 +154,8 @@ fn Blocks.link_downward(
   room: Size,
 ) {
   (keeps, size) = (@inner.starts[room], @inner.starts[room + 1])
+
+  // allow(slow-guard): each link is checked once here, and not in every sweep
   @downward.push(Run {
     start: @places[firsts[0]],
     blocks: firsts.size,
