@@ -101,6 +101,7 @@ simd fn decide(routes: Routes, advice: [Targets], edit chances: [Lanes], edit sp
   destinations = routes.destinations
   var count = 0
   for at, place in routes.hands {
+    // This takes the guard off `split[count]`.
     invariant 0 <= count <= at
 
     (targets, held) = (advice[place], chances[place])

@@ -38,8 +38,6 @@ pub fn parts(whole: [u8]) -> List<Handful> {
 
   var found: List<Handful> = [[]]
   for face, count in whole {
-    invariant every part in found { is_part(part, whole[..face]) }
-
     // Nothing is missing for the faces so far, and each longer part starts with one of these.
     invariant every part: Handful {
       if is_part(part, whole[..face]) { found.has(part) }
