@@ -2,7 +2,7 @@
 import ./advice { Priced, table_value, tie_break }
 import ./lanes { Lane, lanes }
 import ./points { Millionths, exactly, millionths }
-import ./position { Choice }
+import ./position { Choice, is_legal }
 import ./record { Decision, Played }
 import ./setup { Setup }
 import ./sheet { Sheet }
@@ -62,13 +62,36 @@ pub fn Review.outlook(self) -> Millionths { @verdicts.last()?.outlook else @par 
 pub fn Review.luck(self) -> Millionths { @outlook() - @par + @cost() }
 
 fn judge(setup: Setup, turn: Turn, lane: Lane, decision: Decision) -> Verdict {
+  spec game = setup.game
+  spec best_value = table_value(setup, turn, lane, decision.position, result.best)
+  spec played_value = table_value(setup, turn, lane, decision.position, decision.choice)
+
+  // The better choice is legal, and no legal choice is higher.
+  claim if is_legal(game, decision.position, decision.choice) {
+    is_legal(game, decision.position, result.best)
+  }
+
+  claim every choice: Choice {
+    if is_legal(game, decision.position, choice) {
+      table_value(setup, turn, lane, decision.position, choice) <= best_value
+    }
+  }
+
+  claim result.cost == best_value - played_value
+  claim result.outlook == decision.total * 1_000_000 + played_value
   claim result.cost >= 0
   claim if decision.choice == result.best { result.cost == 0 }
 
   position = decision.position
   played = table_value(setup, turn, lane, position, decision.choice)
   var best = Priced { choice: decision.choice, value: played }
-  for choice in take position.choices(setup.game) {
+  choices = position.choices(setup.game)
+  spec listed = choices
+  for at, choice in take choices {
+    invariant every earlier in listed[..at] {
+      table_value(setup, turn, lane, position, earlier) <= best.value
+    }
+
     value = table_value(setup, turn, lane, position, choice)
     if value < best.value { continue }
     if value > best.value or tie_break(setup, choice) < tie_break(setup, best.choice) {
