@@ -11,6 +11,8 @@ pub type DiceCount = Int where 1 <= it <= max_dice
 // How many of the dice show each face, in the order that the game lists its faces.
 pub type Handful = List<u8>
 
+pub spec fn dice_count(handful: [u8]) -> Int { handful.sum(count => Int(count)) }
+
 pub fn dice_in(handful: [u8]) -> Int { handful.sum(count => Int(count)) }
 
 // Says whether all of the dice in `part` are in `whole`.

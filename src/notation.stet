@@ -1,13 +1,15 @@
 // How a player writes dice, choices and score cards, and how the coach writes them back.
 import ./game { BoxId, Game, find_box, find_face }
-import ./handful { Handful }
+import ./handful { Handful, dice_count }
 import ./input { Mistake }
-import ./position { Choice, Position }
+import ./position { Choice, Position, is_hand }
 import ./setup { Setup }
 import ./sheet { Card, Sheet }
 
 // Reads the faces of all of the dice, in any order.
 pub fn parse_hand(game: Game, names: [Str]) -> Handful {
+  claim if succeeds { is_hand(game, result) }
+
   if names.size != game.dice {
     fail Mistake {
       message: "expected {game.dice.with_noun("die", "dice")}, but found {names.size}",
@@ -18,6 +20,10 @@ pub fn parse_hand(game: Game, names: [Str]) -> Handful {
 }
 
 pub fn parse_dice(game: Game, names: [Str]) -> Handful {
+  claim if succeeds {
+    result.size == game.faces.size and dice_count(result) == names.size
+  }
+
   if names.size > game.dice {
     fail Mistake { message: "that's more dice than the game has" }
   }

@@ -1,12 +1,16 @@
 // A moment at which the player has to decide, and what the rules allow then.
 import ./game { BoxId, Game, Rerolls, has_box }
-import ./handful { Handful, is_part, parts }
+import ./handful { Handful, dice_count, is_part, parts }
 import ./sheet { Sheet }
 
 pub data Position { sheet: Sheet, hand: Handful, rerolls: Rerolls }
 
 // The dice that aren't kept are rerolled.
 pub type Choice = score(box: BoxId) | keep(kept: Handful)
+
+pub spec fn is_hand(game: Game, hand: [u8]) -> Bool {
+  hand.size == game.faces.size and dice_count(hand) == game.dice
+}
 
 // A box has to be open. A keep needs a reroll, has only dice that were rolled, and leaves one out.
 pub spec fn is_legal(game: Game, position: Position, choice: Choice) -> Bool {
