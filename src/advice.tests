@@ -1,3 +1,4 @@
+import random
 import ./game_file
 import ./plain { Plain, dice_of }
 import ./samples
@@ -53,6 +54,23 @@ test "each choice has the plain solver's value" (small: samples.Small, draws: [u
     :score(box) = ranked[ranked.size - 1].choice else panic("there's no reroll")
     card = plain.scored(card, dice, box)
     sheet = sheet.fill(game, box, game.score(box, hand)).0
+  }
+}
+
+test "in a longer game, a position's own table gives the whole table's advice" (seed: u32) {
+  set_time_limit(120s)
+  var rng = random.new(seed)
+  game = samples.long(edit rng, 7 + rng.below(4))
+  solution = solve(Setup(game))
+  for open in 1..game.boxes.size {
+    position = Position {
+      sheet: samples.any_sheet(edit rng, game, open),
+      hand: samples.any_hand(edit rng, game),
+      rerolls: rng.below(game.rerolls + 1),
+    }
+
+    from_here = solve_from(Setup(game), position.sheet)
+    expect ranked_choices(from_here, position) == ranked_choices(solution, position)
   }
 }
 

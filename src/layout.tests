@@ -1,3 +1,4 @@
+import random
 import ./game_file
 import ./numbering { Numbering }
 import ./samples
@@ -30,15 +31,13 @@ fn totals_in_reach(game: Game, outcomes: Outcomes, sheet: Sheet) -> Set<Int> {
   totals
 }
 
-test "a sheet only shares a slot with one whose bonus the same play would earn" (
-  small: samples.Small,
-) {
-  game = small.game()
+// Checks that each sheet which can follow the first has a slot, and what it shares that with.
+fn check_sharing(game: Game, first: Sheet) {
   outcomes = outcomes_of(game)
-  layout = layout_of(game)
-  var reached = Set.of([Sheet.blank(game)])
+  layout = Layout(game, outcomes, first)
+  var reached = Set.of([first])
   while not reached.is_empty() {
-    var next = Set<Sheet>()
+    var next = Set<Sheet>(), totals = Map<BoxSet, Set<Int>>()
     for sheet in reached {
       for box in 0..game.boxes.size {
         if not sheet.is_open(box) { continue }
@@ -48,13 +47,30 @@ test "a sheet only shares a slot with one whose bonus the same play would earn" 
       slot = layout.slot(sheet)
       other = layout.sheets(slot, slot + 1)[0]
       expect other.filled == sheet.filled
-      for total in totals_in_reach(game, outcomes, sheet) {
+      for total in totals.get_or_insert_by(
+        sheet.filled,
+        () => totals_in_reach(game, outcomes, sheet),
+      ) {
         expect (0 < other.needed <= total) == (0 < sheet.needed <= total)
       }
     }
 
     reached = next
   }
+}
+
+test "a sheet only shares a slot with one whose bonus the same play would earn" (
+  small: samples.Small,
+) {
+  game = small.game()
+  check_sharing(game, Sheet.blank(game))
+}
+
+test "that holds in longer games too, from any first sheet" (seed: u32) {
+  set_time_limit(120s)
+  var rng = random.new(seed)
+  game = samples.long(edit rng, 8 + rng.below(7))
+  check_sharing(game, samples.any_sheet(edit rng, game, 5 + rng.below(4)))
 }
 
 test "the table has no more slots than the states that were counted" (small: samples.Small) {

@@ -1,10 +1,18 @@
 // Games for the tests.
+import random
 import ./game { Game }
 import ./game_file
+import ./sheet { Sheet }
 
 const classic_file: [u8] = embed "../games/classic.dice"
+const caravan_file: [u8] = embed "../games/caravan.dice"
+const grand_file: [u8] = embed "../games/grand.dice"
 
 pub fn classic() -> Game { game_file.parse(classic_file.utf8_lossy()) }
+
+pub fn caravan() -> Game { game_file.parse(caravan_file.utf8_lossy()) }
+
+pub fn grand() -> Game { game_file.parse(grand_file.utf8_lossy()) }
 
 // Box lines for a die whose faces are a, b and c.
 table Line | text: Str {
@@ -102,4 +110,63 @@ pub const wide = Wide {
   boxes: [:low, :pair, :run],
   in_bonus: [true, false, true],
   target: 12,
+}
+
+// A game with this many boxes, up to three dice and up to five rerolls. Its scores have gaps and
+// common factors, and its target is anywhere from 1 to a little more than its bonus boxes can
+// reach.
+pub fn long(edit rng: random.Rng, boxes: Int) -> Game {
+  (dice, unit) = (1 + rng.below(3), [1, 1, 2, 7, 100, 1500][rng.below(6)])
+  var text = "dice {dice}\nrerolls {rng.below(6)}\nfaces a={unit} c={5 * unit}"
+  text.add(" b={2 * unit}".repeat(1 + rng.below(3)))
+
+  // Large scores keep their common factor, or the game could have too many states and be refused.
+  odd = Int(unit < 100)
+  var bonus_boxes = "", in_reach = 0
+  for box in 0..boxes {
+    points = unit * (1 + rng.below(12))
+    (line, highest) = match rng.below(8) {
+      0 => ("sum", 5 * unit * dice)
+      1 => ("sum of a b", 2 * unit * dice)
+      2 => ("{points}", points)
+      3 => ("{points} if alike 2", points)
+      4 => ("{points + odd} if has c", points + odd)
+      5 => ("{points} per a", points * dice)
+      6 => ("{points} per b c", points * dice)
+      else => ("sum if only b c", 5 * unit * dice)
+    }
+
+    text.add("\nbox b{box} {line}")
+    if box == boxes / 2 or rng.below(3) > 0 {
+      bonus_boxes.add(" b{box}")
+      in_reach += highest
+    }
+  }
+
+  target = 1 + rng.below(in_reach + in_reach / 10)
+  game_file.parse("{text}\nbonus {unit * rng.below(60)} if{bonus_boxes} reach {target}")
+}
+
+pub fn any_hand(edit rng: random.Rng, game: Game) -> List<u8> {
+  var hand = List.filled(game.faces.size, u8(0))
+  for _ in 0..game.dice { hand[rng.below(hand.size)] += 1 }
+  hand
+}
+
+// Fills boxes until this many are open. Each gets the best of a few hands, or of many, so that the
+// bonus may be paid, in reach or out of reach.
+pub fn any_sheet(edit rng: random.Rng, game: Game, open: Int) -> Sheet {
+  var boxes = List.filled_by(game.boxes.size, box => box), sheet = Sheet.blank(game)
+  rng.shuffle(edit boxes)
+  hands = 1 + rng.below(30)
+  for box in boxes[open..] {
+    var points = 0
+    for _ in 0..hands {
+      points = max(points, game.score(box, any_hand(edit rng, game)))
+    }
+
+    sheet = sheet.fill(game, box, points).0
+  }
+
+  sheet
 }

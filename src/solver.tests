@@ -1,3 +1,5 @@
+import random
+import ./game { Game }
 import ./game_file
 import ./plain { Plain }
 import ./samples
@@ -52,4 +54,42 @@ test "dice of every shape have the stepwise solver's value" (wide: samples.Wide,
   var stepwise = Stepwise(game)
   blank = Sheet.blank(game)
   expect (solve(Setup(game)).value(blank) - stepwise.value(blank)).abs() < 1e-9
+}
+
+// Compares every sheet that can follow this one, whether or not it has a slot to itself.
+fn check_sheets_from(game: Game, first: Sheet, solution: Solution) {
+  var stepwise = Stepwise(game)
+  tolerance = 1e-12 * (1.0 + stepwise.value(first))
+  for sheet, value in stepwise.known { expect (solution.value(sheet) - value).abs() < tolerance }
+}
+
+test "every sheet of a longer game has the stepwise solver's value" (seed: u32) {
+  set_time_limit(120s)
+  var rng = random.new(seed)
+  game = samples.long(edit rng, 5 + rng.below(3))
+  check_sheets_from(game, Sheet.blank(game), solve(Setup(game)))
+}
+
+test "so does every sheet of a table that starts partway through" (seed: u32) {
+  set_time_limit(120s)
+  var rng = random.new(seed)
+  game = samples.long(edit rng, 6 + rng.below(11))
+  first = samples.any_sheet(edit rng, game, 1 + rng.below(6))
+  check_sheets_from(game, first, solve_from(Setup(game), first))
+}
+
+test "and of one that starts late in a full-size game" {
+  set_time_limit(120s)
+  game = [samples.classic(), samples.caravan(), samples.grand()][each(0..3)]
+  var rng = random.new(each(0..6))
+  first = samples.any_sheet(edit rng, game, 4)
+  check_sheets_from(game, first, solve_from(Setup(game), first))
+}
+
+test "and of a game with the most rerolls and the highest target" {
+  game = game_file.parse(
+    "dice 2\nfaces a b c c\nrerolls 100\nbox a 333333 per a\nbox b 333334 if only b\n"
+      + "box c 1 per c\nbox d 7 if run 2\nbonus 1000000 if a b c reach 1000000"
+  )
+  check_sheets_from(game, Sheet.blank(game), solve(Setup(game)))
 }

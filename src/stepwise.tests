@@ -11,7 +11,9 @@ pub type Stepwise {
   pub game: Game,
   pub numbering: Numbering,
   chances: List<F64>,
-  known: Map<Sheet, F64> = Map(),
+
+  // Each unfinished sheet that was asked about, or can follow one that was.
+  pub readonly known: Map<Sheet, F64> = Map(),
 }
 
 pub fn Stepwise.new(game: Game) -> Stepwise {
