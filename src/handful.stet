@@ -15,6 +15,15 @@ pub spec fn dice_count(handful: [u8]) -> Int { handful.sum(count => Int(count)) 
 
 pub fn dice_in(handful: [u8]) -> Int { handful.sum(count => Int(count)) }
 
+// Says whether `larger` is this handful with one more die, which shows this face.
+pub spec fn adds_die(handful: [u8], face: Int, larger: [u8]) -> Bool {
+  claim if result { dice_count(larger) == dice_count(handful) + 1 }
+
+  0 <= face < handful.size
+    and handful[face] < 255
+    and larger == handful.with_item_at(face, u8(handful[face] + 1))
+}
+
 // Says whether all of the dice in `part` are in `whole`.
 pub spec fn is_part(part: [u8], whole: [u8]) -> Bool {
   part.size == whole.size and every face in 0..whole.size { part[face] <= whole[face] }

@@ -2,7 +2,9 @@
 //
 // Smaller handfuls come first, from the empty one at 0 to the hands, which have all of the dice.
 // Those of one size are ordered by their highest die, then their next highest, and so on.
-import ./handful { DiceCount, Handful, dice_in }
+part proofs/numbering
+
+import ./handful { DiceCount, Handful, adds_die, dice_count, dice_in }
 
 // Each core keeps several values for every handful while it solves.
 pub const max_handfuls = 1 << 20
@@ -27,6 +29,95 @@ pub type Numbering {
   pub readonly smaller_starts: List<u32> = [0],
 }
 
+// How many handfuls of this many dice there are, if a die has this many faces.
+spec fn count_of(faces: Int, dice: Int) -> Int {
+  decreases max(faces + dice, 0)
+  claim result >= 0
+
+  if dice == 0 { return 1 }
+  if dice < 0 or faces <= 0 { return 0 }
+  count_of(faces - 1, dice) + count_of(faces, dice - 1)
+}
+
+// Where the dice that show the first few faces come, among the handfuls of that many dice.
+spec fn rank(handful: [u8], faces: Int) -> Int {
+  if faces <= 0 or faces > handful.size { return 0 }
+  rank(handful, faces - 1)
+    + count_of(faces, dice_count(handful[..faces]))
+    - count_of(faces, dice_count(handful[..faces - 1]))
+}
+
+// How many handfuls have fewer dice than this. Their missing dice could be said to show a blank.
+pub spec fn start_of(faces: Int, dice: Int) -> Int { count_of(faces + 1, dice - 1) }
+
+pub spec fn number_of(handful: [u8]) -> Int {
+  opaque
+  start_of(handful.size, dice_count(handful)) + rank(handful, handful.size)
+}
+
+// A handful's number says how many dice it has.
+pub proof fn fewer_dice_come_first(handful: [u8], dice: Int) {
+  claim number_of(handful) >= 0
+  claim (dice_count(handful) < dice) == (number_of(handful) < start_of(handful.size, dice))
+
+  rank_is_in_range(handful, handful.size)
+  own = dice_count(handful)
+  prove start_of(handful.size, own) <= number_of(handful) < start_of(handful.size, own + 1)
+  if own < dice { count_grows(handful.size + 1, own, dice - 1) }
+  if own >= dice { count_grows(handful.size + 1, dice - 1, own - 1) }
+}
+
+pub proof fn numbers_differ(a: [u8], b: [u8]) {
+  require a.size == b.size
+  claim if number_of(a) == number_of(b) { a == b }
+
+  if number_of(a) == number_of(b) {
+    fewer_dice_come_first(a, dice_count(b))
+    fewer_dice_come_first(b, dice_count(b))
+    fewer_dice_come_first(a, dice_count(a))
+    fewer_dice_come_first(b, dice_count(a))
+    prove dice_count(a) == dice_count(b)
+    ranks_differ(a, b, a.size)
+  }
+}
+
+// Each handful of up to this many dice is listed, at its number.
+pub spec fn Numbering.is_listed(self, dice: Int) -> Bool {
+  @starts.size == dice + 2
+    and @below.size == dice
+    and @handfuls.size == start_of(@faces, dice + 1)
+    and (every size, start in @starts { start == start_of(@faces, size) })
+    and (every size, row in @below { is_row(row, @faces, size + 1) })
+    and is_in_order(@handfuls, @faces)
+}
+
+spec fn is_row(row: [Size], faces: Int, dice: Int) -> Bool {
+  row.size == faces and every face, count in row { count == count_of(face, dice) }
+}
+
+spec fn is_in_order(handfuls: [Handful], faces: Int) -> Bool {
+  every number, handful in handfuls { handful.size == faces and number_of(handful) == number }
+}
+
+// The links from the first few keeps each add the right die.
+pub spec fn Numbering.is_linked(self, keeps: Int) -> Bool {
+  0 <= keeps <= @handfuls.size and @larger.size == keeps * @faces and every number in 0..keeps {
+    every face in 0..@faces {
+      is_link(@handfuls, number, face, @larger[number * @faces + face])
+    }
+  }
+}
+
+pub spec fn is_link(handfuls: [Handful], number: Int, face: Int, larger: Int) -> Bool {
+  0 <= number < handfuls.size
+    and 0 <= larger < handfuls.size
+    and adds_die(handfuls[number], face, handfuls[larger])
+}
+
+pub spec fn Numbering.is_right(self) -> Bool {
+  @is_listed(@dice) and @is_linked(start_of(@faces, @dice))
+}
+
 // Says whether there are few enough handfuls to number. There are (faces + dice) choose dice.
 pub fn fits(faces: Size, dice: DiceCount) -> Bool {
   var count: i128 = 1
@@ -40,6 +131,7 @@ pub fn fits(faces: Size, dice: DiceCount) -> Bool {
 
 pub fn Numbering.new(faces: Size, dice: DiceCount) -> Numbering {
   require faces > 0, fits(faces, dice)
+  claim result.faces == faces and result.dice == dice and result.is_right()
 
   var numbering = Numbering {
     faces,
@@ -49,8 +141,20 @@ pub fn Numbering.new(faces: Size, dice: DiceCount) -> Numbering {
     below: [],
   }
 
-  for size in 0..dice { numbering.list_one_larger(size) }
-  for number in 0..numbering.handfuls.size { numbering.link(number) }
+  proof low_faces_come_first(numbering.handfuls[0], 0, faces)
+  for size in 0..dice {
+    invariant numbering.is_listed(size)
+
+    numbering.list_one_larger(size)
+  }
+
+  for number in 0..numbering.handfuls.size {
+    invariant numbering.is_listed(dice) and numbering.is_linked(min(number, start_of(faces, dice)))
+
+    numbering.link(number)
+  }
+
+  proof count_grows(faces + 1, dice - 1, dice)
   numbering
 }
 
@@ -70,13 +174,31 @@ pub inline fn Numbering.less_one(self, number: Size) -> [u32] {
 // Counts the handfuls that come before this one, a die at a time from its lowest.
 pub fn Numbering.number(self, handful: [u8]) -> Size {
   require handful.size == @faces, dice_in(handful) <= @dice
+  claim if @is_listed(@dice) {
+    result == number_of(handful) and result < @handfuls.size and @handfuls[result] == handful
+  }
 
   var size = 0, before = 0
   for face, count in handful {
-    for _ in 0..count {
+    invariant size == dice_count(handful[..face])
+    invariant if @is_listed(@dice) { before == rank(handful, face) }
+
+    spec lower = size
+    for die in 0..count {
+      invariant size == lower + die
+      invariant if @is_listed(@dice) {
+        before == rank(handful, face) + count_of(face + 1, size) - count_of(face + 1, lower)
+      }
+
       before += @below[size][face]
       size += 1
     }
+  }
+
+  prove if @is_listed(@dice) { @starts[size] + before == number_of(handful) }
+  proof fewer_dice_come_first(handful, @dice + 1)
+  prove if @is_listed(@dice) { @handfuls[number_of(handful)] == handful } by {
+    numbers_differ(@handfuls[number_of(handful)], handful)
   }
 
   @starts[size] + before
@@ -84,14 +206,34 @@ pub fn Numbering.number(self, handful: [u8]) -> Size {
 
 // Lists the handfuls of size + 1 dice, by adding a highest die to those of this size.
 fn Numbering.list_one_larger(edit self, size: Size) {
+  proved require @is_listed(size)
+  claim @is_listed(size + 1)
+
   start = @handfuls.size
   var below = List<Size>()
   for face in 0..@faces {
+    invariant is_in_order(@handfuls, @faces) and is_row(below, face, size + 1)
+    invariant @handfuls.size == start + count_of(face, size + 1)
+
     below.push(@handfuls.size - start)
+    proof count_grows_with_faces(face + 1, @faces, size)
     for number in @starts[size]..start {
+      invariant is_in_order(@handfuls, @faces)
+      invariant @handfuls.size == start + count_of(face, size + 1) + number - @starts[size]
+      invariant number - @starts[size] <= count_of(face + 1, size)
+
+      spec smaller = @handfuls[number]
+      proof fewer_dice_come_first(smaller, size)
+      proof fewer_dice_come_first(smaller, size + 1)
+      prove dice_count(smaller) == size
+      prove rank(smaller, @faces) == number - @starts[size]
+      proof low_faces_come_first(smaller, face + 1, @faces)
+      proof rank_is_in_range(smaller, face + 1)
       if @handfuls[number][face + 1..].any(count => count > 0) { break }
       var handful = copy @handfuls[number]
       handful[face] += 1
+      proof adding_a_highest_die(smaller, handful, face)
+      prove number_of(handful) == @handfuls.size
       @handfuls.push(handful)
     }
   }
@@ -102,8 +244,21 @@ fn Numbering.list_one_larger(edit self, size: Size) {
 
 // Records the handfuls that differ from this one by a single die.
 fn Numbering.link(edit self, number: Size) {
+  spec keeps = start_of(old @faces, old @dice)
+  proved require @is_listed(@dice) and @is_linked(min(number, keeps))
+  claim @is_listed(@dice) and @is_linked(min(number + 1, keeps))
+
   var handful = copy @handfuls[number]
   for face in 0..@faces {
+    invariant handful == @handfuls[number]
+    invariant @larger.size == (old @larger).size + if number < keeps { face } else { 0 }
+    invariant (old @larger).is_prefix_of(@larger)
+    invariant if number < keeps {
+      every earlier in 0..face {
+        is_link(@handfuls, number, earlier, @larger[number * @faces + earlier])
+      }
+    }
+
     if number < @first_hand() {
       handful[face] += 1
       @larger.push(u32(@number(handful)))

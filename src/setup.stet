@@ -22,6 +22,8 @@ pub type Setup {
   // The same counts by place, with 0 for each keep.
   pub readonly weights: List<F64>,
 }
+  claim @numbering.faces == @game.faces.size and @numbering.dice == @game.dice
+  claim @numbering.is_right()
   claim @hand_counts.sum() == @possible_rolls
 
 pub fn Setup.new(take game: Game) -> Setup {
