@@ -29,6 +29,7 @@ pub type Condition =
 
 pub fn ScoreBox.score(self, faces: [Face], hand: [u8]) -> Int {
   require hand.size == faces.size
+  claim result >= 0
 
   if not @conditions.all(condition => condition.is_met(faces, hand)) { return 0 }
   match @formula {

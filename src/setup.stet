@@ -24,6 +24,8 @@ pub type Setup {
 }
   claim @numbering.faces == @game.faces.size and @numbering.dice == @game.dice
   claim @numbering.is_right()
+  claim @outcomes.is_ordered(@game.boxes.size)
+  claim @outcomes.has_scores(@game, @numbering.hands(), @game.boxes.size)
   claim @hand_counts.sum() == @possible_rolls
 
 pub fn Setup.new(take game: Game) -> Setup {
