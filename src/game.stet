@@ -28,6 +28,8 @@ pub data Game {
 
 pub fn has_box(set: BoxSet, box: BoxId) -> Bool { (set >> box) & 1 == 1 }
 
+pub spec fn has_boxes(set: BoxSet, part: BoxSet) -> Bool { set & part == part }
+
 pub fn with_box(set: BoxSet, box: BoxId) -> BoxSet {
   claim every other in 0..28 {
     has_box(result, other) == (other == box or has_box(set, other))
@@ -46,14 +48,15 @@ pub inline fn each_box(boxes: BoxSet, visit: fn(BoxId)) {
   }
 }
 
-// Goes in rising order, from the empty set to the whole one.
-pub inline fn each_subset(boxes: BoxSet, visit: fn(BoxSet)) {
-  var subset: BoxSet = 0
-  loop {
-    visit(subset)
-    if subset == boxes { break }
-    subset = ((subset | ~boxes) +% 1) & boxes  // The carry passes over the other boxes.
+// Steps through the subsets of these boxes in rising order, from the empty set to the whole one.
+pub inline fn next_subset(boxes: BoxSet, subset: BoxSet) -> BoxSet {
+  proved require has_boxes(boxes, subset) and subset != boxes
+  claim has_boxes(boxes, result) and result > subset
+  claim every other: BoxSet {
+    if has_boxes(boxes, other) { other <= subset or other >= result }
   }
+
+  ((subset | ~boxes) +% 1) & boxes  // The carry passes over the other boxes.
 }
 
 pub fn Game.all_boxes(self) -> BoxSet { (u32(1) << @boxes.size) - 1 }

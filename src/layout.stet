@@ -3,10 +3,10 @@
 // Each set of filled boxes has a row of slots, one for each different need toward the bonus. Rows
 // are grouped in layers by how many boxes are open, starting from the full sheet. A turn leads from
 // one layer to the one before, so the sheets of a layer can be solved in any order.
-import ./game { BoxId, BoxSet, Game, each_subset }
+import ./game { BoxId, BoxSet, Game, has_box, has_boxes, next_subset, with_box }
 import ./input { Mistake }
 import ./lanes { lanes }
-import ./needs { Needs, count_cells, no_stage }
+import ./needs { Needs, count_cells, no_stage, other_boxes_keep_the_stage, stage_of }
 import ./outcomes { Outcomes }
 import ./sheet { Sheet }
 
@@ -21,6 +21,7 @@ pub type Slots = [u32; lanes]
 pub type Group { pub readonly filled: [BoxSet; lanes], steps: [i32; lanes], indexes: [u32; lanes] }
 
 pub type Layout {
+  pub readonly first: ProofOnly<Sheet>,
   needs: Needs,
 
   // Indexed by the set of filled boxes.
@@ -33,9 +34,32 @@ pub type Layout {
   pub readonly layers: List<Size>,
 }
 
+// Says whether these boxes can be filled on the first sheet, or on one that follows it.
+pub spec fn Layout.has_row(self, filled: BoxSet) -> Bool {
+  has_boxes(filled, @first.filled) and filled < @rows.size
+}
+
+pub spec fn Layout.is_for(self, game: Game, outcomes: Outcomes) -> Bool {
+  @needs.is_for(game, outcomes, @first)
+    and @rows.size == 1 << game.boxes.size
+    and every filled: BoxSet {
+      if @has_row(filled) { @rows[filled].stage == stage_of(@needs.boxes, filled) }
+    }
+}
+
+// The slot of the sheet that has these boxes filled, and needs this many points for the bonus.
+pub spec fn Layout.slot_of(self, filled: BoxSet, needed: Int) -> Int {
+  row = @rows.get(filled) else return -1
+  stage = @needs.stages.get(row.stage) else return -1
+  if @needs.step <= 0 { return -1 }
+  row.start + @needs.index_of(stage, needed.ceil_div(@needs.step))
+}
+
 // Counts the states of a whole game. Its table may have fewer slots, since some states can't come
 // about and others play alike.
 pub fn count_states(game: Game, outcomes: Outcomes) -> Size {
+  proved require outcomes.is_ordered(game.boxes.size)
+
   bonus_boxes: BoxSet = game.bonus?.boxes else 0
   states = count_cells(game, outcomes) << (game.boxes.size - bonus_boxes.count_ones())
   if states > max_states {
@@ -47,15 +71,32 @@ pub fn count_states(game: Game, outcomes: Outcomes) -> Size {
 
 // Has slots only for this sheet and those that can follow it.
 pub fn Layout.new(game: Game, outcomes: Outcomes, first: Sheet) -> Layout {
+  proved require outcomes.is_ordered(game.boxes.size)
+  claim result.first == first and result.is_for(game, outcomes)
+
   needs = Needs(game, outcomes, first)
   open = game.all_boxes() & ~first.filled
-  var orders = List.filled(open.count_ones() + 1, List<BoxSet>())
-  each_subset(open, added => orders[(open & ~added).count_ones()].push(first.filled | added))
-
+  orders = layers_of(first.filled, open)
   var rows = List.filled(1 << game.boxes.size, Row { start: 0, stage: 0 })
   var layers: List<Size> = [0], start: u32 = 0
-  for order in orders {
-    for filled in order {
+  for layer, order in orders {
+    invariant every done in orders[..layer] {
+      every filled in done {
+        rows.get(filled) is some(row) and row.stage == stage_of(needs.boxes, filled)
+      }
+    }
+
+    for at, filled in order {
+      invariant every done in orders[..layer] {
+        every other in done {
+          rows.get(other) is some(row) and row.stage == stage_of(needs.boxes, other)
+        }
+      }
+
+      invariant every other in order[..at] {
+        rows.get(other) is some(row) and row.stage == stage_of(needs.boxes, other)
+      }
+
       stage = needs.stage_number(filled)
       rows[filled] = Row { start, stage }
       start += needs.stages[stage].size
@@ -64,7 +105,40 @@ pub fn Layout.new(game: Game, outcomes: Outcomes, first: Sheet) -> Layout {
     layers.push(start)
   }
 
-  Layout { needs, rows, orders, layers }
+  prove every filled: BoxSet {
+    if has_boxes(filled, first.filled) and filled < rows.size {
+      rows[filled].stage == stage_of(needs.boxes, filled)
+    }
+  } by {
+    spec added = filled & ~first.filled
+    prove has_boxes(open, added) and first.filled | added == filled
+    prove is_listed(orders, first.filled, open, added)
+  }
+
+  Layout { first: proof_only(first), needs, rows, orders, layers }
+}
+
+// Lists every way to fill some of the open boxes, by how many stay open.
+fn layers_of(filled: BoxSet, open: BoxSet) -> List<List<BoxSet>> {
+  claim every added: BoxSet {
+    if has_boxes(open, added) { is_listed(result, filled, open, added) }
+  }
+
+  var orders = List.filled(open.count_ones() + 1, List<BoxSet>()), added: BoxSet = 0
+  loop {
+    invariant has_boxes(open, added)
+    invariant every earlier: BoxSet {
+      if has_boxes(open, earlier) and earlier < added { is_listed(orders, filled, open, earlier) }
+    }
+
+    orders[(open & ~added).count_ones()].push(filled | added)
+    if added == open { return orders }
+    added = next_subset(open, added)
+  }
+}
+
+spec fn is_listed(orders: [List<BoxSet>], filled: BoxSet, open: BoxSet, added: BoxSet) -> Bool {
+  orders.get((open & ~added).count_ones()) is some(order) and order.has(filled | added)
 }
 
 pub fn Layout.size(self) -> Size { @layers[@layers.size - 1] }
@@ -76,6 +150,8 @@ pub fn Layout.largest_layer(self) -> Size {
 }
 
 pub inline fn Layout.slot(self, sheet: Sheet) -> Int {
+  claim result == @slot_of(sheet.filled, sheet.needed)
+
   row = @rows[sheet.filled]
   Int(row.start) + @needs.index(@needs.stages[row.stage], @steps(sheet))
 }

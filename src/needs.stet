@@ -6,6 +6,8 @@
 // boxes can't meet one without meeting the other, as with 7 and 12 when only sixes are open. A
 // bonus that's been paid and one that's out of reach leave the same game too. Both are settled, and
 // need 0.
+part proofs/needs
+
 import ./game { BoxId, BoxSet, Game, has_box }
 import ./lanes { lanes }
 import ./outcomes { Outcomes }
@@ -34,7 +36,7 @@ pub type Needs {
   pub readonly step: Int,
 
   // The bonus boxes that are open on the first sheet.
-  boxes: BoxSet,
+  pub readonly boxes: BoxSet,
 
   // By box: its scores in steps, if it's one of those.
   scores: List<List<i32>>,
@@ -47,8 +49,46 @@ pub type Needs {
   steps: List<u32> = [],
 }
 
+// The bonus boxes that are open on this sheet.
+pub spec fn open_for_bonus(game: Game, sheet: Sheet) -> BoxSet {
+  if game.bonus is some(bonus) { bonus.boxes & ~sheet.filled } else { 0 }
+}
+
+// The scores of the first sheet's open bonus boxes are whole numbers of steps.
+pub spec fn Needs.is_for(self, game: Game, outcomes: Outcomes, first: Sheet) -> Bool {
+  @step > 0
+    and @boxes == open_for_bonus(game, first)
+    and @scores.size == game.boxes.size
+    and every box, scores in @scores {
+      if has_box(@boxes, box) {
+        scores.size == outcomes.scores(box).size
+          and every at, steps in scores { steps * @step == outcomes.scores(box)[at] }
+      }
+    }
+}
+
+// Packs the bits that say which of these boxes are filled.
+pub spec fn stage_of(boxes: BoxSet, filled: BoxSet) -> Int {
+  decreases boxes
+  claim result >= 0
+
+  if boxes == 0 { return 0 }
+  Int((filled >> boxes.trailing_zeros()) & 1) + 2 * stage_of(boxes & u32(boxes - 1), filled)
+}
+
+pub spec fn Stage.cell_of(self, steps: Int) -> Int {
+  if 0 < steps <= @most { @first_cell + 1 + steps - @least } else { @first_cell }
+}
+
+pub spec fn Needs.index_of(self, stage: Stage, steps: Int) -> Int {
+  @indexes.get(stage.cell_of(steps)) else impossible
+}
+
 // Covers this sheet and those that can follow it.
 pub fn Needs.new(game: Game, outcomes: Outcomes, first: Sheet) -> Needs {
+  proved require outcomes.is_ordered(game.boxes.size)
+  claim result.is_for(game, outcomes, first)
+
   scale = Scale(game, outcomes, first)
   scores = List.filled_by(game.boxes.size, box => {
     if has_box(scale.boxes, box) {
@@ -73,6 +113,8 @@ pub fn Needs.new(game: Game, outcomes: Outcomes, first: Sheet) -> Needs {
 
 // Counts every set of filled bonus boxes with every need in its range, before any are merged.
 pub fn count_cells(game: Game, outcomes: Outcomes) -> Int {
+  proved require outcomes.is_ordered(game.boxes.size)
+
   scale = Scale(game, outcomes, Sheet.blank(game))
   var cells = 0
   for number in 0..1 << scale.scores.size { cells += scale.stage(number, 0).cells() }
@@ -81,11 +123,15 @@ pub fn count_cells(game: Game, outcomes: Outcomes) -> Int {
 
 // The number of the stage that a sheet with these filled boxes is in.
 pub fn Needs.stage_number(self, filled: BoxSet) -> u32 {
+  claim result == stage_of(@boxes, filled)
+
   var number: u32 = 0, remaining = @boxes, bit: u32 = 1
   while remaining != 0 {
-    if has_box(filled, remaining.trailing_zeros()) { number |= bit }
+    invariant number + bit * stage_of(remaining, filled) == stage_of(@boxes, filled)
+
+    if has_box(filled, remaining.trailing_zeros()) { number += bit }
     remaining &= remaining - 1
-    bit <<= 1
+    bit *= 2
   }
 
   number
@@ -96,6 +142,8 @@ pub inline fn Needs.of(self, stage: Stage) -> [u32] { @steps[stage.first_need..]
 
 // Says which of the stage's needs this one counts as. It's 0 or less once the bonus has been paid.
 pub inline fn Needs.index(self, stage: Stage, steps: Int) -> Int {
+  claim result == @index_of(stage, steps)
+
   is_settled = (steps <= 0) | (steps > stage.most)
   index = @indexes[if is_settled { stage.first_cell } else { stage.cell(steps) }]
   if index == impossible or (not is_settled and steps < stage.least) {
@@ -210,12 +258,29 @@ fn cells_that_can_be_scored(scale: Scale, stages: [Stage], cells: Size) -> List<
 type Scale { boxes: BoxSet, step: Int, target: Int, scores: List<List<Int>> }
 
 fn Scale.new(game: Game, outcomes: Outcomes, first: Sheet) -> Scale {
+  proved require outcomes.is_ordered(game.boxes.size)
+  claim result.step > 0 and result.boxes == open_for_bonus(game, first)
+  claim every box in 0..game.boxes.size {
+    if has_box(result.boxes, box) { divides_all(result.step, outcomes.scores(box)) }
+  }
+
   boxes: BoxSet = (game.bonus?.boxes else 0) & ~first.filled
   var divisor = 0, scores = List<List<Int>>()
   for box in 0..game.boxes.size {
+    invariant divisor >= 0
+    invariant every earlier in 0..box {
+      if has_box(boxes, earlier) { divides_all(divisor, outcomes.scores(earlier)) }
+    }
+
     if not has_box(boxes, box) { continue }
     scores.push(copy outcomes.scores(box))
-    for points in outcomes.scores(box) { divisor = divisor.gcd(points) }
+    spec before = divisor
+    divisor = common_divisor(divisor, outcomes.scores(box))
+    prove every earlier in 0..box {
+      if has_box(boxes, earlier) { divides_all(divisor, outcomes.scores(earlier)) }
+    } by {
+      factor_divides_all(divisor, before, outcomes.scores(earlier))
+    }
   }
 
   step = if divisor == 0 { 1 } else { divisor }  // It's 0 if nothing scores toward a bonus.
@@ -225,6 +290,34 @@ fn Scale.new(game: Game, outcomes: Outcomes, first: Sheet) -> Scale {
     target: first.needed.ceil_div(step),
     scores: scores.map(box => box.map(points => points / step)),
   }
+}
+
+spec fn divides(divisor: Int, number: Int) -> Bool {
+  if divisor == 0 { number == 0 } else { number % divisor == 0 }
+}
+
+spec fn divides_all(divisor: Int, numbers: [Int]) -> Bool {
+  every number in numbers { divides(divisor, number) }
+}
+
+fn common_divisor(first: Int, others: [Int]) -> Int {
+  claim if first >= 0 {
+    result >= 0 and divides(result, first) and divides_all(result, others)
+  }
+
+  var divisor = first
+  for at, number in others {
+    invariant if first >= 0 {
+      divisor >= 0 and divides(divisor, first) and divides_all(divisor, others[..at])
+    }
+
+    spec before = divisor
+    divisor = divisor.gcd(number)
+    proof factor_divides(divisor, before, first)
+    proof factor_divides_all(divisor, before, others[..at])
+  }
+
+  divisor
 }
 
 fn Scale.stage(self, number: Size, first_cell: Size) -> Stage {
