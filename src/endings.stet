@@ -48,16 +48,18 @@ pub simd fn Endings.look_up(
     }
 
     if setup.game.counts_for_bonus(box) {
-      layout.each_next(group, box, (at, slots, earns) => {
+      rows = layout.next_rows(group, box)
+      for at, score in layout.scores(box) {
+        slots = layout.next_with(group, rows, score)
         points = F64(scores[at])
         var value = zeros
         for k in 0..lanes { value[k] = table[Int(slots[k])] }
         for k in 0..lanes {
-          value[k] += penalty[k] + if earns[k] != 0 { points + bonus } else { points }
+          value[k] += penalty[k] + if group.earns(k, score) { points + bonus } else { points }
         }
 
         values[at] = value
-      })
+      }
     } else {
       slots = layout.next(group, box)
       var next = zeros

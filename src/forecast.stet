@@ -114,14 +114,15 @@ simd fn Results.add_turn(
       return @arrive(layout.next(group, box), in_box, next)
     }
 
-    layout.each_next(group, box, (at, slots, earns) => {
+    rows = layout.next_rows(group, box)
+    for at, score in layout.scores(box) {
       chances = flow.chances_of(setup, starts[box] + at)
       for k in 0..lanes {
-        @tally.bonus[k] += if earns[k] != 0 { chances[k] } else { 0.0 }
+        @tally.bonus[k] += if group.earns(k, score) { chances[k] } else { 0.0 }
       }
 
-      @arrive(slots, chances, next)
-    })
+      @arrive(layout.next_with(group, rows, score), chances, next)
+    }
   })
 }
 

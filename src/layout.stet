@@ -3,12 +3,14 @@
 // Each set of filled boxes has a row of slots, one for each different need toward the bonus. Rows
 // are grouped in layers by how many boxes are open, starting from the full sheet. A turn leads from
 // one layer to the one before, so the sheets of a layer can be solved in any order.
+part proofs/layout
+
 import ./game { BoxId, BoxSet, Game, has_box, has_boxes, next_subset, with_box }
 import ./input { Mistake }
-import ./lanes { lanes }
-import ./needs { Needs, count_cells, no_stage, other_boxes_keep_the_stage, stage_of }
+import ./lanes { Lane, lanes }
+import ./needs { Needs, Stages, count_cells, no_stage, other_boxes_keep_the_stage, stage_of }
 import ./outcomes { Outcomes }
-import ./sheet { Sheet }
+import ./sheet { Sheet, bonus_for, need_after }
 
 // A table of this size takes 2 GiB.
 pub const max_states = 1 << 28
@@ -19,6 +21,9 @@ pub type Slots = [u32; lanes]
 
 // A sheet in each lane, with its need in steps and its slot's position in its row.
 pub type Group { pub readonly filled: [BoxSet; lanes], steps: [i32; lanes], indexes: [u32; lanes] }
+
+// For each lane, where a row starts and what its stage is, if the box that leads there was open.
+pub type NextRows { starts: Slots, stages: Stages, is_open: [u32; lanes] }
 
 pub type Layout {
   pub readonly first: ProofOnly<Sheet>,
@@ -53,6 +58,21 @@ pub spec fn Layout.slot_of(self, filled: BoxSet, needed: Int) -> Int {
   stage = @needs.stages.get(row.stage) else return -1
   if @needs.step <= 0 { return -1 }
   row.start + @needs.index_of(stage, needed.ceil_div(@needs.step))
+}
+
+// The slot of the sheet that follows from writing these points in the box.
+pub spec fn Layout.slot_after(self, game: Game, sheet: Sheet, box: BoxId, points: Int) -> Int {
+  @slot_of(with_box(sheet.filled, box), need_after(game, sheet, box, points))
+}
+
+// Says whether the group has this sheet in this lane.
+pub spec fn Layout.holds(self, group: Group, lane: Lane, sheet: Sheet) -> Bool {
+  @needs.step > 0
+    and group.filled[lane] == sheet.filled
+    and group.steps[lane] == sheet.needed.ceil_div(@needs.step)
+    and @rows.get(sheet.filled) is some(row)
+    and @needs.stages.get(row.stage) is some(stage)
+    and group.indexes[lane] == @needs.index_of(stage, group.steps[lane])
 }
 
 // Counts the states of a whole game. Its table may have fewer slots, since some states can't come
@@ -158,8 +178,12 @@ pub inline fn Layout.slot(self, sheet: Sheet) -> Int {
 
 // Puts a sheet in each lane. Spare lanes repeat the last.
 pub inline fn Layout.group(self, sheets: [Sheet]) -> Group {
+  claim every k in 0..min(lanes, sheets.size) { @holds(result, k, sheets[k]) }
+
   var group = Group { filled: [0; lanes], steps: [0; lanes], indexes: [0; lanes] }
   for k in 0..lanes {
+    invariant every lane in 0..min(k, sheets.size) { @holds(group, lane, sheets[lane]) }
+
     sheet = sheets[min(k, sheets.size - 1)]
     steps = @steps(sheet)
     group.filled[k] = sheet.filled
@@ -170,8 +194,17 @@ pub inline fn Layout.group(self, sheets: [Sheet]) -> Group {
   group
 }
 
+spec fn Layout.is_next(self, group: Group, lane: Lane, box: BoxId, slot: Int) -> Bool {
+  @rows.get(with_box(group.filled[lane], box)) is some(row)
+    and slot == row.start + group.indexes[lane]
+}
+
 // Where each sheet goes when a box outside the bonus is filled, or 0 if it's filled already.
 pub inline fn Layout.next(self, group: Group, box: BoxId) -> Slots {
+  claim every k in 0..lanes {
+    has_box(group.filled[k], box) or @is_next(group, k, box, result[k])
+  }
+
   var slots: Slots = [0; lanes]
   for k in 0..lanes {
     next = group.filled[k] | (u32(1) << box)
@@ -182,13 +215,10 @@ pub inline fn Layout.next(self, group: Group, box: BoxId) -> Slots {
   slots
 }
 
-// The same for each score in a bonus box, along with the lanes in which it earns the bonus.
-pub inline fn Layout.each_next(
-  self,
-  group: Group,
-  box: BoxId,
-  visit: fn(Size, Slots, [u32; lanes]),
-) {
+// Looks up the rows that filling a bonus box leads to, once for all of its scores.
+pub inline fn Layout.next_rows(self, group: Group, box: BoxId) -> NextRows {
+  claim every k in 0..lanes { @are_next_rows(result, group, k, box) }
+
   var starts: Slots = [0; lanes], stages = [no_stage; lanes], is_open = [u32(0); lanes]
   for k in 0..lanes {
     next = group.filled[k] | (u32(1) << box)
@@ -198,15 +228,55 @@ pub inline fn Layout.each_next(
     if is_open[k] == 0 { (starts[k], stages[k]) = (0, no_stage) }
   }
 
-  @needs.each_index(stages, group.steps, box, (at, score, indexes) => {
-    var slots: Slots = [0; lanes], earns = [u32(0); lanes]
-    for k in 0..lanes {
-      slots[k] = starts[k] + if is_open[k] != 0 { indexes[k] } else { 0 }
-      earns[k] = if (group.steps[k] > 0) & (group.steps[k] <= score) { 1 } else { 0 }
-    }
+  NextRows { starts, is_open, stages: Stages(stages) }
+}
 
-    visit(at, slots, earns)
-  })
+pub spec fn Layout.are_next_rows(
+  self,
+  rows: NextRows,
+  group: Group,
+  lane: Lane,
+  box: BoxId,
+) -> Bool {
+  has_box(group.filled[lane], box)
+    or (rows.is_open[lane] != 0
+      and @rows.get(with_box(group.filled[lane], box)) is some(row)
+      and rows.starts[lane] == row.start
+      and @needs.stages.get(row.stage) is some(stage)
+      and rows.stages.holds(lane, stage))
+}
+
+// A bonus box's scores in steps, from the lowest.
+pub inline fn Layout.scores(self, box: BoxId) -> [i32] { @needs.scores[box] }
+
+// Where each sheet goes with this score, or 0 if the box is filled already.
+pub inline fn Layout.next_with(self, group: Group, rows: NextRows, score: i32) -> Slots {
+  claim every k in 0..lanes { @is_next_with(group, rows, k, score, result[k]) }
+
+  indexes = @needs.indexes_after(rows.stages, group.steps, score)
+  var slots: Slots = [0; lanes]
+  for k in 0..lanes {
+    slots[k] = rows.starts[k] + if rows.is_open[k] != 0 { indexes[k] } else { 0 }
+  }
+
+  slots
+}
+
+pub spec fn Layout.is_next_with(
+  self,
+  group: Group,
+  rows: NextRows,
+  lane: Lane,
+  score: Int,
+  slot: Int,
+) -> Bool {
+  rows.is_open[lane] == 0
+    or slot == rows.starts[lane] + @needs.index_in(rows.stages, lane, group.steps[lane] - score)
+}
+
+// Says whether this score earns the bonus for the sheet in this lane.
+pub inline fn Group.earns(self, lane: Lane, score: i32) -> Bool {
+  (@steps[lane] > 0) & (@steps[lane] <= score)
 }
 
 inline fn Layout.steps(self, sheet: Sheet) -> Int {

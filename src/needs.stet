@@ -9,7 +9,7 @@
 part proofs/needs
 
 import ./game { BoxId, BoxSet, Game, has_box }
-import ./lanes { lanes }
+import ./lanes { Lane, lanes }
 import ./outcomes { Outcomes }
 import ./sheet { Sheet }
 
@@ -32,6 +32,9 @@ pub type Stage {
 
 pub const no_stage = Stage { least: 1, most: 0, first_cell: 0 }
 
+// A stage in each lane. `before` is where the cell for 0 steps would be.
+pub type Stages { settled: [i32; lanes], before: [i32; lanes], most: [i32; lanes] }
+
 pub type Needs {
   pub readonly step: Int,
 
@@ -39,7 +42,7 @@ pub type Needs {
   pub readonly boxes: BoxSet,
 
   // By box: its scores in steps, if it's one of those.
-  scores: List<List<i32>>,
+  pub readonly scores: List<List<i32>>,
 
   // In a stage's number, bit n is set if the nth of those boxes is filled.
   pub readonly stages: List<Stage>,
@@ -153,15 +156,15 @@ pub inline fn Needs.index(self, stage: Stage, steps: Int) -> Int {
   index
 }
 
-// Adds each of a box's scores to a need in each lane, and says which of that lane's stage's needs
-// is left. What a lane with `no_stage` is given means nothing.
-pub inline fn Needs.each_index(
-  self,
-  stages: [Stage; lanes],
-  steps: [i32; lanes],
-  box: BoxId,
-  visit: fn(Size, i32, [u32; lanes]),
-) {
+pub spec fn Stages.holds(self, lane: Lane, stage: Stage) -> Bool {
+  @settled[lane] == stage.first_cell
+    and @before[lane] == stage.first_cell + 1 - stage.least
+    and @most[lane] == stage.most
+}
+
+pub inline fn Stages.new(stages: [Stage; lanes]) -> Stages {
+  claim every k in 0..lanes { result.holds(k, stages[k]) }
+
   var settled = [i32(0); lanes], before = [i32(0); lanes], most = [i32(0); lanes]
   for k in 0..lanes {
     settled[k] = i32(stages[k].first_cell)
@@ -169,17 +172,38 @@ pub inline fn Needs.each_index(
     most[k] = i32(stages[k].most)
   }
 
-  for at, score in @scores[box] {
-    var cells = [i32(0); lanes], indexes = [u32(0); lanes]
-    for k in 0..lanes {
-      left = steps[k] - score
-      cell = before[k] + left
-      cells[k] = if (left > 0) & (left <= most[k]) { cell } else { settled[k] }
-    }
+  Stages { settled, before, most }
+}
 
-    for k in 0..lanes { indexes[k] = @indexes[Int(cells[k])] }
-    visit(at, score, indexes)
+pub spec fn Needs.index_in(self, stages: Stages, lane: Lane, steps: Int) -> Int {
+  cell = if 0 < steps <= stages.most[lane] {
+    stages.before[lane] + steps
+  } else {
+    stages.settled[lane]
   }
+
+  @indexes.get(cell) else impossible
+}
+
+// Takes a score from the need in each lane, and says which of that lane's stage's needs is left.
+// What a lane with `no_stage` is given means nothing.
+pub inline fn Needs.indexes_after(
+  self,
+  stages: Stages,
+  steps: [i32; lanes],
+  score: i32,
+) -> [u32; lanes] {
+  claim every k in 0..lanes { result[k] == @index_in(stages, k, steps[k] - score) }
+
+  var cells = [i32(0); lanes], indexes = [u32(0); lanes]
+  for k in 0..lanes {
+    left = steps[k] - score
+    cell = stages.before[k] + left
+    cells[k] = if (left > 0) & (left <= stages.most[k]) { cell } else { stages.settled[k] }
+  }
+
+  for k in 0..lanes { indexes[k] = @indexes[Int(cells[k])] }
+  indexes
 }
 
 // Lists a stage's needs. Each is rounded up to a sum that the open boxes can score.
