@@ -1,11 +1,13 @@
 // Values each way that a turn can end, and finds the best for each hand, for a sheet in each lane.
+part proofs/endings
+
 import cpu/simd
 import cpu/simd512
-import ./game { BoxSet, each_box, has_box, without_box }
-import ./lanes { Lanes, is_any_above, lanes, raise, zeros }
-import ./layout { Layout }
+import ./game { BoxId, BoxSet, Game, each_box, has_box, without_box }
+import ./lanes { Lane, Lanes, is_any_above, lanes, raise, zeros }
+import ./layout { Group, Layout, Slots, next_is_right, next_with_is_right }
 import ./setup { Setup }
-import ./sheet { Sheet }
+import ./sheet { Sheet, bonus_for }
 
 // The value of scoring in a box that's already filled.
 pub const forbidden = -F64.infinity()
@@ -16,6 +18,64 @@ pub type Endings {
 
   // For each outcome of those boxes: its points, any bonus, and the value of the next sheet.
   pub readonly values: List<Lanes>,
+}
+
+// What writing these points in the box is worth: the points, any bonus and the next sheet's entry.
+pub spec fn ending_value(
+  game: Game,
+  layout: Layout,
+  table: [F64],
+  sheet: Sheet,
+  box: BoxId,
+  points: Int,
+) -> F64 {
+  opaque
+  next = table.get(layout.slot_after(game, sheet, box, points)) else F64.nan()
+  next + F64(points + bonus_for(game, sheet, box, points))
+}
+
+// Says whether this lane has the value of every outcome of the sheet's open boxes.
+pub spec fn Endings.are_for(
+  self,
+  setup: Setup,
+  layout: Layout,
+  table: [F64],
+  lane: Lane,
+  sheet: Sheet,
+) -> Bool {
+  every box in 0..setup.game.boxes.size {
+    has_box_priced(@values, setup, layout, table, lane, sheet, box)
+  }
+}
+
+pub spec fn has_box_priced(
+  values: [Lanes],
+  setup: Setup,
+  layout: Layout,
+  table: [F64],
+  lane: Lane,
+  sheet: Sheet,
+  box: BoxId,
+) -> Bool {
+  if box < setup.game.boxes.size and can_price(setup, layout, sheet, box) {
+    every outcome in setup.outcomes.starts[box]..setup.outcomes.starts[box + 1] {
+      outcome < values.size
+        and identical(
+          values[outcome][lane],
+          ending_value(setup.game, layout, table, sheet, box, setup.outcomes.points[outcome]),
+        )
+    }
+  }
+}
+
+pub spec fn can_price(setup: Setup, layout: Layout, sheet: Sheet, box: BoxId) -> Bool {
+  opaque
+
+  claim if result {
+    box < setup.game.boxes.size and not has_box(sheet.filled, box)
+  }
+
+  layout.is_for(setup.game, setup.outcomes) and layout.can_fill(setup.game, sheet, box)
 }
 
 // Endings are scratch space, which can be used for one group of sheets after another.
@@ -32,43 +92,162 @@ pub simd fn Endings.look_up(
   sheets: [Sheet],
 ) {
   require 1 <= sheets.size <= lanes
+  claim every lane, sheet in sheets { @are_for(setup, layout, table, lane, sheet) }
 
   simd.enable_gathers()
   simd512.enable()
   group = layout.group(sheets)
-  bonus = F64(setup.game.bonus?.points else 0)
-  @open = 0
-  for filled in group.filled { @open |= setup.game.all_boxes() & ~filled }
-  each_box(@open, box => {
-    scores = setup.outcomes.scores(box)
-    edit values = @values[setup.outcomes.starts[box]..][..scores.size]
-    var penalty = zeros
-    for k in 0..lanes {
-      penalty[k] = if has_box(group.filled[k], box) { forbidden } else { 0.0 }
+  @open = group.open(setup.game)
+  starts = setup.outcomes.starts
+  for box in 0..setup.game.boxes.size {
+    invariant every lane, sheet in sheets {
+      every earlier in 0..box {
+        has_box_priced(@values, setup, layout, table, lane, sheet, earlier)
+      }
     }
 
+    if not has_box(@open, box) { continue }
+    spec before = @values
     if setup.game.counts_for_bonus(box) {
-      rows = layout.next_rows(group, box)
-      for at, score in layout.scores(box) {
-        slots = layout.next_with(group, rows, score)
-        points = F64(scores[at])
-        var value = zeros
-        for k in 0..lanes { value[k] = table[Int(slots[k])] }
-        for k in 0..lanes {
-          value[k] += penalty[k] + if group.earns(k, score) { points + bonus } else { points }
-        }
-
-        values[at] = value
-      }
+      price_bonus_box(
+        setup,
+        layout,
+        table,
+        proof_only(sheets),
+        group,
+        box,
+        edit @values[starts[box]..starts[box + 1]],
+      )
     } else {
-      slots = layout.next(group, box)
-      var next = zeros
-      for k in 0..lanes { next[k] = table[Int(slots[k])] + penalty[k] }
-      for at, points in scores {
-        for k in 0..lanes { values[at][k] = F64(points) + next[k] }
+      price_other_box(
+        setup,
+        layout,
+        table,
+        proof_only(sheets),
+        group,
+        box,
+        edit @values[starts[box]..starts[box + 1]],
+      )
+    }
+
+    prove @values.size == before.size
+      and every outcome in 0..starts[box] { identical(@values[outcome], before[outcome]) }
+    prove is_priced(
+      @values[starts[box]..starts[box + 1]],
+      setup,
+      layout,
+      table,
+      sheets,
+      box,
+      starts[box + 1] - starts[box],
+    )
+    prove every lane, sheet in sheets {
+      has_box_priced(@values, setup, layout, table, lane, sheet, box)
+    }
+
+    prove every lane, sheet in sheets {
+      every earlier in 0..box {
+        has_box_priced(@values, setup, layout, table, lane, sheet, earlier)
       }
     }
-  })
+  }
+}
+
+inline fn price_bonus_box(
+  setup: Setup,
+  layout: Layout,
+  table: [F64],
+  sheets: ProofOnly<List<Sheet>>,
+  group: Group,
+  box: BoxId,
+  edit values: [Lanes],
+) {
+  proved require is_group_of(layout, group, sheets) and setup.game.counts_for_bonus(box)
+  claim is_priced(values, setup, layout, table, sheets, box, setup.outcomes.scores(box).size)
+
+  (scores, bonus) = (setup.outcomes.scores(box), setup.game.bonus?.points else 0)
+  rows = layout.next_rows(group, box)
+  for at, score in layout.scores(box) {
+    invariant is_priced(values, setup, layout, table, sheets, box, at)
+
+    slots = layout.next_with(group, rows, score)
+    (points, with_bonus) = (F64(scores[at]), F64(scores[at] + bonus))
+    next = entries(table, slots, group, box)
+    var value = zeros
+    for k in 0..lanes {
+      value[k] = next[k] + if group.earns(k, score) { with_bonus } else { points }
+    }
+
+    prove every lane, sheet in sheets {
+      if can_price(setup, layout, sheet, box) {
+        identical(value[lane], ending_value(setup.game, layout, table, sheet, box, scores[at]))
+      }
+    } by {
+      next_with_is_right(
+        layout,
+        setup.game,
+        setup.outcomes,
+        group,
+        rows,
+        lane,
+        sheet,
+        box,
+        at,
+        slots[lane],
+      )
+    }
+
+    values[at] = value
+  }
+}
+
+// Every score leads to the same sheet.
+inline fn price_other_box(
+  setup: Setup,
+  layout: Layout,
+  table: [F64],
+  sheets: ProofOnly<List<Sheet>>,
+  group: Group,
+  box: BoxId,
+  edit values: [Lanes],
+) {
+  proved require is_group_of(layout, group, sheets) and not setup.game.counts_for_bonus(box)
+  claim is_priced(values, setup, layout, table, sheets, box, setup.outcomes.scores(box).size)
+
+  slots = layout.next(group, box)
+  next = entries(table, slots, group, box)
+  for at, points in setup.outcomes.scores(box) {
+    invariant is_priced(values, setup, layout, table, sheets, box, at)
+
+    var value = zeros
+    for k in 0..lanes { value[k] = next[k] + F64(points) }
+    prove every lane, sheet in sheets {
+      if can_price(setup, layout, sheet, box) {
+        identical(value[lane], ending_value(setup.game, layout, table, sheet, box, points))
+      }
+    } by {
+      next_is_right(layout, setup.game, setup.outcomes, group, lane, sheet, box, slots[lane])
+    }
+
+    values[at] = value
+  }
+}
+
+// Reads the table in each lane where the box is open.
+inline fn entries(table: [F64], slots: Slots, group: Group, box: BoxId) -> Lanes {
+  claim every k in 0..lanes {
+    identical(result[k], if has_box(group.filled[k], box) { forbidden } else { table[slots[k]] })
+  }
+
+  claim every slot in slots { slot < table.size }
+
+  var found = zeros
+  for k in 0..lanes { found[k] = table[Int(slots[k])] }
+  for k in 0..lanes {
+    found[k] = if has_box(group.filled[k], box) { forbidden } else { found[k] }
+  }
+
+  found
 }
 
 // Gives each hand, at its place in `values`, the value of its best box.

@@ -274,6 +274,24 @@ pub spec fn Layout.is_next_with(
     or slot == rows.starts[lane] + @needs.index_in(rows.stages, lane, group.steps[lane] - score)
 }
 
+// The boxes that are open on any of the sheets.
+pub inline fn Group.open(self, game: Game) -> BoxSet {
+  claim every box in 0..game.boxes.size {
+    every filled in @filled { has_box(filled, box) or has_box(result, box) }
+  }
+
+  var open: BoxSet = 0
+  for k in 0..lanes {
+    invariant every box in 0..game.boxes.size {
+      every lane in 0..k { has_box(@filled[lane], box) or has_box(open, box) }
+    }
+
+    open |= game.all_boxes() & ~@filled[k]
+  }
+
+  open
+}
+
 // Says whether this score earns the bonus for the sheet in this lane.
 pub inline fn Group.earns(self, lane: Lane, score: i32) -> Bool {
   (@steps[lane] > 0) & (@steps[lane] <= score)
