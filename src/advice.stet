@@ -1,7 +1,10 @@
 // Puts a table value on each choice in a position, and ranks them.
+import ./endings { can_price, ending_value, has_box_priced }
+import ./game { BoxId }
 import ./lanes { Lane }
+import ./numbering { fewer_dice_come_first }
 import ./points { Millionths, millionths }
-import ./position { Choice, Position, is_legal }
+import ./position { Choice, Position, is_hand, is_legal }
 import ./setup { Setup }
 import ./solver { Solution }
 import ./turn { Turn }
@@ -9,9 +12,27 @@ import ./turn { Turn }
 // `value` is the points that this choice and perfect play after it will add, on average.
 pub data Priced { choice: Choice, value: Millionths }
 
+// Scoring is worth the hand's points in the box, any bonus, and the next sheet's entry in the
+// table.
+pub spec fn score_value(solution: Solution, position: Position, box: BoxId) -> Millionths {
+  game = solution.setup.game
+  points = game.score(box, position.hand)
+  millionths(ending_value(game, solution.layout, solution.table, position.sheet, box, points))
+}
+
+// Says whether the turn has the position's sheet in this lane, and has been taken back to its
+// rerolls.
+pub spec fn is_turn_at(solution: Solution, turn: Turn, lane: Lane, position: Position) -> Bool {
+  solution.covers(position.sheet)
+    and is_hand(solution.setup.game, position.hand)
+    and turn.endings.are_for(solution.setup, solution.layout, solution.table, lane, position.sheet)
+    and turn.rerolls == position.rerolls
+}
+
 // Returns every legal choice, from the best to the worst. The first is the coach's advice.
 pub fn ranked_choices(solution: Solution, position: Position) -> List<Priced> {
   spec game = solution.setup.game
+  proved require solution.covers(position.sheet) and is_hand(game, position.hand)
 
   // No choice uses a filled box, keeps a die that wasn't rolled or needs a reroll that's gone.
   claim every priced in result { is_legal(game, position, priced.choice) }
@@ -24,8 +45,11 @@ pub fn ranked_choices(solution: Solution, position: Position) -> List<Priced> {
   }
 
   claim every priced in result {
-    priced.value
-      == table_value(solution.setup, turn_at(solution, position), 0, position, priced.choice)
+    priced.value == table_value(solution, turn_at(solution, position), 0, position, priced.choice)
+  }
+
+  claim every priced in result {
+    if priced.choice is :score(box) { priced.value == score_value(solution, position, box) }
   }
 
   claim every priced in result { priced.value <= result[0].value }
@@ -33,7 +57,7 @@ pub fn ranked_choices(solution: Solution, position: Position) -> List<Priced> {
   setup = solution.setup
   turn = turn_at(solution, position)
   var ranked = position.choices(setup.game)
-    .map(choice => Priced { choice, value: table_value(setup, turn, 0, position, choice) })
+    .map(choice => Priced { choice, value: table_value(solution, turn, 0, position, choice) })
   ranked.sort_by(priced => tie_break(setup, priced.choice))
   ranked.sort_by(priced => -priced.value)
   ranked
@@ -49,27 +73,58 @@ pub fn tie_break(setup: Setup, choice: Choice) -> (Int, Int) {
   }
 }
 
-// The turn has the position's sheet in this lane, and has been taken back to its rerolls.
 pub fn table_value(
-  setup: Setup,
+  solution: Solution,
   turn: Turn,
   lane: Lane,
   position: Position,
   choice: Choice,
 ) -> Millionths {
+  claim if is_turn_at(solution, turn, lane, position)
+      and is_legal(solution.setup.game, position, choice) {
+    if choice is :score(box) { result == score_value(solution, position, box) }
+  }
+
+  setup = solution.setup
   numbering = setup.numbering
   match choice {
     :score(box) => {
       hand = numbering.number(position.hand) - numbering.first_hand()
-      millionths(
-        turn.endings.values[setup.outcomes.of_hand[hand * setup.game.boxes.size + box]][lane]
-      )
+      outcome = setup.outcomes.of_hand[hand * setup.game.boxes.size + box]
+      prove if is_turn_at(solution, turn, lane, position)
+          and is_legal(setup.game, position, choice) {
+        identical(
+          turn.endings.values[outcome][lane],
+          ending_value(
+            setup.game,
+            solution.layout,
+            solution.table,
+            position.sheet,
+            box,
+            setup.game.score(box, position.hand),
+          ),
+        )
+      } by {
+        fewer_dice_come_first(position.hand, numbering.dice)
+        prove numbering.hands()[hand] == position.hand
+        prove setup.outcomes.is_outcome(outcome, box, setup.game.score(box, position.hand))
+        prove can_price(setup, solution.layout, position.sheet, box)
+        prove has_box_priced(
+          turn.endings.values, setup, solution.layout, solution.table, lane, position.sheet, box,
+        )
+      }
+
+      millionths(turn.endings.values[outcome][lane])
     }
     :keep(kept) => millionths(turn.values[setup.blocks.places[numbering.number(kept)]][lane])
   }
 }
 
 fn turn_at(solution: Solution, position: Position) -> Turn {
+  claim if solution.covers(position.sheet) and is_hand(solution.setup.game, position.hand) {
+    is_turn_at(solution, result, 0, position)
+  }
+
   var turn = Turn(solution.setup)
   turn.start(solution.setup, solution.layout, solution.table, [position.sheet])
   for rerolls in 1..=position.rerolls { turn.step_back(solution.setup, rerolls) }

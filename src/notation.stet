@@ -46,6 +46,8 @@ pub fn parse_open_box(game: Game, sheet: Sheet, name: Str) -> BoxId {
 
 // Reads the filled boxes, from lists such as ones=3,chance=21.
 pub fn parse_card(setup: Setup, lists: [Text]) -> Card {
+  claim if succeeds { result.sheet.is_of(setup.game) }
+
   var card = Card.blank(setup.game)
   for list in lists {
     for entry in list.split(',') {
@@ -63,6 +65,10 @@ pub fn parse_card(setup: Setup, lists: [Text]) -> Card {
 }
 
 pub fn parse_position(game: Game, sheet: Sheet, dice: [Str], rerolls: Size) -> Position {
+  claim if succeeds {
+    result.sheet == sheet and result.rerolls == rerolls and is_hand(game, result.hand)
+  }
+
   if sheet.filled == game.all_boxes() { fail Mistake { message: "every box is already filled" } }
   if rerolls > game.rerolls {
     fail Mistake { message: "a turn has only {game.rerolls.with_noun("reroll", "rerolls")}" }

@@ -4,7 +4,6 @@ import ./lanes { Lane, lanes }
 import ./points { Millionths, exactly, millionths }
 import ./position { Choice, is_legal }
 import ./record { Decision, Played }
-import ./setup { Setup }
 import ./sheet { Sheet }
 import ./solver { Solution }
 import ./turn { Turn }
@@ -40,7 +39,7 @@ pub fn review_game(solution: Solution, played: Played) -> Review {
       if rerolls > 0 { turn.step_back(setup, rerolls) }
       for lane, decisions in turns {
         decision = decisions.get(setup.game.rerolls - rerolls) else continue
-        latest_first[lane].push(judge(setup, turn, lane, decision))
+        latest_first[lane].push(judge(solution, turn, lane, decision))
       }
     }
 
@@ -61,10 +60,10 @@ pub fn Review.outlook(self) -> Millionths { @verdicts.last()?.outlook else @par 
 // The outlook only moves when the player decides or the dice fall, so luck is what's left over.
 pub fn Review.luck(self) -> Millionths { @outlook() - @par + @cost() }
 
-fn judge(setup: Setup, turn: Turn, lane: Lane, decision: Decision) -> Verdict {
-  spec game = setup.game
-  spec best_value = table_value(setup, turn, lane, decision.position, result.best)
-  spec played_value = table_value(setup, turn, lane, decision.position, decision.choice)
+fn judge(solution: Solution, turn: Turn, lane: Lane, decision: Decision) -> Verdict {
+  spec game = solution.setup.game
+  spec best_value = table_value(solution, turn, lane, decision.position, result.best)
+  spec played_value = table_value(solution, turn, lane, decision.position, decision.choice)
 
   // The better choice is legal, and no legal choice is higher.
   claim if is_legal(game, decision.position, decision.choice) {
@@ -73,7 +72,7 @@ fn judge(setup: Setup, turn: Turn, lane: Lane, decision: Decision) -> Verdict {
 
   claim every choice: Choice {
     if is_legal(game, decision.position, choice) {
-      table_value(setup, turn, lane, decision.position, choice) <= best_value
+      table_value(solution, turn, lane, decision.position, choice) <= best_value
     }
   }
 
@@ -82,17 +81,17 @@ fn judge(setup: Setup, turn: Turn, lane: Lane, decision: Decision) -> Verdict {
   claim result.cost >= 0
   claim if decision.choice == result.best { result.cost == 0 }
 
-  position = decision.position
-  played = table_value(setup, turn, lane, position, decision.choice)
+  (setup, position) = (solution.setup, decision.position)
+  played = table_value(solution, turn, lane, position, decision.choice)
   var best = Priced { choice: decision.choice, value: played }
   choices = position.choices(setup.game)
   spec listed = choices
   for at, choice in take choices {
     invariant every earlier in listed[..at] {
-      table_value(setup, turn, lane, position, earlier) <= best.value
+      table_value(solution, turn, lane, position, earlier) <= best.value
     }
 
-    value = table_value(setup, turn, lane, position, choice)
+    value = table_value(solution, turn, lane, position, choice)
     if value < best.value { continue }
     if value > best.value or tie_break(setup, choice) < tie_break(setup, best.choice) {
       best = Priced { choice, value }

@@ -9,6 +9,11 @@ pub fn Sheet.blank(game: Game) -> Sheet { Sheet { filled: 0, needed: game.bonus?
 
 pub fn Sheet.is_open(self, box: BoxId) -> Bool { not has_box(@filled, box) }
 
+// Says whether the sheet has only this game's boxes, and no negative need.
+pub spec fn Sheet.is_of(self, game: Game) -> Bool {
+  @filled < 1 << game.boxes.size and @needed >= 0
+}
+
 // What's still needed for the bonus once these points are written in the box.
 pub spec fn need_after(game: Game, sheet: Sheet, box: BoxId, points: Int) -> Int {
   if game.bonus is some(bonus) and has_box(bonus.boxes, box) {

@@ -12,14 +12,19 @@ pub type Solution {
   // For each slot of the layout, the points that perfect play has still to score, on average.
   pub readonly table: List<F64>,
 }
+  claim @layout.is_for(@setup.game, @setup.outcomes)
 
 pub fn solve(take setup: Setup) -> Solution {
+  claim identical(result.setup, setup) and result.layout.first.filled == 0
+
   blank = Sheet.blank(setup.game)
   solve_from(setup, blank)
 }
 
 // Solves only this sheet and those that can follow it.
 pub fn solve_from(take setup: Setup, first: Sheet) -> Solution {
+  claim identical(result.setup, setup) and result.layout.first == first
+
   layout = Layout(setup.game, setup.outcomes, first)
 
   // The first layer is the full sheet, which has nothing left to score.
@@ -33,7 +38,16 @@ pub fn solve_from(take setup: Setup, first: Sheet) -> Solution {
   Solution { setup, layout, table }
 }
 
-pub fn Solution.value(self, sheet: Sheet) -> F64 { @table[@layout.slot(sheet)] }
+pub fn Solution.value(self, sheet: Sheet) -> F64 {
+  claim identical(result, @table[@layout.slot_of(sheet.filled, sheet.needed)])
+
+  @table[@layout.slot(sheet)]
+}
+
+// Says whether the table was laid out for this sheet's filled boxes.
+pub spec fn Solution.covers(self, sheet: Sheet) -> Bool {
+  @layout.has_row(sheet.filled) and sheet.needed >= 0
+}
 
 pub fn Solution.into_parts(take self) -> (Setup, Layout, List<F64>) {
   Solution { setup, layout, table } = take self

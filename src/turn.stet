@@ -12,6 +12,9 @@ pub type Turn {
 
   // A value at the place of each handful. Each step says what it leaves here.
   pub readonly values: List<Lanes>,
+
+  // The keeps are valued for a player who has this many rerolls. It's -1 between turns.
+  pub readonly rerolls: ProofOnly<Int> = proof_only(-1),
 }
 
 // A Turn is scratch space, which can be used for one group of sheets after another.
@@ -23,6 +26,7 @@ pub fn Turn.new(setup: Setup) -> Turn {
 pub fn Turn.solve(edit self, setup: Setup, layout: Layout, table: [F64], sheets: [Sheet]) -> Lanes {
   @start(setup, layout, table, sheets)
   for rerolls in 1..=setup.game.rerolls { @step_back(setup, rerolls) }
+  @rerolls = proof_only(-1)
   var sum = if setup.game.rerolls > 0 {
     sweeps.total_of_best(setup.blocks, setup.weights, edit @values)
   } else {
@@ -35,12 +39,22 @@ pub fn Turn.solve(edit self, setup: Setup, layout: Layout, table: [F64], sheets:
 
 // Gives each hand the value of its best box. `table` has to cover the sheets with fewer open boxes.
 pub fn Turn.start(edit self, setup: Setup, layout: Layout, table: [F64], sheets: [Sheet]) {
+  claim @rerolls == 0
+  claim every lane, sheet in sheets {
+    lane < lanes and @endings.are_for(setup, layout, table, lane, sheet)
+  }
+
+  @rerolls = proof_only(0)
   @endings.look_up(setup, layout, table, sheets)
   choose_boxes(setup, @endings.open, @endings.values, edit @values)
 }
 
 // Values the keeps of a player who has this many rerolls, which is one more than last time.
 pub inline fn Turn.step_back(edit self, setup: Setup, rerolls: Int) {
+  proved require rerolls == @rerolls + 1 and rerolls > 0
+  claim @rerolls == rerolls and identical(@endings, old @endings)
+
+  @rerolls = proof_only(rerolls)
   if rerolls > 1 { sweeps.choose_keeps(setup.blocks, edit @values) }
   sweeps.value_keeps(setup.blocks, edit @values)
 }
