@@ -5,7 +5,7 @@ import ./handful { Handful, contains, is_part }
 import ./input { Mistake, each_line }
 import ./notation { parse_dice, parse_hand, parse_open_box, show_dice }
 import ./position { Choice, Position, is_hand, is_legal }
-import ./sheet { Card, is_written }
+import ./sheet { Card, filling_stays_in_the_game, is_written }
 
 // `total` is the points that were on the card at the time.
 pub data Decision { position: Position, total: Int, choice: Choice }
@@ -78,6 +78,22 @@ pub proof fn no_reroll_is_extra(game: Game, decisions: [Decision], first: Size, 
   prove every at in 0..first + 1 { decisions[at].position.rerolls <= game.rerolls }
   prove every at in first..last + 1 {
     decisions[at].position.rerolls <= game.rerolls - (at - first)
+  }
+}
+
+pub proof fn sheets_are_of_the_game(game: Game, decisions: [Decision], at: Size) {
+  require is_playable(game, decisions), at < decisions.size
+  claim decisions[at].position.sheet.is_of(game)
+
+  prove can_follow(game, decisions.get(at - 1), decisions[at])
+
+  if at > 0 {
+    last = decisions[at - 1]
+    sheets_are_of_the_game(game, decisions, at - 1)
+    prove can_follow(game, decisions.get(at - 2), last)
+    if last.choice is :score(box) {
+      filling_stays_in_the_game(game, last.position.sheet.filled, box)
+    }
   }
 }
 

@@ -7,7 +7,7 @@ import ./forecast { Forecast }
 import ./game { Game }
 import ./notation { show_choice, show_dice }
 import ./points { Millionths, exactly, millionths, show }
-import ./record { Played }
+import ./record { Played, is_playable }
 import ./review { Review, review_game }
 import ./sheet { Card, Sheet }
 import ./solver { Solution }
@@ -43,6 +43,9 @@ pub fn advice(game: Game, card: Card, hand: [u8], ranked: [Priced]) -> Text {
 
 // Passes its text to `add` as it goes, since a long record's is large.
 pub fn reviews<E>(solution: Solution, games: [Played], add: fn(Str) fails E) {
+  proved require every played in games { is_playable(solution.setup.game, played.decisions) }
+  proved require solution.layout.first.filled == 0
+
   var cost = 0
   for first in 0..games.size by games_at_once {
     batch = games[first..].first_items(games_at_once)
@@ -61,6 +64,9 @@ pub fn reviews<E>(solution: Solution, games: [Played], add: fn(Str) fails E) {
 
 // Returns the review of one game, and what its decisions cost.
 fn section(solution: Solution, number: Int, played: Played) -> (Text, Millionths) {
+  proved require is_playable(solution.setup.game, played.decisions)
+  proved require solution.layout.first.filled == 0
+
   game = solution.setup.game
   review = review_game(solution, played)
   title = if played.title.is_empty() { "" } else { ": {played.title}" }

@@ -1,9 +1,9 @@
 // Prices each decision in a played game.
-import ./advice { Priced, table_value, tie_break }
+import ./advice { Priced, is_turn_at, table_value, tie_break }
 import ./lanes { Lane, lanes }
 import ./points { Millionths, exactly, millionths }
 import ./position { Choice, is_legal }
-import ./record { Decision, Played }
+import ./record { Decision, Played, is_playable, sheets_are_of_the_game }
 import ./sheet { Sheet }
 import ./solver { Solution }
 import ./turn { Turn }
@@ -26,30 +26,53 @@ pub data Review {
   par: Millionths,
 }
 
+spec fn was_judged(decision: Decision, verdict: Verdict) -> Bool {
+  any judge(_, _, _, asked) returned given { asked == decision and given == verdict }
+}
+
 // Several of the game's turns are solved side by side, and each is taken back a reroll at a time.
 pub fn review_game(solution: Solution, played: Played) -> Review {
-  setup = solution.setup
-  var turn = Turn(setup), verdicts = List<Verdict>()
-  for turns in played.decisions
-      .chunks_by(decision => decision.position.sheet.filled)
-      .chunks(lanes) {
-    turn.start(setup, solution.layout, solution.table, turns.map(one => one[0].position.sheet))
-    var latest_first = List.filled(turns.size, List<Verdict>())
-    for rerolls in 0..=setup.game.rerolls {
-      if rerolls > 0 { turn.step_back(setup, rerolls) }
-      for lane, decisions in turns {
-        decision = decisions.get(setup.game.rerolls - rerolls) else continue
-        latest_first[lane].push(judge(solution, turn, lane, decision))
-      }
-    }
+  proved require is_playable(solution.setup.game, played.decisions)
+  proved require solution.layout.first.filled == 0
+  claim result.verdicts.size == played.decisions.size
+  claim every at, verdict in result.verdicts { was_judged(played.decisions[at], verdict) }
+  claim every verdict in result.verdicts { verdict.cost >= 0 }
 
-    for edit one_turn in latest_first {
-      one_turn.reverse()
-      verdicts.append(one_turn.take())
+  (setup, decisions) = (solution.setup, played.decisions)
+  var turn = Turn(setup), verdicts: List<Verdict?> = List.filled(decisions.size, none)
+  var sheets = decisions.map(decision => decision.position.sheet)
+  sheets.dedup()
+  for group in sheets.chunks(lanes) {
+    invariant were_judged(decisions, verdicts)
+
+    turn.start(setup, solution.layout, solution.table, group)
+    for rerolls in 0..setup.game.rerolls + 1 {
+      invariant were_judged(decisions, verdicts)
+      invariant turn.rerolls == max(rerolls - 1, 0)
+
+      if rerolls > 0 { turn.step_back(setup, rerolls) }
+      for at, decision in decisions {
+        invariant were_judged(decisions, verdicts)
+
+        if decision.position.rerolls != rerolls { continue }
+        lane = group.find(decision.position.sheet) else continue
+        proof sheets_are_of_the_game(setup.game, decisions, at)
+        prove is_turn_at(solution, turn, lane, decision.position)
+        verdicts[at] = judge(solution, turn, lane, decision)
+      }
     }
   }
 
-  Review { verdicts, par: millionths(solution.value(Sheet.blank(setup.game))) }
+  Review {
+    verdicts: verdicts.map(verdict => verdict else panic("a decision wasn't judged")),
+    par: millionths(solution.value(Sheet.blank(setup.game))),
+  }
+}
+
+spec fn were_judged(decisions: [Decision], verdicts: [Verdict?]) -> Bool {
+  verdicts.size == decisions.size and every at, found in verdicts {
+    if found is some(verdict) { was_judged(decisions[at], verdict) and verdict.cost >= 0 }
+  }
 }
 
 pub fn Review.cost(self) -> Millionths { @verdicts.sum(verdict => verdict.cost) }
@@ -64,11 +87,11 @@ fn judge(solution: Solution, turn: Turn, lane: Lane, decision: Decision) -> Verd
   spec game = solution.setup.game
   spec best_value = table_value(solution, turn, lane, decision.position, result.best)
   spec played_value = table_value(solution, turn, lane, decision.position, decision.choice)
+  proved require is_turn_at(solution, turn, lane, decision.position)
+  proved require is_legal(game, decision.position, decision.choice)
 
   // The better choice is legal, and no legal choice is higher.
-  claim if is_legal(game, decision.position, decision.choice) {
-    is_legal(game, decision.position, result.best)
-  }
+  claim is_legal(game, decision.position, result.best)
 
   claim every choice: Choice {
     if is_legal(game, decision.position, choice) {

@@ -55,6 +55,11 @@ pub spec fn is_written(game: Game, card: Card, box: BoxId, points: Int, next: Ca
     and next.total == card.total + points + bonus_for(game, card.sheet, box, points)
 }
 
+pub proof fn filling_stays_in_the_game(game: Game, filled: BoxSet, box: BoxId) {
+  require filled < 1 << game.boxes.size, box < game.boxes.size
+  claim with_box(filled, box) < 1 << game.boxes.size
+}
+
 pub fn Card.write(edit self, game: Game, box: BoxId, points: Int) {
   claim is_written(game, old self, box, points, self)
 
