@@ -1,10 +1,10 @@
 // Puts a table value on each choice in a position, and ranks them.
 import ./endings { can_price, ending_value, has_box_priced }
-import ./game { BoxId }
+import ./game { BoxId, Game }
 import ./lanes { Lane }
-import ./numbering { fewer_dice_come_first }
+import ./numbering { fewer_dice_come_first, later_handfuls_have_higher_numbers, number_of }
 import ./points { Millionths, millionths }
-import ./position { Choice, Position, is_hand, is_legal }
+import ./position { Choice, Position, is_hand, is_legal, is_preferred }
 import ./setup { Setup }
 import ./solver { Solution }
 import ./turn { Turn }
@@ -53,6 +53,9 @@ pub fn ranked_choices(solution: Solution, position: Position) -> List<Priced> {
   }
 
   claim every priced in result { priced.value <= result[0].value }
+  claim every priced in result {
+    priced.value < result[0].value or not is_preferred(priced.choice, result[0].choice)
+  }
 
   setup = solution.setup
   turn = turn_at(solution, position)
@@ -60,13 +63,33 @@ pub fn ranked_choices(solution: Solution, position: Position) -> List<Priced> {
     .map(choice => Priced { choice, value: table_value(solution, turn, 0, position, choice) })
   ranked.sort_by(priced => tie_break(setup, priced.choice))
   ranked.sort_by(priced => -priced.value)
+  prove every priced in ranked {
+    priced.value < ranked[0].value or not is_preferred(priced.choice, ranked[0].choice)
+  } by {
+    ties_go_by_preference(game, position, priced.choice, ranked[0].choice)
+  }
+
   ranked
 }
 
-// Between choices of equal value, this prefers scoring to rerolling, then the earlier box, and then
-// the keep with the higher number, which is the one with more dice or later faces.
-// picks.stet has to do the same.
+pub spec fn tie_rank(choice: Choice) -> (Int, Int) {
+  match choice {
+    :score(box) => (0, box)
+    :keep(kept) => (1, -number_of(kept))
+  }
+}
+
+pub proof fn ties_go_by_preference(game: Game, position: Position, a: Choice, b: Choice) {
+  require is_legal(game, position, a), is_legal(game, position, b)
+  claim is_preferred(a, b) == (tie_rank(a) < tie_rank(b))
+
+  if a is :keep(kept) and b is :keep(other) { later_handfuls_have_higher_numbers(kept, other) }
+}
+
+// Between choices of equal value, the lower of these is preferred.
 pub fn tie_break(setup: Setup, choice: Choice) -> (Int, Int) {
+  claim result == tie_rank(choice)
+
   match choice {
     :score(box) => (0, box)
     :keep(kept) => (1, -setup.numbering.number(kept))

@@ -40,6 +40,26 @@ pub fn contains(whole: [u8], part: [u8]) -> Bool {
   true
 }
 
+// Says whether `a` has more dice, or as many and later faces.
+pub spec fn is_later(a: [u8], b: [u8]) -> Bool {
+  dice_count(a) > dice_count(b)
+    or (dice_count(a) == dice_count(b) and has_later_faces(a, b, a.size))
+}
+
+// Of the first few faces, `a` has more of the last one on which they differ.
+pub spec fn has_later_faces(a: [u8], b: [u8], faces: Int) -> Bool {
+  if faces <= 0 or faces > a.size or faces > b.size { return false }
+  a[faces - 1] > b[faces - 1] or (a[faces - 1] == b[faces - 1] and has_later_faces(a, b, faces - 1))
+}
+
+pub proof fn a_part_has_fewer_dice(part: [u8], whole: [u8]) {
+  require is_part(part, whole)
+  claim part == whole or dice_count(part) < dice_count(whole)
+
+  last = whole.size - 1
+  if last >= 0 { a_part_has_fewer_dice(part[..last], whole[..last]) }
+}
+
 // Lists the handfuls that can be picked out of this one, from none of its dice to all of them.
 pub fn parts(whole: [u8]) -> List<Handful> {
   claim every part in result { is_part(part, whole) }

@@ -4,7 +4,7 @@
 // Those of one size are ordered by their highest die, then their next highest, and so on.
 part proofs/numbering
 
-import ./handful { DiceCount, Handful, adds_die, dice_count, dice_in }
+import ./handful { DiceCount, Handful, adds_die, dice_count, dice_in, has_later_faces, is_later }
 
 // Each core keeps several values for every handful while it solves.
 pub const max_handfuls = 1 << 20
@@ -79,6 +79,17 @@ pub proof fn numbers_differ(a: [u8], b: [u8]) {
     prove dice_count(a) == dice_count(b)
     ranks_differ(a, b, a.size)
   }
+}
+
+pub proof fn later_handfuls_have_higher_numbers(a: [u8], b: [u8]) {
+  require a.size == b.size
+  claim is_later(a, b) == (number_of(a) > number_of(b))
+
+  fewer_dice_come_first(a, dice_count(b))
+  fewer_dice_come_first(b, dice_count(b))
+  fewer_dice_come_first(a, dice_count(a))
+  fewer_dice_come_first(b, dice_count(a))
+  if dice_count(a) == dice_count(b) { later_faces_rank_higher(a, b, a.size) }
 }
 
 // Each handful of up to this many dice is listed, at its number.

@@ -1,6 +1,6 @@
 // A moment at which the player has to decide, and what the rules allow then.
 import ./game { BoxId, Game, Rerolls, has_box }
-import ./handful { Handful, dice_count, is_part, parts }
+import ./handful { Handful, dice_count, is_later, is_part, parts }
 import ./sheet { Sheet }
 
 pub data Position { sheet: Sheet, hand: Handful, rerolls: Rerolls }
@@ -17,6 +17,17 @@ pub spec fn is_legal(game: Game, position: Position, choice: Choice) -> Bool {
   match choice {
     :score(box) => box < game.boxes.size and not has_box(position.sheet.filled, box)
     :keep(kept) => position.rerolls > 0 and is_part(kept, position.hand) and kept != position.hand
+  }
+}
+
+// Between choices of equal value, the advice is to score before rerolling, to use the earlier box,
+// and to keep more dice, and then later faces.
+pub spec fn is_preferred(a: Choice, b: Choice) -> Bool {
+  match (a, b) {
+    (:score(box), :score(other)) => box < other
+    (:score(_), :keep(_)) => true
+    (:keep(_), :score(_)) => false
+    (:keep(kept), :keep(other)) => is_later(kept, other)
   }
 }
 

@@ -1,8 +1,8 @@
 // Prices each decision in a played game.
-import ./advice { Priced, is_turn_at, table_value, tie_break }
+import ./advice { Priced, is_turn_at, table_value, tie_break, tie_rank, ties_go_by_preference }
 import ./lanes { Lane, lanes }
 import ./points { Millionths, exactly, millionths }
-import ./position { Choice, is_legal }
+import ./position { Choice, is_legal, is_preferred }
 import ./record { Decision, Played, is_playable, sheets_are_of_the_game }
 import ./sheet { Sheet }
 import ./solver { Solution }
@@ -99,6 +99,13 @@ fn judge(solution: Solution, turn: Turn, lane: Lane, decision: Decision) -> Verd
     }
   }
 
+  // Of those that are as high, it's the one that the advice would be.
+  claim every choice: Choice {
+    if is_legal(game, decision.position, choice) and is_preferred(choice, result.best) {
+      table_value(solution, turn, lane, decision.position, choice) < best_value
+    }
+  }
+
   claim result.cost == best_value - played_value
   claim result.outlook == decision.total * 1_000_000 + played_value
   claim result.cost >= 0
@@ -114,11 +121,22 @@ fn judge(solution: Solution, turn: Turn, lane: Lane, decision: Decision) -> Verd
       table_value(solution, turn, lane, position, earlier) <= best.value
     }
 
+    invariant every earlier in listed[..at] {
+      table_value(solution, turn, lane, position, earlier) < best.value
+        or tie_rank(best.choice) <= tie_rank(earlier)
+    }
+
     value = table_value(solution, turn, lane, position, choice)
     if value < best.value { continue }
     if value > best.value or tie_break(setup, choice) < tie_break(setup, best.choice) {
       best = Priced { choice, value }
     }
+  }
+
+  prove every choice in listed {
+    is_preferred(choice, best.choice) == (tie_rank(choice) < tie_rank(best.choice))
+  } by {
+    ties_go_by_preference(game, position, choice, best.choice)
   }
 
   Verdict {

@@ -39,6 +39,20 @@ proof fn ranks_differ(a: [u8], b: [u8], faces: Int) {
   }
 }
 
+proof fn later_faces_rank_higher(a: [u8], b: [u8], faces: Int) {
+  require 0 <= faces <= a.size, faces <= b.size, dice_count(a[..faces]) == dice_count(b[..faces])
+  claim has_later_faces(a, b, faces) == (rank(a, faces) > rank(b, faces))
+
+  if faces > 0 {
+    (in_a, in_b) = (dice_count(a[..faces - 1]), dice_count(b[..faces - 1]))
+    rank_is_in_range(a, faces - 1)
+    rank_is_in_range(b, faces - 1)
+    if in_a < in_b { count_grows(faces, in_a, in_b - 1) }
+    if in_b < in_a { count_grows(faces, in_b, in_a - 1) }
+    if in_a == in_b { later_faces_rank_higher(a, b, faces - 1) }
+  }
+}
+
 proof fn rank_ignores_later_faces(a: [u8], b: [u8], faces: Int) {
   require 0 <= faces <= a.size, faces <= b.size, a[..faces] == b[..faces]
   claim rank(a, faces) == rank(b, faces)
