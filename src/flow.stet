@@ -2,9 +2,10 @@
 // Turn, it works on several sheets side by side.
 import cpu/simd512
 import ./game { BoxSet }
+import ./keys { Targets }
 import ./lanes { Lanes, add_where, any_lane, lanes, times, zeros }
 import ./layout { Layout }
-import ./picks { Picks, Targets, outcome_target }
+import ./picks { Picks, outcome_target }
 import ./setup { Setup }
 import ./sheet { Sheet }
 import ./sweeps

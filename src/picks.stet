@@ -4,22 +4,20 @@
 // to the first. Of two choices with the same value in millionths, the advice is the higher target.
 // So a choice's value and target are packed into one float, its key, and the highest key wins. That
 // lets the code that finds the best value find the best choice too.
+part proofs/picks
+
 import cpu/simd512
 import ./endings { Endings, choose_boxes, forbidden }
 import ./game { each_box }
-import ./lanes { Lanes, is_any_above, lanes, raise, zeros }
-import ./points { rounded }
+import ./handful { a_part_has_fewer_dice }
+import ./keys { Packing, Targets, keys_are_in_order }
+import ./lanes { Lane, Lanes, lanes, raise, zeros }
+import ./numbering { fewer_dice_come_first, later_handfuls_have_higher_numbers, number_of }
+import ./points { millionths, rounded }
+import ./position { Choice, Position, is_hand, is_legal, is_preferred }
 import ./setup { Setup }
 import ./sweeps { Building, build_up }
 import ./turn { Turn }
-
-// From this up to twice as much, floats are whole numbers, and their low bits are the number's.
-const lowest_key = F64(1 << 52)
-
-pub type Targets = [u32; lanes]
-
-// A key is lowest_key + (millionths - base) * span + target. The span is a power of two.
-type Packing { base: Lanes, span: F64, target_bits: u32 }
 
 pub type Picks {
   // advice[rerolls][place] is what to do with that hand, with that many rerolls left.
@@ -30,8 +28,8 @@ pub type Picks {
 
   outcome_keys: List<Lanes>,
 
-  // For the keep at each place, lowest_key + target.
-  keep_targets: List<F64>,
+  // The target of the keep at each place.
+  keep_targets: List<u32>,
 }
 
 pub inline fn outcome_target(setup: Setup, outcome: Int) -> Int {
@@ -42,8 +40,8 @@ pub inline fn outcome_target(setup: Setup, outcome: Int) -> Int {
 // of advice gets this size, which is at least the number of places.
 pub fn Picks.new(setup: Setup, size: Size) -> Picks {
   places = setup.blocks.places
-  var keep_targets = List.filled(places.size, 0.0)
-  for number, place in places { keep_targets[place] = lowest_key + F64(number) }
+  var keep_targets = List.filled(places.size, u32(0))
+  for number, place in places { keep_targets[place] = u32(number) }
   Picks {
     advice: List.filled_by(setup.game.rerolls + 1, _ => List.filled(size, [u32(0); lanes])),
     outcome_keys: List.filled(setup.outcomes.points.size, zeros),
@@ -59,8 +57,8 @@ pub simd fn Picks.pick_boxes(edit self, setup: Setup, endings: Endings, edit key
   starts = setup.outcomes.starts
   each_box(endings.open, box => {
     for outcome in starts[box]..starts[box + 1] {
-      target = lowest_key + F64(outcome_target(setup, outcome))
-      @outcome_keys[outcome] = packing.key(endings.values[outcome], target)
+      target = u32(outcome_target(setup, outcome))
+      @outcome_keys[outcome] = packing.keys(endings.values[outcome], target)
     }
   })
 
@@ -93,11 +91,11 @@ pub simd fn Picks.pick_keeps(
 }
 
 // The sweep that finds the highest key among each hand's parts.
-type Picking { packing: Packing, values: [Lanes], keep_targets: [F64], advice: List<Targets> }
+type Picking { packing: Packing, values: [Lanes], keep_targets: [u32], advice: List<Targets> }
 
 Picking is Building {
   inline fn start(self, stored: Lanes, place: Int, is_hand: Bool) -> Lanes {
-    if is_hand { stored } else { @packing.key(@values[place], @keep_targets[place]) }
+    if is_hand { stored } else { @packing.keys(@values[place], @keep_targets[place]) }
   }
 
   inline fn absorb(self, edit key: Lanes, _chance: F64, smaller: Lanes) { raise(edit key, smaller) }
@@ -109,6 +107,8 @@ Picking is Building {
 }
 
 inline fn find_packing(setup: Setup, endings: Endings) -> Packing? {
+  claim if result is some(packing) { outcome_target(setup, 0) < 1 << packing.shift }
+
   starts = setup.outcomes.starts
   var floor = [forbidden; lanes], ceiling = [forbidden; lanes]
   each_box(endings.open, box => {
@@ -117,31 +117,7 @@ inline fn find_packing(setup: Setup, endings: Endings) -> Packing? {
   })
 
   // A keep's value is between those two, give or take far less than a point.
-  span = 1 << outcome_target(setup, 0).bit_width()
-  var base = zeros, widest = zeros
-  for k in 0..lanes {
-    base[k] = rounded(floor[k] - 1.0)
-    widest[k] = (rounded(ceiling[k] + 1.0) - base[k]) * F64(span)
-  }
-
-  if is_any_above(widest, [lowest_key; lanes]) { return none }
-  Packing { base, span: F64(span), target_bits: u32(span - 1) }
-}
-
-// `target` includes lowest_key.
-inline fn Packing.key(self, value: Lanes, target: F64) -> Lanes {
-  var key = zeros
-  for k in 0..lanes {
-    key[k] = (rounded(value[k]) - @base[k]).mul_add(@span, target)
-  }
-
-  key
-}
-
-inline fn Packing.targets(self, key: Lanes) -> Targets {
-  var targets = [u32(0); lanes]
-  for k in 0..lanes { targets[k] = u32.wrap(key[k].bits()) & @target_bits }
-  targets
+  Packing.between(floor, ceiling, outcome_target(setup, 0).bit_width())
 }
 
 // Compares values and targets as pairs. `values` has the keeps' by place, if there's a reroll.

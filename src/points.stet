@@ -8,7 +8,10 @@ pub type Millionths = Int
 pub inline fn rounded(points: F64) -> F64 { (points * 1e6 + 0.5).floor() }
 
 pub fn millionths(points: F64) -> Millionths {
-  claim if points.abs() <= 2e9 { (F64(result) - points * 1e6).abs() <= 1.0 }
+  claim if points.abs() <= 2e9 {
+    F64(result) == rounded(points) and (F64(result) - points * 1e6).abs() <= 1.0
+  }
+
   claim if points.abs() <= 1e6 { (F64(result) - points * 1e6).abs() <= 0.501 }
 
   rounded(points).to_int() else panic("a table value is out of range")

@@ -1,0 +1,45 @@
+// Why a key keeps the order of its value and its target.
+part of keys
+
+// The additions are exact, and floats above 0 are in the order of their bits.
+proof fn heights_are_in_order(low: Int, a: Int, b: Int) {
+  require -(1 << 51) < low < a < 1 << 51, low < b < 1 << 51
+
+  spec offset = F64((1 << 52) - low)
+  claim height(F64(a), offset) > 0
+  claim (height(F64(a), offset) > height(F64(b), offset)) == (a > b)
+
+  sum_is_exact(a, (1 << 52) - low)
+  sum_is_exact(b, (1 << 52) - low)
+  bits_are_in_order(F64(a) + offset, F64(b) + offset)
+  bits_are_in_order(F64(b) + offset, F64(a) + offset)
+  bits_are_in_order(F64(a) + offset, lowest_key)
+  bits_are_in_order(F64(b) + offset, lowest_key)
+  prove (F64((1 << 52) + a - low) > F64((1 << 52) + b - low)) == (a > b)
+  prove F64(a) + offset > lowest_key and F64(b) + offset > lowest_key
+  prove (F64(a) + offset > F64(b) + offset) == (a > b)
+}
+
+proof fn bits_are_in_order(a: F64, b: F64) {
+  require a >= 1.0, b >= 1.0
+  claim (a > b) == (a.bits() > b.bits())
+}
+
+proof fn sum_is_exact(a: Int, b: Int) {
+  require a.abs() <= 1 << 51, 0 <= b <= 3 << 51
+  claim F64(a) + F64(b) == F64(a + b)
+}
+
+proof fn packed_in_order(shift: Shift, a: u64, a_target: u32, b: u64, b_target: u32) {
+  require a < 1 << (52 - shift), b < 1 << (52 - shift), a_target < 1 << shift, b_target < 1 << shift
+  claim (F64.from_bits(pack(a, shift, a_target)) > F64.from_bits(pack(b, shift, b_target)))
+    == ((a, a_target) > (b, b_target))
+  claim u32.wrap(F64.from_bits(pack(a, shift, a_target)).bits()) & ((u32(1) << shift) - 1)
+    == a_target
+
+  (of_a, of_b) = (pack(a, shift, a_target), pack(b, shift, b_target))
+  prove lowest_bits <= of_a < lowest_bits + (1 << 52)
+    and lowest_bits <= of_b < lowest_bits + (1 << 52) by bits
+  prove (of_a > of_b) == (a > b or (a == b and a_target > b_target)) by bits
+  prove u32.wrap(of_a) & ((u32(1) << shift) - 1) == a_target by bits
+}
