@@ -59,6 +59,9 @@ pub inline fn next_subset(boxes: BoxSet, subset: BoxSet) -> BoxSet {
   ((subset | ~boxes) +% 1) & boxes  // The carry passes over the other boxes.
 }
 
+// How many of a die's sides show each face.
+pub fn Game.sides(self) -> List<Int> { @faces.map(face => Int(face.sides)) }
+
 pub fn Game.all_boxes(self) -> BoxSet { (u32(1) << @boxes.size) - 1 }
 
 pub fn Game.counts_for_bonus(self, box: BoxId) -> Bool {

@@ -67,6 +67,13 @@ pub proof fn fewer_dice_come_first(handful: [u8], dice: Int) {
   if own >= dice { count_grows(handful.size + 1, dice - 1, own - 1) }
 }
 
+pub proof fn starts_rise(faces: Size, fewer: Int, more: Int) {
+  require fewer <= more
+  claim start_of(faces, fewer) <= start_of(faces, more)
+
+  count_grows(faces + 1, fewer - 1, more - 1)
+}
+
 pub proof fn numbers_differ(a: [u8], b: [u8]) {
   require a.size == b.size
   claim if number_of(a) == number_of(b) { a == b }
@@ -165,7 +172,7 @@ pub fn Numbering.new(faces: Size, dice: DiceCount) -> Numbering {
     numbering.link(number)
   }
 
-  proof count_grows(faces + 1, dice - 1, dice)
+  proof starts_rise(faces, dice, dice + 1)
   numbering
 }
 

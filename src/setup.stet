@@ -4,7 +4,7 @@ import ./game { Game }
 import ./layout { count_states }
 import ./numbering { Numbering }
 import ./outcomes { Outcomes }
-import ./rolls { roll_counts }
+import ./rolls { are_counts, roll_counts }
 import ./scorers { Scorers }
 
 pub type Setup {
@@ -26,6 +26,7 @@ pub type Setup {
   claim @numbering.is_right()
   claim @outcomes.is_ordered(@game.boxes.size)
   claim @outcomes.has_scores(@game, @numbering.hands(), @game.boxes.size)
+  claim are_counts(@hand_counts, @numbering, @game.sides(), @game.dice)
   claim @hand_counts.sum() == @possible_rolls
 
 pub fn Setup.new(take game: Game) -> Setup {
@@ -36,7 +37,7 @@ pub fn Setup.new(take game: Game) -> Setup {
   numbering = Numbering(game.faces.size, game.dice)
   outcomes = Outcomes(game, numbering.hands())
   states = count_states(game, outcomes)
-  sides = game.faces.map(face => Int(face.sides))
+  sides = game.sides()
   all_sides = sides.sum()
   hand_counts = roll_counts(numbering, sides, game.dice)
   face_chances = sides.map(count => F64(count) / F64(all_sides))
