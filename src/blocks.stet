@@ -5,6 +5,8 @@
 // leads to the same position in another block, and adding an inner one leads along the block, in a
 // pattern that's the same for every game. A sweep then follows a few links for each block, and not
 // for each handful.
+part blocks_check
+
 import ./numbering { Numbering, max_handfuls }
 
 pub const inner_faces = 3
@@ -20,10 +22,11 @@ pub data Run {
   size: Place,
   keeps: Place,
 
-  // For each block in turn, the places where its linked blocks start, and the chance of the face
-  // that each differs by.
+  // For each block in turn, the places where its linked blocks start, the face that each differs
+  // by, and that face's chance.
   links_each: Place,
   links: List<u32>,
+  faces: List<u32>,
   chances: List<F64>,
 
   // This much of each linked block is read. The run stays within the first `reach` places.
@@ -39,6 +42,9 @@ pub data Run {
 pub type Blocks {
   // By the handful's number.
   pub readonly places: List<u32>,
+
+  // The other way around: the number of the handful at each place.
+  pub readonly numbers: List<u32>,
 
   // The same places, split in two and in rising order.
   pub readonly keep_places: List<u32> = [],
@@ -60,11 +66,14 @@ pub type Blocks {
 
 // `chances` has the chance that one die shows each face.
 pub fn Blocks.new(numbering: Numbering, chances: [F64]) -> Blocks {
+  claim result.are_right(numbering, chances)
+
   inner = Numbering(min(numbering.faces, inner_faces), numbering.dice)
   var blocks = Blocks {
     places: List.filled(numbering.handfuls.size, u32(0)),
+    numbers: List.filled(numbering.handfuls.size, u32(0)),
     inner_chances: copy chances[..inner.faces],
-    inner_link_chances: inner.handfuls.flat_map(handful => shown(handful, chances)),
+    inner_link_chances: inner.handfuls.flat_map(faces_shown).map(face => chances[face]),
     inner,
   }
 
@@ -85,14 +94,14 @@ pub fn Blocks.new(numbering: Numbering, chances: [F64]) -> Blocks {
     }
   }
 
+  if not blocks.are_right(numbering, chances) { panic("the handfuls are laid out wrongly") }
   blocks
 }
 
-// The chance of each face that the handful shows.
-fn shown(handful: [u8], chances: [F64]) -> List<F64> {
-  var found = List<F64>()
+fn faces_shown(handful: [u8]) -> List<u32> {
+  var found = List<u32>()
   for face, count in handful {
-    if count > 0 { found.push(chances[face]) }
+    if count > 0 { found.push(u32(face)) }
   }
 
   found
@@ -121,6 +130,7 @@ fn Blocks.place(edit self, numbering: Numbering, first: Size, room: Size, start:
   for at, number in numbers {
     place = u32(start + at)
     @places[number] = place
+    @numbers[place] = number
     if at < @inner.starts[room] { @keep_places.push(place) } else { @hand_places.push(place) }
   }
 
@@ -129,6 +139,8 @@ fn Blocks.place(edit self, numbering: Numbering, first: Size, room: Size, start:
 
 fn Blocks.link_upward(edit self, numbering: Numbering, chances: [F64], firsts: [Size], room: Size) {
   (keeps, size) = (@inner.starts[room], @inner.starts[room + 1])
+  outer = List.filled_by(numbering.faces - @inner.faces, at => u32(@inner.faces + at))
+  faces = outer.repeat(firsts.size)
 
   // allow(slow-guard): each link is checked once here, and not in every sweep
   @upward.push(Run {
@@ -136,11 +148,12 @@ fn Blocks.link_upward(edit self, numbering: Numbering, chances: [F64], firsts: [
     blocks: firsts.size,
     size,
     keeps,
-    links_each: numbering.faces - @inner.faces,
+    links_each: outer.size,
     links: firsts.flat_map(first => {
       numbering.plus_one(first)[@inner.faces..].map(larger => @places[larger])
     }),
-    chances: chances[@inner.faces..].repeat(firsts.size),
+    chances: faces.map(face => chances[face]),
+    faces,
     shared: keeps,
     reach: @places.size,
   })
@@ -154,6 +167,7 @@ fn Blocks.link_downward(
   room: Size,
 ) {
   (keeps, size) = (@inner.starts[room], @inner.starts[room + 1])
+  faces = firsts.flat_map(first => faces_shown(numbering.handfuls[first]))
 
   // allow(slow-guard): each link is checked once here, and not in every sweep
   @downward.push(Run {
@@ -163,7 +177,8 @@ fn Blocks.link_downward(
     keeps,
     links_each: numbering.less_one(firsts[0]).size,
     links: firsts.flat_map(first => numbering.less_one(first).map(smaller => @places[smaller])),
-    chances: firsts.flat_map(first => shown(numbering.handfuls[first], chances)),
+    chances: faces.map(face => chances[face]),
+    faces,
     shared: size,
     reach: @places.size,
   })

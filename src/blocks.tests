@@ -22,3 +22,29 @@ test "each handful has its own place, and each link adds or takes away one outer
     }
   }
 }
+
+fn sample() -> (Numbering, List<F64>, Blocks) {
+  (numbering, chances) = (Numbering(5, 4), List.filled_by(5, face => F64(face)))
+  (numbering, chances, Blocks(numbering, chances))
+}
+
+test "the check finds a wrong place, link or chance, and a run that's missing" {
+  (numbering, chances, right) = sample()
+  var blocks = copy right
+  match each(0..9) {
+    0 => blocks.places.swap(3, 4)
+    1 => blocks.inner_chances.swap(0, 1)
+    2 => blocks.inner_link_chances.swap(0, 1)
+    3 => blocks.upward[1] = Run { ..right.upward[1], chances: right.upward[1].chances.reversed() }
+    4 => blocks.upward[1] = Run { ..right.upward[1], links: right.upward[1].links.reversed() }
+    5 => blocks.downward[1] = Run {
+      ..right.downward[1],
+      chances: right.downward[1].chances.reversed(),
+    }
+    6 => blocks.downward[2] = Run { ..right.downward[2], links: right.downward[2].links.reversed() }
+    7 => blocks.upward.truncate(3)
+    else => _ = blocks.upward.remove(1)
+  }
+
+  expect right.are_right(numbering, chances) and not blocks.are_right(numbering, chances)
+}

@@ -184,6 +184,13 @@ pub fn Numbering.hands(self) -> [Handful] { @handfuls[@first_hand()..] }
 // The numbers of a keep with one more die, for each face.
 pub inline fn Numbering.plus_one(self, number: Size) -> [u32] { @larger.chunk(number, @faces) }
 
+// Says whether one more die of this face turns the first handful into the second.
+pub fn Numbering.leads(self, number: Size, face: Int, larger: Size) -> Bool {
+  claim if result and @is_right() { is_link(@handfuls, number, face, larger) }
+
+  number < @first_hand() and 0 <= face < @faces and @larger[number * @faces + face] == larger
+}
+
 // The numbers of a handful less one die, for each face that it shows.
 pub inline fn Numbering.less_one(self, number: Size) -> [u32] {
   @smaller[@smaller_starts[number]..@smaller_starts[number + 1]]

@@ -27,9 +27,6 @@ pub type Picks {
   packing: Packing? = none,
 
   outcome_keys: List<Lanes>,
-
-  // The target of the keep at each place.
-  keep_targets: List<u32>,
 }
 
 pub inline fn outcome_target(setup: Setup, outcome: Int) -> Int {
@@ -39,13 +36,9 @@ pub inline fn outcome_target(setup: Setup, outcome: Int) -> Int {
 // Picks are scratch space, which can be used for one group of sheets after another. Each list
 // of advice gets this size, which is at least the number of places.
 pub fn Picks.new(setup: Setup, size: Size) -> Picks {
-  places = setup.blocks.places
-  var keep_targets = List.filled(places.size, u32(0))
-  for number, place in places { keep_targets[place] = u32(number) }
   Picks {
     advice: List.filled_by(setup.game.rerolls + 1, _ => List.filled(size, [u32(0); lanes])),
     outcome_keys: List.filled(setup.outcomes.points.size, zeros),
-    keep_targets,
   }
 }
 
@@ -82,7 +75,7 @@ pub simd fn Picks.pick_keeps(
   var picking = Picking {
     packing,
     values: turn.values,
-    keep_targets: @keep_targets,
+    keep_targets: setup.blocks.numbers,
     advice: @advice[rerolls].take(),
   }
 

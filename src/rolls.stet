@@ -1,4 +1,4 @@
-// Counts the ways to roll each handful, in whole numbers.
+// Counts the ways to roll each handful, in whole numbers, and gives each face its chance.
 part proofs/rolls
 
 import ./handful { Handful, adds_die, dice_count, without_die }
@@ -113,4 +113,32 @@ fn roll_one_more(numbering: Numbering, sides: [Int], rolled: Size, counts: [Int]
   }
 
   next
+}
+
+// Each face's chance is its share of the die's sides.
+pub spec fn are_chances(chances: [F64], sides: [Int]) -> Bool {
+  chances.size == sides.size and 0 <= sides.sum() < 1 << 63 and every face, chance in chances {
+    sides[face] >= 0 and identical(chance, F64(sides[face]) / F64(sides.sum()))
+  }
+}
+
+pub fn face_chances(sides: [Int]) -> List<F64> {
+  proved require every count in sides { count >= 0 }
+  claim are_chances(result, sides)
+
+  all_sides = sides.sum()
+  sides.map(count => F64(count) / F64(all_sides))
+}
+
+spec fn float_sum(numbers: [F64]) -> F64 {
+  last = numbers.last() else return 0.0
+  float_sum(numbers[..numbers.size - 1]) + last
+}
+
+// Rolling a die neither loses nor invents any chance, beyond the rounding of floats.
+pub proof fn chances_add_up_to_one(chances: [F64], sides: [Int]) {
+  require are_chances(chances, sides), sides.size <= 1000, 1 <= sides.sum() <= 1 << 53
+  claim (float_sum(chances) - 1.0).abs() <= 2e-12
+
+  chances_add_up(chances, sides, sides.size)
 }

@@ -4,7 +4,7 @@ import ./game { Game }
 import ./layout { count_states }
 import ./numbering { Numbering }
 import ./outcomes { Outcomes }
-import ./rolls { are_counts, roll_counts }
+import ./rolls { are_chances, are_counts, face_chances, roll_counts }
 import ./scorers { Scorers }
 
 pub type Setup {
@@ -21,6 +21,9 @@ pub type Setup {
 
   // The same counts by place, with 0 for each keep.
   pub readonly weights: List<F64>,
+
+  // The chance that one die shows each face. The blocks' links have these.
+  pub readonly face_chances: List<F64>,
 }
   claim @numbering.faces == @game.faces.size and @numbering.dice == @game.dice
   claim @numbering.is_right()
@@ -28,6 +31,20 @@ pub type Setup {
   claim @outcomes.has_scores(@game, @numbering.hands(), @game.boxes.size)
   claim are_counts(@hand_counts, @numbering, @game.sides(), @game.dice)
   claim @hand_counts.sum() == @possible_rolls
+  claim @possible_rolls == @game.sides().sum().power(@game.dice)
+  claim are_weights(@weights, @blocks.numbers, @numbering.first_hand(), @hand_counts)
+  claim are_chances(@face_chances, @game.sides())
+  claim @blocks.are_right(@numbering, @face_chances)
+
+spec fn are_weights(weights: [F64], numbers: [u32], first_hand: Size, counts: [Int]) -> Bool {
+  weights.size == numbers.size and every place, number in numbers {
+    if number < first_hand {
+      identical(weights[place], 0.0)
+    } else {
+      counts.get(number - first_hand) is some(count) and identical(weights[place], F64(count))
+    }
+  }
+}
 
 pub fn Setup.new(take game: Game) -> Setup {
   claim if succeeds {
@@ -38,20 +55,22 @@ pub fn Setup.new(take game: Game) -> Setup {
   outcomes = Outcomes(game, numbering.hands())
   states = count_states(game, outcomes)
   sides = game.sides()
-  all_sides = sides.sum()
   hand_counts = roll_counts(numbering, sides, game.dice)
-  face_chances = sides.map(count => F64(count) / F64(all_sides))
-  blocks = Blocks(numbering, face_chances)
-  var weights = List.filled(blocks.places.size, 0.0)
-  for hand, count in hand_counts {
-    weights[blocks.places[numbering.first_hand() + hand]] = F64(count)
-  }
+  chances = face_chances(sides)
+  blocks = Blocks(numbering, chances)
+  first_hand = numbering.first_hand()
+  weights = blocks.numbers.map(number => if number < first_hand {
+    0.0
+  } else {
+    F64(hand_counts[number - first_hand])
+  })
 
   Setup {
     weights,
-    scorers: Scorers(outcomes, blocks.places, numbering.first_hand()),
+    face_chances: chances,
+    scorers: Scorers(outcomes, blocks.places, first_hand),
     blocks,
-    possible_rolls: all_sides.pow(game.dice),
+    possible_rolls: sides.sum().pow(game.dice),
     game,
     numbering,
     outcomes,

@@ -71,3 +71,32 @@ proof fn one_more_face(sides: [Int], handful: [u8], faces: Int, smaller: [u8], f
     }
   }
 }
+
+proof fn chances_add_up(chances: [F64], sides: [Int], faces: Int) {
+  require are_chances(chances, sides), 0 <= faces <= sides.size <= 1000, 1 <= sides.sum() <= 1 << 53
+  claim 0 <= sides[..faces].sum() <= sides.sum()
+  claim (float_sum(chances[..faces]) - F64(sides[..faces].sum()) / F64(sides.sum())).abs()
+    <= F64(faces) * 1e-15
+
+  if faces > 0 {
+    chances_add_up(chances, sides, faces - 1)
+    prove sides[..faces].sum() == sides[..faces - 1].sum() + sides[faces - 1]
+    prove identical(
+      float_sum(chances[..faces]),
+      float_sum(chances[..faces - 1]) + chances[faces - 1],
+    )
+    one_more_chance(
+      float_sum(chances[..faces - 1]),
+      faces,
+      sides[..faces - 1].sum(),
+      sides[faces - 1],
+      sides.sum(),
+    )
+  }
+}
+
+proof fn one_more_chance(sum: F64, faces: Int, before: Int, count: Int, all: Int) {
+  require 1 <= faces <= 1000, 0 <= before, 0 <= count, before + count <= all, 1 <= all <= 1 << 53
+  require (sum - F64(before) / F64(all)).abs() <= F64(faces - 1) * 1e-15
+  claim (sum + F64(count) / F64(all) - F64(before + count) / F64(all)).abs() <= F64(faces) * 1e-15
+}
