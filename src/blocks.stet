@@ -11,6 +11,9 @@ import ./numbering { Numbering, max_handfuls }
 
 pub const inner_faces = 3
 
+// Where one more inner die of each face leads from each position that unrolled code handles.
+pub const plus_one: List<u32> = Numbering(inner_faces, 6).larger
+
 type Place = Int where 0 <= it <= max_handfuls
 
 // Neighboring blocks that have the same size and number of links. None of them links to another.

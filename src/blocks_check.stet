@@ -7,6 +7,7 @@ pub fn Blocks.are_right(self, numbering: Numbering, chances: [F64]) -> Bool {
   chances.size == numbering.faces
     and @are_placed(numbering)
     and @has_inner_chances(chances)
+    and @matches_unrolled_code()
     and (@upward.all(run => @links_up(numbering, chances, run)))
     and (@downward.all(run => @links_down(numbering, chances, run)))
     and @cover_the_keeps(numbering)
@@ -47,12 +48,18 @@ pub fn Blocks.has_inner_chances(self, chances: [F64]) -> Bool {
     }
 }
 
+pub fn Blocks.matches_unrolled_code(self) -> Bool {
+  @inner.faces != inner_faces
+    or every at in 0..min(@inner.larger.size, plus_one.size) { @inner.larger[at] == plus_one[at] }
+}
+
 pub fn Run.end(self) -> Int { @start + @blocks * @size }
 
 // Every block has a link for each outer face, in order, to a block that comes after the run.
 pub fn Blocks.links_up(self, numbering: Numbering, chances: [F64], run: Run) -> Bool {
   run.links_each == numbering.faces - @inner.faces
     and run.blocks > 0
+    and run.shared == run.keeps
     and run.keeps < run.size
     and (every link in 0..run.links_each {
       is_chance(run.chances[link], chances, @inner.faces + link)

@@ -24,6 +24,13 @@ pub spec fn adds_die(handful: [u8], face: Int, larger: [u8]) -> Bool {
     and larger == handful.with_item_at(face, u8(handful[face] + 1))
 }
 
+pub spec fn with_die(handful: [u8], face: Int) -> [u8] {
+  require 0 <= face < handful.size and handful[face] < 255
+  claim adds_die(handful, face, result)
+
+  handful.with_item_at(face, u8(handful[face] + 1))
+}
+
 pub spec fn without_die(handful: [u8], face: Int) -> [u8] {
   require 0 <= face < handful.size and handful[face] > 0
   claim adds_die(result, face, handful)

@@ -28,6 +28,8 @@ pub inline fn times(factor: F64, other: Lanes) -> Lanes {
 }
 
 pub inline fn add_times(edit sum: Lanes, factor: F64, other: Lanes) {
+  claim every k in 0..lanes { identical(sum[k], factor.mul_add(other[k], (old sum)[k])) }
+
   for k in 0..lanes { sum[k] = factor.mul_add(other[k], sum[k]) }
 }
 

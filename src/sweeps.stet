@@ -3,40 +3,56 @@
 // The start of each block, up to six inner dice, is swept by unrolled code. That takes it in parts
 // which fit in the processor's registers: positions 0..20 have up to three inner dice, 20..35 have
 // four, 35..56 five and 56..84 six. Plain loops do the rest, and dice with under three faces.
-import ./blocks { Blocks, Run, inner_faces }
-import ./lanes { Lanes, add, add_times, raise, times, zeros }
-import ./numbering { Numbering }
+part proofs/sweeps
+
+import ./blocks { Blocks, Run, inner_faces, is_chance, plus_one }
+import ./handful { adds_die, dice_count, with_die }
+import ./lanes { Lanes, add, add_times, lanes, raise, zeros }
+import ./numbering { fewer_dice_come_first, number_of }
+import ./reroll { Reroll }
+import ./setup { Setup }
 
 const unrolled_keeps = 56
 const unrolled_size = 84
 
-// Where one more inner die of each face leads from each position.
-const plus_one: List<u32> = Numbering(inner_faces, 6).larger
-
-// Where one fewer leads, or -1 if there's no such die.
+// Where one fewer inner die of each face leads from each position, or -1 if there's no such die.
 const less_one: List<Int> = reverse_links(plus_one)
 
 // Gives each keep the value of keeping it, and rolling the rest to make a hand.
 //
 // Rolling several dice is the same as rolling one at a time. So this is an average over the faces
 // of a single die, and not over all the ways that the rest could fall.
-pub simd fn value_keeps(blocks: Blocks, edit values: [Lanes]) {
-  require values.size == blocks.places.size
+pub simd fn value_keeps(setup: Setup, edit values: [Lanes]) {
+  require values.size == setup.blocks.places.size
+  claim Reroll { setup, hands: old values }.is_averaged(values)
+
+  blocks = setup.blocks
+  reroll: ProofOnly<Reroll> = proof_only(Reroll { setup, hands: values })
+  prove are_done(reroll, values, blocks.end_of_runs(blocks.upward.size), values.size) by {
+    prove every place in blocks.end_of_runs(blocks.upward.size)..values.size {
+      is_done(reroll, values, place)
+    } by {
+      hands_are_done(reroll, place)
+    }
+  }
 
   done = if blocks.inner.faces == inner_faces { unrolled_keeps } else { 0 }
   chances = blocks.inner_chances
-  for run in reverse blocks.upward {
-    if run.keeps > done { average_rest(blocks, run, done, edit values) }
-    if done == 0 { continue }
-    match run.keeps {
-      1 => average_run<1, 4>(run, chances, edit values)
-      4 => average_run<4, 10>(run, chances, edit values)
-      10 => average_run<10, 20>(run, chances, edit values)
-      20 => average_run<20, 35>(run, chances, edit values)
-      35 => average_run<35, 56>(run, chances, edit values)
-      else => average_run<56, 84>(run, chances, edit values)
-    }
+  for at, run in reverse blocks.upward {
+    invariant stays_done(reroll, reroll.hands, values)
+    invariant are_done(reroll, values, blocks.end_of_runs(at), values.size)
+
+    proof run_is_upward(reroll, run)
+    prove is_ready(reroll, values, run)
+    prove are_blocks_done(reroll, values, run, 0, run.blocks, run.keeps)
+    if run.keeps > done { average_rest(blocks, run, done, edit values, reroll) }
+    prove are_blocks_done(reroll, values, run, 0, run.blocks, min(done, run.keeps))
+    if done > 0 { average_start(run, chances, edit values, reroll) }
+    proof blocks_fill_the_run(reroll, values, run, run.blocks)
+    prove run.start == blocks.end_of_runs(at)
   }
+
+  proof all_are_averaged(reroll, values)
 }
 
 // Raises each handful's value to that of its best part.
@@ -153,33 +169,87 @@ inline fn with_literal(count: Int, work: fn(Int)) {
   }
 }
 
+// Does the part of each block that unrolled code handles.
+inline fn average_start(run: Run, chances: [F64], edit values: [Lanes], reroll: ProofOnly<Reroll>) {
+  proved require can_unroll(reroll, run, chances) and is_ready(reroll, values, run)
+  proved require are_blocks_done(reroll, values, run, 0, run.blocks, min(unrolled_keeps, run.keeps))
+  claim stays_done(reroll, old values, values)
+    and are_blocks_done(reroll, values, run, 0, run.blocks, 0)
+
+  match run.keeps {
+    1 => average_run<1, 4>(run, chances, edit values, reroll)
+    4 => average_run<4, 10>(run, chances, edit values, reroll)
+    10 => average_run<10, 20>(run, chances, edit values, reroll)
+    20 => average_run<20, 35>(run, chances, edit values, reroll)
+    35 => average_run<35, 56>(run, chances, edit values, reroll)
+    else => average_run<56, 84>(run, chances, edit values, reroll)
+  }
+}
+
 // Works on the first `keeps` positions of each block, and reads the first `size`.
-simd fn average_run<keeps, size>(run: Run, chances: [F64], edit values: [Lanes]) {
+simd fn average_run<keeps, size>(
+  run: Run,
+  chances: [F64],
+  edit values: [Lanes],
+  reroll: ProofOnly<Reroll>,
+) {
   require run.reach <= values.size, keeps <= run.shared, chances.size == inner_faces
   require if keeps < unrolled_keeps { size == run.size } else { size <= run.size }
+  proved require can_unroll(reroll, run, chances) and is_ready(reroll, values, run)
+  proved require are_blocks_done(reroll, values, run, 0, run.blocks, keeps)
+  claim stays_done(reroll, old values, values)
+    and are_blocks_done(reroll, values, run, 0, run.blocks, 0)
 
   inner = [chances[0], chances[1], chances[2]]
   stride = if keeps < unrolled_keeps { size } else { run.size }
+  proof run_is_unrolled(reroll, run, inner, chances)
+  spec before = values
   with_literal(run.links_each, count => {
     for at in reverse 0..run.blocks {
-      start = run.start + at * stride
-      links = run.links[at * count..at * count + count]
-      outer = run.chances[..count]
-      if keeps > 35 {
-        average_part<35, 21>(edit values, start, inner, links, outer)
-      }
+      invariant stays_done(reroll, before, values) and is_partway(reroll, values, run, at, keeps)
 
-      if keeps > 20 {
-        average_part<20, 15>(edit values, start, inner, links, outer)
-      }
-
-      if keeps >= 20 {
-        average_part<0, 20>(edit values, start, inner, links, outer)
-      } else {
-        average_part<0, keeps>(edit values, start, inner, links, outer)
-      }
+      average_block<keeps>(run, at, stride, count, inner, edit values, reroll)
     }
   })
+}
+
+inline fn average_block<keeps>(
+  run: Run,
+  at: Int,
+  stride: Int,
+  count: Int,
+  inner: [F64; inner_faces],
+  edit values: [Lanes],
+  reroll: ProofOnly<Reroll>,
+) {
+  proved require 0 <= at < run.blocks
+    and stride == run.size
+    and count == run.links_each
+    and keeps <= run.keeps
+  proved require are_unrolled(reroll, run, inner) and is_partway(reroll, values, run, at + 1, keeps)
+  claim stays_done(reroll, old values, values) and is_partway(reroll, values, run, at, keeps)
+
+  start = run.start + at * stride
+  links = run.links[at * count..at * count + count]
+  outer = run.chances[..count]
+  prove is_unrolled(reroll, run, start, inner, links, outer)
+    and is_block_done(reroll, values, run, start, keeps)
+  if keeps > 35 {
+    average_part<35, 21>(edit values, start, inner, links, outer, run, reroll)
+  }
+
+  if keeps > 20 {
+    average_part<20, 15>(edit values, start, inner, links, outer, run, reroll)
+  }
+
+  if keeps >= 20 {
+    average_part<0, 20>(edit values, start, inner, links, outer, run, reroll)
+  } else {
+    average_part<0, keeps>(edit values, start, inner, links, outer, run, reroll)
+  }
+
+  proof blocks_stay_done(reroll, old values, values, run, 0, at, keeps)
+  proof blocks_stay_done(reroll, old values, values, run, at + 1, run.blocks, 0)
 }
 
 // Works on n positions of the block that's at `start`.
@@ -189,43 +259,145 @@ inline fn average_part<first, n>(
   inner: [F64; inner_faces],
   links: [u32],
   outer: [F64],
+  run: Run,
+  reroll: ProofOnly<Reroll>,
 ) {
+  proved require first + n <= min(run.keeps, unrolled_keeps)
+    and is_unrolled(reroll, run, start, inner, links, outer)
+  proved require is_ready(reroll, values, run)
+    and is_block_done(reroll, values, run, start, first + n)
+  claim stays_done(reroll, old values, values) and is_block_done(reroll, values, run, start, first)
+
   var sums = [zeros; n]
+  prove every i in 0..n { is_sum(reroll, sums[i], start + first + i, 0) } by {
+    no_terms(reroll, start + first + i)
+  }
+
   for link, chance in outer {
+    invariant every i in 0..n { is_sum(reroll, sums[i], start + first + i, link) }
+
     for i in 0..n {
-      larger = values[Int(links[link]) + first + i]
-      if link == 0 {
-        sums[i] = times(chance, larger)
-      } else {
-        add_times(edit sums[i], chance, larger)
+      invariant every j in 0..n {
+        is_sum(reroll, sums[j], start + first + j, link + Int(j < i))
       }
+
+      larger = Int(links[link]) + first + i
+      prove is_term(reroll, start + (first + i), link, links[link] + (first + i), outer[link])
+      add_term(
+        edit sums[i],
+        chance,
+        values[larger],
+        proof_only(Term { place: start + first + i, number: link, larger }),
+        reroll,
+      )
     }
   }
 
   for i in reverse 0..n {
+    invariant stays_done(reroll, old values, values)
+      and is_block_done(reroll, values, run, start, first + i)
+    invariant every j in 0..i { is_sum(reroll, sums[j], start + first + j, outer.size) }
+    invariant every j in i..n { is_average(reroll, sums[j], start + first + j) }
+
+    var sum = sums[i]
     for face in 0..inner_faces {
+      invariant is_sum_so_far(reroll, sum, start + first + i, outer.size + face)
+
       at = Int(plus_one[(first + i) * inner_faces + face])
+      prove first + i < at < run.size
+        and is_term(reroll, start + (first + i), outer.size + face, start + at, inner[face])
       larger = if at < first + n { sums[at - first] } else { values[start + at] }
-      add_times(edit sums[i], inner[face], larger)
+      add_term(
+        edit sum,
+        inner[face],
+        larger,
+        proof_only(
+          Term { place: start + first + i, number: outer.size + face, larger: start + at }
+        ),
+        reroll,
+      )
     }
 
-    values[start + first + i] = sums[i]
+    sums[i] = sum
+    values[start + first + i] = sum
   }
 }
 
-simd fn average_rest(blocks: Blocks, run: Run, first: Size, edit values: [Lanes]) {
+inline fn add_term(
+  edit sum: Lanes,
+  chance: F64,
+  larger: Lanes,
+  term: ProofOnly<Term>,
+  reroll: ProofOnly<Reroll>,
+) {
+  proved require is_term(reroll, term.place, term.number, term.larger, chance)
+  proved require is_sum(reroll, sum, term.place, term.number)
+    and is_average(reroll, larger, term.larger)
+  claim is_sum_so_far(reroll, sum, term.place, term.number + 1)
+
+  spec before = sum
+  add_times(edit sum, chance, larger)
+  proof one_more_term(reroll, term.place, term.number, term.larger, chance, larger, before, sum)
+}
+
+simd fn average_rest(
+  blocks: Blocks,
+  run: Run,
+  first: Size,
+  edit values: [Lanes],
+  reroll: ProofOnly<Reroll>,
+) {
+  proved require identical(blocks, reroll.setup.blocks)
+    and is_upward(reroll, run)
+    and first <= run.keeps
+  proved require is_ready(reroll, values, run)
+    and are_blocks_done(reroll, values, run, 0, run.blocks, run.keeps)
+  claim stays_done(reroll, old values, values)
+    and are_blocks_done(reroll, values, run, 0, run.blocks, first)
+
   for at in 0..run.blocks {
+    invariant stays_done(reroll, old values, values)
+      and are_blocks_done(reroll, values, run, 0, at, first)
+
     start = run.start + at * run.size
     links = run.links.chunk(at, run.links_each)
+    prove is_linked(reroll, run, start, links)
+      and is_block_done(reroll, values, run, start, run.keeps)
+    spec earlier = values
     for i in reverse first..run.keeps {
+      invariant stays_done(reroll, earlier, values) and is_block_done(reroll, values, run, start, i)
+
       var sum = zeros
-      for link, other in links { add_times(edit sum, run.chances[link], values[other + i]) }
+      proof no_terms(reroll, start + i)
+      for link, other in links {
+        invariant is_sum_so_far(reroll, sum, start + i, link)
+
+        add_term(
+          edit sum,
+          run.chances[link],
+          values[other + i],
+          proof_only(Term { place: start + i, number: link, larger: other + i }),
+          reroll,
+        )
+      }
+
       for face, larger in blocks.inner.plus_one(i) {
-        add_times(edit sum, blocks.inner_chances[face], values[start + larger])
+        invariant is_sum_so_far(reroll, sum, start + i, links.size + face)
+
+        prove is_inner_term(reroll, run, start, i, face, larger)
+        add_term(
+          edit sum,
+          blocks.inner_chances[face],
+          values[start + larger],
+          proof_only(Term { place: start + i, number: links.size + face, larger: start + larger }),
+          reroll,
+        )
       }
 
       values[start + i] = sum
     }
+
+    proof blocks_stay_done(reroll, earlier, values, run, 0, at, first)
   }
 }
 

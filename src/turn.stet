@@ -56,7 +56,7 @@ pub inline fn Turn.step_back(edit self, setup: Setup, rerolls: Int) {
 
   @rerolls = proof_only(rerolls)
   if rerolls > 1 { sweeps.choose_keeps(setup.blocks, edit @values) }
-  sweeps.value_keeps(setup.blocks, edit @values)
+  sweeps.value_keeps(setup, edit @values)
 }
 
 simd fn total_of_hands(setup: Setup, values: [Lanes]) -> Lanes {
