@@ -1,10 +1,11 @@
 // Puts a table value on each choice in a position, and ranks them.
 import ./endings { can_price, ending_value, has_box_priced }
-import ./game { BoxId, Game }
+import ./game { Game }
 import ./lanes { Lane }
 import ./numbering { fewer_dice_come_first, later_handfuls_have_higher_numbers, number_of }
 import ./points { Millionths, millionths }
 import ./position { Choice, Position, is_hand, is_legal, is_preferred }
+import ./reroll { Reroll }
 import ./setup { Setup }
 import ./solver { Solution }
 import ./turn { Turn }
@@ -13,11 +14,22 @@ import ./turn { Turn }
 pub data Priced { choice: Choice, value: Millionths }
 
 // Scoring is worth the hand's points in the box, any bonus, and the next sheet's entry in the
-// table.
-pub spec fn score_value(solution: Solution, position: Position, box: BoxId) -> Millionths {
-  game = solution.setup.game
-  points = game.score(box, position.hand)
-  millionths(ending_value(game, solution.layout, solution.table, position.sheet, box, points))
+// table. A keep is worth the average of the hands that it can be rolled into.
+pub spec fn value_of(
+  solution: Solution,
+  turn: Turn,
+  lane: Lane,
+  position: Position,
+  choice: Choice,
+) -> Millionths {
+  (setup, game) = (solution.setup, solution.setup.game)
+  millionths(match choice {
+    :score(box) => {
+      points = game.score(box, position.hand)
+      ending_value(game, solution.layout, solution.table, position.sheet, box, points)
+    }
+    :keep(kept) => Reroll { setup, hands: turn.hands }.average(lane, kept)
+  })
 }
 
 // Says whether the turn has the position's sheet in this lane, and has been taken back to its
@@ -27,6 +39,8 @@ pub spec fn is_turn_at(solution: Solution, turn: Turn, lane: Lane, position: Pos
     and is_hand(solution.setup.game, position.hand)
     and turn.endings.are_for(solution.setup, solution.layout, solution.table, lane, position.sheet)
     and turn.rerolls == position.rerolls
+    and (position.rerolls == 0
+      or Reroll { setup: solution.setup, hands: turn.hands }.is_averaged(turn.values))
 }
 
 // Returns every legal choice, from the best to the worst. The first is the coach's advice.
@@ -45,11 +59,7 @@ pub fn ranked_choices(solution: Solution, position: Position) -> List<Priced> {
   }
 
   claim every priced in result {
-    priced.value == table_value(solution, turn_at(solution, position), 0, position, priced.choice)
-  }
-
-  claim every priced in result {
-    if priced.choice is :score(box) { priced.value == score_value(solution, position, box) }
+    priced.value == value_of(solution, turn_at(solution, position), 0, position, priced.choice)
   }
 
   claim every priced in result { priced.value <= result[0].value }
@@ -105,7 +115,7 @@ pub fn table_value(
 ) -> Millionths {
   claim if is_turn_at(solution, turn, lane, position)
       and is_legal(solution.setup.game, position, choice) {
-    if choice is :score(box) { result == score_value(solution, position, box) }
+    result == value_of(solution, turn, lane, position, choice)
   }
 
   setup = solution.setup

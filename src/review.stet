@@ -1,5 +1,7 @@
 // Prices each decision in a played game.
-import ./advice { Priced, is_turn_at, table_value, tie_break, tie_rank, ties_go_by_preference }
+import ./advice {
+  Priced, is_turn_at, table_value, tie_break, tie_rank, ties_go_by_preference, value_of,
+}
 import ./lanes { Lane, lanes }
 import ./points { Millionths, exactly, millionths }
 import ./position { Choice, is_legal, is_preferred }
@@ -85,8 +87,8 @@ pub fn Review.luck(self) -> Millionths { @outlook() - @par + @cost() }
 
 fn judge(solution: Solution, turn: Turn, lane: Lane, decision: Decision) -> Verdict {
   spec game = solution.setup.game
-  spec best_value = table_value(solution, turn, lane, decision.position, result.best)
-  spec played_value = table_value(solution, turn, lane, decision.position, decision.choice)
+  spec best_value = value_of(solution, turn, lane, decision.position, result.best)
+  spec played_value = value_of(solution, turn, lane, decision.position, decision.choice)
   proved require is_turn_at(solution, turn, lane, decision.position)
   proved require is_legal(game, decision.position, decision.choice)
 
@@ -95,14 +97,14 @@ fn judge(solution: Solution, turn: Turn, lane: Lane, decision: Decision) -> Verd
 
   claim every choice: Choice {
     if is_legal(game, decision.position, choice) {
-      table_value(solution, turn, lane, decision.position, choice) <= best_value
+      value_of(solution, turn, lane, decision.position, choice) <= best_value
     }
   }
 
   // Of those that are as high, it's the one that the advice would be.
   claim every choice: Choice {
     if is_legal(game, decision.position, choice) and is_preferred(choice, result.best) {
-      table_value(solution, turn, lane, decision.position, choice) < best_value
+      value_of(solution, turn, lane, decision.position, choice) < best_value
     }
   }
 
@@ -118,11 +120,11 @@ fn judge(solution: Solution, turn: Turn, lane: Lane, decision: Decision) -> Verd
   spec listed = choices
   for at, choice in take choices {
     invariant every earlier in listed[..at] {
-      table_value(solution, turn, lane, position, earlier) <= best.value
+      value_of(solution, turn, lane, position, earlier) <= best.value
     }
 
     invariant every earlier in listed[..at] {
-      table_value(solution, turn, lane, position, earlier) < best.value
+      value_of(solution, turn, lane, position, earlier) < best.value
         or tie_rank(best.choice) <= tie_rank(earlier)
     }
 

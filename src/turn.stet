@@ -3,6 +3,7 @@
 import ./endings { Endings, choose_boxes }
 import ./lanes { Lanes, add_times, lanes, zeros }
 import ./layout { Layout }
+import ./reroll { Reroll }
 import ./setup { Setup }
 import ./sheet { Sheet }
 import ./sweeps
@@ -15,6 +16,9 @@ pub type Turn {
 
   // The keeps are valued for a player who has this many rerolls. It's -1 between turns.
   pub readonly rerolls: ProofOnly<Int> = proof_only(-1),
+
+  // What each hand was worth when they were valued, with one reroll fewer.
+  pub readonly hands: ProofOnly<List<Lanes>> = proof_only([]),
 }
 
 // A Turn is scratch space, which can be used for one group of sheets after another.
@@ -53,9 +57,12 @@ pub fn Turn.start(edit self, setup: Setup, layout: Layout, table: [F64], sheets:
 pub inline fn Turn.step_back(edit self, setup: Setup, rerolls: Int) {
   proved require rerolls == @rerolls + 1 and rerolls > 0
   claim @rerolls == rerolls and identical(@endings, old @endings)
+  claim Reroll { setup, hands: @hands }.is_averaged(@values)
+  claim if rerolls == 1 { identical(@hands, old @values) }
 
   @rerolls = proof_only(rerolls)
   if rerolls > 1 { sweeps.choose_keeps(setup.blocks, edit @values) }
+  @hands = proof_only(@values)
   sweeps.value_keeps(setup, edit @values)
 }
 
