@@ -8,8 +8,9 @@ part proofs/layout
 import ./game { BoxId, BoxSet, Game, has_box, has_boxes, next_subset, with_box }
 import ./input { Mistake }
 import ./lanes { Lane, lanes }
-import ./needs { Needs, Stages, count_cells, no_stage, other_boxes_keep_the_stage, stage_of }
+import ./needs { Needs, Stages, count_cells, no_stage }
 import ./outcomes { Outcomes }
+import ./scale { other_boxes_keep_the_stage, stage_of }
 import ./sheet { Sheet, bonus_for, need_after }
 
 // A table of this size takes 2 GiB.

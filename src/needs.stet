@@ -6,11 +6,10 @@
 // boxes can't meet one without meeting the other, as with 7 and 12 when only sixes are open. A
 // bonus that's been paid and one that's out of reach leave the same game too. Both are settled, and
 // need 0.
-part proofs/needs
-
 import ./game { BoxId, BoxSet, Game, has_box }
 import ./lanes { Lane, lanes }
 import ./outcomes { Outcomes }
+import ./scale { Scale, open_for_bonus, stage_of }
 import ./sheet { Sheet }
 
 // The index of a need that no sheet can have.
@@ -52,11 +51,6 @@ pub type Needs {
   steps: List<u32> = [],
 }
 
-// The bonus boxes that are open on this sheet.
-pub spec fn open_for_bonus(game: Game, sheet: Sheet) -> BoxSet {
-  if game.bonus is some(bonus) { bonus.boxes & ~sheet.filled } else { 0 }
-}
-
 // The scores of the first sheet's open bonus boxes are whole numbers of steps.
 pub spec fn Needs.is_for(self, game: Game, outcomes: Outcomes, first: Sheet) -> Bool {
   @step > 0
@@ -68,15 +62,6 @@ pub spec fn Needs.is_for(self, game: Game, outcomes: Outcomes, first: Sheet) -> 
           and every at, steps in scores { steps * @step == outcomes.scores(box)[at] }
       }
     }
-}
-
-// Packs the bits that say which of these boxes are filled.
-pub spec fn stage_of(boxes: BoxSet, filled: BoxSet) -> Int {
-  decreases boxes
-  claim result >= 0
-
-  if boxes == 0 { return 0 }
-  Int((filled >> boxes.trailing_zeros()) & 1) + 2 * stage_of(boxes & u32(boxes - 1), filled)
 }
 
 pub spec fn Stage.cell_of(self, steps: Int) -> Int {
@@ -103,7 +88,7 @@ pub fn Needs.new(game: Game, outcomes: Outcomes, first: Sheet) -> Needs {
 
   var needs = Needs { step: scale.step, boxes: scale.boxes, scores, stages: [] }, cells = 0
   for number in 0..1 << scale.scores.size {
-    stage = scale.stage(number, cells)
+    stage = Stage(scale, number, cells)
     needs.stages.push(stage)
     cells += stage.cells()
   }
@@ -120,7 +105,7 @@ pub fn count_cells(game: Game, outcomes: Outcomes) -> Int {
 
   scale = Scale(game, outcomes, Sheet.blank(game))
   var cells = 0
-  for number in 0..1 << scale.scores.size { cells += scale.stage(number, 0).cells() }
+  for number in 0..1 << scale.scores.size { cells += Stage(scale, number, 0).cells() }
   cells
 }
 
@@ -232,6 +217,15 @@ fn Needs.list(edit self, number: Size, can_be_left: [Bool], can_be_scored: [Bool
   }
 }
 
+fn Stage.new(scale: Scale, number: Size, first_cell: Size) -> Stage {
+  (in_filled, in_open) = scale.highest(number)
+  Stage {
+    least: u32(max(scale.target - in_filled, 1)),
+    most: u32(min(scale.target, in_open)),
+    first_cell: u32(first_cell),
+  }
+}
+
 fn Stage.cells(self) -> Int { 1 + max(Int(@most) - @least + 1, 0) }
 
 inline fn Stage.cell(self, steps: Int) -> Int { Int(@first_cell) + 1 + steps - @least }
@@ -276,95 +270,4 @@ fn cells_that_can_be_scored(scale: Scale, stages: [Stage], cells: Size) -> List<
   }
 
   marks
-}
-
-// The first sheet's open bonus boxes, with their scores and its need in steps.
-type Scale { boxes: BoxSet, step: Int, target: Int, scores: List<List<Int>> }
-
-fn Scale.new(game: Game, outcomes: Outcomes, first: Sheet) -> Scale {
-  proved require outcomes.is_ordered(game.boxes.size)
-  claim result.step > 0 and result.boxes == open_for_bonus(game, first)
-  claim every box in 0..game.boxes.size {
-    if has_box(result.boxes, box) { divides_all(result.step, outcomes.scores(box)) }
-  }
-
-  boxes: BoxSet = (game.bonus?.boxes else 0) & ~first.filled
-  var divisor = 0, scores = List<List<Int>>()
-  for box in 0..game.boxes.size {
-    invariant divisor >= 0
-    invariant every earlier in 0..box {
-      if has_box(boxes, earlier) { divides_all(divisor, outcomes.scores(earlier)) }
-    }
-
-    if not has_box(boxes, box) { continue }
-    scores.push(copy outcomes.scores(box))
-    spec before = divisor
-    divisor = common_divisor(divisor, outcomes.scores(box))
-    prove every earlier in 0..box {
-      if has_box(boxes, earlier) { divides_all(divisor, outcomes.scores(earlier)) }
-    } by {
-      factor_divides_all(divisor, before, outcomes.scores(earlier))
-    }
-  }
-
-  step = if divisor == 0 { 1 } else { divisor }  // It's 0 if nothing scores toward a bonus.
-  Scale {
-    boxes,
-    step,
-    target: first.needed.ceil_div(step),
-    scores: scores.map(box => box.map(points => points / step)),
-  }
-}
-
-spec fn divides(divisor: Int, number: Int) -> Bool {
-  if divisor == 0 { number == 0 } else { number % divisor == 0 }
-}
-
-spec fn divides_all(divisor: Int, numbers: [Int]) -> Bool {
-  every number in numbers { divides(divisor, number) }
-}
-
-fn common_divisor(first: Int, others: [Int]) -> Int {
-  claim if first >= 0 {
-    result >= 0 and divides(result, first) and divides_all(result, others)
-  }
-
-  var divisor = first
-  for at, number in others {
-    invariant if first >= 0 {
-      divisor >= 0 and divides(divisor, first) and divides_all(divisor, others[..at])
-    }
-
-    spec before = divisor
-    divisor = divisor.gcd(number)
-    proof factor_divides(divisor, before, first)
-    proof factor_divides_all(divisor, before, others[..at])
-  }
-
-  divisor
-}
-
-fn Scale.stage(self, number: Size, first_cell: Size) -> Stage {
-  (in_filled, in_open) = @highest(number)
-  Stage {
-    least: u32(max(@target - in_filled, 1)),
-    most: u32(min(@target, in_open)),
-    first_cell: u32(first_cell),
-  }
-}
-
-fn Scale.can_be_settled(self, number: Size) -> Bool {
-  (in_filled, in_open) = @highest(number)
-  in_filled >= @target or in_open < @target
-}
-
-// The most steps that a stage's filled boxes can have scored, and that its open ones can score.
-fn Scale.highest(self, number: Size) -> (Int, Int) {
-  var in_filled = 0, in_open = 0
-  for box, scores in @scores {
-    steps = scores[scores.size - 1]
-    if (number >> box) & 1 == 1 { in_filled += steps } else { in_open += steps }
-  }
-
-  (in_filled, in_open)
 }
