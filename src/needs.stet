@@ -6,10 +6,15 @@
 // boxes can't meet one without meeting the other, as with 7 and 12 when only sixes are open. A
 // bonus that's been paid and one that's out of reach leave the same game too. Both are settled, and
 // need 0.
+part proofs/needs
+
 import ./game { BoxId, BoxSet, Game, has_box }
 import ./lanes { Lane, lanes }
 import ./outcomes { Outcomes }
-import ./scale { Scale, open_for_bonus, stage_of }
+import ./scale {
+  Scale, filling_moves_a_score, is_in_steps, open_for_bonus, position_of, stage_of,
+  the_first_stage_has_no_total, the_last_stage_has_nothing_open, totals_are_bounded,
+}
 import ./sheet { Sheet }
 
 // The index of a need that no sheet can have.
@@ -34,6 +39,14 @@ pub const no_stage = Stage { least: 1, most: 0, first_cell: 0 }
 // A stage in each lane. `before` is where the cell for 0 steps would be.
 pub type Stages { settled: [i32; lanes], before: [i32; lanes], most: [i32; lanes] }
 
+type Lists {
+  // For each cell, which of its stage's needs it counts as.
+  indexes: List<u32> = [],
+
+  // Each stage's different needs.
+  steps: List<u32> = [],
+}
+
 pub type Needs {
   pub readonly step: Int,
 
@@ -46,15 +59,17 @@ pub type Needs {
   // In a stage's number, bit n is set if the nth of those boxes is filled.
   pub readonly stages: List<Stage>,
 
-  // For each cell, which of its stage's needs it counts as.
-  indexes: List<u32> = [],
-  steps: List<u32> = [],
+  lists: Lists,
+  pub readonly scale: ProofOnly<Scale>,
 }
 
 // The scores of the first sheet's open bonus boxes are whole numbers of steps.
 pub spec fn Needs.is_for(self, game: Game, outcomes: Outcomes, first: Sheet) -> Bool {
   @step > 0
     and @boxes == open_for_bonus(game, first)
+    and @scale.is_for(game, outcomes, first)
+    and @scale.step == @step
+    and @is_sound()
     and @scores.size == game.boxes.size
     and every box, scores in @scores {
       if has_box(@boxes, box) {
@@ -69,7 +84,50 @@ pub spec fn Stage.cell_of(self, steps: Int) -> Int {
 }
 
 pub spec fn Needs.index_of(self, stage: Stage, steps: Int) -> Int {
-  @indexes.get(stage.cell_of(steps)) else impossible
+  @lists.indexes.get(stage.cell_of(steps)) else impossible
+}
+
+// Says whether this need counts as one of those that the stage lists.
+pub spec fn Needs.has(self, number: Size, steps: Int) -> Bool {
+  @stages.get(number) is some(stage)
+    and is_in_range(@scale, stage, steps)
+    and @index_of(stage, steps) < stage.size
+}
+
+// Each need that the filled boxes can leave counts as a listed one, which the open boxes meet just
+// when they meet it. Each listed need counts as itself.
+pub spec fn Needs.is_sound(self) -> Bool {
+  opaque
+  @stages.size == 1 << @scale.scores.size
+    and every number, stage in @stages { @is_sound_at(number, stage) }
+}
+
+pub spec fn Needs.is_sound_at(self, number: Size, stage: Stage) -> Bool {
+  opaque
+  stage.first_need + stage.size <= @lists.steps.size
+    and (every total: Int {
+      if @scale.can_add(number, :filled, total) { @has(number, max(@scale.target - total, 0)) }
+    })
+    and (every steps: Int {
+      if @has(number, steps) {
+        are_alike(@scale, number, steps, @listed(stage, @index_of(stage, steps)))
+      }
+    })
+    and every index in 0..stage.size {
+      @has(number, @listed(stage, index)) and @index_of(stage, @listed(stage, index)) == index
+    }
+}
+
+pub spec fn Needs.listed(self, stage: Stage, index: Int) -> Int {
+  @lists.steps.get(stage.first_need + index) else 0
+}
+
+// Whatever the open boxes add up to, it earns the bonus with both of these needs or with neither.
+pub spec fn are_alike(scale: Scale, number: Size, a: Int, b: Int) -> Bool {
+  opaque
+  every total: Int {
+    if scale.can_add(number, :open, total) { (0 < a <= total) == (0 < b <= total) }
+  }
 }
 
 // Covers this sheet and those that can follow it.
@@ -86,16 +144,51 @@ pub fn Needs.new(game: Game, outcomes: Outcomes, first: Sheet) -> Needs {
     }
   })
 
-  var needs = Needs { step: scale.step, boxes: scale.boxes, scores, stages: [] }, cells = 0
+  var ranges = List<Stage>(), cells = 0
   for number in 0..1 << scale.scores.size {
+    invariant ranges.size == number
+      and are_ranges(scale, ranges)
+      and cells == end_of(ranges, number)
+
     stage = Stage(scale, number, cells)
-    needs.stages.push(stage)
+    ranges.push(stage)
     cells += stage.cells()
   }
 
-  can_be_left = cells_that_can_be_left(scale, needs.stages, cells)
-  can_be_scored = cells_that_can_be_scored(scale, needs.stages, cells)
-  for number in 0..needs.stages.size { needs.list(number, can_be_left, can_be_scored) }
+  can_be_left = cells_that_can_be_left(scale, ranges, cells)
+  can_be_scored = cells_that_can_be_scored(scale, ranges, cells)
+  var lists = Lists {}
+  spec planned = ranges
+  for number, edit stage in ranges {
+    invariant lists.indexes.size == end_of(planned, number)
+    invariant every later in number..ranges.size { ranges[later] == planned[later] }
+    invariant every done in 0..number {
+      is_same_range(ranges[done], planned[done])
+        and is_listed(ranges[done], lists, can_be_left, can_be_scored)
+    }
+
+    spec before = lists
+    stage = lists.add(stage, can_be_left, can_be_scored)
+    prove every done in 0..number {
+      is_listed(ranges[done], lists, can_be_left, can_be_scored)
+    } by {
+      stays_listed(ranges[done], before, lists, can_be_left, can_be_scored)
+    }
+  }
+
+  needs = Needs {
+    step: scale.step,
+    boxes: scale.boxes,
+    scores,
+    stages: ranges,
+    lists,
+    scale: proof_only(scale),
+  }
+
+  prove every number, stage in needs.stages { needs.is_sound_at(number, stage) } by {
+    listed_is_sound(needs, number, planned[number], can_be_left, can_be_scored)
+  }
+
   needs
 }
 
@@ -126,14 +219,16 @@ pub fn Needs.stage_number(self, filled: BoxSet) -> u32 {
 }
 
 // A stage's different needs in steps, from the lowest.
-pub inline fn Needs.of(self, stage: Stage) -> [u32] { @steps[stage.first_need..][..stage.size] }
+pub inline fn Needs.of(self, stage: Stage) -> [u32] {
+  @lists.steps[stage.first_need..][..stage.size]
+}
 
 // Says which of the stage's needs this one counts as. It's 0 or less once the bonus has been paid.
 pub inline fn Needs.index(self, stage: Stage, steps: Int) -> Int {
   claim result == @index_of(stage, steps)
 
   is_settled = (steps <= 0) | (steps > stage.most)
-  index = @indexes[if is_settled { stage.first_cell } else { stage.cell(steps) }]
+  index = @lists.indexes[if is_settled { stage.first_cell } else { stage.cell(steps) }]
   if index == impossible or (not is_settled and steps < stage.least) {
     panic("the filled boxes can't have scored that much")
   }
@@ -167,7 +262,7 @@ pub spec fn Needs.index_in(self, stages: Stages, lane: Lane, steps: Int) -> Int 
     stages.settled[lane]
   }
 
-  @indexes.get(cell) else impossible
+  @lists.indexes.get(cell) else impossible
 }
 
 // Takes a score from the need in each lane, and says which of that lane's stage's needs is left.
@@ -187,16 +282,33 @@ pub inline fn Needs.indexes_after(
     cells[k] = if (left > 0) & (left <= stages.most[k]) { cell } else { stages.settled[k] }
   }
 
-  for k in 0..lanes { indexes[k] = @indexes[Int(cells[k])] }
+  for k in 0..lanes { indexes[k] = @lists.indexes[Int(cells[k])] }
   indexes
 }
 
 // Lists a stage's needs. Each is rounded up to a sum that the open boxes can score.
-fn Needs.list(edit self, number: Size, can_be_left: [Bool], can_be_scored: [Bool]) {
-  stage = @stages[number]
+fn Lists.add(edit self, stage: Stage, can_be_left: [Bool], can_be_scored: [Bool]) -> Stage {
+  proved require @indexes.size == stage.first_cell and stage.least > 0
+  claim (old @indexes).is_prefix_of(@indexes) and (old @steps).is_prefix_of(@steps)
+  claim @indexes.size == stage.first_cell + stage.cells()
+  claim is_same_range(result, stage) and is_listed(result, self, can_be_left, can_be_scored)
+
   first_need = @steps.size
   var alike = 0, is_possible = false
   for at in 0..stage.cells() {
+    invariant (old @indexes).is_prefix_of(@indexes) and (old @steps).is_prefix_of(@steps)
+    invariant 0 <= alike <= at and @indexes.size == stage.first_cell + at - alike
+    invariant alike == 0 or (alike < at and at < stage.cells())
+    invariant every cell in @indexes.size..stage.first_cell + at {
+      not is_marked(can_be_scored, cell) and (is_possible or not is_marked(can_be_left, cell))
+    }
+
+    invariant every cell in stage.first_cell..@indexes.size {
+      is_indexed(stage, self, first_need, @steps.size, cell, can_be_left, can_be_scored)
+    }
+
+    invariant every need in first_need..@steps.size { is_own_index(stage, self, first_need, need) }
+
     cell = Int(stage.first_cell) + at
     alike += 1
     is_possible = is_possible or can_be_left[cell]
@@ -210,14 +322,12 @@ fn Needs.list(edit self, number: Size, can_be_left: [Bool], can_be_scored: [Bool
     }
   }
 
-  @stages[number] = Stage {
-    ..stage,
-    first_need: u32(first_need),
-    size: u32(@steps.size - first_need),
-  }
+  Stage { ..stage, first_need: u32(first_need), size: u32(@steps.size - first_need) }
 }
 
 fn Stage.new(scale: Scale, number: Size, first_cell: Size) -> Stage {
+  claim is_range(scale, number, result) and result.first_cell == first_cell
+
   (in_filled, in_open) = scale.highest(number)
   Stage {
     least: u32(max(scale.target - in_filled, 1)),
@@ -232,22 +342,36 @@ inline fn Stage.cell(self, steps: Int) -> Int { Int(@first_cell) + 1 + steps - @
 
 // Marks the needs that some scores in the filled boxes would leave.
 fn cells_that_can_be_left(scale: Scale, stages: [Stage], cells: Size) -> List<Bool> {
+  proved require are_ranges(scale, stages) and stages.size == 1 << scale.scores.size
+  claim every number, stage in stages { has_all_left(scale, number, stage, result) }
+
   var marks = List.filled(cells, false)
   for number, stage in stages {
-    marks[stage.first_cell] = scale.can_be_settled(number)
+    invariant every done in 0..number { has_all_left(scale, done, stages[done], marks) }
+
+    spec earlier = marks
+    marks[stage.first_cell] |= scale.can_be_settled(number)
     if number == 0 {
       if stage.cells() > 1 { marks[stage.cell(scale.target)] = true }
+      proof first_is_left(scale, stage, marks)
       continue
     }
 
     box = number.trailing_zeros()
     before = stages[number - (1 << box)]
-    for score in scale.scores[box] {
-      least = max(Int(stage.least), before.least - score)
-      for need in least..=min(Int(stage.most), before.most - score) {
-        marks[stage.cell(need)] |= marks[before.cell(need + score)]
+    proof lowest_filled_box(scale, number)
+    spec settled = marks
+    for at, score in scale.scores[box] {
+      invariant keeps_marks(settled, marks)
+      invariant every done in scale.scores[box][..at] {
+        is_carried(settled, before, marks, stage, done)
       }
+
+      carry_marks(edit marks, before, stage, score)
     }
+
+    prove keeps_marks(earlier, marks)
+    proof all_are_left(scale, number - (1 << box), box, number, before, stage, settled, marks)
   }
 
   marks
@@ -256,18 +380,46 @@ fn cells_that_can_be_left(scale: Scale, stages: [Stage], cells: Size) -> List<Bo
 // Marks the needs that the open boxes could meet exactly, if each could also score 0. That 0 keeps
 // a need that's been met apart from one that's only sure to be.
 fn cells_that_can_be_scored(scale: Scale, stages: [Stage], cells: Size) -> List<Bool> {
+  proved require are_ranges(scale, stages) and stages.size == 1 << scale.scores.size
+  claim every number, stage in stages { has_all_scored(scale, number, stage, result) }
+
   var marks = List.filled(cells, false)
+  proof last_is_scored(scale, stages[stages.size - 1], marks)
   for number in reverse 0..stages.size - 1 {
+    invariant every done in number..stages.size { has_all_scored(scale, done, stages[done], marks) }
+
     box = (number + 1).trailing_zeros()  // This is its first open box.
+    proof lowest_open_box(scale, number)
     (stage, after) = (stages[number], stages[number + (1 << box)])
-    for score in [0] + scale.scores[box] {
-      if stage.least <= score <= stage.most { marks[stage.cell(score)] = true }
-      least = max(Int(stage.least), after.least + score)
-      for need in least..=min(Int(stage.most), after.most + score) {
-        marks[stage.cell(need)] |= marks[after.cell(need - score)]
+    spec earlier = marks
+    scores = [0] + scale.scores[box]
+    for at, score in scores {
+      invariant keeps_marks(earlier, marks)
+      invariant every done in scores[..at] {
+        is_carried(earlier, after, marks, stage, -done) and has_mark(marks, stage, done)
       }
+
+      if stage.least <= score <= stage.most { marks[stage.cell(score)] = true }
+      carry_marks(edit marks, after, stage, -score)
     }
+
+    proof all_are_scored(scale, number, box, number + (1 << box), stage, after, earlier, marks)
   }
 
   marks
+}
+
+// Marks each need in one stage if the other has a mark on the need that's this much higher.
+fn carry_marks(edit marks: [Bool], source: Stage, stage: Stage, higher: Int) {
+  claim keeps_marks(old marks, marks) and is_carried(old marks, source, marks, stage, higher)
+
+  least = max(Int(stage.least), source.least - higher)
+  for need in least..min(Int(stage.most), source.most - higher) + 1 {
+    invariant keeps_marks(old marks, marks)
+    invariant every done in least..need {
+      if is_marked(old marks, source.cell(done + higher)) { is_marked(marks, stage.cell(done)) }
+    }
+
+    marks[stage.cell(need)] |= marks[source.cell(need + higher)]
+  }
 }

@@ -129,6 +129,14 @@ pub proof fn the_first_stage_has_no_total(scale: Scale, total: Int) {
   }
 }
 
+pub proof fn the_last_stage_has_nothing_open(scale: Scale) {
+  spec last = (1 << scale.scores.size) - 1
+  claim scale.most(last, :open) == 0
+
+  prove every box in 0..scale.scores.size { side_of(last, box) == :filled }
+  prove every boxes in 0..scale.scores.size + 1 { most_in(scale, last, :open, boxes) == 0 }
+}
+
 // The order in which boxes are added up makes no difference, so any of them can be taken out.
 pub proof fn filling_moves_a_score(
   scale: Scale,
