@@ -3,15 +3,19 @@
 // Each set of filled boxes has a row of slots, one for each different need toward the bonus. Rows
 // are grouped in layers by how many boxes are open, starting from the full sheet. A turn leads from
 // one layer to the one before, so the sheets of a layer can be solved in any order.
-part proofs/layout
+part proofs/layout, proofs/sharing
 
 import ./game { BoxId, BoxSet, Game, has_box, has_boxes, next_subset, with_box }
 import ./input { Mistake }
 import ./lanes { Lane, lanes }
-import ./needs { Needs, Stages, count_cells, no_stage }
+import ./needs { Needs, Stages, are_alike, count_cells, no_stage }
 import ./outcomes { Outcomes }
-import ./scale { other_boxes_keep_the_stage, stage_of }
-import ./sheet { Sheet, bonus_for, need_after }
+import ./scale {
+  Scale, filling_moves_a_score, filling_sets_a_bit, filling_stays_in_the_stages,
+  no_box_is_filled_at_first, other_boxes_keep_the_stage, position_of, stage_of,
+  the_first_stage_has_no_total, totals_are_bounded,
+}
+import ./sheet { Sheet, bonus_for, filling_stays_in_the_game, need_after }
 
 // A table of this size takes 2 GiB.
 pub const max_states = 1 << 28
@@ -46,11 +50,40 @@ pub spec fn Layout.has_row(self, filled: BoxSet) -> Bool {
 }
 
 pub spec fn Layout.is_for(self, game: Game, outcomes: Outcomes) -> Bool {
-  @needs.is_for(game, outcomes, @first)
-    and @rows.size == 1 << game.boxes.size
+  @needs.is_for(game, outcomes, @first) and @rows.size == 1 << game.boxes.size and @is_sound()
+}
+
+// Each row has the stage of its filled boxes, and no two rows overlap.
+pub spec fn Layout.is_sound(self) -> Bool {
+  @needs.step > 0
+    and @needs.is_sound()
+    and @has_rows_apart()
+    and (every order in @orders {
+      every filled in order { has_boxes(filled, @first.filled) }
+    })
     and every filled: BoxSet {
       if @has_row(filled) { @rows[filled].stage == stage_of(@needs.boxes, filled) }
     }
+}
+
+pub spec fn is_at(layout: Layout, sheet: Sheet, slot: Int) -> Bool {
+  layout.has_slot(sheet) and layout.slot_of(sheet.filled, sheet.needed) == slot
+}
+
+spec fn Layout.has_rows_apart(self) -> Bool {
+  opaque
+  every a: BoxSet {
+    every b: BoxSet {
+      if @has_row(a) and @has_row(b) and a != b { are_apart(@needs, @rows[a], @rows[b]) }
+    }
+  }
+}
+
+pub spec fn Layout.has_slot(self, sheet: Sheet) -> Bool {
+  @has_row(sheet.filled)
+    and sheet.needed >= 0
+    and @needs.step > 0
+    and @needs.has(stage_of(@needs.boxes, sheet.filled), sheet.needed.ceil_div(@needs.step))
 }
 
 // The slot of the sheet that has these boxes filled, and needs this many points for the bonus.
@@ -100,36 +133,32 @@ pub fn Layout.new(game: Game, outcomes: Outcomes, first: Sheet) -> Layout {
   orders = layers_of(first.filled, open)
   var rows = List.filled(1 << game.boxes.size, Row { start: 0, stage: 0 })
   var layers: List<Size> = [0], start: u32 = 0
+  spec var placed = SpecSet<BoxSet>()
   for layer, order in orders {
+    invariant are_placed(needs, rows, placed, start)
     invariant every done in orders[..layer] {
-      every filled in done {
-        rows.get(filled) is some(row) and row.stage == stage_of(needs.boxes, filled)
-      }
+      every filled in done { placed.has(filled) }
     }
 
     for at, filled in order {
+      invariant are_placed(needs, rows, placed, start)
       invariant every done in orders[..layer] {
-        every other in done {
-          rows.get(other) is some(row) and row.stage == stage_of(needs.boxes, other)
-        }
+        every other in done { placed.has(other) }
       }
 
-      invariant every other in order[..at] {
-        rows.get(other) is some(row) and row.stage == stage_of(needs.boxes, other)
-      }
+      invariant every other in order[..at] { placed.has(other) }
 
       stage = needs.stage_number(filled)
       rows[filled] = Row { start, stage }
       start += needs.stages[stage].size
+      spec placed = placed.with_key(filled)
     }
 
     layers.push(start)
   }
 
   prove every filled: BoxSet {
-    if has_boxes(filled, first.filled) and filled < rows.size {
-      rows[filled].stage == stage_of(needs.boxes, filled)
-    }
+    if has_boxes(filled, first.filled) and filled < rows.size { placed.has(filled) }
   } by {
     spec added = filled & ~first.filled
     prove has_boxes(open, added) and first.filled | added == filled
@@ -141,6 +170,10 @@ pub fn Layout.new(game: Game, outcomes: Outcomes, first: Sheet) -> Layout {
 
 // Lists every way to fill some of the open boxes, by how many stay open.
 fn layers_of(filled: BoxSet, open: BoxSet) -> List<List<BoxSet>> {
+  claim every order in result {
+    every listed in order { has_boxes(listed, filled) }
+  }
+
   claim every added: BoxSet {
     if has_boxes(open, added) { is_listed(result, filled, open, added) }
   }
@@ -148,6 +181,10 @@ fn layers_of(filled: BoxSet, open: BoxSet) -> List<List<BoxSet>> {
   var orders = List.filled(open.count_ones() + 1, List<BoxSet>()), added: BoxSet = 0
   loop {
     invariant has_boxes(open, added)
+    invariant every order in orders {
+      every listed in order { has_boxes(listed, filled) }
+    }
+
     invariant every earlier: BoxSet {
       if has_boxes(open, earlier) and earlier < added { is_listed(orders, filled, open, earlier) }
     }
@@ -306,17 +343,40 @@ inline fn Layout.steps(self, sheet: Sheet) -> Int {
 // Returns a sheet for each of these slots.
 pub fn Layout.sheets(self, start: Size, end: Size) -> List<Sheet> {
   require start <= end <= @size()
+  claim if @is_sound() {
+    every at, sheet in result { is_at(self, sheet, start + at) }
+  }
 
   var sheets = List<Sheet>()
   for open, order in @orders {
+    invariant if @is_sound() {
+      every at, sheet in sheets { is_at(self, sheet, start + at) }
+    }
+
     if @layers[open + 1] <= start or @layers[open] >= end { continue }
     first = max(order.partition_point(filled => @rows[filled].start <= start) - 1, 0)
     for filled in order[first..] {
+      invariant if @is_sound() {
+        every at, sheet in sheets { is_at(self, sheet, start + at) }
+      }
+
       row = @rows[filled]
       if row.start >= end { break }
       needs = @needs.of(@needs.stages[row.stage])
-      for steps in needs[max(start - row.start, 0)..min(end - row.start, needs.size)] {
-        sheets.push(Sheet { filled, needed: steps * @needs.step })
+      skipped = max(start - row.start, 0)
+      if row.start + skipped != start + sheets.size { panic("the rows are out of order") }
+      for index in skipped..min(end - row.start, needs.size) {
+        invariant row.start + index == start + sheets.size
+        invariant if @is_sound() {
+          every at, sheet in sheets { is_at(self, sheet, start + at) }
+        }
+
+        sheet = Sheet { filled, needed: needs[index] * @needs.step }
+        prove if @is_sound() { is_at(self, sheet, row.start + index) } by {
+          listed_need_is_at_its_slot(self, sheet, index)
+        }
+
+        sheets.push(sheet)
       }
     }
   }

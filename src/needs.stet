@@ -105,6 +105,7 @@ pub spec fn Needs.is_sound(self) -> Bool {
 pub spec fn Needs.is_sound_at(self, number: Size, stage: Stage) -> Bool {
   opaque
   stage.first_need + stage.size <= @lists.steps.size
+    and @scale.totals_fit(number)
     and (every total: Int {
       if @scale.can_add(number, :filled, total) { @has(number, max(@scale.target - total, 0)) }
     })

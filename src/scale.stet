@@ -176,6 +176,10 @@ pub spec fn Scale.most(self, number: Size, side: Side) -> Int {
   most_in(self, number, side, @scores.size)
 }
 
+pub spec fn Scale.totals_fit(self, number: Size) -> Bool {
+  @most(number, :filled) < 1 << 63 and @most(number, :open) < 1 << 63
+}
+
 // Says whether a stage's filled boxes, or some of its open ones, can add up to this many steps.
 pub spec fn Scale.can_add(self, number: Size, side: Side, total: Int) -> Bool {
   can_add_in(self, number, side, @scores.size, total)

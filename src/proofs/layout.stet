@@ -67,3 +67,44 @@ proof fn steps_subtract(needed: Int, score: Int, step: Int) {
   claim (needed <= score * step) == (needed.ceil_div(step) <= score)
   claim (needed > 0) == (needed.ceil_div(step) > 0)
 }
+
+spec fn end_of(needs: Needs, row: Row) -> Int {
+  row.start + (needs.stages.get(row.stage)?.size else 0)
+}
+
+spec fn are_apart(needs: Needs, a: Row, b: Row) -> Bool {
+  end_of(needs, a) <= b.start or end_of(needs, b) <= a.start
+}
+
+// These sets of filled boxes have their rows, which all end by this slot.
+spec fn are_placed(needs: Needs, rows: [Row], placed: SpecSet<BoxSet>, end: Int) -> Bool {
+  (every filled: BoxSet {
+    if placed.has(filled) {
+      filled < rows.size
+        and rows[filled].stage == stage_of(needs.boxes, filled)
+        and end_of(needs, rows[filled]) <= end
+    }
+  })
+    and every a: BoxSet {
+      every b: BoxSet {
+        if placed.has(a) and placed.has(b) and a != b { are_apart(needs, rows[a], rows[b]) }
+      }
+    }
+}
+
+proof fn listed_need_is_at_its_slot(layout: Layout, sheet: Sheet, index: Int) {
+  spec needs = layout.needs
+  spec number = stage_of(needs.boxes, sheet.filled)
+
+  require layout.is_sound(),
+    layout.has_row(sheet.filled),
+    number < needs.stages.size,
+    0 <= index < needs.stages[number].size
+  require sheet.needed == needs.listed(needs.stages[number], index) * needs.step
+
+  claim is_at(layout, sheet, layout.rows[sheet.filled].start + index)
+
+  prove needs.is_sound_at(number, needs.stages[number])
+  prove needs.has(number, needs.listed(needs.stages[number], index))
+  steps_subtract(0, -needs.listed(needs.stages[number], index), needs.step)
+}

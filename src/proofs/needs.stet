@@ -5,6 +5,7 @@ part of needs
 spec fn is_range(scale: Scale, number: Size, stage: Stage) -> Bool {
   stage.least == max(scale.target - scale.most(number, :filled), 1)
     and stage.most == min(scale.target, scale.most(number, :open))
+    and scale.totals_fit(number)
 }
 
 spec fn is_same_range(a: Stage, b: Stage) -> Bool {

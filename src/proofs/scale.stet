@@ -84,6 +84,11 @@ proof fn filling_changes_one_side(scale: Scale, before: Size, box: BoxId, after:
   } by bits
 }
 
+pub proof fn filling_stays_in_the_stages(scale: Scale, before: Size, box: BoxId, after: Size) {
+  require scale.fills(before, box, after), before < 1 << scale.scores.size
+  claim after < 1 << scale.scores.size
+}
+
 pub proof fn totals_are_bounded(scale: Scale, number: Size, side: Side, total: Int) {
   claim if scale.can_add(number, side, total) { 0 <= total <= scale.most(number, side) }
   claim scale.can_add(number, :open, 0)
