@@ -1,3 +1,4 @@
+import random
 import ./asking
 import ./game_file
 import ./plain { Card, Plain }
@@ -64,4 +65,32 @@ test "the averages add up to the expected score, in a game of several chunks" {
   var total = 9.0 * found.bonus_chance
   for box in found.boxes { total += box.average }
   expect (total - solution.value(Sheet.blank(game))).abs() < 1e-6
+}
+
+// This follows each sheet by itself, whether or not it shares a slot.
+test "in a longer game, it matches asking for advice on every sheet" (seed: u32) {
+  set_time_limit(120s)
+  var rng = random.new(seed)
+  game = samples.long(edit rng, 5 + rng.below(2))
+  solution = solve(Setup(game))
+  var averages = List.filled(game.boxes.size, 0.0), sacrifices = copy averages, bonus_chance = 0.0
+  var sheets = Map.of_pairs([(Sheet.blank(game), 1.0)])
+  for _ in game.boxes {
+    for sheet, reached in replace(edit sheets, Map()) {
+      for (box, points), chance in asking.endings(solution, sheet) {
+        next = sheet.fill(game, box, points).0
+        sheets.get_or_insert(next, 0.0) += reached * chance
+        averages[box] += reached * chance * F64(points)
+        if points == 0 { sacrifices[box] += reached * chance }
+        if sheet.needed > 0 and next.needed == 0 { bonus_chance += reached * chance }
+      }
+    }
+  }
+
+  found = forecast(solution)
+  expect is_near(found.bonus_chance, bonus_chance)
+  for box, given in found.boxes {
+    expect is_near(given.average, averages[box])
+      and is_near(given.sacrifice_chance, sacrifices[box])
+  }
 }

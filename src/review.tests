@@ -63,3 +63,32 @@ test "a game with more turns than lanes is priced as advice would price it" {
     expect some(ranked[0].value - review.verdicts[at].cost) == value
   }
 }
+
+test "so is a longer game with more rerolls, finished or not" (seed: u32) {
+  set_time_limit(120s)
+  var rng = random.new(seed), text = "game\n"
+  game = samples.long(edit rng, 6 + rng.below(5))
+  for box in 0..game.boxes.size - rng.below(2) {
+    var hand = samples.any_hand(edit rng, game)
+    for _ in 0..rng.below(game.rerolls + 1) {
+      dice = dice_of(hand)
+      hand[dice[rng.below(dice.size)]] -= 1
+      text.add("{dice.map(face => game.faces[face].name).join(" ")} keep {show_dice(game, hand)}\n")
+      hand[rng.below(hand.size)] += 1
+    }
+
+    text.add("{show_dice(game, hand)} score b{box}\n")
+  }
+
+  (solution, played) = (solve(Setup(game)), record.parse(game, text)[0])
+  review = review_game(solution, played)
+  for at, decision in played.decisions {
+    ranked = ranked_choices(solution, decision.position)
+    made = ranked.first_where(priced => priced.choice == decision.choice) else panic("it's legal")
+    expect review.verdicts[at] == Verdict {
+      best: ranked[0].choice,
+      cost: ranked[0].value - made.value,
+      outlook: exactly(decision.total) + made.value,
+    }
+  }
+}
