@@ -59,6 +59,13 @@ test "advise counts a bonus once, whether it's been paid or is still to come" wi
   })
 }
 
+test "advise counts large scores toward the total and the bonus" with scenarios {
+  with_tool(() => {
+    write_file("x", "{tiny}box big 900000\nbonus 5000 if six big reach 900012")
+    expect run_command("advise x 6 -f big=900000,any=2").stdout.contains(" 905014.00 ")
+  })
+}
+
 test "advise refuses a position that the game can't have" with scenarios {
   with_tool(() => {
     expect run_command("advise tiny") == refused("expected 1 die, but found 0")
@@ -102,6 +109,19 @@ test "review prices each decision, in finished and unfinished games" with scenar
       "",
       "Decisions cost 0.95 a game, over 2 games.",
     ])
+  })
+}
+
+// Scoring a 2 in the last turn costs 1.5, and only the last 100 games do that.
+test "review numbers every game of a long record, and averages them all" with scenarios {
+  with_tool(() => {
+    (perfect, careless) = ("game\n6 score six\n", "game\n6 score six\n2 score any\n")
+    write_file("x", perfect.repeat(200) + careless.repeat(100))
+    lines = run_command("review tiny x").stdout.lines().map(line => copy line)
+    expect lines.filter(line => line.starts_with("Game "))
+      == List.filled_by(300, at => "Game {at + 1}")
+    expect lines.count(line => line.starts_with("Final total")) == 100
+    expect lines.last() == "Decisions cost 0.50 a game, over 300 games."
   })
 }
 
