@@ -1,8 +1,8 @@
 // Puts a table value on each choice in a position, and ranks them.
-import ./endings { can_price, ending_value, has_box_priced }
+import ./endings { can_price, ending_value }
 import ./game { Game }
 import ./lanes { Lane }
-import ./numbering { fewer_dice_come_first, later_handfuls_have_higher_numbers, number_of }
+import ./numbering { later_handfuls_have_higher_numbers, number_of }
 import ./points { Millionths, millionths }
 import ./position { Choice, Position, is_hand, is_legal, is_preferred }
 import ./reroll { Reroll }
@@ -138,13 +138,9 @@ pub fn table_value(
           ),
         )
       } by {
-        fewer_dice_come_first(position.hand, numbering.dice)
         prove numbering.hands()[hand] == position.hand
         prove setup.outcomes.is_outcome(outcome, box, setup.game.score(box, position.hand))
         prove can_price(setup, solution.layout, position.sheet, box)
-        prove has_box_priced(
-          turn.endings.values, setup, solution.layout, solution.table, lane, position.sheet, box,
-        )
       }
 
       millionths(turn.endings.values[outcome][lane])

@@ -107,7 +107,6 @@ pub simd fn Endings.look_up(
     }
 
     if not has_box(@open, box) { continue }
-    spec before = @values
     if setup.game.counts_for_bonus(box) {
       price_bonus_box(
         setup,
@@ -128,27 +127,6 @@ pub simd fn Endings.look_up(
         box,
         edit @values[starts[box]..starts[box + 1]],
       )
-    }
-
-    prove @values.size == before.size
-      and every outcome in 0..starts[box] { identical(@values[outcome], before[outcome]) }
-    prove is_priced(
-      @values[starts[box]..starts[box + 1]],
-      setup,
-      layout,
-      table,
-      sheets,
-      box,
-      starts[box + 1] - starts[box],
-    )
-    prove every lane, sheet in sheets {
-      has_box_priced(@values, setup, layout, table, lane, sheet, box)
-    }
-
-    prove every lane, sheet in sheets {
-      every earlier in 0..box {
-        has_box_priced(@values, setup, layout, table, lane, sheet, earlier)
-      }
     }
   }
 }

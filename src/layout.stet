@@ -136,12 +136,8 @@ pub fn Layout.new(game: Game, outcomes: Outcomes, first: Sheet) -> Layout {
   spec var placed = SpecSet<BoxSet>()
   for layer, order in orders {
     invariant are_placed(needs, rows, placed, start)
-    invariant every done in orders[..layer] {
-      every filled in done { placed.has(filled) }
-    }
 
     for at, filled in order {
-      invariant are_placed(needs, rows, placed, start)
       invariant every done in orders[..layer] {
         every other in done { placed.has(other) }
       }
@@ -162,7 +158,6 @@ pub fn Layout.new(game: Game, outcomes: Outcomes, first: Sheet) -> Layout {
   } by {
     spec added = filled & ~first.filled
     prove has_boxes(open, added) and first.filled | added == filled
-    prove is_listed(orders, first.filled, open, added)
   }
 
   Layout { first: proof_only(first), needs, rows, orders, layers }
@@ -319,14 +314,7 @@ pub inline fn Group.open(self, game: Game) -> BoxSet {
   }
 
   var open: BoxSet = 0
-  for k in 0..lanes {
-    invariant every box in 0..game.boxes.size {
-      every lane in 0..k { has_box(@filled[lane], box) or has_box(open, box) }
-    }
-
-    open |= game.all_boxes() & ~@filled[k]
-  }
-
+  for k in 0..lanes { open |= game.all_boxes() & ~@filled[k] }
   open
 }
 
@@ -349,28 +337,15 @@ pub fn Layout.sheets(self, start: Size, end: Size) -> List<Sheet> {
 
   var sheets = List<Sheet>()
   for open, order in @orders {
-    invariant if @is_sound() {
-      every at, sheet in sheets { is_at(self, sheet, start + at) }
-    }
-
     if @layers[open + 1] <= start or @layers[open] >= end { continue }
     first = max(order.partition_point(filled => @rows[filled].start <= start) - 1, 0)
     for filled in order[first..] {
-      invariant if @is_sound() {
-        every at, sheet in sheets { is_at(self, sheet, start + at) }
-      }
-
       row = @rows[filled]
       if row.start >= end { break }
       needs = @needs.of(@needs.stages[row.stage])
       skipped = max(start - row.start, 0)
       if row.start + skipped != start + sheets.size { panic("the rows are out of order") }
       for index in skipped..min(end - row.start, needs.size) {
-        invariant row.start + index == start + sheets.size
-        invariant if @is_sound() {
-          every at, sheet in sheets { is_at(self, sheet, start + at) }
-        }
-
         sheet = Sheet { filled, needed: needs[index] * @needs.step }
         prove if @is_sound() { is_at(self, sheet, row.start + index) } by {
           listed_need_is_at_its_slot(self, sheet, index)

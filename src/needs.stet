@@ -12,8 +12,8 @@ import ./game { BoxId, BoxSet, Game, has_box }
 import ./lanes { Lane, lanes }
 import ./outcomes { Outcomes }
 import ./scale {
-  Scale, filling_moves_a_score, is_in_steps, open_for_bonus, position_of, stage_of,
-  the_first_stage_has_no_total, the_last_stage_has_nothing_open, totals_are_bounded,
+  Scale, filling_moves_a_score, open_for_bonus, stage_of, the_last_stage_has_nothing_open,
+  totals_are_bounded,
 }
 import ./sheet { Sheet }
 
@@ -297,7 +297,6 @@ fn Lists.add(edit self, stage: Stage, can_be_left: [Bool], can_be_scored: [Bool]
   first_need = @steps.size
   var alike = 0, is_possible = false
   for at in 0..stage.cells() {
-    invariant (old @indexes).is_prefix_of(@indexes) and (old @steps).is_prefix_of(@steps)
     invariant 0 <= alike <= at and @indexes.size == stage.first_cell + at - alike
     invariant alike == 0 or (alike < at and at < stage.cells())
     invariant every cell in @indexes.size..stage.first_cell + at {
@@ -307,8 +306,6 @@ fn Lists.add(edit self, stage: Stage, can_be_left: [Bool], can_be_scored: [Bool]
     invariant every cell in stage.first_cell..@indexes.size {
       is_indexed(stage, self, first_need, @steps.size, cell, can_be_left, can_be_scored)
     }
-
-    invariant every need in first_need..@steps.size { is_own_index(stage, self, first_need, need) }
 
     cell = Int(stage.first_cell) + at
     alike += 1
@@ -348,9 +345,9 @@ fn cells_that_can_be_left(scale: Scale, stages: [Stage], cells: Size) -> List<Bo
 
   var marks = List.filled(cells, false)
   for number, stage in stages {
+    // A stage's marks come from a stage with one box fewer filled, which is done already.
     invariant every done in 0..number { has_all_left(scale, done, stages[done], marks) }
 
-    spec earlier = marks
     marks[stage.first_cell] |= scale.can_be_settled(number)
     if number == 0 {
       if stage.cells() > 1 { marks[stage.cell(scale.target)] = true }
@@ -371,7 +368,6 @@ fn cells_that_can_be_left(scale: Scale, stages: [Stage], cells: Size) -> List<Bo
       carry_marks(edit marks, before, stage, score)
     }
 
-    prove keeps_marks(earlier, marks)
     proof all_are_left(scale, number - (1 << box), box, number, before, stage, settled, marks)
   }
 
@@ -387,6 +383,7 @@ fn cells_that_can_be_scored(scale: Scale, stages: [Stage], cells: Size) -> List<
   var marks = List.filled(cells, false)
   proof last_is_scored(scale, stages[stages.size - 1], marks)
   for number in reverse 0..stages.size - 1 {
+    // A stage's marks come from a stage with one more box filled, which is done already.
     invariant every done in number..stages.size { has_all_scored(scale, done, stages[done], marks) }
 
     box = (number + 1).trailing_zeros()  // This is its first open box.
@@ -416,11 +413,6 @@ fn carry_marks(edit marks: [Bool], source: Stage, stage: Stage, higher: Int) {
 
   least = max(Int(stage.least), source.least - higher)
   for need in least..min(Int(stage.most), source.most - higher) + 1 {
-    invariant keeps_marks(old marks, marks)
-    invariant every done in least..need {
-      if is_marked(old marks, source.cell(done + higher)) { is_marked(marks, stage.cell(done)) }
-    }
-
     marks[stage.cell(need)] |= marks[source.cell(need + higher)]
   }
 }

@@ -62,16 +62,12 @@ pub proof fn fewer_dice_come_first(handful: [u8], dice: Int) {
 
   rank_is_in_range(handful, handful.size)
   own = dice_count(handful)
-  prove start_of(handful.size, own) <= number_of(handful) < start_of(handful.size, own + 1)
-  if own < dice { count_grows(handful.size + 1, own, dice - 1) }
   if own >= dice { count_grows(handful.size + 1, dice - 1, own - 1) }
 }
 
 pub proof fn starts_rise(faces: Size, fewer: Int, more: Int) {
   require fewer <= more
   claim start_of(faces, fewer) <= start_of(faces, more)
-
-  count_grows(faces + 1, fewer - 1, more - 1)
 }
 
 pub proof fn numbers_differ(a: [u8], b: [u8]) {
@@ -80,10 +76,8 @@ pub proof fn numbers_differ(a: [u8], b: [u8]) {
 
   if number_of(a) == number_of(b) {
     fewer_dice_come_first(a, dice_count(b))
-    fewer_dice_come_first(b, dice_count(b))
     fewer_dice_come_first(a, dice_count(a))
     fewer_dice_come_first(b, dice_count(a))
-    prove dice_count(a) == dice_count(b)
     ranks_differ(a, b, a.size)
   }
 }
@@ -93,8 +87,6 @@ pub proof fn later_handfuls_have_higher_numbers(a: [u8], b: [u8]) {
   claim is_later(a, b) == (number_of(a) > number_of(b))
 
   fewer_dice_come_first(a, dice_count(b))
-  fewer_dice_come_first(b, dice_count(b))
-  fewer_dice_come_first(a, dice_count(a))
   fewer_dice_come_first(b, dice_count(a))
   if dice_count(a) == dice_count(b) { later_faces_rank_higher(a, b, a.size) }
 }
@@ -160,19 +152,8 @@ pub fn Numbering.new(faces: Size, dice: DiceCount) -> Numbering {
   }
 
   proof low_faces_come_first(numbering.handfuls[0], 0, faces)
-  for size in 0..dice {
-    invariant numbering.is_listed(size)
-
-    numbering.list_one_larger(size)
-  }
-
-  for number in 0..numbering.handfuls.size {
-    invariant numbering.is_listed(dice) and numbering.is_linked(min(number, start_of(faces, dice)))
-
-    numbering.link(number)
-  }
-
-  proof starts_rise(faces, dice, dice + 1)
+  for size in 0..dice { numbering.list_one_larger(size) }
+  for number in 0..numbering.handfuls.size { numbering.link(number) }
   numbering
 }
 
@@ -206,6 +187,8 @@ pub fn Numbering.number(self, handful: [u8]) -> Size {
   var size = 0, before = 0
   for face, count in handful {
     invariant size == dice_count(handful[..face])
+
+    // The dice so far are ranked as a handful of their own.
     invariant if @is_listed(@dice) { before == rank(handful, face) }
 
     spec lower = size
@@ -220,7 +203,6 @@ pub fn Numbering.number(self, handful: [u8]) -> Size {
     }
   }
 
-  prove if @is_listed(@dice) { @starts[size] + before == number_of(handful) }
   proof fewer_dice_come_first(handful, @dice + 1)
   prove if @is_listed(@dice) { @handfuls[number_of(handful)] == handful } by {
     numbers_differ(@handfuls[number_of(handful)], handful)
@@ -243,15 +225,12 @@ fn Numbering.list_one_larger(edit self, size: Size) {
     below.push(@handfuls.size - start)
     proof count_grows_with_faces(face + 1, @faces, size)
     for number in @starts[size]..start {
-      invariant is_in_order(@handfuls, @faces)
       invariant @handfuls.size == start + count_of(face, size + 1) + number - @starts[size]
       invariant number - @starts[size] <= count_of(face + 1, size)
 
       spec smaller = @handfuls[number]
       proof fewer_dice_come_first(smaller, size)
       proof fewer_dice_come_first(smaller, size + 1)
-      prove dice_count(smaller) == size
-      prove rank(smaller, @faces) == number - @starts[size]
       proof low_faces_come_first(smaller, face + 1, @faces)
       proof rank_is_in_range(smaller, face + 1)
       if @handfuls[number][face + 1..].any(count => count > 0) { break }
@@ -275,9 +254,7 @@ fn Numbering.link(edit self, number: Size) {
 
   var handful = copy @handfuls[number]
   for face in 0..@faces {
-    invariant handful == @handfuls[number]
     invariant @larger.size == (old @larger).size + if number < keeps { face } else { 0 }
-    invariant (old @larger).is_prefix_of(@larger)
     invariant if number < keeps {
       every earlier in 0..face {
         is_link(@handfuls, number, earlier, @larger[number * @faces + earlier])

@@ -85,12 +85,9 @@ pub proof fn sheets_are_of_the_game(game: Game, decisions: [Decision], at: Size)
   require is_playable(game, decisions), at < decisions.size
   claim decisions[at].position.sheet.is_of(game)
 
-  prove can_follow(game, decisions.get(at - 1), decisions[at])
-
   if at > 0 {
     last = decisions[at - 1]
     sheets_are_of_the_game(game, decisions, at - 1)
-    prove can_follow(game, decisions.get(at - 2), last)
     if last.choice is :score(box) {
       filling_stays_in_the_game(game, last.position.sheet.filled, box)
     }

@@ -65,10 +65,11 @@ pub fn review_game(solution: Solution, played: Played) -> Review {
     }
   }
 
-  Review {
-    verdicts: verdicts.map(verdict => verdict else panic("a decision wasn't judged")),
-    par: millionths(solution.value(Sheet.blank(setup.game))),
-  }
+  judged = verdicts.map(verdict => verdict else panic("a decision wasn't judged"))
+
+  // Without this step, the proof takes a long search.
+  prove every at, verdict in judged { verdicts[at] == verdict and verdict.cost >= 0 }
+  Review { verdicts: judged, par: millionths(solution.value(Sheet.blank(setup.game))) }
 }
 
 spec fn were_judged(decisions: [Decision], verdicts: [Verdict?]) -> Bool {

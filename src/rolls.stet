@@ -47,7 +47,6 @@ pub fn roll_counts(numbering: Numbering, sides: [Int], dice: Size) -> List<Int> 
   for rolled in 0..dice {
     // Each die multiplies the total by its number of sides.
     invariant counts.sum() == sides.sum().power(rolled)
-    invariant are_counts(counts, numbering, sides, rolled)
 
     counts = roll_one_more(numbering, sides, rolled, counts)
   }
@@ -97,14 +96,7 @@ fn roll_one_more(numbering: Numbering, sides: [Int], rolled: Size, counts: [Int]
         prove number_of(numbering.handfuls[start + at]) == start + at
         prove count == ways(sides, numbering.handfuls[start + at])
         prove before[other] == ways_so_far(sides, handful, sides.size, start + at, face)
-        cases other == larger - next_start
       }
-    }
-
-    prove every other, handful in larger_ones {
-      next[other] == ways_so_far(sides, handful, sides.size, start + at + 1, 0)
-    } by {
-      next_number(sides, handful, sides.size, start + at)
     }
   }
 

@@ -99,16 +99,7 @@ fn common_divisor(first: Int, others: [Int]) -> Int {
   }
 
   var divisor = first
-  for at, number in others {
-    invariant if first >= 0 {
-      divisor >= 0 and divides(divisor, first) and divides_all(divisor, others[..at])
-    }
-
-    spec before = divisor
-    divisor = divisor.gcd(number)
-    proof factor_divides(divisor, before, first)
-    proof factor_divides_all(divisor, before, others[..at])
-  }
+  for number in others { divisor = divisor.gcd(number) }
 
   divisor
 }
@@ -126,9 +117,6 @@ pub fn Scale.highest(self, number: Size) -> (Int, Int) {
 
   var in_filled = 0, in_open = 0
   for box, scores in @scores {
-    invariant in_filled == most_in(self, number, :filled, box)
-    invariant in_open == most_in(self, number, :open, box)
-
     steps = scores[scores.size - 1]
     if (number >> box) & 1 == 1 { in_filled += steps } else { in_open += steps }
   }

@@ -6,9 +6,9 @@
 part proofs/sweeps
 
 import ./blocks { Blocks, Run, inner_faces, is_chance, plus_one }
-import ./handful { adds_die, dice_count, with_die }
+import ./handful { adds_die, dice_count }
 import ./lanes { Lanes, add, add_times, lanes, raise, zeros }
-import ./numbering { fewer_dice_come_first, number_of }
+import ./numbering { fewer_dice_come_first }
 import ./reroll { Reroll }
 import ./setup { Setup }
 
@@ -43,13 +43,9 @@ pub simd fn value_keeps(setup: Setup, edit values: [Lanes]) {
     invariant are_done(reroll, values, blocks.end_of_runs(at), values.size)
 
     proof run_is_upward(reroll, run)
-    prove is_ready(reroll, values, run)
-    prove are_blocks_done(reroll, values, run, 0, run.blocks, run.keeps)
     if run.keeps > done { average_rest(blocks, run, done, edit values, reroll) }
-    prove are_blocks_done(reroll, values, run, 0, run.blocks, min(done, run.keeps))
     if done > 0 { average_start(run, chances, edit values, reroll) }
     proof blocks_fill_the_run(reroll, values, run, run.blocks)
-    prove run.start == blocks.end_of_runs(at)
   }
 
   proof all_are_averaged(reroll, values)
@@ -203,11 +199,8 @@ simd fn average_run<keeps, size>(
   inner = [chances[0], chances[1], chances[2]]
   stride = if keeps < unrolled_keeps { size } else { run.size }
   proof run_is_unrolled(reroll, run, inner, chances)
-  spec before = values
   with_literal(run.links_each, count => {
     for at in reverse 0..run.blocks {
-      invariant stays_done(reroll, before, values) and is_partway(reroll, values, run, at, keeps)
-
       average_block<keeps>(run, at, stride, count, inner, edit values, reroll)
     }
   })
@@ -247,9 +240,6 @@ inline fn average_block<keeps>(
   } else {
     average_part<0, keeps>(edit values, start, inner, links, outer, run, reroll)
   }
-
-  proof blocks_stay_done(reroll, old values, values, run, 0, at, keeps)
-  proof blocks_stay_done(reroll, old values, values, run, at + 1, run.blocks, 0)
 }
 
 // Works on n positions of the block that's at `start`.
@@ -269,20 +259,13 @@ inline fn average_part<first, n>(
   claim stays_done(reroll, old values, values) and is_block_done(reroll, values, run, start, first)
 
   var sums = [zeros; n]
-  prove every i in 0..n { is_sum(reroll, sums[i], start + first + i, 0) } by {
-    no_terms(reroll, start + first + i)
-  }
+  prove every i in 0..n { is_sum(reroll, sums[i], start + first + i, 0) }
 
   for link, chance in outer {
     invariant every i in 0..n { is_sum(reroll, sums[i], start + first + i, link) }
 
     for i in 0..n {
-      invariant every j in 0..n {
-        is_sum(reroll, sums[j], start + first + j, link + Int(j < i))
-      }
-
       larger = Int(links[link]) + first + i
-      prove is_term(reroll, start + (first + i), link, links[link] + (first + i), outer[link])
       add_term(
         edit sums[i],
         chance,
@@ -296,7 +279,6 @@ inline fn average_part<first, n>(
   for i in reverse 0..n {
     invariant stays_done(reroll, old values, values)
       and is_block_done(reroll, values, run, start, first + i)
-    invariant every j in 0..i { is_sum(reroll, sums[j], start + first + j, outer.size) }
     invariant every j in i..n { is_average(reroll, sums[j], start + first + j) }
 
     var sum = sums[i]
@@ -304,8 +286,6 @@ inline fn average_part<first, n>(
       invariant is_sum_so_far(reroll, sum, start + first + i, outer.size + face)
 
       at = Int(plus_one[(first + i) * inner_faces + face])
-      prove first + i < at < run.size
-        and is_term(reroll, start + (first + i), outer.size + face, start + at, inner[face])
       larger = if at < first + n { sums[at - first] } else { values[start + at] }
       add_term(
         edit sum,

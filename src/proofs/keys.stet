@@ -10,14 +10,7 @@ proof fn heights_are_in_order(low: Int, a: Int, b: Int) {
   claim (height(F64(a), offset) > height(F64(b), offset)) == (a > b)
 
   sum_is_exact(a, (1 << 52) - low)
-  sum_is_exact(b, (1 << 52) - low)
   bits_are_in_order(F64(a) + offset, F64(b) + offset)
-  bits_are_in_order(F64(b) + offset, F64(a) + offset)
-  bits_are_in_order(F64(a) + offset, lowest_key)
-  bits_are_in_order(F64(b) + offset, lowest_key)
-  prove (F64((1 << 52) + a - low) > F64((1 << 52) + b - low)) == (a > b)
-  prove F64(a) + offset > lowest_key and F64(b) + offset > lowest_key
-  prove (F64(a) + offset > F64(b) + offset) == (a > b)
 }
 
 proof fn bits_are_in_order(a: F64, b: F64) {
@@ -41,5 +34,4 @@ proof fn packed_in_order(shift: Shift, a: u64, a_target: u32, b: u64, b_target: 
   prove lowest_bits <= of_a < lowest_bits + (1 << 52)
     and lowest_bits <= of_b < lowest_bits + (1 << 52) by bits
   prove (of_a > of_b) == (a > b or (a == b and a_target > b_target)) by bits
-  prove u32.wrap(of_a) & ((u32(1) << shift) - 1) == a_target by bits
 }

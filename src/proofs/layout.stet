@@ -104,7 +104,5 @@ proof fn listed_need_is_at_its_slot(layout: Layout, sheet: Sheet, index: Int) {
 
   claim is_at(layout, sheet, layout.rows[sheet.filled].start + index)
 
-  prove needs.is_sound_at(number, needs.stages[number])
-  prove needs.has(number, needs.listed(needs.stages[number], index))
   steps_subtract(0, -needs.listed(needs.stages[number], index), needs.step)
 }

@@ -89,12 +89,6 @@ proof fn first_is_left(scale: Scale, stage: Stage, marks: [Bool]) {
     has_mark(marks, stage, scale.target),
     is_settled_marked(scale, 0, stage, marks)
   claim has_all_left(scale, 0, stage, marks)
-
-  prove every total: Int {
-    if scale.can_add(0, :filled, total) { total == 0 }
-  } by {
-    the_first_stage_has_no_total(scale, total)
-  }
 }
 
 spec fn is_settled_marked(scale: Scale, number: Size, stage: Stage, marks: [Bool]) -> Bool {
@@ -125,19 +119,10 @@ proof fn all_are_left(
       is_marked(marks, stage.cell_of(scale.target - total))
     }
   } by {
-    totals_are_bounded(scale, number, :filled, total)
     filling_moves_a_score(scale, from, box, number, total)
     if scale.options(box, :filled).first_where(score => scale.can_add(from, :filled, total - score))
         is some(score) {
-      prove 0 <= score <= scale.top(box) and is_carried(earlier, before, marks, stage, score)
       totals_are_bounded(scale, from, :filled, total - score)
-      prove is_marked(earlier, before.cell_of(scale.target - (total - score)))
-      need = scale.target - total
-      if 0 < need <= stage.most {
-        prove before.least <= need + score <= before.most
-          and has_mark(earlier, before, need + score)
-        prove has_mark(marks, stage, need)
-      }
     }
   }
 }
@@ -178,15 +163,7 @@ proof fn all_are_scored(
     filling_moves_a_score(scale, number, box, next, total)
     if scale.options(box, :open).first_where(score => scale.can_add(next, :open, total - score))
         is some(score) {
-      prove 0 <= score <= scale.top(box)
-        and is_carried(earlier, after, marks, stage, -score)
-        and has_mark(marks, stage, score)
       totals_are_bounded(scale, next, :open, total - score)
-      prove has_mark(earlier, after, total - score)
-      if total != score and stage.least <= total <= stage.most {
-        prove after.least <= total - score <= after.most
-          and has_mark(earlier, after, total + -score)
-      }
     }
   }
 }
@@ -249,43 +226,9 @@ proof fn listed_is_sound(needs: Needs, number: Size, range: Stage, left: [Bool],
 
   claim needs.is_sound_at(number, stage)
 
-  (first, end) = (stage.first_need, stage.first_need + stage.size)
   prove every total: Int {
     if scale.can_add(number, :filled, total) { needs.has(number, max(scale.target - total, 0)) }
   } by {
     totals_are_bounded(scale, number, :filled, total)
-    prove is_marked(left, range.cell_of(scale.target - total))
-    prove is_indexed(
-      stage,
-      needs.lists,
-      first,
-      end,
-      stage.cell_of(scale.target - total),
-      left,
-      scored,
-    )
-  }
-
-  prove every steps: Int {
-    if needs.has(number, steps) {
-      are_alike(scale, number, steps, needs.listed(stage, needs.index_of(stage, steps)))
-    }
-  } by {
-    prove is_indexed(stage, needs.lists, first, end, stage.cell_of(steps), left, scored)
-    need = needs.listed(stage, needs.index_of(stage, steps))
-    prove every total: Int {
-      if scale.can_add(number, :open, total) { (0 < steps <= total) == (0 < need <= total) }
-    } by {
-      totals_are_bounded(scale, number, :open, total)
-      prove has_mark(scored, range, total)
-      if 0 < steps <= total < need { prove not is_marked(scored, stage.cell_of(total)) }
-    }
-  }
-
-  prove every index in 0..stage.size {
-    needs.has(number, needs.listed(stage, index))
-      and needs.index_of(stage, needs.listed(stage, index)) == index
-  } by {
-    prove is_own_index(stage, needs.lists, first, first + index)
   }
 }

@@ -30,12 +30,9 @@ proof fn ranks_differ(a: [u8], b: [u8], faces: Int) {
   if faces > 0 {
     (in_a, in_b) = (dice_count(a[..faces - 1]), dice_count(b[..faces - 1]))
     rank_is_in_range(a, faces - 1)
-    rank_is_in_range(b, faces - 1)
     if in_a < in_b { count_grows(faces, in_a, in_b - 1) }
     if in_b < in_a { count_grows(faces, in_b, in_a - 1) }
-    prove in_a == in_b
     ranks_differ(a, b, faces - 1)
-    prove a[faces - 1] == b[faces - 1]
   }
 }
 
@@ -46,7 +43,6 @@ proof fn later_faces_rank_higher(a: [u8], b: [u8], faces: Int) {
   if faces > 0 {
     (in_a, in_b) = (dice_count(a[..faces - 1]), dice_count(b[..faces - 1]))
     rank_is_in_range(a, faces - 1)
-    rank_is_in_range(b, faces - 1)
     if in_a < in_b { count_grows(faces, in_a, in_b - 1) }
     if in_b < in_a { count_grows(faces, in_b, in_a - 1) }
     if in_a == in_b { later_faces_rank_higher(a, b, faces - 1) }
@@ -73,7 +69,6 @@ proof fn low_faces_come_first(handful: [u8], few: Int, faces: Int) {
   if few < faces {
     low_faces_come_first(handful, few, faces - 1)
     (lower, dice) = (dice_count(handful[..faces - 1]), dice_count(handful[..faces]))
-    prove dice == lower + handful[faces - 1]
     if handful[faces - 1] > 0 {
       rank_is_in_range(handful, faces - 1)
       count_grows(faces, lower, dice - 1)
@@ -90,8 +85,5 @@ proof fn adding_a_highest_die(handful: [u8], larger: [u8], face: Int) {
 
   low_faces_come_first(handful, face + 1, handful.size)
   low_faces_come_first(larger, face + 1, larger.size)
-  prove handful[..face] == larger[..face]
   rank_ignores_later_faces(handful, larger, face)
-  prove dice_count(handful[..face + 1]) == dice_count(handful)
-  prove dice_count(larger[..face + 1]) == dice_count(handful) + 1
 }

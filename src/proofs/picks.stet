@@ -69,7 +69,6 @@ proof fn targets_go_by_preference(setup: Setup, position: Position, a: Choice, b
     == (target_of(setup, position.hand, a) > target_of(setup, position.hand, b))
 
   target_is_in_its_range(setup, position, a)
-  target_is_in_its_range(setup, position, b)
   if a is :keep(kept) and b is :keep(other) { later_handfuls_have_higher_numbers(kept, other) }
 }
 
@@ -87,7 +86,6 @@ proof fn target_is_in_its_range(setup: Setup, position: Position, choice: Choice
 
   match choice {
     :score(box) => {
-      fewer_dice_come_first(position.hand, setup.game.dice)
       fewer_dice_come_first(position.hand, setup.game.dice + 1)
       at = number_of(position.hand) - setup.numbering.first_hand()
       prove setup.outcomes.is_outcome(
@@ -97,6 +95,7 @@ proof fn target_is_in_its_range(setup: Setup, position: Position, choice: Choice
       )
     }
     :keep(kept) => {
+      // A keep leaves a die out, so it's numbered before every hand.
       a_part_has_fewer_dice(kept, position.hand)
       fewer_dice_come_first(kept, setup.game.dice)
     }

@@ -37,17 +37,8 @@ proof fn first_and_last(sides: [Int], handful: [u8], faces: Int) {
     first_and_last(sides, handful, faces - 1)
     if handful[faces - 1] > 0 {
       fewer_dice_come_first(without_die(handful, faces - 1), dice - 1)
-      fewer_dice_come_first(without_die(handful, faces - 1), dice)
     }
   }
-}
-
-proof fn next_number(sides: [Int], handful: [u8], faces: Int, number: Int) {
-  require 0 <= faces <= sides.size
-  claim ways_so_far(sides, handful, faces, number, sides.size)
-    == ways_so_far(sides, handful, faces, number + 1, 0)
-
-  if faces > 0 { next_number(sides, handful, faces - 1, number) }
 }
 
 proof fn one_more_face(sides: [Int], handful: [u8], faces: Int, smaller: [u8], face: Int) {
@@ -67,7 +58,6 @@ proof fn one_more_face(sides: [Int], handful: [u8], faces: Int, smaller: [u8], f
     one_more_face(sides, handful, faces - 1, smaller, face)
     if face == faces - 1 and handful[face] > 0 {
       numbers_differ(smaller, without_die(handful, face))
-      prove adds_die(smaller, face, handful) == (smaller == without_die(handful, face))
     }
   }
 }
@@ -80,11 +70,6 @@ proof fn chances_add_up(chances: [F64], sides: [Int], faces: Int) {
 
   if faces > 0 {
     chances_add_up(chances, sides, faces - 1)
-    prove sides[..faces].sum() == sides[..faces - 1].sum() + sides[faces - 1]
-    prove identical(
-      float_sum(chances[..faces]),
-      float_sum(chances[..faces - 1]) + chances[faces - 1],
-    )
     one_more_chance(
       float_sum(chances[..faces - 1]),
       faces,

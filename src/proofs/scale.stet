@@ -1,19 +1,9 @@
 // Lemmas about steps and stages.
 part of scale
 
-proof fn factor_divides(factor: Int, divisor: Int, number: Int) {
-  claim if divides(factor, divisor) and divides(divisor, number) { divides(factor, number) }
-}
-
 proof fn factor_divides_all(factor: Int, divisor: Int, numbers: [Int]) {
   claim if divides(factor, divisor) and divides_all(divisor, numbers) {
     divides_all(factor, numbers)
-  }
-
-  if divides(factor, divisor) and divides_all(divisor, numbers) {
-    prove every number in numbers { divides(factor, number) } by {
-      factor_divides(factor, divisor, number)
-    }
   }
 }
 
@@ -55,8 +45,6 @@ pub proof fn filling_sets_a_bit(boxes: BoxSet, filled: BoxSet, box: BoxId) {
       and rest.trailing_zeros() > boxes.trailing_zeros()
     filling_sets_a_bit(rest, filled, box)
     shifted_bit(stage_of(rest, filled), Int((filled >> boxes.trailing_zeros()) & 1), position - 1)
-    prove (with_box(filled, box) >> boxes.trailing_zeros()) & 1
-      == (filled >> boxes.trailing_zeros()) & 1
   }
 }
 
@@ -120,26 +108,16 @@ proof fn nothing_in(scale: Scale, number: Size, boxes: Size) {
   require boxes <= scale.scores.size
   claim can_add_in(scale, number, :open, boxes, 0)
 
-  if boxes > 0 {
-    nothing_in(scale, number, boxes - 1)
-    prove scale.options(boxes - 1, :open)[0] == 0
-  }
+  if boxes > 0 { nothing_in(scale, number, boxes - 1) }
 }
 
 pub proof fn the_first_stage_has_no_total(scale: Scale, total: Int) {
   claim scale.can_add(0, :filled, total) == (total == 0)
-
-  prove every boxes in 0..scale.scores.size + 1 {
-    can_add_in(scale, 0, :filled, boxes, total) == (total == 0)
-  }
 }
 
 pub proof fn the_last_stage_has_nothing_open(scale: Scale) {
   spec last = (1 << scale.scores.size) - 1
   claim scale.most(last, :open) == 0
-
-  prove every box in 0..scale.scores.size { side_of(last, box) == :filled }
-  prove every boxes in 0..scale.scores.size + 1 { most_in(scale, last, :open, boxes) == 0 }
 }
 
 // The order in which boxes are added up makes no difference, so any of them can be taken out.
@@ -159,8 +137,6 @@ pub proof fn filling_moves_a_score(
     == any score in scale.options(box, :open) { scale.can_add(after, :open, total - score) }
 
   filling_changes_one_side(scale, before, box, after)
-  most_without(scale, after, before, box, :filled, scale.scores.size)
-  most_without(scale, before, after, box, :open, scale.scores.size)
   take_out(scale, after, before, box, :filled, scale.scores.size, total)
   take_out(scale, before, after, box, :open, scale.scores.size, total)
   prove every score in scale.options(box, :filled) {
@@ -181,14 +157,6 @@ spec fn differ_at(whole: Size, rest: Size, box: BoxId, side: Side) -> Bool {
   side_of(whole, box) == side and side_of(rest, box) != side and every other in 0..28 {
     other == box or side_of(whole, other) == side_of(rest, other)
   }
-}
-
-proof fn most_without(scale: Scale, whole: Size, rest: Size, box: BoxId, side: Side, boxes: Size) {
-  require differ_at(whole, rest, box, side), boxes <= scale.scores.size
-  claim most_in(scale, whole, side, boxes)
-    == most_in(scale, rest, side, boxes) + if box < boxes { scale.top(box) } else { 0 }
-
-  if boxes > 0 { most_without(scale, whole, rest, box, side, boxes - 1) }
 }
 
 proof fn same_below(
@@ -262,24 +230,13 @@ proof fn take_out(
   last = boxes - 1
   if last != box and side_of(whole, last) != side {
     take_out(scale, whole, rest, box, side, last, total)
-    if scale.options(box, side)
-          .first_where(score => can_add_in(scale, rest, side, last, total - score))
-        is some(score) {
-      prove can_add_in(scale, rest, side, boxes, total - score)
-    }
   } else if scale.options(last, side)
         .first_where(other => can_add_in(scale, whole, side, last, total - other))
       is some(other) {
     if last == box {
       same_below(scale, whole, rest, box, side, last, total - other)
-      prove can_add_in(scale, rest, side, boxes, total - other)
     } else {
       take_out(scale, whole, rest, box, side, last, total - other)
-      if scale.options(box, side)
-            .first_where(score => can_add_in(scale, rest, side, last, total - other - score))
-          is some(score) {
-        prove can_add_in(scale, rest, side, boxes, total - score)
-      }
     }
   }
 }

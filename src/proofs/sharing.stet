@@ -81,7 +81,6 @@ pub proof fn sheets_in_one_slot_play_alike(
   prove needs.is_sound_at(number, stage)
   prove are_alike(needs.scale, number, steps_at(layout, a), listed)
     and are_alike(needs.scale, number, steps_at(layout, b), listed)
-  prove are_alike(needs.scale, number, steps_at(layout, a), steps_at(layout, b))
   if can_play(game, outcomes, a.filled, moves) {
     alike_sheets_play_alike(layout, game, outcomes, a, b, moves)
   }
@@ -135,7 +134,6 @@ proof fn one_move(layout: Layout, game: Game, outcomes: Outcomes, sheet: Sheet, 
     prove scale.fills(number_at(layout, sheet), position, number_at(layout, next))
     filling_stays_in_the_stages(scale, number_at(layout, sheet), position, number_at(layout, next))
     steps_subtract(sheet.needed, score, scale.step)
-    steps_subtract(0, 0, scale.step)
   }
 }
 
@@ -173,7 +171,6 @@ proof fn later_sheets_have_slots(
         number_at(layout, next),
         total + score,
       )
-      prove scale.can_add(number, :filled, total + score - score)
       later_sheets_have_slots(layout, game, outcomes, next, total + score, moves[1..])
     } else {
       later_sheets_have_slots(layout, game, outcomes, next, total, moves[1..])
@@ -244,19 +241,11 @@ proof fn needs_stay_alike(
   claim (0 < a <= score) == (0 < b <= score)
   claim are_alike(scale, after, max(a - score, 0), max(b - score, 0))
 
-  prove scale.options(box, :open).has(score) and 0 <= score <= scale.top(box)
-
-  totals_are_bounded(scale, after, :open, 0)
   filling_moves_a_score(scale, before, box, after, score)
-  prove scale.can_add(after, :open, score - score)
-  prove scale.can_add(before, :open, score)
   prove every total: Int {
     if scale.can_add(after, :open, total) { (0 < a - score <= total) == (0 < b - score <= total) }
   } by {
     totals_are_bounded(scale, after, :open, total)
     filling_moves_a_score(scale, before, box, after, total + score)
-    prove scale.can_add(after, :open, total + score - score)
-    prove scale.can_add(before, :open, total + score)
-    totals_are_bounded(scale, before, :open, total + score)
   }
 }

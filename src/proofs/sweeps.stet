@@ -219,8 +219,6 @@ proof fn one_more_term(
 
   claim is_sum(reroll, sum, place, term + 1)
   claim if term + 1 == reroll.setup.game.faces.size { is_average(reroll, sum, place) }
-
-  prove with_die(held(reroll, place), reroll.face_of(term)) == held(reroll, larger)
 }
 
 proof fn link_is_term(reroll: Reroll, place: Int, term: Size, larger: Int, chance: F64) {
@@ -244,7 +242,6 @@ proof fn hands_are_done(reroll: Reroll, place: Int) {
   claim is_done(reroll, reroll.hands, place)
 
   fewer_dice_come_first(held(reroll, place), setup.game.dice)
-  prove setup.blocks.places.get(number_of(held(reroll, place))) == place
 }
 
 proof fn block_is_linked(reroll: Reroll, run: Run, start: Size, links: [u32]) {
@@ -346,40 +343,6 @@ proof fn run_is_unrolled(reroll: Reroll, run: Run, inner: [F64; inner_faces], ch
         run.links[at * count..at * count + count],
         run.chances[..count],
       )
-  } by {
-    block_is_unrolled(reroll, run, at, inner, chances)
-  }
-}
-
-proof fn block_is_unrolled(
-  reroll: Reroll,
-  run: Run,
-  at: Size,
-  inner: [F64; inner_faces],
-  chances: [F64],
-) {
-  require can_unroll(reroll, run, chances), at < run.blocks, chances.size == inner_faces
-  require every face in 0..inner_faces { identical(inner[face], chances[face]) }
-
-  spec count = run.links_each
-  claim is_unrolled(
-    reroll,
-    run,
-    run.start + at * run.size,
-    inner,
-    run.links[at * count..at * count + count],
-    run.chances[..count],
-  )
-
-  start = run.start + at * run.size
-  prove is_linked(reroll, run, start, run.links[at * count..at * count + count])
-  prove every i in 0..min(run.keeps, unrolled_keeps) {
-    every face in 0..inner_faces {
-      is_inner_term(reroll, run, start, i, face, plus_one[i * inner_faces + face])
-    }
-  } by {
-    prove plus_one[i * inner_faces + face]
-      == reroll.setup.blocks.inner.larger[i * reroll.setup.blocks.inner.faces + face]
   }
 }
 
@@ -401,10 +364,7 @@ proof fn blocks_fill_the_run(reroll: Reroll, values: [Lanes], run: Run, blocks: 
   require are_blocks_done(reroll, values, run, 0, blocks, 0)
   claim are_done(reroll, values, run.start, run.start + blocks * run.size)
 
-  if blocks > 0 {
-    blocks_fill_the_run(reroll, values, run, blocks - 1)
-    prove is_block_done(reroll, values, run, run.start + (blocks - 1) * run.size, 0)
-  }
+  if blocks > 0 { blocks_fill_the_run(reroll, values, run, blocks - 1) }
 }
 
 proof fn all_are_averaged(reroll: Reroll, values: [Lanes]) {
