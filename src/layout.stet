@@ -331,6 +331,7 @@ inline fn Layout.steps(self, sheet: Sheet) -> Int {
 // Returns a sheet for each of these slots.
 pub fn Layout.sheets(self, start: Size, end: Size) -> List<Sheet> {
   require start <= end <= @size()
+  claim result.size == end - start
   claim if @is_sound() {
     every at, sheet in result { is_at(self, sheet, start + at) }
   }
@@ -356,5 +357,6 @@ pub fn Layout.sheets(self, start: Size, end: Size) -> List<Sheet> {
     }
   }
 
+  if sheets.size != end - start { panic("a slot has no sheet") }
   sheets
 }
