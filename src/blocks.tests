@@ -23,6 +23,13 @@ test "each handful has its own place, and each link adds or takes away one outer
   }
 }
 
+test "the check passes for dice of every small shape, and for the most dice" {
+  set_time_limit(120s)
+  (faces, dice) = each((each(1..=7), each(1..=7)), (each(1..=2), 62), (3, 20), (40, 2))
+  (numbering, chances) = (Numbering(faces, dice), List.filled_by(faces, face => F64(face)))
+  expect Blocks(numbering, chances).are_right(numbering, chances)
+}
+
 fn sample() -> (Numbering, List<F64>, Blocks) {
   (numbering, chances) = (Numbering(5, 4), List.filled_by(5, face => F64(face)))
   (numbering, chances, Blocks(numbering, chances))
