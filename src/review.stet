@@ -10,15 +10,16 @@ import ./sheet { Sheet }
 import ./solver { Solution }
 import ./turn { Turn }
 
-pub data Verdict {
-  best: Choice,
+pub type Verdict {
+  pub readonly best: Choice,
 
   // How much lower the played choice's table value was than the best one's.
-  cost: Millionths,
+  pub readonly cost: Millionths,
 
   // The final total that perfect play would reach after the played choice, on average.
-  outlook: Millionths,
+  pub readonly outlook: Millionths,
 }
+  claim @cost >= 0
 
 pub data Review {
   // One for each decision.
@@ -38,7 +39,6 @@ pub fn review_game(solution: Solution, played: Played) -> Review {
   proved require solution.layout.first.filled == 0
   claim result.verdicts.size == played.decisions.size
   claim every at, verdict in result.verdicts { was_judged(played.decisions[at], verdict) }
-  claim every verdict in result.verdicts { verdict.cost >= 0 }
 
   (setup, decisions) = (solution.setup, played.decisions)
   var turn = Turn(setup), verdicts: List<Verdict?> = List.filled(decisions.size, none)
@@ -65,16 +65,18 @@ pub fn review_game(solution: Solution, played: Played) -> Review {
     }
   }
 
-  judged = verdicts.map(verdict => verdict else panic("a decision wasn't judged"))
+  Review { verdicts: all_given(verdicts), par: millionths(solution.value(Sheet.blank(setup.game))) }
+}
 
-  // Without this step, the proof takes a long search.
-  prove every at, verdict in judged { verdicts[at] == verdict and verdict.cost >= 0 }
-  Review { verdicts: judged, par: millionths(solution.value(Sheet.blank(setup.game))) }
+fn all_given(verdicts: [Verdict?]) -> List<Verdict> {
+  claim result.size == verdicts.size and every at, verdict in result { verdicts[at] == verdict }
+
+  verdicts.map(verdict => verdict else panic("a decision wasn't judged"))
 }
 
 spec fn were_judged(decisions: [Decision], verdicts: [Verdict?]) -> Bool {
   verdicts.size == decisions.size and every at, found in verdicts {
-    if found is some(verdict) { was_judged(decisions[at], verdict) and verdict.cost >= 0 }
+    if found is some(verdict) { was_judged(decisions[at], verdict) }
   }
 }
 
@@ -111,7 +113,6 @@ fn judge(solution: Solution, turn: Turn, lane: Lane, decision: Decision) -> Verd
 
   claim result.cost == best_value - played_value
   claim result.outlook == decision.total * 1_000_000 + played_value
-  claim result.cost >= 0
   claim if decision.choice == result.best { result.cost == 0 }
 
   (setup, position) = (solution.setup, decision.position)
