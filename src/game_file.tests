@@ -97,3 +97,9 @@ test "a damaged file is read or refused" (position: u16, new_byte: u8?) {
   if new_byte is some(byte) { bytes[at] = byte } else { bytes.truncate(at) }
   expect not mistake_in(bytes.utf8_lossy()).is_empty()
 }
+
+test "a face that's a number, but not in plain digits, isn't taken to be worth 0" {
+  name = each("+1", "1.5", "2.0", "1-6", "−1", "½", "２", "6\u{200b}")
+  expect mistake_in("faces 0 {name}")
+    == "1: write the face '{name}' as a whole number in plain digits, or give it =POINTS"
+}
