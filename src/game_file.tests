@@ -103,3 +103,55 @@ test "a face that's a number, but not in plain digits, isn't taken to be worth 0
   expect mistake_in("faces 0 {name}")
     == "1: write the face '{name}' as a whole number in plain digits, or give it =POINTS"
 }
+
+table Sign | text: Str | factor: F64 {
+  unsigned | ""        | 1.0
+  plus     | "+"       | 1.0
+  minus    | "−"       | -1.0
+  dash     | "–"       | -1.0
+}
+
+table Ending | text: Str  | value: F64 {
+  whole      | ""         | 0.0
+  point      | ".0"       | 0.0
+  decimal    | ".25"      | 0.25
+  half       | "½"        | 0.5
+  invisible  | "\u{2060}" | 0.0
+}
+
+table Digits | zero: Char {
+  plain      | '0'
+  full_width | '０'
+  arabic     | '٠'
+}
+
+fn spelled(number: Int, digits: Digits) -> Text {
+  var text = ""
+  for digit in "{number}".bytes {
+    text.push_char(Char.of(u32(Int(digits.zero) + Int(digit - '0'))) else panic("it's a digit"))
+  }
+
+  text
+}
+
+// Returns what a die's only face is worth, or none if it's refused.
+fn points_of(side: Str) -> Int? {
+  game = parse("dice 1\nrerolls 0\nfaces {side}\nbox a sum") catch _ { return none }
+  game.faces[0].points
+}
+
+test "however a number is written, a face is worth it or is refused" (whole: u16) {
+  (sign, digits, ending) = (each(Sign.all), each(Digits.all), each(Ending.all))
+  name = "{sign.text}{spelled(whole, digits)}{ending.text}"
+  if points_of(name) is some(points) {
+    expect F64(points) == sign.factor * (F64(whole) + ending.value)
+  } else {
+    expect name != "{whole}"
+  }
+
+  // It can still be given points, or be a part of a name.
+  expect points_of("{name}=7") == 7
+  expect points_of("x{name}") == 0 and points_of("{name}♠") == 0
+}
+
+expect points_of("+") == 0 and points_of("−") == 0 and points_of("...") == 0
