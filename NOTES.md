@@ -31,3 +31,5 @@ SPEC.md is a brief, so these were decided here. Each could be changed.
   is rounded by itself, so printed ones may not quite add up.
 - A name can't start with `-`, or contain `=`, `,`, `#` or a control character. Nor can it be `if`,
   `and`, `alike`, `keep`, `nothing`, `score` or `game`.
+- A face that looks like a number but isn't in plain digits, such as `+1`, `1.5`, `½` or `1-6`, is
+  refused unless it has `=POINTS`. One with a letter or another symbol, such as `2x`, is just a name.

@@ -1,4 +1,5 @@
 // Reads a game from the text that its designer wrote. README.md describes the format.
+import unicode
 import ./game {
   Bonus, BoxSet, Game, Rerolls, find_box, find_face, max_boxes, max_rerolls, has_box, with_box,
 }
@@ -80,8 +81,7 @@ table usage(keyword: Str) -> Str {
 fn Draft.add_side(edit self, word: Str) {
   (name, given_points) = word.cut('=')
   check_name(name)
-  is_numeral = name.bytes.all(byte => byte.is_digit())
-  points = parse_points(given_points else if is_numeral { name } else { "0" })
+  points = if given_points is some(digits) { parse_points(digits) } else { implied_points(name) }
 
   if edit @faces.first_where(face => face.name == name) is some(face) {
     if face.points != points { fail Mistake { message: "the face '{name}' has two values" } }
@@ -94,6 +94,30 @@ fn Draft.add_side(edit self, word: Str) {
     @faces.push(Face { name, points, sides: 1 })
   }
 }
+
+// What a face is worth if it has no =POINTS.
+fn implied_points(name: Str) -> Points {
+  if name.bytes.all(byte => byte.is_digit()) { return parse_points(name) }
+  if looks_like_a_number(name) {
+    fail Mistake {
+      message: "write the face '{name}' as a whole number in plain digits, or give it =POINTS",
+    }
+  }
+
+  0
+}
+
+// It has a numeral, and otherwise only signs, separators and characters that don't show.
+fn looks_like_a_number(name: Str) -> Bool {
+  chars = name.char_list()
+  chars.any(is_numeral) and chars.all(char => {
+    is_numeral(char)
+      or char is '+' | '-' | '−' | '–' | '.' | '/' | '_'
+      or unicode.is_default_ignorable(char)
+  })
+}
+
+fn is_numeral(char: Char) -> Bool { unicode.category(char) is :decimal_number | :other_number }
 
 fn Draft.add_box(edit self, name: Str, words: [Str]) {
   check_name(name)
