@@ -155,3 +155,10 @@ test "however a number is written, a face is worth it or is refused" (whole: u16
 }
 
 expect points_of("+") == 0 and points_of("−") == 0 and points_of("...") == 0
+
+test "words are split at any kind of space" {
+  space = each("\u{a0}", "\u{202f}", "\u{2003}", "\u{3000}")
+  text = "dice 1\nrerolls 0\nfaces a b c=3 4 \nbox x sum"
+  expect parse(text.replace("b c", "b{space}c")) == parse(text)
+  expect parse(text.replace(" ", space)) == parse(text)
+}
