@@ -33,3 +33,4 @@ SPEC.md is a brief, so these were decided here. Each could be changed.
   `and`, `alike`, `keep`, `nothing`, `score` or `game`.
 - A face that looks like a number but isn't in plain digits, such as `+1`, `1.5`, `½` or `1-6`, is
   refused unless it has `=POINTS`. One with a letter or another symbol, such as `2x`, is just a name.
+- In a game or a record, any kind of space separates words, even a no-break one.

@@ -1,4 +1,5 @@
 // What the readers of game files, records and arguments have in common.
+import unicode
 
 // Something that's wrong with what the user wrote. The first line of a file is 1.
 pub data Mistake { message: Text, line: Int? = none }
@@ -7,7 +8,7 @@ pub data Mistake { message: Text, line: Int? = none }
 // A # starts a comment.
 pub fn each_line(text: Str, handle: fn([Str]) fails Mistake) {
   for index, line in text.lines() {
-    words = line.cut('#').0.words().list()
+    words = unicode.words(line.cut('#').0)
     if words.is_empty() { continue }
     handle(words) catch mistake { fail Mistake { ..mistake, line: index + 1 } }
   }
