@@ -162,3 +162,8 @@ test "words are split at any kind of space" {
   expect parse(text.replace("b c", "b{space}c")) == parse(text)
   expect parse(text.replace(" ", space)) == parse(text)
 }
+
+test "a # inside a name doesn't turn the rest of the line into a comment" {
+  expect mistake_in("faces C C# D D# E") == "1: 'C#' can't be a name"
+  expect mistake_in("{start}box lucky#3 sum") == "4: 'lucky#3' can't be a name"
+}
