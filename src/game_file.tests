@@ -167,3 +167,14 @@ test "a # inside a name doesn't turn the rest of the line into a comment" {
   expect mistake_in("faces C C# D D# E") == "1: 'C#' can't be a name"
   expect mistake_in("{start}box lucky#3 sum") == "4: 'lucky#3' can't be a name"
 }
+
+test "whatever a name has in it, the die gets every face as written, or is refused" (other: Char) {
+  char = if each(true, false) { Char(u8(each(0..128))) } else { other }
+  name = "x{char}{each("", "y")}"
+  game = parse("dice 1\nrerolls 0\nfaces a {name} z\nbox a sum") catch _ {
+    expect char is '=' | ',' | '#' or char.is_unsafe_to_print()
+    return
+  }
+
+  expect game.faces.map(face => face.name[..]) == unicode.words("a {name} z")
+}
