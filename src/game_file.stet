@@ -194,12 +194,13 @@ fn parse_sizes(words: [Str]) -> List<Size> {
   words.map(word => Size(number_between(word, 1, max_dice)))
 }
 
-// A name has to be safe to print, and to fit in an argument such as ones=3,twos=6.
+// A name has to be safe to print, to fit in an argument such as ones=3,twos=6, and not to be a word
+// with a comment stuck to it.
 fn check_name(name: Str) {
   if name.is_empty()
       or name.starts_with("-")
       or reserved_words.has(name)
-      or name.char_list().any(char => char is '=' | ',' or char.is_unsafe_to_print()) {
+      or name.char_list().any(char => char is '=' | ',' | '#' or char.is_unsafe_to_print()) {
     fail Mistake { message: "'{name}' can't be a name" }
   }
 }

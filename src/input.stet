@@ -5,10 +5,11 @@ import unicode
 pub data Mistake { message: Text, line: Int? = none }
 
 // Calls `handle` with the words of each line that has any, and adds the line's number to a mistake.
-// A # starts a comment.
+// A # starts a comment, but not inside a word, where that would cut a name such as C# short.
 pub fn each_line(text: Str, handle: fn([Str]) fails Mistake) {
   for index, line in text.lines() {
-    words = unicode.words(line.cut('#').0)
+    var words = unicode.words(line)
+    if words.find_where(word => word.starts_with("#")) is some(comment) { words.truncate(comment) }
     if words.is_empty() { continue }
     handle(words) catch mistake { fail Mistake { ..mistake, line: index + 1 } }
   }

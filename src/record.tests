@@ -35,6 +35,11 @@ test "a game line starts afresh, even in the middle of a turn" {
   expect games.map(played => played.decisions.size) == [2, 1, 0]
 }
 
+test "a # starts a comment only at the start of a word" {
+  expect parse(two_boxes(), "#note\ngame match#2 #note\n1 1 score a #")[0].title == "match#2"
+  expect mistake_in(["1 1 score a#note"]) == "1: there's no box called 'a#note'"
+}
+
 test "a game that couldn't have been played is refused" {
   expect mistake_in(["1 2 keep 3"]) == "1: that keeps a die which wasn't rolled"
   expect mistake_in(["1 2 keep 1 1"]) == "1: that keeps a die which wasn't rolled"
