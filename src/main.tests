@@ -66,6 +66,19 @@ test "advise counts large scores toward the total and the bonus" with scenarios 
   })
 }
 
+// The total is exactly 25.5234375 whichever of `a` and `b` is filled first.
+test "equal choices tie, even if their value ends in half a millionth" with scenarios {
+  with_tool(() => {
+    write_file(
+      "x",
+      "dice 1\nfaces 1 2 3 4 5 6 7 8 9 10 11 12\nrerolls 3\nbox a 5\nbox b 10\nbox c sum",
+    )
+    write_file("y", "4 keep nothing\n".repeat(3) + "4 score a")
+    expect run_command("advise x 4 --rerolls 0").stdout.lines()[0] == "Advice: score a (5)"
+    expect run_command("review x y").stdout.lines()[6] == "   1  4     score a (5)   0.00"
+  })
+}
+
 test "advise refuses a position that the game can't have" with scenarios {
   with_tool(() => {
     expect run_command("advise tiny") == refused("expected 1 die, but found 0")
