@@ -24,6 +24,22 @@ test "when nothing matters, scoring comes first, and then keeping the most" {
     == [:score(0), :score(1), :keep([0, 0, 1]), :keep([1, 0, 0]), :keep([0, 0, 0])]
 }
 
+// Both will be filled in the end, so it can't matter which is first.
+test "two boxes with fixed scores tie, whatever the die and the other boxes" {
+  (sides, rerolls, others) = (each(2..=20), each(0..=4), each(1..=3))
+  faces = List.filled_by(sides, at => "{at + 1}").join(" ")
+  (line, first, second) = (each("sum", "10 if has 1"), each(0, 5, 20), each(10, 25, 9000))
+  game = game_file.parse(
+    "dice 1\nfaces {faces}\nrerolls {rerolls}\nbox a {first}\nbox b {second}\n"
+      + List.filled_by(others, at => "box c{at} {line}\n").join("")
+  )
+  solution = solve(Setup(game))
+  hand = solution.setup.numbering.hands()[0]
+  fixed = ranked_choices(solution, Position { sheet: Sheet.blank(game), hand, rerolls: 0 })
+    .filter(priced => priced.choice is :score(0) | :score(1))
+  expect fixed[0].choice == :score(0) and fixed[0].value == fixed[1].value
+}
+
 test "each choice has the plain solver's value" (small: samples.Small, draws: [u8; 4]) {
   game = small.game()
   solution = solve(Setup(game))
