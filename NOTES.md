@@ -25,6 +25,8 @@ SPEC.md is a brief, so these were decided here. Each could be changed.
 - Between choices of equal value, the advice is to score before rerolling, to use the earlier box,
   and to keep more dice, and then later faces. `boxes` follows the same advice, so of two boxes that
   are exactly alike, it may show one as sacrificed more often.
+- Values are equal if they round to the same millionth of a point. They're floats, so a true tie can
+  still be missed. That takes a rare coincidence, or totals in the hundreds of thousands.
 - A score in `--filled` has to be one that some hand makes in that box.
 - Nothing is reviewed if any game in the record is impossible.
 - A review names a better choice whenever there was one, even if the cost prints as 0.00. Each figure

@@ -4,8 +4,12 @@
 // would tell them apart, and lets costs add up exactly.
 pub type Millionths = Int
 
+// Noise can still split a tie that's just where the rounding turns. Dice often give exactly half a
+// millionth, so it turns a little before that, at a number which no game favors.
+const near_half = 0.500618034
+
 // This is a whole number, but it stays a float so that vector code can use it.
-pub inline fn rounded(points: F64) -> F64 { (points * 1e6 + 0.5).floor() }
+pub inline fn rounded(points: F64) -> F64 { (points * 1e6 + near_half).floor() }
 
 pub fn millionths(points: F64) -> Millionths {
   claim if points.abs() <= 2e9 {
