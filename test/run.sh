@@ -47,3 +47,12 @@ expect_line 'Sacrificed in 90% of games or more: necklace'
 "$PROGRAM" solve "$games/grand.dice" > out
 expect_line 'States in the table +9,396,224'
 expect_line 'Expected score +320\.24'
+
+# A record whose costs add up to over 2^63 millionths. Each game throws away 31,000,000 points.
+printf 'dice 62\nfaces a b\nrerolls 0\nbox all 1000000 per a\nbox none 0\n' > rich.dice
+awk 'BEGIN {
+  for (die = 0; die < 62; die++) hand = hand "a "
+  for (game = 0; game < 300000; game++) print "game\n" hand "score none"
+}' > rich.played
+"$PROGRAM" review rich.dice rich.played | tail -n 1 > out
+expect_line 'Decisions cost 31000000\.00 a game, over 300000 games\.'
