@@ -35,6 +35,16 @@ pub proof fn noise_breaks_no_tie(points: F64, billionths: Int) {
 
 pub fn exactly(points: Int) -> Millionths { points * 1_000_000 }
 
+pub fn average_cost(costs: [Millionths]) -> Millionths {
+  require costs.size > 0, costs.all(cost => cost >= 0)
+  claim never panics
+  claim result == costs.sum() / costs.size
+
+  var total = 0
+  for cost in costs { total += cost }
+  Int(total / costs.size)
+}
+
 // Gives two decimal places, and rounds a half away from zero.
 pub fn show(value: Millionths) -> Text {
   hundredths = (value.abs() + 5000) / 10_000

@@ -6,7 +6,7 @@ import ./advice { Priced }
 import ./forecast { Forecast }
 import ./game { Game }
 import ./notation { show_choice, show_dice }
-import ./points { Millionths, exactly, millionths, show }
+import ./points { Millionths, average_cost, exactly, millionths, show }
 import ./record { Played, is_playable }
 import ./review { Review, review_game }
 import ./sheet { Card, Sheet }
@@ -46,19 +46,19 @@ pub fn reviews<E>(solution: Solution, games: [Played], add: fn(Str) fails E) {
   proved require every played in games { is_playable(solution.setup.game, played.decisions) }
   proved require solution.layout.first.filled == 0
 
-  var cost = 0
+  var costs = List<Millionths>()
   for first in 0..games.size by games_at_once {
     batch = games[first..].first_items(games_at_once)
     sections = parallel.filled_by(batch.size, at => section(solution, first + at + 1, batch[at]))
-    for at, (text, game_cost) in sections {
+    for at, (text, cost) in sections {
       if first + at > 0 { add("\n") }
       add(text)
-      cost += game_cost
+      costs.push(cost)
     }
   }
 
   if games.size > 1 {
-    add("\nDecisions cost {show(cost / games.size)} a game, over {games.size} games.\n")
+    add("\nDecisions cost {show(average_cost(costs))} a game, over {games.size} games.\n")
   }
 }
 
