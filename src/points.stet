@@ -40,7 +40,7 @@ pub fn average_cost(costs: [Millionths]) -> Millionths {
   claim never panics
   claim result == costs.sum() / costs.size
 
-  var total = 0
+  var total: i128 = 0
   for cost in costs { total += cost }
   Int(total / costs.size)
 }
