@@ -59,3 +59,29 @@ test "the groups that are chosen are the best" (shown: [(Few, Few); 5], groups: 
       == groups_by_search(faces, hand, sizes[..count], [])
   }
 }
+
+fn thousand_faces() -> List<Face> {
+  List.filled_by(1000, at => Face { name: "{at}", points: at, sides: 1 })
+}
+
+// Adds up the scores of 20,000 hands of two dice. That takes a moment, unless each of them goes
+// through a whole list for each face, and then the test runs out of time.
+fn total_of_many(box: ScoreBox) -> Int {
+  faces = thousand_faces()
+  var total = 0
+  for low in 0..20 {
+    for high in 0..1000 {
+      var hand = List.filled(1000, u8(0))
+      hand[low] += 1
+      hand[high] += 1
+      total += box.score(faces, hand)
+    }
+  }
+
+  total
+}
+
+test "a box that allows only the even faces of a thousand is quick to score" {
+  even = List.filled_by(500, at => Size(2 * at))
+  expect total_of_many(ScoreBox { name: "", formula: :fixed(1), conditions: [:only(even)] }) == 5000
+}
