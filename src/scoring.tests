@@ -85,3 +85,18 @@ test "a box that allows only the even faces of a thousand is quick to score" {
   even = List.filled_by(500, at => Size(2 * at))
   expect total_of_many(ScoreBox { name: "", formula: :fixed(1), conditions: [:only(even)] }) == 5000
 }
+
+test "so is every other score and condition, with the longest list" {
+  (all, sizes) = (List.filled_by(1000, at => Size(at)), List.filled(1000, Size(1)))
+  sum = 1000 * 190 + 20 * 499_500
+  (formula, conditions, total): (Formula, List<Condition>, Int) = each(
+    (:sum_of(all), [], sum),
+    (:per(3, all), [], 20_000 * 6),
+    (:sum_of_alike(sizes), [], 0),
+    (:sum, [:only(all), :sum_at_least(0), :sum_at_most(2000)], sum),
+    (:fixed(1), [:has(all)], 0),
+    (:fixed(1), [:alike(sizes)], 0),
+    (:fixed(1), [:run(2)], 19 + 20),
+  )
+  expect total_of_many(ScoreBox { name: "", formula, conditions }) == total
+}
