@@ -52,10 +52,14 @@ fn Condition.is_met(self, faces: [Face], hand: [u8]) -> Bool {
   }
 }
 
-// Adds up an amount for each die, which depends on its face.
+// Adds up an amount for each die, which depends on its face. Finding the amount may take a search,
+// so that's skipped for the faces that aren't showing.
 fn add_up(hand: [u8], amount: fn(Size) -> Int) -> Int {
   var total = 0
-  for face, count in hand { total += count * amount(face) }
+  for face, count in hand {
+    if count > 0 { total += count * amount(face) }
+  }
+
   total
 }
 
