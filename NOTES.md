@@ -9,6 +9,15 @@ SPEC.md is a brief, so these were decided here. Each could be changed.
   another figure.
 - **What kind of bonus?** One, paid once, when a chosen set of boxes adds up to a target. There are
   no jokers, no rerolls saved for later turns, and no negative points.
+- **Which states count toward the limit?** Every need for the bonus in its range, even one that can't
+  come about. So a game whose bonus boxes mix scores in the thousands with a plain `sum` can be
+  refused at 14 boxes, though its table would take under 100 MB. Counting slots would allow it.
+- **Which games are in a review's average cost?** All of them, so unfinished and empty ones pull it
+  down. It could count only the finished ones.
+- **Is the threshold met by the printed figure?** No, by the figure before it's rounded. So a box can
+  show 90.00% and not be named.
+- **Where does a repeated face come in a run?** Where it's first listed. So in `faces a b a c`, `c`
+  follows `b`, and a run can't wrap around from the last face to the first.
 
 ## Rules that must always hold
 1. Advice never tells me to use a box that I've filled.
