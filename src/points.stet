@@ -27,10 +27,6 @@ pub proof fn noise_breaks_no_tie(points: F64, billionths: Int) {
   require 0 <= billionths <= 100_000 * 1_000_000_000, points.abs() <= 2e5
   require (points * 1e9 - F64(billionths)).abs() <= 0.1
   claim millionths(points) == (billionths + 500) / 1000
-
-  whole = (billionths + 500) / 1000
-  prove F64(whole) * 1000.0 - 500.1 <= F64(billionths) <= F64(whole) * 1000.0 + 499.1
-  prove F64(whole) - 0.5002 <= points * 1e6 <= F64(whole) + 0.4992
 }
 
 pub fn exactly(points: Int) -> Millionths { points * 1_000_000 }
