@@ -138,6 +138,64 @@ test "review numbers every game of a long record, and averages them all" with sc
   })
 }
 
+const small = "dice 1\nfaces 1 2 3 4 5 6\nrerolls 1\nbox six 10 if has 6\nbox chance sum\n"
+
+// Ann and Bo finish their games of `small`, and Cy doesn't.
+const ann = "game Ann\n6 score chance\n2 keep nothing\n3 score six\n"
+const bo = "game Bo\n2 score chance\n6 score six\n"
+const cy = "game Cy\n1 score chance\n"
+
+// Reviews a record of `small`, and returns what follows the last blank line.
+fn review_ending(games: [Str]) -> Text {
+  write_file("small", small)
+  write_file("x", games.join(""))
+  review = run_command("review small x")
+  expect review.exit_code == 0
+  review.stdout.split_text("\n\n").last() else panic("a split has a part")
+}
+
+test "a game that's about to start doesn't lower the average cost" with scenarios {
+  with_tool(() => {
+    write_file("small", small)
+    write_file("x", "{ann}game\n")
+    expect run_command("review small x") == printed([
+      "Game 1: Ann",
+      "",
+      "Turn  Dice  Played            Cost  Better",
+      "   1  6     score chance (6)  5.19  score six (10)",
+      "   2  2     keep nothing      0.00",
+      "   2  3     score six (0)     0.00",
+      "",
+      "Expected at the start   8.69",
+      "Decisions              -5.19",
+      "Luck                    2.51",
+      "Final total             6.00",
+      "",
+      "Game 2",
+      "",
+      "Turn  Dice  Played  Cost  Better",
+      "",
+      "Expected at the start  8.69",
+      "Decisions              0.00",
+      "Luck                   0.00",
+      "Expected total now     8.69",
+      "",
+      "Decisions cost 5.19 a game, over 1 game.",
+      "Unfinished games left out: 1",
+    ])
+  })
+}
+
+test "review averages the finished games, and counts the others" with scenarios {
+  with_tool(() => {
+    expect review_ending([cy, ann, "game Di\n", bo])
+      == "Decisions cost 3.80 a game, over 2 games.\nUnfinished games left out: 2\n"
+    expect review_ending([cy, "game Di\n"]) == "Unfinished games left out: 2\n"
+    expect review_ending([ann, bo]) == "Decisions cost 3.80 a game, over 2 games.\n"
+    expect review_ending([each(ann, cy, "game\n")]).starts_with("Expected at the start")
+  })
+}
+
 test "review prints nothing if any game is impossible" with scenarios {
   with_tool(() => {
     expect run_command("review tiny x") == refused("x: no such file or folder")
