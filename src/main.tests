@@ -196,6 +196,42 @@ test "review averages the finished games, and counts the others" with scenarios 
   })
 }
 
+// Games of `tiny`. Scoring a 2 in the last turn costs 1.5. The unfinished ones stop at each point
+// of a game, and have costs of their own.
+table Recorded | lines: Str                   | is_finished: Bool {
+  perfect      | "6 score six\n6 score any\n" | true
+  careless     | "6 score six\n2 score any\n" | true
+  empty        | ""                           | false
+  in_turn_one  | "5 keep nothing\n"           | false
+  between      | "5 score six\n"              | false
+  in_last_turn | "5 keep nothing\n6 score six\n6 keep nothing\n" | false
+}
+
+test "only the finished games decide the average, wherever the others are and however far they got" (
+  first: Recorded,
+  second: Recorded,
+  others: List<Recorded>,
+) with scenarios {
+  games = [first, second] + others
+  finished = games.count(game => game.is_finished)
+  var ending = "\n\n"
+  if finished > 0 {
+    hundredths = (F64(150 * games.count(game => game == :careless)) / F64(finished)).round()
+    average = (hundredths / 100.0).to_fixed(2)
+    over = if finished == 1 { "1 game" } else { "{finished} games" }
+    ending.add("Decisions cost {average} a game, over {over}.\n")
+  }
+
+  if finished < games.size {
+    ending.add("Unfinished games left out: {games.size - finished}\n")
+  }
+
+  with_tool(() => {
+    write_file("x", games.map(game => "game\n{game.lines}").join(""))
+    expect run_command("review tiny x").stdout.last_bytes(ending.size) == ending
+  })
+}
+
 test "review prints nothing if any game is impossible" with scenarios {
   with_tool(() => {
     expect run_command("review tiny x") == refused("x: no such file or folder")
