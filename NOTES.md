@@ -12,8 +12,6 @@ SPEC.md is a brief, so these were decided here. Each could be changed.
 - **Which states count toward the limit?** Every need for the bonus in its range, even one that can't
   come about. So a game whose bonus boxes mix scores in the thousands with a plain `sum` can be
   refused at 14 boxes, though its table would take under 100 MB. Counting slots would allow it.
-- **Which games are in a review's average cost?** All of them, so unfinished and empty ones pull it
-  down. It could count only the finished ones.
 - **Is the threshold met by the printed figure?** No, by the figure before it's rounded. So a box can
   show 90.00% and not be named.
 - **Where does a repeated face come in a run?** Where it's first listed. So in `faces a b a c`, `c`
@@ -27,6 +25,7 @@ SPEC.md is a brief, so these were decided here. Each could be changed.
 5. A sheet's table value is what perfect play scores from there, on average.
 6. A review never prices a game that couldn't have been played, and never gives a decision a
    negative cost.
+7. Adding an unfinished game to a record never changes its average cost.
 
 ## Other rules
 - A reroll has to throw at least one die, so a record that keeps them all is refused.

@@ -120,21 +120,25 @@ test "review prices each decision, in finished and unfinished games" with scenar
       "Luck                    6.59",
       "Expected total now     16.25",
       "",
-      "Decisions cost 0.95 a game, over 2 games.",
+      "Decisions cost 1.90 a game, over 1 game.",
+      "Unfinished games left out: 1",
     ])
   })
 }
 
 // Scoring a 2 in the last turn costs 1.5, and only the last 100 games do that.
-test "review numbers every game of a long record, and averages them all" with scenarios {
+test "review numbers every game of a long record, and averages all that are finished"
+    with scenarios {
   with_tool(() => {
-    (perfect, careless) = ("game\n6 score six\n", "game\n6 score six\n2 score any\n")
-    write_file("x", perfect.repeat(200) + careless.repeat(100))
+    unfinished = "game\n6 score six\n"
+    (perfect, careless) = ("{unfinished}6 score any\n", "{unfinished}2 score any\n")
+    write_file("x", perfect.repeat(100) + unfinished.repeat(100) + careless.repeat(100))
     lines = run_command("review tiny x").stdout.lines().map(line => copy line)
     expect lines.filter(line => line.starts_with("Game "))
       == List.filled_by(300, at => "Game {at + 1}")
-    expect lines.count(line => line.starts_with("Final total")) == 100
-    expect lines.last() == "Decisions cost 0.50 a game, over 300 games."
+    expect lines.count(line => line.starts_with("Final total")) == 200
+    expect lines.last_items(2).join("\n")
+      == "Decisions cost 0.75 a game, over 200 games.\nUnfinished games left out: 100"
   })
 }
 

@@ -17,6 +17,8 @@ pub type Played {
   pub readonly card: Card,
 }
 
+pub fn Played.is_finished(self, game: Game) -> Bool { @card.sheet.filled == game.all_boxes() }
+
 // Says whether this is the card after the last decision, or at the start if there was none.
 spec fn is_card_after(game: Game, last: Decision?, card: Card) -> Bool {
   decision = last else return card == Card.blank(game)
@@ -125,7 +127,7 @@ fn Played.read_decision(edit self, game: Game, words: [Str]) {
     @decisions.size > 0 and @decisions[..@decisions.size - 1] == old @decisions
   }
 
-  if @card.sheet.filled == game.all_boxes() {
+  if @is_finished(game) {
     fail Mistake { message: "this game is over, so the next has to start with a 'game' line" }
   }
 

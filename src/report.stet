@@ -46,20 +46,32 @@ pub fn reviews<E>(solution: Solution, games: [Played], add: fn(Str) fails E) {
   proved require every played in games { is_playable(solution.setup.game, played.decisions) }
   proved require solution.layout.first.filled == 0
 
-  var costs = List<Millionths>()
+  var finished_costs = List<Millionths>()
   for first in 0..games.size by games_at_once {
     batch = games[first..].first_items(games_at_once)
     sections = parallel.filled_by(batch.size, at => section(solution, first + at + 1, batch[at]))
     for at, (text, cost) in sections {
       if first + at > 0 { add("\n") }
       add(text)
-      costs.push(cost)
+      if batch[at].is_finished(solution.setup.game) { finished_costs.push(cost) }
     }
   }
 
   if games.size > 1 {
-    add("\nDecisions cost {show(average_cost(costs))} a game, over {games.size} games.\n")
+    add(ending(finished_costs, games.size - finished_costs.size))
   }
+}
+
+// Sums up a record, given what each finished game's decisions cost.
+fn ending(costs: [Millionths], unfinished: Int) -> Text {
+  var text = "\n"
+  if costs.size > 0 {
+    noun = if costs.size == 1 { "game" } else { "games" }
+    text.add("Decisions cost {show(average_cost(costs))} a game, over {costs.size} {noun}.\n")
+  }
+
+  if unfinished > 0 { text.add("Unfinished games left out: {unfinished}\n") }
+  text
 }
 
 // Returns the review of one game, and what its decisions cost.
@@ -73,7 +85,7 @@ fn section(solution: Solution, number: Int, played: Played) -> (Text, Millionths
   text = "Game {number}{printf.replace_control_chars(title)}\n\n"
     + decision_table(game, played, review)
     + "\n"
-    + account(review, played.card.sheet.filled == game.all_boxes())
+    + account(review, played.is_finished(game))
   (text, review.cost())
 }
 

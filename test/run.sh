@@ -52,7 +52,7 @@ expect_line 'Expected score +320\.24'
 printf 'dice 62\nfaces a b\nrerolls 0\nbox all 1000000 per a\nbox none 0\n' > rich.dice
 awk 'BEGIN {
   for (die = 0; die < 62; die++) hand = hand "a "
-  for (game = 0; game < 300000; game++) print "game\n" hand "score none"
+  for (game = 0; game < 300000; game++) print "game\n" hand "score none\n" hand "score all"
 }' > rich.played
 "$PROGRAM" review rich.dice rich.played | tail -n 1 > out
 expect_line 'Decisions cost 31000000\.00 a game, over 300000 games\.'
