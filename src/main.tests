@@ -26,6 +26,50 @@ test "solve prints the game's size and value" with scenarios {
   })
 }
 
+const harbor: [u8] = embed "../games/harbor.dice"
+
+test "solve counts only the states that have a slot" with scenarios {
+  with_tool(() => {
+    write_file("x", harbor)
+    expect run_command("solve x") == printed([
+      "Possible rolls       1,296",
+      "Different hands         70",
+      "States in the table  1,024",
+      "Expected score       93.95",
+    ])
+  })
+}
+
+// The lines for this many boxes, from b1 on, that each score the sum.
+fn sum_boxes(count: Int) -> Text { List.filled_by(count, at => "box b{at + 1} sum\n").join("") }
+
+test "a game with a small table is accepted, however far apart its scores are" with scenarios {
+  with_tool(() => {
+    write_file(
+      "x",
+      "dice 1\nfaces 1 2 3 4 5 6\nrerolls 0\nbox jackpot 500000 if has 6\n"
+        + "box prize 400000 if has 5\nbox chance sum\n"
+        + "bonus 500 if jackpot prize chance reach 500003\n{sum_boxes(9)}",
+    )
+    expect run_command("advise x 6 --top 2") == printed([
+      "Advice: score jackpot (500000)",
+      "",
+      "Choice                  Expected total      Cost",
+      "score jackpot (500000)       846698.54      0.00",
+      "score chance (6)             778181.58  68516.96",
+    ])
+  })
+}
+
+test "every command refuses a game whose table would be too large" with scenarios {
+  with_tool(() => {
+    write_file("x", "dice 2\nfaces 1 2 3\nrerolls 1\n{sum_boxes(28)}bonus 5 if b1 b2 reach 8")
+    write_file("y", "game")
+    expect run_command(each("solve x", "advise x 1 2", "review x y", "boxes x"))
+      == refused("x: this game has over 268,435,456 states")
+  })
+}
+
 test "advise lists the best choices, with the total that each leads to" with scenarios {
   with_tool(() => {
     expect run_command("advise tiny 5") == printed([

@@ -10,6 +10,7 @@ expect_line() {
 # This is the published value of the classic game without jokers or extra bonuses.
 "$PROGRAM" solve "$games/classic.dice" > out
 expect_line 'Possible rolls +7,776'
+expect_line 'States in the table +207,104'
 expect_line 'Expected score +245\.87'
 
 # So are these averages.
@@ -45,8 +46,33 @@ expect_line 'Sacrificed in 90% of games or more: necklace'
 
 # Millions of states.
 "$PROGRAM" solve "$games/grand.dice" > out
-expect_line 'States in the table +9,396,224'
+expect_line 'States in the table +7,266,304'
 expect_line 'Expected score +320\.24'
+
+# Scores in the thousands beside a plain sum, so that few of the needs for the bonus can come about.
+cat > thousands.dice <<END
+dice 5
+faces 1 2 3 4 5 6
+rerolls 2
+box ones 1000 per 1
+box twos 2000 per 2
+box threes 3000 per 3
+box fours 4000 per 4
+box fives 5000 per 5
+box sixes 6000 per 6
+box chance sum
+bonus 35000 if ones twos threes fours fives sixes chance reach 63000
+box x1 5000 if alike 3
+box x2 10000 if alike 4
+box x3 15000 if alike 5
+box x4 20000 if alike 2
+box x5 25000 if alike 3
+box x6 30000 if alike 4
+box x7 35000 if alike 5
+END
+"$PROGRAM" solve thousands.dice > out
+expect_line 'States in the table +414,208'
+expect_line 'Expected score +196538\.67'
 
 # A record whose costs add up to over 2^63 millionths. Each game throws away 31,000,000 points.
 printf 'dice 62\nfaces a b\nrerolls 0\nbox all 1000000 per a\nbox none 0\n' > rich.dice
