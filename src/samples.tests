@@ -147,6 +147,31 @@ pub fn long(edit rng: random.Rng, boxes: Int) -> Game {
   game_file.parse("{text}\nbonus {unit * rng.below(60)} if{bonus_boxes} reach {target}")
 }
 
+// A game of up to six boxes, whose scores range from ones to thousands with no common factor. Its
+// target is often just at or just past a total that its bonus boxes can score.
+pub fn uneven(edit rng: random.Rng) -> Game {
+  var text = "dice {1 + rng.below(2)}\nrerolls 0\nfaces a={any_points(edit rng)} b=1"
+  text.add(" c={any_points(edit rng)}")
+  var bonus_boxes = ""
+  for box in 0..1 + rng.below(6) {
+    points = any_points(edit rng)
+    lines = ["sum", "sum of a b", "{points}", "{points} if has c", "{points} per a", "0"]
+    text.add("\nbox b{box} {lines[rng.below(lines.size)]}")
+    if box == 0 or rng.below(5) > 0 { bonus_boxes.add(" b{box}") }
+  }
+
+  game = game_file.parse("{text}\nbonus 9 if{bonus_boxes} reach 1")
+  var total = 0
+  for box in 0..game.boxes.size {
+    if game.counts_for_bonus(box) { total += game.score(box, any_hand(edit rng, game)) }
+  }
+
+  target = [max(total, 1), total + 1, 1 + rng.below(2 * total + 1)][rng.below(3)]
+  game_file.parse("{text}\nbonus 9 if{bonus_boxes} reach {target}")
+}
+
+fn any_points(edit rng: random.Rng) -> Int { 1 + rng.below([4, 70, 200, 3000][rng.below(4)]) }
+
 pub fn any_hand(edit rng: random.Rng, game: Game) -> List<u8> {
   var hand = List.filled(game.faces.size, u8(0))
   for _ in 0..game.dice { hand[rng.below(hand.size)] += 1 }
