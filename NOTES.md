@@ -1,21 +1,7 @@
 # Notes
 
 ## Open questions
-SPEC.md is a brief, so these were decided here. Each could be changed.
-
-- **What is a sacrifice?** A box that's filled for 0 points. A poor score above 0 doesn't count, so
-  the report also gives each box's average.
-- **How often is "nearly always"?** In at least 90% of perfectly played games, unless the user gives
-  another figure.
-- **What kind of bonus?** One, paid once, when a chosen set of boxes adds up to a target. There are
-  no jokers, no rerolls saved for later turns, and no negative points.
-- **Which states count toward the limit?** Every need for the bonus in its range, even one that can't
-  come about. So a game whose bonus boxes mix scores in the thousands with a plain `sum` can be
-  refused at 14 boxes, though its table would take under 100 MB. Counting slots would allow it.
-- **Is the threshold met by the printed figure?** No, by the figure before it's rounded. So a box can
-  show 90.00% and not be named.
-- **Where does a repeated face come in a run?** Where it's first listed. So in `faces a b a c`, `c`
-  follows `b`, and a run can't wrap around from the last face to the first.
+None.
 
 ## Rules that must always hold
 1. Advice never tells me to use a box that I've filled.
@@ -26,13 +12,24 @@ SPEC.md is a brief, so these were decided here. Each could be changed.
 6. A review never prices a game that couldn't have been played, and never gives a decision a
    negative cost.
 7. Adding an unfinished game to a record never changes its average cost.
+8. The count that `solve` prints is the size of the table that it solved, and no table is ever over
+   the limit.
+9. A game whose table would fit with a slot for every need in range is never refused for its states.
 
 ## Other rules
+- A sacrifice is a box that's filled for 0 points. "Nearly always" is in at least 90% of perfectly
+  played games, unless the user gives another figure.
+- The threshold is met by the figure before it's rounded for printing. So a box can show 90.00% and
+  not be named.
+- A repeated face comes in a run where it's first listed. So in `faces a b a c`, `c` follows `b`,
+  and a run can't wrap around from the last face to the first.
+- A game has at most one bonus, which is paid once. There are no jokers, no rerolls saved for later
+  turns, and no negative points.
 - A reroll has to throw at least one die, so a record that keeps them all is refused.
 - A die that was kept may be thrown in a later reroll of the same turn.
 - Between choices of equal value, the advice is to score before rerolling, to use the earlier box,
-  and to keep more dice, and then later faces. `boxes` follows the same advice, so of two boxes that
-  are exactly alike, it may show one as sacrificed more often.
+  and to keep more dice, and then later faces. `boxes` follows the same advice, so two identical
+  boxes may show different sacrifice rates.
 - Values are equal if they round to the same millionth of a point. They're floats, so a true tie can
   still be missed. That takes a rare coincidence, or totals in the hundreds of thousands.
 - A score in `--filled` has to be one that some hand makes in that box.

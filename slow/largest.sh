@@ -21,6 +21,14 @@ expect_line() {
 expect_line 'Expected score +130\.67' solve "$work/boxes.dice"
 expect_line 'b28 +4\.67 +0\.00%' boxes "$work/boxes.dice"
 
+# Nearly the most needs in range that are counted. Half of all rolls score a million.
+{
+  printf 'dice 1\nfaces 0 1 1000000 1000000\nrerolls 0\n'
+  for box in $(seq 9); do echo "box b$box sum"; done
+  echo "bonus 0 if $(seq -f b%g -s ' ' 8) reach 1000000"
+} > "$work/needs.dice"
+expect_line 'Expected score +4500002\.25' solve "$work/needs.dice"
+
 # The most ordinary dice and rerolls, with which every die ends up as a 6.
 printf 'dice 24\nfaces 1 2 3 4 5 6\nrerolls 100\nbox a sum\n' > "$work/dice.dice"
 hand=$(for _ in 1 2 3 4; do printf '1 2 3 4 5 6 '; done)

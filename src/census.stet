@@ -14,24 +14,30 @@ type Side {
   marks: Marks,
 }
 
-// Adds up the sizes of all the stages.
-pub fn count_needs(scale: Scale) -> Int {
-  (_, total) = scale.highest(0)
-  var filled = Side { highest: 0, marks: Marks(scale.target, 0, total) }
-  if scale.target > 0 and scale.target <= total { filled.marks.add(scale.target) }
-  open = Side { highest: 0, marks: Marks(scale.target, total, 0) }
-  count_from(scale.scores, scale.target, total, filled, open)
+// `total` is the most that all the boxes can score. `count` starts with one need for each stage.
+type Census { target: Int, total: Int, limit: Int, count: Int }
+
+// Adds up the sizes of all the stages, but may stop once it's over the limit.
+pub fn count_needs(scale: Scale, limit: Int) -> Int {
+  (target, total) = (scale.target, scale.highest(0).1)
+  var filled = Side { highest: 0, marks: Marks(target, 0, total) }
+  if 0 < target <= total { filled.marks.add(target) }
+  var census = Census { target, total, limit, count: 1 << scale.scores.size }
+  census.add(scale.scores, filled, Side { highest: 0, marks: Marks(target, total, 0) })
+  census.count
 }
 
-// Covers every way to put the remaining boxes on a side. `total` is the most that all can score.
-fn count_from(remaining: [List<Int>], target: Int, total: Int, filled: Side, open: Side) -> Int {
-  scores = remaining.first() else {
-    can_be_settled = filled.highest >= target or open.highest < target
-    return Int(can_be_settled) + count_different(filled.marks, open.marks)
+// Counts the stages that come from each way of putting the remaining boxes on a side. If the filled
+// ones leave no need, each of those stages has just the one that it started with.
+fn Census.add(edit self, remaining: [List<Int>], filled: Side, open: Side) {
+  if @count > @limit or filled.marks.words.all(word => word == 0) { return }
+  if remaining.first() is some(scores) {
+    @add(remaining[1..], filled.with_filled(scores, @target, @total), open)
+    @add(remaining[1..], filled, open.with_open(scores, @target, @total))
+  } else {
+    can_be_settled = filled.highest >= @target or open.highest < @target
+    @count += Int(can_be_settled) + count_different(filled.marks, open.marks) - 1
   }
-
-  count_from(remaining[1..], target, total, filled.with_filled(scores, target, total), open)
-    + count_from(remaining[1..], target, total, filled, open.with_open(scores, target, total))
 }
 
 fn Side.with_filled(self, scores: [Int], target: Int, total: Int) -> Side {

@@ -9,7 +9,9 @@ import ./sheet { Sheet }
 fn check_count(game: Game, first: Sheet) {
   outcomes = Outcomes(game, Numbering(game.faces.size, game.dice).hands())
   listed = Needs(game, outcomes, first).stages.sum(stage => Int(stage.size))
-  expect count_needs(Scale(game, outcomes, first)) == listed
+  scale = Scale(game, outcomes, first)
+  expect count_needs(scale, limit: listed) == listed
+  for limit in [listed - 1, listed / 2] { expect count_needs(scale, limit) > limit }
 }
 
 test "the count is that of the needs that are listed" (small: samples.Small) {

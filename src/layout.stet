@@ -5,6 +5,7 @@
 // one layer to the one before, so the sheets of a layer can be solved in any order.
 part proofs/layout, proofs/sharing
 
+import ./census { count_needs }
 import ./game { BoxId, BoxSet, Game, has_box, has_boxes, next_subset, with_box }
 import ./input { Mistake }
 import ./lanes { Lane, lanes }
@@ -19,6 +20,11 @@ import ./sheet { Sheet, bonus_for, filling_stays_in_the_game, need_after }
 
 // A table of this size takes 2 GiB.
 pub const max_states = 1 << 28
+
+// Counting slots takes time for each cell and each score, and laying them out takes memory for each
+// cell. So cells have a limit too, toward which each counts once for every so many scores.
+const max_cells_to_count = 1 << 28
+const scores_per_count = 256
 
 type Row { start: u32, stage: u32 }
 
@@ -42,7 +48,7 @@ pub type Layout {
 
   // The sheets with n open boxes have the slots layers[n]..layers[n + 1].
   pub readonly layers: List<Size>,
-}
+} where layers.all(end => end <= max_states)
 
 // Says whether these boxes can be filled on the first sheet, or on one that follows it.
 pub spec fn Layout.has_row(self, filled: BoxSet) -> Bool {
@@ -109,18 +115,28 @@ pub spec fn Layout.holds(self, group: Group, lane: Lane, sheet: Sheet) -> Bool {
     and group.indexes[lane] == @needs.index_of(stage, group.steps[lane])
 }
 
-// Counts the states of a whole game. Its table may have fewer slots, since some states can't come
-// about and others play alike.
-pub fn count_states(game: Game, outcomes: Outcomes) -> Size {
+// Refuses a game if its whole table would be too large, or if finding that out would take too long.
+pub fn check_size(game: Game, outcomes: Outcomes) {
   proved require outcomes.is_ordered(game.boxes.size)
 
-  bonus_boxes: BoxSet = game.bonus?.boxes else 0
-  states = count_cells(game, outcomes) << (game.boxes.size - bonus_boxes.count_ones())
-  if states > max_states {
-    fail Mistake { message: "this game has over {max_states.with_commas()} states" }
+  scale = Scale(game, outcomes, Sheet.blank(game))
+  most_needs = max_states >> (game.boxes.size - scale.scores.size)  // Each other box doubles them.
+
+  // A stage has no more needs than cells, and those are quick to count.
+  cells = count_cells(scale)
+  if cells <= most_needs { return }
+
+  most_scores = scale.scores.map(scores => scores.size).max() else 0
+  if cells * most_scores.ceil_div(scores_per_count) > max_cells_to_count {
+    fail Mistake {
+      message: "this game's states would take too long to count, as its bonus boxes have so wide "
+        + "a range of totals",
+    }
   }
 
-  states
+  if count_needs(scale, most_needs) > most_needs {
+    fail Mistake { message: "this game has over {max_states.with_commas()} states" }
+  }
 }
 
 // Has slots only for this sheet and those that can follow it.

@@ -73,14 +73,22 @@ test "that holds in longer games too, from any first sheet" (seed: u32) {
   check_sharing(game, samples.any_sheet(edit rng, game, 5 + rng.below(4)))
 }
 
-test "the table has no more slots than the states that were counted" (small: samples.Small) {
+test "the table has no more slots than cells" (small: samples.Small) {
   game = small.game()
-  expect layout_of(game).size() <= count_states(game, outcomes_of(game))
+  scale = Scale(game, outcomes_of(game), Sheet.blank(game))
+  expect layout_of(game).size() <= count_cells(scale) << (game.boxes.size - scale.scores.size)
 }
 
-test "the classic game's states, and the slots that they take" {
+test "a table that starts partway is no larger than the whole one" (seed: u32) {
+  var rng = random.new(seed)
+  game = samples.uneven(edit rng)
+  first = samples.any_sheet(edit rng, game, 1 + rng.below(game.boxes.size))
+  expect Layout(game, outcomes_of(game), first).size() <= layout_of(game).size()
+}
+
+test "the classic game's cells, and the slots that they take" {
   game = samples.classic()
-  expect count_states(game, outcomes_of(game)) == 269_568
+  expect count_cells(Scale(game, outcomes_of(game), Sheet.blank(game))) << 7 == 269_568
   expect layout_of(game).size() == 207_104
 }
 
@@ -93,11 +101,42 @@ test "scoring in hundreds takes no more slots than scoring in ones" {
   expect layout_of(game).layers == [0, 1, 9, 10]
 }
 
-test "a table that would be too large is refused" {
-  boxes = List.filled_by(28, at => "box b{at} sum\n").join("")
-  game = game_file.parse("dice 1\nfaces 1 2\nrerolls 0\n{boxes}bonus 1 if b0 reach 2")
-  expect count_states(game, outcomes_of(game)) fails Mistake {
+// Checks a game of one die, whose boxes all score the sum. The first few count for the bonus.
+fn check_sums(faces: [Int], boxes: Int, in_bonus: Int, target: Int) {
+  names = List.filled_by(boxes, at => "b{at}")
+  game = game_file.parse(
+    "dice 1\nrerolls 0\nfaces {faces.map(face => "{face}").join(" ")}\n"
+      + names.map(name => "box {name} sum\n").join("")
+      + "bonus 1 if {names[..in_bonus].join(" ")} reach {target}"
+  )
+  check_size(game, outcomes_of(game))
+}
+
+test "a table of just 2^28 slots is accepted, and a larger one is refused" {
+  check_sums([1, 2], boxes: 28, in_bonus: 1, target: 2)
+  expect check_sums([1, 2], boxes: 28, in_bonus: 2, target: 3) fails Mistake {
     message: "this game has over 268,435,456 states",
+    ..,
+  }
+}
+
+const too_long = "this game's states would take too long to count, as its bonus boxes have so wide "
+  + "a range of totals"
+
+test "a game is refused uncounted if its bonus has over 2^28 cells" {
+  check_sums([1, 1_000_000], boxes: 9, in_bonus: 8, target: 1_000_000)
+  expect check_sums([1, 1_000_000], boxes: 9, in_bonus: 9, target: 1_000_000) fails Mistake {
+    message: too_long,
+    ..,
+  }
+}
+
+test "cells count twice with over 256 scores, unless the table is sure to fit" {
+  faces = List.filled_by(256, at => at) + [1_000_000]
+  check_sums(faces[1..], boxes: 9, in_bonus: 8, target: 1_000_000)
+  check_sums(faces, boxes: 8, in_bonus: 8, target: 1_000_000)
+  expect check_sums(faces, boxes: 9, in_bonus: 8, target: 1_000_000) fails Mistake {
+    message: too_long,
     ..,
   }
 }

@@ -6,6 +6,8 @@
 // boxes can't meet one without meeting the other, as with 7 and 12 when only sixes are open. A
 // bonus that's been paid and one that's out of reach leave the same game too. Both are settled, and
 // need 0.
+//
+// census.stet counts these needs for the limit on states, so the two have to change together.
 part proofs/needs
 
 import ./game { BoxId, BoxSet, Game, has_box }
@@ -194,10 +196,7 @@ pub fn Needs.new(game: Game, outcomes: Outcomes, first: Sheet) -> Needs {
 }
 
 // Counts every set of filled bonus boxes with every need in its range, before any are merged.
-pub fn count_cells(game: Game, outcomes: Outcomes) -> Int {
-  proved require outcomes.is_ordered(game.boxes.size)
-
-  scale = Scale(game, outcomes, Sheet.blank(game))
+pub fn count_cells(scale: Scale) -> Int {
   var cells = 0
   for number in 0..1 << scale.scores.size { cells += Stage(scale, number, 0).cells() }
   cells

@@ -19,7 +19,7 @@ pub fn summary(solution: Solution) -> Text {
   rows: List<List<Text>> = [
     ["Possible rolls", setup.possible_rolls.with_commas()],
     ["Different hands", setup.hand_counts.size.with_commas()],
-    ["States in the table", setup.states.with_commas()],
+    ["States in the table", solution.table.size.with_commas()],
     ["Expected score", show(millionths(solution.value(Sheet.blank(setup.game))))],
   ]
   unicode.format_table(rows, [:left, :right])

@@ -1,7 +1,7 @@
 // A game, with all that's worked out about it before it's solved.
 import ./blocks { Blocks }
 import ./game { Game }
-import ./layout { count_states }
+import ./layout { check_size }
 import ./numbering { Numbering }
 import ./outcomes { Outcomes }
 import ./rolls { are_chances, are_counts, face_chances, roll_counts }
@@ -13,7 +13,6 @@ pub type Setup {
   pub readonly blocks: Blocks,
   pub readonly outcomes: Outcomes,
   pub readonly scorers: Scorers,
-  pub readonly states: Size,
 
   // How many of the possible rolls of all the dice give each hand.
   pub readonly hand_counts: List<Int>,
@@ -53,7 +52,7 @@ pub fn Setup.new(take game: Game) -> Setup {
 
   numbering = Numbering(game.faces.size, game.dice)
   outcomes = Outcomes(game, numbering.hands())
-  states = count_states(game, outcomes)
+  check_size(game, outcomes)
   sides = game.sides()
   hand_counts = roll_counts(numbering, sides, game.dice)
   chances = face_chances(sides)
@@ -74,7 +73,6 @@ pub fn Setup.new(take game: Game) -> Setup {
     game,
     numbering,
     outcomes,
-    states,
     hand_counts,
   }
 }

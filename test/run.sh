@@ -74,6 +74,17 @@ END
 expect_line 'States in the table +414,208'
 expect_line 'Expected score +196538\.67'
 
+# A game that's over the limit by its bonus, with nearly the most needs in range that are counted.
+{
+  printf 'dice 1\nfaces %s\nrerolls 0\n' "$(seq -s ' ' 3999 3999 999750) 1"
+  for box in $(seq 28); do echo "box b$box sum"; done
+  echo "bonus 5 if $(seq -f b%g -s ' ' 8) reach 1000000"
+} > wide.dice
+status=0
+timeout 30 "$PROGRAM" solve wide.dice 2> out || status=$?
+[ "$status" = 1 ] || { echo "expected exit code 1, but got $status"; exit 1; }
+expect_line 'coach: wide.dice: this game has over 268,435,456 states'
+
 # A record whose costs add up to over 2^63 millionths. Each game throws away 31,000,000 points.
 printf 'dice 62\nfaces a b\nrerolls 0\nbox all 1000000 per a\nbox none 0\n' > rich.dice
 awk 'BEGIN {
