@@ -15,6 +15,12 @@ None.
 8. The count that `solve` prints is the size of the table that it solved, and no table is ever over
    the limit.
 9. A game whose table would fit with a slot for every need in range is never refused for its states.
+10. The chances of all the final totals add up to 100%, and their average is the expected total that
+    `solve` or `advise` gives for the same position.
+11. The odds are those of the very play that `advise` recommends.
+12. A total that can happen is never called impossible, one that can't is never given a chance, and
+    nothing is called certain unless it is.
+13. Multiplying all of a game's points by the same number never makes it too large for `odds`.
 
 ## Other rules
 - A sacrifice is a box that's filled for 0 points. "Nearly always" is in at least 90% of perfectly
@@ -41,3 +47,11 @@ None.
 - A face that looks like a number but isn't in plain digits, such as `+1`, `1.5`, `½` or `1-6`, is
   refused unless it has `=POINTS`. One with a letter or another symbol, such as `2x`, is just a name.
 - In a game or a record, any kind of space separates words, even a no-break one.
+- The Average that `odds` prints is the table's value, as `solve` and `advise` print it. Following a
+  tie can lose up to a millionth of a point, and that isn't taken off.
+- A grade's share is met by the chance before it's rounded for printing. Chances are floats, so one
+  that's less than 1e-10 short of the share counts as exactly that share.
+- A total in `--reach` is in plain digits, and may be of any size. An empty list or entry, as in
+  `100,`, is a wrong command line.
+- `odds` refuses `--rerolls` without dice as missing its dice, even if the sheet is full or a turn
+  doesn't have that many rerolls.
