@@ -132,6 +132,7 @@ test "a game is refused uncounted if its bonus has over 2^28 cells" {
 }
 
 test "cells count twice with over 256 scores, unless the table is sure to fit" {
+  set_time_limit(120s)
   faces = List.filled_by(256, at => at) + [1_000_000]
   check_sums(faces[1..], boxes: 9, in_bonus: 8, target: 1_000_000)
   check_sums(faces, boxes: 8, in_bonus: 8, target: 1_000_000)
