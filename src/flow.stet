@@ -11,6 +11,11 @@ import ./sheet { Sheet }
 import ./sweeps
 import ./turn { Turn }
 
+// After many rerolls, a chance could be too small for a float, and so pass for impossible. So it's
+// raised to this every few rolls. Each divides it by less than 2^63, which leaves over 1e-252.
+const least_chance = 1e-100
+const rolls_between_raises = 8
+
 pub type Flow {
   turn: Turn,
   picks: Picks,
@@ -78,6 +83,9 @@ pub simd fn Flow.follow(
     for place in blocks.keep_places { @chances[place] = zeros }
     decide(@routes, @picks.advice[rerolls], edit @chances, edit @split)
     sweeps.roll(blocks, edit @chances[..places])
+    if rerolls % rolls_between_raises == 0 {
+      for place in blocks.hand_places { keep_possible(edit @chances[place]) }
+    }
   }
 
   decide(@routes, @picks.advice[0], edit @chances, edit @split)
@@ -86,9 +94,20 @@ pub simd fn Flow.follow(
 // The boxes that are open on any of the sheets.
 pub inline fn Flow.open(self) -> BoxSet { @turn.endings.open }
 
-// The chance that the turn ends this way, for the sheet in each lane.
+// The chance that the turn ends this way, for the sheet in each lane. If the sheet is sure to be
+// reached, this is 0 only if it can't happen.
 pub inline fn Flow.chances_of(self, setup: Setup, outcome: Int) -> Lanes {
   @chances[setup.blocks.places.size + outcome]
+}
+
+inline fn keep_possible(edit chances: Lanes) {
+  for k in 0..lanes {
+    chances[k] = if (chances[k] > 0.0) & (chances[k] < least_chance) {
+      least_chance
+    } else {
+      chances[k]
+    }
+  }
 }
 
 // Adds the chance of each hand to the keep or the outcome that's advised for it.

@@ -23,6 +23,7 @@ test "a turn ends as it would by following the advice" (small: samples.Small, dr
       for at, points in setup.outcomes.scores(box) {
         chance = flow.chances_of(setup, setup.outcomes.starts[box] + at)[lane]
         expect (chance - (expected.get((box, points)) else 0.0)).abs() < 1e-12
+        expect (chance > 0.0) == expected.has((box, points))
       }
     }
   }
@@ -59,4 +60,16 @@ test "it does so when the values are too far apart to pack into keys" {
         + "box c 3 if alike 4\nbonus 7 if c reach 3"
     )
   )
+}
+
+// The chance that no die ever shows a 1 is as low as 2^-6262.
+test "an ending that can happen has a chance, however many rerolls it takes" {
+  set_time_limit(120s)
+  (dice, faces) = each((62, "0 1"), (6, "0 {"1 ".repeat(999)}"))
+  rerolls = each(7, 8, 16, 23, 100)
+  game = game_file.parse("dice {dice}\nfaces {faces}\nrerolls {rerolls}\nbox heads sum")
+  solution = solve(Setup(game))
+  var flow = Flow(solution.setup)
+  flow.play(solution, [Sheet.blank(game)])
+  for heads in 0..=dice { expect flow.chances_of(solution.setup, heads)[0] > 0.0 }
 }
