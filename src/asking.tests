@@ -7,10 +7,24 @@ import ./solver { Solution }
 
 // Asks for advice on every ordered roll, and returns the chance of ending in each box and score.
 pub fn endings(solution: Solution, sheet: Sheet) -> Map<(Int, Int), F64> {
+  endings_after(solution, sheet, [], solution.setup.game.rerolls)
+}
+
+pub fn endings_from(solution: Solution, position: Position) -> Map<(Int, Int), F64> {
+  endings_after(solution, position.sheet, dice_of(position.hand), position.rerolls)
+}
+
+// `rerolls_left` is how many there will be once the other dice have been rolled.
+fn endings_after(
+  solution: Solution,
+  sheet: Sheet,
+  held: List<Int>,
+  rerolls_left: Int,
+) -> Map<(Int, Int), F64> {
   game = solution.setup.game
   plain = Plain(game)
-  var found = Map<(Int, Int), F64>(), keeps = Map.of_pairs([(List<Int>(), 1.0)])
-  for rerolls in reverse 0..=game.rerolls {
+  var found = Map<(Int, Int), F64>(), keeps = Map.of_pairs([(held, 1.0)])
+  for rerolls in reverse 0..=rerolls_left {
     var hands = Map<List<u8>, F64>()
     for kept, chance in keeps {
       rolls = plain.rolls(kept)

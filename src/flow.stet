@@ -1,11 +1,12 @@
 // Follows the coach's advice forward through one turn, to find the chance of each outcome. Like a
 // Turn, it works on several sheets side by side.
 import cpu/simd512
-import ./game { BoxSet }
+import ./game { BoxSet, Rerolls }
 import ./keys { Targets }
 import ./lanes { Lanes, add_where, any_lane, lanes, times, zeros }
 import ./layout { Layout }
 import ./picks { Picks, outcome_target }
+import ./position { Position }
 import ./setup { Setup }
 import ./sheet { Sheet }
 import ./sweeps
@@ -64,22 +65,47 @@ pub simd fn Flow.follow(
   reached: Lanes,
 ) {
   simd512.enable()
-  (blocks, places) = (setup.blocks, setup.blocks.places.size)
-  @turn.start(setup, layout, table, sheets)
-  if setup.game.rerolls > 0 { @turn.step_back(setup, 1) }  // The hands are still in the cache.
-  @picks.pick_boxes(setup, @turn.endings, edit @chances[..places])
-  for rerolls in 1..=setup.game.rerolls {
-    if rerolls > 1 { @turn.step_back(setup, rerolls) }
-    @picks.pick_keeps(setup, @turn, rerolls, edit @chances[..places])
-  }
-
-  for edit chance in @chances[places..] { chance = zeros }
+  @find_advice(setup, layout, table, sheets, setup.game.rerolls)
   one_roll = times(1.0 / F64(setup.possible_rolls), reached)
-  for place in reverse blocks.hand_places {
+  for place in reverse setup.blocks.hand_places {
     @chances[place] = times(setup.weights[place], one_roll)
   }
 
-  for rerolls in reverse 1..=setup.game.rerolls {
+  @play_hands(setup, setup.game.rerolls)
+}
+
+// Works out how the turn ends from this position. Every lane has the same.
+pub fn Flow.follow_from(edit self, setup: Setup, layout: Layout, table: [F64], position: Position) {
+  @find_advice(setup, layout, table, [position.sheet], position.rerolls)
+  for place in setup.blocks.hand_places { @chances[place] = zeros }
+  @chances[setup.blocks.places[setup.numbering.number(position.hand)]] = [1.0; lanes]
+  @play_hands(setup, position.rerolls)
+}
+
+// Finds the advice for every hand, with up to this many rerolls left.
+inline fn Flow.find_advice(
+  edit self,
+  setup: Setup,
+  layout: Layout,
+  table: [F64],
+  sheets: [Sheet],
+  most_rerolls: Rerolls,
+) {
+  places = setup.blocks.places.size
+  @turn.start(setup, layout, table, sheets)
+  if most_rerolls > 0 { @turn.step_back(setup, 1) }  // The hands are still in the cache.
+  @picks.pick_boxes(setup, @turn.endings, edit @chances[..places])
+  for rerolls in 1..=most_rerolls {
+    if rerolls > 1 { @turn.step_back(setup, rerolls) }
+    @picks.pick_keeps(setup, @turn, rerolls, edit @chances[..places])
+  }
+}
+
+// Carries the chance of each hand on to the outcomes.
+inline fn Flow.play_hands(edit self, setup: Setup, rerolls_left: Rerolls) {
+  (blocks, places) = (setup.blocks, setup.blocks.places.size)
+  for edit chance in @chances[places..] { chance = zeros }
+  for rerolls in reverse 1..=rerolls_left {
     for place in blocks.keep_places { @chances[place] = zeros }
     decide(@routes, @picks.advice[rerolls], edit @chances, edit @split)
     sweeps.roll(blocks, edit @chances[..places])

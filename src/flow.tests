@@ -1,3 +1,4 @@
+import random
 import ./asking
 import ./game { Game }
 import ./game_file
@@ -25,6 +26,26 @@ test "a turn ends as it would by following the advice" (small: samples.Small, dr
         expect (chance - (expected.get((box, points)) else 0.0)).abs() < 1e-12
         expect (chance > 0.0) == expected.has((box, points))
       }
+    }
+  }
+}
+
+test "so does a turn from partway, with any dice and any rerolls left" (seed: u32) {
+  var rng = random.new(seed)
+  game = samples.long(edit rng, 3 + rng.below(2))
+  solution = solve(Setup(game))
+  setup = solution.setup
+  position =
+    samples.any_position(edit rng, game, samples.any_sheet(edit rng, game, 1 + rng.below(3)))
+  var flow = Flow(setup)
+  flow.play(solution, [Sheet.blank(game)])  // This must leave no trace.
+  flow.follow_from(setup, solution.layout, solution.table, position)
+  expected = asking.endings_from(solution, position)
+  for box in 0..game.boxes.size {
+    for at, points in setup.outcomes.scores(box) {
+      chance = flow.chances_of(setup, setup.outcomes.starts[box] + at)[0]
+      expect (chance - (expected.get((box, points)) else 0.0)).abs() < 1e-12
+      expect (chance > 0.0) == expected.has((box, points))
     }
   }
 }

@@ -2,6 +2,7 @@
 import random
 import ./game { Game }
 import ./game_file
+import ./position { Position }
 import ./sheet { Sheet }
 
 const classic_file: [u8] = embed "../games/classic.dice"
@@ -176,6 +177,10 @@ pub fn any_hand(edit rng: random.Rng, game: Game) -> List<u8> {
   var hand = List.filled(game.faces.size, u8(0))
   for _ in 0..game.dice { hand[rng.below(hand.size)] += 1 }
   hand
+}
+
+pub fn any_position(edit rng: random.Rng, game: Game, sheet: Sheet) -> Position {
+  Position { sheet, hand: any_hand(edit rng, game), rerolls: rng.below(game.rerolls + 1) }
 }
 
 // Fills boxes until this many are open. Each gets the best of a few hands, or of many, so that the
