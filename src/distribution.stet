@@ -3,14 +3,17 @@
 import ./spans { Shifted, Span, count, union }
 
 pub type Distribution {
-  pub readonly possible: List<Span> = [],
+  pub readonly possible: List<Span>,
 
   // One for each number that's possible, from the lowest.
-  pub readonly chances: List<F64> = [],
+  pub readonly chances: List<F64>,
 }
 
 // With this chance, the number is `shift` more than one that's drawn from `rest`.
 pub data Part { chance: F64, shift: u32, rest: read Distribution }
+
+// This takes no memory, and stands in for one that isn't known.
+pub fn Distribution.empty() -> Distribution { Distribution { possible: [], chances: [] } }
 
 pub fn Distribution.always_zero() -> Distribution {
   Distribution { possible: [Span { start: 0, end: 1 }], chances: [1.0] }
