@@ -1,0 +1,89 @@
+// The figures that are given for a game's final totals.
+import ./outlook { Outlook }
+import ./points { Millionths, millionths, show }
+
+// Sums of floats can fall this far short of a share that's met exactly.
+const noise = 1e-10
+
+// A chance, as it's printed. Whether it's impossible or certain never depends on a float.
+pub type Chance = impossible | slight | about(Hundredths) | nearly_certain | certain
+
+// Of a percent.
+type Hundredths = Int where 0 < it < 10_000
+
+pub type Odds {
+  // Every total that can happen, from the lowest.
+  pub readonly totals: List<Int>,
+
+  // The chance of each, and of it or more.
+  chances: List<F64>,
+  reached: List<F64>,
+
+  pub readonly average: Millionths,
+  pub readonly spread: Millionths,
+}
+
+// `average` is the table's expected total for the same position.
+pub fn Odds.new(take outlook: Outlook, average: Millionths) -> Odds {
+  Outlook { totals, chances } = take outlook
+  var reached = List.filled(chances.size, 0.0), sum = 0.0, mean = 0.0
+  for at, chance in reverse chances {
+    sum += chance
+    mean += chance * F64(totals[at])
+    reached[at] = sum
+  }
+
+  // Each of a game's few thousand decisions may be a tie that loses a millionth of a point.
+  mean /= sum
+  if not ((sum - 1.0).abs() < 1e-6 and (mean - F64(average) / 1e6).abs() < 0.005 + 1e-7 * mean) {
+    panic("the chances don't add up to the table's value")
+  }
+
+  // Dividing by the sum takes out the drift that a long game's rolls have in common.
+  var variance = 0.0
+  for at, chance in chances {
+    variance += chance / sum * (F64(totals[at]) - mean).powi(2)
+    reached[at] /= sum
+  }
+
+  Odds { totals, chances, reached, average, spread: millionths(variance.sqrt()) }
+}
+
+pub fn Odds.lowest(self) -> Int { @totals[0] }
+
+pub fn Odds.highest(self) -> Int { @totals[@totals.size - 1] }
+
+pub fn Odds.exactly(self, total: Int) -> Chance {
+  at = @totals.partition_point(other => other < total)
+  if @totals.get(at) != total { return :impossible }
+  if @totals.size == 1 { :certain } else { uncertain(@chances[at]) }
+}
+
+pub fn Odds.at_least(self, total: Int) -> Chance {
+  at = @totals.partition_point(other => other < total)
+  if at == @totals.size { return :impossible }
+  if at == 0 { :certain } else { uncertain(@reached[at]) }
+}
+
+// The highest total that at least this many games in 100 reach.
+pub fn Odds.grade(self, percent: Int) -> Int {
+  at = @reached.find_last_where(chance => chance >= F64(percent) / 100.0 - noise)
+    else panic("every game reaches the lowest total")
+  @totals[at]
+}
+
+fn uncertain(chance: F64) -> Chance {
+  hundredths = (millionths(100.0 * chance) + 5000) / 10_000
+  if hundredths <= 0 { return :slight }
+  if hundredths >= 10_000 { :nearly_certain } else { :about(hundredths) }
+}
+
+pub fn Chance.text(self) -> Text {
+  match self {
+    :impossible => "0.00%"
+    :slight => "<0.01%"
+    :about(hundredths) => "{show(hundredths * 10_000)}%"
+    :nearly_certain => ">99.99%"
+    :certain => "100.00%"
+  }
+}
