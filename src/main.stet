@@ -6,7 +6,11 @@ import ./advice { ranked_choices }
 import ./forecast { forecast }
 import ./game_file
 import ./input { Mistake }
-import ./notation { parse_card, parse_position }
+import ./notation { parse_card, parse_position, parse_showing }
+import ./odds { Odds }
+import ./outlook
+import ./points { exactly, millionths }
+import ./reach { Reach, asked }
 import ./record
 import ./report
 import ./setup { Setup }
@@ -18,6 +22,7 @@ type Command =
   | advise(game: cli.File, dice: List<Text>, Advise)  // say what to do with these dice
   | review(game: cli.File, record: cli.File)  // price each decision in some played games
   | boxes(game: cli.File, Boxes)  // show how often perfect play sacrifices each box
+  | odds(game: cli.File, dice: List<Text>, OddsOptions)  // give the chance of every final total
 
 data Advise {
   filled: List<Text>,  // the boxes that are filled, as in ones=3,chance=21
@@ -29,6 +34,13 @@ data Boxes {
   threshold: Percent = 90,  // name the boxes that score 0 in at least this many games in 100
 }
 
+data OddsOptions {
+  filled: List<Text>,  // the boxes that are filled, as in ones=3,chance=21
+  rerolls: Size?,      // how many rerolls are left with these dice, if not all of them
+  reach: List<Reach>,  // totals to give the chances of, as in 150,100
+  all: Bool,           // give the chances of every total that can happen
+}
+
 type Top = Int where it >= 1
 type Percent = Int where 1 <= it <= 100
 
@@ -37,6 +49,10 @@ Boxes is cli.Cli { threshold as "-t --threshold PERCENT" }
 
 Advise is cli.Cli {
   filled as "-f --filled BOX=SCORE", rerolls as "-r --rerolls", top as "-n --top"
+}
+
+OddsOptions is cli.Cli {
+  filled as "-f --filled BOX=SCORE", rerolls as "-r --rerolls", reach as "--reach TOTALS"
 }
 
 // The command can't be carried out, for the reason in this message.
@@ -76,6 +92,18 @@ fn run(command: Command, print: fn(Str) fails io.Error) {
       rules = copy setup.game
       print(report.boxes(rules, forecast(solve(setup)), options.threshold))
     }
+    :odds(game, dice, options) => {
+      setup = load_game(game)
+      odds = find_odds(setup, dice, options) catch mistake {
+        fail Refusal { message: mistake.message }
+      }
+
+      report.final_totals(
+        odds,
+        asked(options.reach, if options.all { odds.totals } else { [] }),
+        print,
+      )
+    }
   }
 }
 
@@ -86,6 +114,19 @@ fn advise(take setup: Setup, dice: [Text], options: Advise) -> Text {
   solution = solve_from(setup, card.sheet)
   ranked = ranked_choices(solution, position)
   report.advice(solution.setup.game, card, position.hand, ranked.first_items(options.top))
+}
+
+fn find_odds(take setup: Setup, dice: [Text], options: OddsOptions) -> Odds {
+  card = parse_card(setup, options.filled)
+  showing = parse_showing(setup.game, card.sheet, dice.map(die => die[..]), options.rerolls)
+  solution = solve_from(setup, card.sheet)
+  if showing is some(position) {
+    to_come = ranked_choices(solution, position)[0].value
+    Odds(outlook.from_position(solution, card, position), exactly(card.total) + to_come)
+  } else {
+    to_come = millionths(solution.value(card.sheet))
+    Odds(outlook.before_turn(solution, card), exactly(card.total) + to_come)
+  }
 }
 
 fn load_record(setup: Setup, file: cli.File) -> List<record.Played> {

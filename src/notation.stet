@@ -10,12 +10,7 @@ import ./sheet { Card, Sheet }
 pub fn parse_hand(game: Game, names: [Str]) -> Handful {
   claim if succeeds { is_hand(game, result) }
 
-  if names.size != game.dice {
-    fail Mistake {
-      message: "expected {game.dice.with_noun("die", "dice")}, but found {names.size}",
-    }
-  }
-
+  if names.size != game.dice { fail Mistake { message: miscount(game, names.size) } }
   parse_dice(game, names)
 }
 
@@ -77,6 +72,20 @@ pub fn parse_position(game: Game, sheet: Sheet, dice: [Str], rerolls: Size) -> P
   Position { sheet, hand: parse_hand(game, dice), rerolls }
 }
 
+// Returns none if a turn is about to start, which is when there are neither dice nor rerolls.
+pub fn parse_showing(game: Game, sheet: Sheet, dice: [Str], rerolls: Size?) -> Position? {
+  claim if succeeds and result is some(position) {
+    position.sheet == sheet and is_hand(game, position.hand)
+  }
+
+  if dice.size > 0 {
+    return parse_position(game, sheet, dice, rerolls else game.rerolls)
+  }
+
+  if rerolls is none { return none }
+  fail Mistake { message: "--rerolls needs the dice that are showing: {miscount(game, 0)}" }
+}
+
 pub fn show_dice(game: Game, handful: [u8]) -> Text {
   var names = List<Str>()
   for face, count in handful {
@@ -92,6 +101,10 @@ pub fn show_choice(game: Game, hand: [u8], choice: Choice) -> Text {
     :score(box) => "score {game.boxes[box].name} ({game.score(box, hand)})"
     :keep(kept) => "keep {show_dice(game, kept)}"
   }
+}
+
+fn miscount(game: Game, found: Int) -> Text {
+  "expected {game.dice.with_noun("die", "dice")}, but found {found}"
 }
 
 fn impossible_score(box: Str, score: Str) -> Mistake {

@@ -6,13 +6,18 @@ import ./advice { Priced }
 import ./forecast { Forecast }
 import ./game { Game }
 import ./notation { show_choice, show_dice }
+import ./odds { Chance, Odds }
 import ./points { Millionths, average_cost, exactly, millionths, show }
+import ./reach { Asked }
 import ./record { Played, is_playable }
 import ./review { Review, review_game }
 import ./sheet { Card, Sheet }
 import ./solver { Solution }
 
 const games_at_once = 128
+
+// The shares of games, in percent, that `odds` gives a grade for.
+const grades = [99, 90, 75, 50, 25, 10, 1]
 
 pub fn summary(solution: Solution) -> Text {
   setup = solution.setup
@@ -138,4 +143,34 @@ pub fn boxes(game: Game, forecast: Forecast, threshold: Int) -> Text {
   } else {
     text + "Sacrificed in {threshold}% of games or more: {doomed.join(", ")}\n"
   }
+}
+
+// Passes its text to `add` as it goes, since a game can have millions of totals.
+pub fn final_totals<E>(odds: Odds, asked: Asked, add: fn(Str) fails E) {
+  figures: List<List<Text>> = [
+    ["Average", show(odds.average)],
+    ["Spread", show(odds.spread)],
+    ["Lowest", "{odds.lowest()}"],
+    ["Highest", "{odds.highest()}"],
+  ]
+  var rows: List<List<Text>> = [["Games", "Reach"]]
+  for percent in grades { rows.push(["{percent}%", "{odds.grade(percent)}"]) }
+  add(unicode.format_table(figures, [:left, :right]) + "\n")
+  add(unicode.format_table(rows, [:right, :right]))
+
+  widest = asked.huge.last() else asked.totals.last().map(total => "{total}") else return
+  width = max(widest.size, "Total".size)
+  add("\n{"Total".pad_start(width)}  Exactly  At least\n")
+  for total in asked.totals {
+    add(chance_row("{total}".pad_start(width), odds.exactly(total), odds.at_least(total)))
+  }
+
+  for digits in asked.huge {
+    add(chance_row(digits.pad_start(width), :impossible, :impossible))
+  }
+}
+
+// No chance is wider than its column's heading.
+fn chance_row(total: Str, exact: Chance, or_more: Chance) -> Text {
+  "{total}  {exact.text().pad_start("Exactly".size)}  {or_more.text().pad_start("At least".size)}\n"
 }
