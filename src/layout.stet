@@ -218,6 +218,14 @@ pub fn Layout.largest_layer(self) -> Size {
   largest
 }
 
+// The first slot that a turn can lead to, from this slot or a later one in its layer. A layer's
+// rows are in rising order of their filled boxes, as a number, and filling a box makes that larger.
+pub fn Layout.first_led_to(self, open: Size, slot: Size) -> Size {
+  (order, from) = (@orders[open - 1], @sheets(slot, slot + 1)[0].filled)
+  filled = order.get(order.partition_point(other => other <= from)) else panic("a box is open")
+  @rows[filled].start
+}
+
 pub inline fn Layout.slot(self, sheet: Sheet) -> Int {
   claim result == @slot_of(sheet.filled, sheet.needed)
 

@@ -141,3 +141,26 @@ test "cells count twice with over 256 scores, unless the table is sure to fit" {
     ..,
   }
 }
+
+test "no turn from a slot, or from a later one in its layer, leads before its first_led_to" (
+  seed: u32,
+) {
+  var rng = random.new(seed)
+  game = samples.long(edit rng, 4 + rng.below(3))
+  outcomes = outcomes_of(game)
+  layout = Layout(game, outcomes, samples.any_sheet(edit rng, game, 2 + rng.below(3)))
+  for open in 1..layout.layers.size - 1 {
+    (start, end) = (layout.layers[open], layout.layers[open + 1])
+    var lowest = start
+    for at, sheet in reverse layout.sheets(start, end) {
+      for box in 0..game.boxes.size {
+        if not sheet.is_open(box) { continue }
+        for points in outcomes.scores(box) {
+          lowest = min(lowest, layout.slot(sheet.fill(game, box, points).0))
+        }
+      }
+
+      expect layout.layers[open - 1] <= layout.first_led_to(open, start + at) <= lowest
+    }
+  }
+}

@@ -12,6 +12,8 @@ import ./sheet { Card, Sheet }
 import ./solver { Solution, chunk_size }
 import ./totals { Ruler }
 
+const chunks_at_once = 32
+
 // Every total that can happen, from the lowest, with the chance of each.
 pub data Outlook { totals: List<Int>, chances: List<F64> }
 
@@ -56,24 +58,43 @@ fn after_flow(solution: Solution, card: Card, flow: Flow) -> Outlook {
   }
 }
 
-// Works out the layer with this many open boxes, from the one that its turns lead to.
-fn layer_before(solution: Solution, ruler: Ruler, next: Layer, open: Size) -> Layer {
-  (setup, layout) = (solution.setup, solution.layout)
+// Works out the layer with this many open boxes, from the one that its turns lead to. That one is
+// dropped as it's finished with, which halves the memory that a long game takes.
+fn layer_before(solution: Solution, ruler: Ruler, take next: Layer, open: Size) -> Layer {
+  layout = solution.layout
   start = layout.layers[open]
-  var slots = List.filled(layout.layers[open + 1] - start, Distribution.empty())
-  slots.parallel_chunks(chunk_size(slots.size), (offset, edit chunk) => {
-    sheets = layout.sheets(start + offset, start + offset + chunk.size)
-    var flow = Flow(setup)
-    for at in 0..sheets.size by lanes {
-      group = sheets[at..].first_items(lanes)
-      flow.follow(setup, layout, solution.table, group, [1.0; lanes])
-      for lane, sheet in group {
-        chunk[at + lane] = to_come(solution, ruler, next, flow, lane, sheet)
-      }
-    }
-  })
+  var slots = List.filled(layout.layers[open + 1] - start, Distribution.empty()), dropped = 0
+  size = chunk_size(slots.size)
+  for first in 0..slots.size by size * chunks_at_once {
+    needed = layout.first_led_to(open, start + first) - next.start
+    for edit slot in next.slots[dropped..needed] { slot = Distribution.empty() }
+    dropped = needed
+
+    end = min(first + size * chunks_at_once, slots.size)
+    slots[first..end].parallel_chunks(size, (offset, edit chunk) => {
+      fill_chunk(solution, ruler, next, start + first + offset, edit chunk)
+    })
+  }
 
   Layer { start, slots }
+}
+
+fn fill_chunk(
+  solution: Solution,
+  ruler: Ruler,
+  next: Layer,
+  start: Size,
+  edit chunk: [Distribution],
+) {
+  sheets = solution.layout.sheets(start, start + chunk.size)
+  var flow = Flow(solution.setup)
+  for at in 0..sheets.size by lanes {
+    group = sheets[at..].first_items(lanes)
+    flow.follow(solution.setup, solution.layout, solution.table, group, [1.0; lanes])
+    for lane, sheet in group {
+      chunk[at + lane] = to_come(solution, ruler, next, flow, lane, sheet)
+    }
+  }
 }
 
 // The steps that are still to come for the sheet in this lane of the flow.
@@ -92,11 +113,9 @@ fn to_come(
       chance = flow.chances_of(setup, setup.outcomes.starts[box] + at)[lane]
       if chance == 0.0 { continue }
       (after, bonus) = sheet.fill(setup.game, box, points)
-      parts.push(Part {
-        chance,
-        shift: ruler.steps(box, points + bonus),
-        rest: next.slots[solution.layout.slot(after) - next.start],
-      })
+      rest = next.slots[solution.layout.slot(after) - next.start]
+      if rest.possible.is_empty() { panic("a slot was dropped too soon") }
+      parts.push(Part { chance, shift: ruler.steps(box, points + bonus), rest })
     }
   })
 

@@ -98,12 +98,12 @@ test "and where the scores are far apart, with no common factor" (seed: u32) {
   check_any_card(edit rng, game, game.boxes.size - rng.below(2))
 }
 
-test "the chances add up to 1 and average the table's value, in a game of several chunks" {
+test "the chances add up to 1 and average the table's value, in a game of several batches" {
   boxes = List.filled_by(12, at => "box b{at} {at + 1} per {at % 3}\n").join("")
   game = game_file.parse("dice 2\nfaces 0 1 2\nrerolls 1\n{boxes}bonus 9 if b0 b1 b2 reach 7")
   solution = solve(Setup(game))
   layer_size = solution.layout.layers[7] - solution.layout.layers[6]
-  expect layer_size > 2 * chunk_size(layer_size)
+  expect layer_size > chunks_at_once * chunk_size(layer_size)
   found = before_turn(solution, Card.blank(game))
   var sum = 0.0, average = 0.0
   for at, chance in found.chances {
