@@ -15,6 +15,7 @@ import ./record
 import ./report
 import ./setup { Setup }
 import ./solver { solve, solve_from }
+import ./totals { check_totals }
 
 // Solves a roll-and-score dice game, and prices a player's decisions.
 type Command =
@@ -119,6 +120,7 @@ fn advise(take setup: Setup, dice: [Text], options: Advise) -> Text {
 fn find_odds(take setup: Setup, dice: [Text], options: OddsOptions) -> Odds {
   card = parse_card(setup, options.filled)
   showing = parse_showing(setup.game, card.sheet, dice.map(die => die[..]), options.rerolls)
+  check_totals(setup, card.sheet)
   solution = solve_from(setup, card.sheet)
   if showing is some(position) {
     to_come = ranked_choices(solution, position)[0].value

@@ -546,6 +546,29 @@ test "odds refuses --rerolls without dice" with scenarios {
   })
 }
 
+// Each box has its own power of two, so every set of boxes that score has its own total.
+test "odds alone refuses too many totals, and judges a later position by its own size"
+    with scenarios {
+  with_tool(() => {
+    boxes = List.filled_by(17, at => "box b{at} {1 << at} if has a\n").join("")
+    write_file("x", "dice 1\nfaces a b\nrerolls 0\n{boxes}")
+    expect run_command(each("odds x", "odds x a"))
+      == refused("there are too many totals to follow from this sheet, which has room for 38,146")
+    expect run_command("solve x").exit_code == 0
+    filled = List.filled_by(15, at => "b{at + 1}=0").join(",")
+    expect chance_rows("odds x -f {filled} --all")
+      == ["    0   25.00%   100.00%", "65536   50.00%    75.00%", "65537   25.00%    25.00%"]
+  })
+}
+
+test "odds follows a few totals, however far apart they are" with scenarios {
+  with_tool(() => {
+    write_file("x", "dice 1\nfaces 1 1000000\nrerolls 0\n{sum_boxes(12)}box last 999999 if has 1")
+    expect chance_rows("odds x --reach 12,13,1000011")
+      == ["     12    0.00%   100.00%", "     13    0.00%   100.00%", "1000011    0.01%   100.00%"]
+  })
+}
+
 test "a game that can't be read is refused" with scenarios {
   with_tool(() => {
     expect run_command("solve x") == refused("x: no such file or folder")

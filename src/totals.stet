@@ -1,9 +1,19 @@
 // Measures the points that can still be added to a sheet. They're counted in steps, above the least
 // that its open boxes can score, so a game that scores in thousands has the same steps as one that
 // scores in ones.
+import ./census { count_needs }
 import ./game { BoxId, each_box }
+import ./input { Mistake }
+import ./layout { max_states }
+import ./scale { Scale }
 import ./setup { Setup }
 import ./sheet { Sheet }
+import ./spans { Shifted, Span, union }
+
+// Following the totals takes memory for each state and total, and time for each score as well. So
+// the limit is on the product of the three, and to bound the memory, a few scores count as more.
+const max_size = 1_000_000_000_000
+const fewest_scores = 200
 
 pub type Ruler {
   least: Int,
@@ -30,6 +40,47 @@ pub fn Ruler.steps(self, box: BoxId, points: Int) -> u32 { u32((points - @lowest
 
 // The points that the rest of the game adds to the first sheet, if its turns add these steps.
 pub fn Ruler.points(self, steps: Int) -> Int { @least + steps * @step }
+
+// Refuses a sheet that has too many totals to follow. This needs no table.
+pub fn check_totals(setup: Setup, first: Sheet) {
+  most = most_totals(setup, first)
+  if sums_from(setup, first, most) is none {
+    fail Mistake {
+      message: "there are too many totals to follow from this sheet, which has room for "
+        + "{most.with_commas()}",
+    }
+  }
+}
+
+fn most_totals(setup: Setup, first: Sheet) -> Int {
+  open = setup.game.all_boxes() & ~first.filled
+  scale = Scale(setup.game, setup.outcomes, first)
+
+  // Each box outside the bonus doubles the states.
+  states = count_needs(scale, max_states) << (open.count_ones() - scale.scores.size)
+  var scores = 0
+  each_box(open, box => { scores += setup.outcomes.scores(box).size })
+  max_size / states / max(scores, fewest_scores)
+}
+
+// Returns the steps that a score in each open box can add up to, with or without a bonus that's in
+// reach, or none if there are more than `most`. No slot can have other totals than these.
+fn sums_from(setup: Setup, first: Sheet, most: Int) -> List<Span>? {
+  ruler = Ruler(setup, first)
+  var sums: List<Span> = [Span { start: 0, end: 1 }]
+  sums = try with_any_of(sums, [0, u32(bonus_in_reach(setup, first) / ruler.step)], most)
+  for box in 0..setup.game.boxes.size {
+    if not first.is_open(box) { continue }
+    shifts = setup.outcomes.scores(box).map(points => ruler.steps(box, points))
+    sums = try with_any_of(sums, shifts, most)
+  }
+
+  sums
+}
+
+fn with_any_of(sums: [Span], shifts: [u32], most: Int) -> List<Span>? {
+  union(shifts.map(shift => Shifted { spans: sums, shift }), most)
+}
 
 // This is 0 if there's no bonus, if it's been paid or if the open boxes can't earn it.
 fn bonus_in_reach(setup: Setup, sheet: Sheet) -> Int {
