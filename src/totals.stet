@@ -10,10 +10,10 @@ import ./setup { Setup }
 import ./sheet { Sheet }
 import ./spans { Shifted, Span, union }
 
-// Following the totals takes memory for each state and total, and time for each score as well. So
-// the limit is on the product of the three, and to bound the memory, a few scores count as more.
-const max_size = 1_000_000_000_000
-const fewest_scores = 200
+// Following the totals takes memory for each state and each total, so the limit is on their
+// product. Counting them takes memory too, which is why a few states count as more.
+const max_size = 5_000_000_000
+const fewest_states = 5000
 
 pub type Ruler {
   least: Int,
@@ -58,9 +58,7 @@ fn most_totals(setup: Setup, first: Sheet) -> Int {
 
   // Each box outside the bonus doubles the states.
   states = count_needs(scale, max_states) << (open.count_ones() - scale.scores.size)
-  var scores = 0
-  each_box(open, box => { scores += setup.outcomes.scores(box).size })
-  max_size / states / max(scores, fewest_scores)
+  max_size / max(states, fewest_states)
 }
 
 // Returns the steps that a score in each open box can add up to, with or without a bonus that's in

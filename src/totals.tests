@@ -12,12 +12,11 @@ fn totals_of(game: Game, first: Sheet) -> Int {
 // Works out the size as README.md defines it.
 fn check_size(game: Game, first: Sheet) {
   setup = Setup(game)
-  var sums = Set.of([0]), scores = 0, toward_bonus = 0
+  var sums = Set.of([0]), toward_bonus = 0
   for box in 0..game.boxes.size {
     if not first.is_open(box) { continue }
     listed = setup.outcomes.scores(box)
     sums = Set.of(sums.keys().flat_map(sum => listed.map(points => sum + points)))
-    scores += listed.size
     if game.counts_for_bonus(box) { toward_bonus += listed[listed.size - 1] }
   }
 
@@ -27,19 +26,21 @@ fn check_size(game: Game, first: Sheet) {
 
   states = Layout(game, setup.outcomes, first).size()
   expect totals_of(game, first) == sums.size
-  expect most_totals(setup, first) == 1_000_000_000_000 / (states * max(scores, 200))
+  expect most_totals(setup, first) == 5_000_000_000 / max(states, 5000)
 }
 
-test "a sheet's size is its own table's states, its open boxes' scores and their sums" (seed: u32) {
+test "a sheet's size is its own table's states, and the sums of its open boxes' scores" (
+  seed: u32,
+) {
   var rng = random.new(seed)
   game = if each(true, false) { samples.long(edit rng, 6) } else { samples.uneven(edit rng) }
   check_size(game, samples.any_sheet(edit rng, game, rng.below(game.boxes.size + 1)))
 }
 
-test "scores count for themselves once there are over 200" {
-  faces = List.filled_by(150, at => "{at * 7}").join(" ")
-  game = game_file.parse("dice 1\nfaces {faces}\nrerolls 0\nbox a sum\nbox b sum")
-  check_size(game, Sheet.blank(game))
+test "so it is where there are enough states to count for themselves" (seed: u32) {
+  var rng = random.new(seed)
+  game = samples.long(edit rng, 14)
+  check_size(game, samples.any_sheet(edit rng, game, 13))
 }
 
 // With 2^16 states, there's room for 76,293 totals. These boxes add up to every number from 0 to
