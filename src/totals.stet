@@ -44,10 +44,14 @@ pub fn Ruler.points(self, steps: Int) -> Int { @least + steps * @step }
 // Refuses a sheet that has too many totals to follow. This needs no table.
 pub fn check_totals(setup: Setup, first: Sheet) {
   most = most_totals(setup, first)
-  if sums_from(setup, first, most) is none {
-    fail Mistake {
-      message: "there are too many totals to follow from this sheet, which has room for "
-        + "{most.with_commas()}",
+
+  // Counting takes time for each score, and a few of them are often enough to pass the limit.
+  for one_in in [256, 16, 1] {
+    if sums_from(setup, first, most, one_in) is none {
+      fail Mistake {
+        message: "there are too many totals to follow from this sheet, which has room for "
+          + "{most.with_commas()}",
+      }
     }
   }
 }
@@ -63,13 +67,16 @@ fn most_totals(setup: Setup, first: Sheet) -> Int {
 
 // Returns the steps that a score in each open box can add up to, with or without a bonus that's in
 // reach, or none if there are more than `most`. No slot can have other totals than these.
-fn sums_from(setup: Setup, first: Sheet, most: Int) -> List<Span>? {
+// It tries one in so many of each box's scores.
+fn sums_from(setup: Setup, first: Sheet, most: Int, one_in: Size = 1) -> List<Span>? {
   ruler = Ruler(setup, first)
   var sums: List<Span> = [Span { start: 0, end: 1 }]
   sums = try with_any_of(sums, [0, u32(bonus_in_reach(setup, first) / ruler.step)], most)
   for box in 0..setup.game.boxes.size {
     if not first.is_open(box) { continue }
-    shifts = setup.outcomes.scores(box).map(points => ruler.steps(box, points))
+    shifts = setup.outcomes.scores(box)
+      .chunks(one_in)
+      .map(scores => ruler.steps(box, scores[box % scores.size]))
     sums = try with_any_of(sums, shifts, most)
   }
 
