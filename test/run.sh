@@ -44,6 +44,43 @@ expect_line 'Final total +94\.00'
 "$PROGRAM" boxes "$games/harbor.dice" > out
 expect_line 'Sacrificed in 90% of games or more: necklace'
 
+# The odds of the classic game, which are no harder to find with its points in thousands.
+"$PROGRAM" odds "$games/classic.dice" --reach 200,250,300,375 > out
+cat > expected <<END
+Average  245.87
+Spread    39.82
+Lowest       10
+Highest     375
+
+Games  Reach
+  99%    151
+  90%    195
+  75%    217
+  50%    247
+  25%    270
+  10%    298
+   1%    327
+
+Total  Exactly  At least
+  200    0.81%    86.59%
+  250    0.93%    47.80%
+  300    0.25%     9.63%
+  375   <0.01%    <0.01%
+END
+diff expected out
+sed -E '/^faces/s/[1-6]/&=&000/g; s/([0-9]) +if/\1000 if/; s/reach 63/&000/' \
+  "$games/classic.dice" > scaled.dice
+"$PROGRAM" odds scaled.dice --reach 250000 > out
+expect_line 'Average +245870\.77'
+expect_line ' +50% +247000'
+expect_line '250000 +0\.93% +47\.80%'
+
+# Late in a long game, they're quick.
+timeout 5 "$PROGRAM" odds "$games/grand.dice" 1 1 5 5 5 6 > out \
+  -f ones=3,twos=8,threes=12,fours=16,sixes=24,pair=10,two-pairs=22,three-pairs=0,three-alike=18 \
+  -f four-alike=20,five-alike=0,six-alike=0,long-run=20,full-run=30,castle=0
+expect_line 'Average +250\.28'
+
 # Millions of states.
 "$PROGRAM" solve "$games/grand.dice" > out
 expect_line 'States in the table +7,266,304'
