@@ -1,6 +1,6 @@
 // The chance of each of some whole numbers. Which numbers can happen is kept apart from the floats,
 // so one whose chance is too small for a float is still known to be possible.
-import ./spans { Shifted, Span, count, union }
+import ./spans { Shifted, Span, has, is_tidy, union }
 
 pub type Distribution {
   pub readonly possible: List<Span>,
@@ -8,6 +8,7 @@ pub type Distribution {
   // One for each number that's possible, from the lowest.
   pub readonly chances: List<F64>,
 }
+  claim is_tidy(@possible)
 
 // With this chance, the number is `shift` more than one that's drawn from `rest`.
 pub data Part { chance: F64, shift: u32, rest: read Distribution }
@@ -21,6 +22,12 @@ pub fn Distribution.always_zero() -> Distribution {
 
 // Each of the parts has to be possible.
 pub simd fn mix(parts: [Part]) -> Distribution {
+  // A number is possible just if one of the parts can give it, whatever the floats do.
+  claim every number: Int {
+    has(result.possible, number)
+      == any part in parts { has(part.rest.possible, number - part.shift) }
+  }
+
   sets = parts.map(part => Shifted { spans: part.rest.possible, shift: part.shift })
   possible = union(sets, most: Int.max_value()) else panic("a count is an Int")
 
@@ -61,6 +68,8 @@ inline fn add_times(edit sums: [F64], factor: F64, others: [F64]) {
 
 // The numbers that are possible, from the lowest.
 pub fn Distribution.numbers(self) -> List<Int> {
+  claim every number: Int { result.has(number) == has(@possible, number) }
+
   var numbers = List<Int>()
   for span in @possible {
     for number in span.start..span.end { numbers.push(number) }

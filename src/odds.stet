@@ -22,9 +22,15 @@ pub type Odds {
   pub readonly average: Millionths,
   pub readonly spread: Millionths,
 }
+  claim @totals.size > 0 and @reached.size == @totals.size
+  claim every at, total in @totals {
+    every earlier in 0..at { @totals[earlier] < total }
+  }
 
 // `average` is the table's expected total for the same position.
 pub fn Odds.new(take outlook: Outlook, average: Millionths) -> Odds {
+  claim result.totals == (old outlook).totals
+
   Outlook { totals, chances } = take outlook
   var reached = List.filled(chances.size, 0.0), sum = 0.0, mean = 0.0
   for at, chance in reverse chances {
@@ -49,17 +55,31 @@ pub fn Odds.new(take outlook: Outlook, average: Millionths) -> Odds {
   Odds { totals, chances, reached, average, spread: millionths(variance.sqrt()) }
 }
 
-pub fn Odds.lowest(self) -> Int { @totals[0] }
+pub fn Odds.lowest(self) -> Int {
+  claim @totals.has(result) and every total in @totals { total >= result }
 
-pub fn Odds.highest(self) -> Int { @totals[@totals.size - 1] }
+  @totals[0]
+}
+
+pub fn Odds.highest(self) -> Int {
+  claim @totals.has(result) and every total in @totals { total <= result }
+
+  @totals[@totals.size - 1]
+}
 
 pub fn Odds.exactly(self, total: Int) -> Chance {
+  claim (result == :impossible) == not @totals.has(total)
+  claim (result == :certain) == every other in @totals { other == total }
+
   at = @totals.partition_point(other => other < total)
   if @totals.get(at) != total { return :impossible }
   if @totals.size == 1 { :certain } else { uncertain(@chances[at]) }
 }
 
 pub fn Odds.at_least(self, total: Int) -> Chance {
+  claim (result == :impossible) == every other in @totals { other < total }
+  claim (result == :certain) == every other in @totals { other >= total }
+
   at = @totals.partition_point(other => other < total)
   if at == @totals.size { return :impossible }
   if at == 0 { :certain } else { uncertain(@reached[at]) }
@@ -67,6 +87,8 @@ pub fn Odds.at_least(self, total: Int) -> Chance {
 
 // The highest total that at least this many games in 100 reach.
 pub fn Odds.grade(self, percent: Int) -> Int {
+  claim @totals.has(result)
+
   at = @reached.find_last_where(chance => chance >= F64(percent) / 100.0 - noise)
     else panic("every game reaches the lowest total")
   @totals[at]

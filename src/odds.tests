@@ -65,3 +65,10 @@ test "only what's impossible or certain prints as 0.00% or 100.00%" {
   expect [0, 1, 2, 3, 4].map(total => odds.at_least(total).text())
     == ["100.00%", "100.00%", of_high, of_high, "0.00%"]
 }
+
+test "no other chance prints like one of those" {
+  for hundredths in 1..10_000 {
+    text = Chance.about(hundredths).text()
+    expect text != "0.00%" and text != "100.00%" and text.size <= "Exactly".size
+  }
+}

@@ -16,6 +16,9 @@ const chunks_at_once = 32
 
 // Every total that can happen, from the lowest, with the chance of each.
 pub data Outlook { totals: List<Int>, chances: List<F64> }
+  where totals.size > 0,
+    chances.size == totals.size,
+    every at in 1..totals.size { totals[at - 1] < totals[at] }
 
 // A distribution of steps for each slot of a layer, whose first slot is `start`.
 type Layer { start: Size, slots: List<Distribution> }

@@ -8,7 +8,7 @@ import ./layout { max_states }
 import ./scale { Scale }
 import ./setup { Setup }
 import ./sheet { Sheet }
-import ./spans { Shifted, Span, union }
+import ./spans { Shifted, Span, is_tidy, union }
 
 // Following the totals takes memory for each state and each total, so the limit is on their
 // product. Counting them takes memory too, which is why a few states count as more.
@@ -73,6 +73,8 @@ fn sums_from(setup: Setup, first: Sheet, most: Int, one_in: Size = 1) -> List<Sp
   var sums: List<Span> = [Span { start: 0, end: 1 }]
   sums = try with_any_of(sums, [0, u32(bonus_in_reach(setup, first) / ruler.step)], most)
   for box in 0..setup.game.boxes.size {
+    invariant is_tidy(sums)
+
     if not first.is_open(box) { continue }
     shifts = setup.outcomes.scores(box)
       .chunks(one_in)
@@ -84,6 +86,9 @@ fn sums_from(setup: Setup, first: Sheet, most: Int, one_in: Size = 1) -> List<Sp
 }
 
 fn with_any_of(sums: [Span], shifts: [u32], most: Int) -> List<Span>? {
+  proved require is_tidy(sums)
+  claim if result is some(more) { is_tidy(more) }
+
   union(shifts.map(shift => Shifted { spans: sums, shift }), most)
 }
 
