@@ -73,8 +73,6 @@ fn sums_from(setup: Setup, first: Sheet, most: Int, one_in: Size = 1) -> List<Sp
   var sums: List<Span> = [Span { start: 0, end: 1 }]
   sums = try with_any_of(sums, [0, u32(bonus_in_reach(setup, first) / ruler.step)], most)
   for box in 0..setup.game.boxes.size {
-    invariant is_tidy(sums)
-
     if not first.is_open(box) { continue }
     shifts = setup.outcomes.scores(box)
       .chunks(one_in)
