@@ -64,6 +64,13 @@ pub fn Game.sides(self) -> List<Int> { @faces.map(face => Int(face.sides)) }
 
 pub fn Game.all_boxes(self) -> BoxSet { (u32(1) << @boxes.size) - 1 }
 
+// Lists these boxes in the game's order.
+pub fn Game.box_names(self, boxes: BoxSet) -> Text {
+  var names = List<Str>()
+  each_box(boxes, box => names.push(@boxes[box].name))
+  names.join(", ")
+}
+
 pub fn Game.counts_for_bonus(self, box: BoxId) -> Bool {
   @bonus is some(bonus) and has_box(bonus.boxes, box)
 }

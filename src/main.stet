@@ -6,7 +6,7 @@ import ./advice { ranked_choices }
 import ./forecast { forecast }
 import ./game_file
 import ./input { Mistake }
-import ./notation { parse_card, parse_position, parse_showing }
+import ./notation { parse_card, parse_partial_card, parse_position, parse_showing }
 import ./odds { Odds }
 import ./outlook
 import ./points { exactly, millionths }
@@ -26,7 +26,7 @@ type Command =
   | odds(game: cli.File, dice: List<Text>, OddsOptions)  // give the chance of every final total
 
 data Advise {
-  filled: List<Text>,  // the boxes that are filled, as in ones=3,chance=21
+  filled: List<Text>,  // the boxes that are filled, with or without scores, as in ones=3,chance
   rerolls: Size?,      // how many rerolls are left, if not all of them
   top: Top = 5,        // how many choices to list
 }
@@ -49,7 +49,7 @@ Command is cli.Cli
 Boxes is cli.Cli { threshold as "-t --threshold PERCENT" }
 
 Advise is cli.Cli {
-  filled as "-f --filled BOX=SCORE", rerolls as "-r --rerolls", top as "-n --top"
+  filled as "-f --filled BOX[=SCORE]", rerolls as "-r --rerolls", top as "-n --top"
 }
 
 OddsOptions is cli.Cli {
@@ -109,12 +109,13 @@ fn run(command: Command, print: fn(Str) fails io.Error) {
 }
 
 fn advise(take setup: Setup, dice: [Text], options: Advise) -> Text {
-  card = parse_card(setup, options.filled)
+  partial = parse_partial_card(setup, options.filled)
   rerolls = options.rerolls else setup.game.rerolls
-  position = parse_position(setup.game, card.sheet, dice.map(die => die[..]), rerolls)
-  solution = solve_from(setup, card.sheet)
+  position = parse_position(setup.game, partial.card.sheet, dice.map(die => die[..]), rerolls)
+  partial.check_bonus(setup)
+  solution = solve_from(setup, position.sheet)
   ranked = ranked_choices(solution, position)
-  report.advice(solution.setup.game, card, position.hand, ranked.first_items(options.top))
+  report.advice(solution.setup.game, partial, position.hand, ranked.first_items(options.top))
 }
 
 fn find_odds(take setup: Setup, dice: [Text], options: OddsOptions) -> Odds {

@@ -129,12 +129,87 @@ test "advise refuses a position that the game can't have" with scenarios {
     expect run_command("advise tiny 1 2") == refused("expected 1 die, but found 2")
     expect run_command("advise tiny 7") == refused("there's no face called '7'")
     expect run_command("advise tiny 1 -r 2") == refused("a turn has only 1 reroll")
-    expect run_command("advise tiny 1 -f six") == refused("expected BOX=SCORE, but found 'six'")
     expect run_command("advise tiny 1 -f two=2") == refused("there's no box called 'two'")
     expect run_command("advise tiny 1 -f any=0") == refused("no hand scores '0' in the box 'any'")
     expect run_command("advise tiny 1 -f any=x") == refused("no hand scores 'x' in the box 'any'")
     expect run_command("advise tiny 1 -f any=1,any=1") == refused("the box 'any' is already filled")
     expect run_command("advise tiny 1 -f any=1,six=0") == refused("every box is already filled")
+  })
+}
+
+test "advise leaves boxes that are named alone out of the totals, and says so" with scenarios {
+  with_tool(() => {
+    write_file("x", harbor)
+    expect run_command("advise x fish fish pearl eel --filled nets=9,calm,market -r 1 --top 3")
+      == printed([
+        "Advice: keep eel",
+        "",
+        "Choice          Expected total  Cost",
+        "keep eel                 67.03  0.00",
+        "keep fish eel            66.10  0.92",
+        "keep eel pearl           65.54  1.48",
+        "",
+        "Left out of the totals: market, calm",
+      ])
+    expect run_command("advise x fish crab eel eel -f necklace,pairs=14 -f feast -f pots=8 -r 0")
+      == printed([
+        "Advice: score traps (10)",
+        "",
+        "Choice            Expected total   Cost",
+        "score traps (10)           68.15   0.00",
+        "score market (9)           67.76   0.39",
+        "score calm (0)             58.86   9.29",
+        "score nets (3)             49.58  18.57",
+        "",
+        "Left out of the totals: feast, necklace",
+      ])
+  })
+}
+
+const three = "dice 1\nfaces 2 4 9\nrerolls 1\nbox first sum\nbox second sum\nbox high 12 if has 9"
+
+test "a box can be named alone though no hand scores 0 in it" with scenarios {
+  with_tool(() => {
+    write_file("x", three)
+    expect run_command("advise x 4 --filled first") == printed([
+      "Advice: keep nothing",
+      "",
+      "Choice            Expected total  Cost",
+      "keep nothing               12.56  0.00",
+      "score second (4)           10.67  1.89",
+      "score high (0)              6.33  6.22",
+      "",
+      "Left out of the totals: first",
+    ])
+  })
+}
+
+test "a mistake beside a name alone gets the message that it gets with scores" with scenarios {
+  with_tool(() => {
+    write_file("x", harbor)
+    write_file("y", three + each("", "\nbonus 5 if first second reach 11"))
+    advise = "advise x fish fish pearl eel --filled"
+    twice = each("market,market=7", "market=7,market", "market,market", "market -f market")
+    expect run_command("{advise} {twice}") == refused("the box 'market' is already filled")
+    expect run_command("{advise} nets,nets") == refused("the box 'nets' is already filled")
+    expect run_command("{advise} calm,boat") == refused("there's no box called 'boat'")
+    expect run_command("{advise} nets,market=") == refused("no hand scores '' in the box 'market'")
+    expect run_command("advise y 9 -f first,second=4,high")
+      == refused("every box is already filled")
+  })
+}
+
+fn needs_scores(boxes: Str) -> CommandResult {
+  refused("the bonus depends on scores that weren't given, so write BOX=SCORE for {boxes}")
+}
+
+test "advise asks for the scores that the bonus depends on" with scenarios {
+  with_tool(() => {
+    write_file("x", harbor)
+    advise = "advise x fish fish pearl eel --filled"
+    expect run_command("{advise} nets") == needs_scores("nets")
+    expect run_command("{advise} traps,calm,pots=8,nets") == needs_scores("nets, traps")
+    expect run_command("{advise} nets,pots,traps") == needs_scores("nets, pots, traps")
   })
 }
 
@@ -530,9 +605,19 @@ test "--reach takes whole numbers of any size, and nothing else" with scenarios 
 
 test "odds refuses a position just as advise does" with scenarios {
   with_tool(() => {
-    position = each("1 2", "7", "1 -r 2", "1 -f six", "1 -f any=0", "1 -f any=1,six=0")
+    position = each("1 2", "7", "1 -r 2", "1 -f six=", "1 -f any=0", "1 -f any=1,six=0")
     answer = run_command("odds tiny {position}")
     expect answer.exit_code == 1 and answer == run_command("advise tiny {position}")
+  })
+}
+
+test "odds wants every score" with scenarios {
+  with_tool(() => {
+    write_file("x", harbor)
+    expect run_command("odds tiny 1 -f six") == refused("expected BOX=SCORE, but found 'six'")
+    name = each("market", "pots", "nets", "boat")
+    expect run_command("odds x --filled nets=9,{name}")
+      == refused("expected BOX=SCORE, but found '{name}'")
   })
 }
 
@@ -583,6 +668,8 @@ test "a game that can't be read is refused" with scenarios {
 test "help, and a wrong command line" with scenarios {
   with_tool(() => {
     expect run_command("--help").stdout.contains("usage")
+    expect run_command("advise --help").stdout.contains("--filled BOX[=SCORE] ")
+    expect run_command("odds --help").stdout.contains("--filled BOX=SCORE ")
     expect run_command(each("", "solve", "play tiny")).exit_code == 2
   })
 }

@@ -2,6 +2,7 @@
 import ./game { BoxId, Game, find_box, find_face }
 import ./handful { Handful, dice_count }
 import ./input { Mistake }
+import ./partial { PartialCard }
 import ./position { Choice, Position, is_hand }
 import ./setup { Setup }
 import ./sheet { Card, Sheet }
@@ -44,19 +45,37 @@ pub fn parse_card(setup: Setup, lists: [Text]) -> Card {
   claim if succeeds { result.sheet.is_of(setup.game) }
 
   var card = Card.blank(setup.game)
-  for list in lists {
-    for entry in list.split(',') {
-      if entry.is_empty() { continue }
-      (name, some(digits)) = entry.cut('=')
-        else fail Mistake { message: "expected BOX=SCORE, but found '{entry}'" }
-      box = parse_open_box(setup.game, card.sheet, name)
-      points = digits.parse_digits(10) else fail impossible_score(name, digits)
-      if not setup.outcomes.scores(box).has(points) { fail impossible_score(name, digits) }
-      card.write(setup.game, box, points)
+  for entry in entries(lists) { write_entry(setup, edit card, entry) }
+  card
+}
+
+// The same, but a box may be named without its score, as in ones=3,chance.
+pub fn parse_partial_card(setup: Setup, lists: [Text]) -> PartialCard {
+  claim if succeeds { result.card.sheet.is_of(setup.game) }
+
+  var partial = PartialCard { card: Card.blank(setup.game) }
+  for entry in entries(lists) {
+    if entry.has('=') {
+      write_entry(setup, edit partial.card, entry)
+    } else {
+      partial.fill_unscored(setup, parse_open_box(setup.game, partial.card.sheet, entry))
     }
   }
 
-  card
+  partial
+}
+
+fn entries(lists: [Text]) -> List<Str> {
+  lists.flat_map(list => list.split(',').filter(entry => not entry.is_empty()))
+}
+
+fn write_entry(setup: Setup, edit card: Card, entry: Str) {
+  (name, some(digits)) = entry.cut('=')
+    else fail Mistake { message: "expected BOX=SCORE, but found '{entry}'" }
+  box = parse_open_box(setup.game, card.sheet, name)
+  points = digits.parse_digits(10) else fail impossible_score(name, digits)
+  if not setup.outcomes.scores(box).has(points) { fail impossible_score(name, digits) }
+  card.write(setup.game, box, points)
 }
 
 pub fn parse_position(game: Game, sheet: Sheet, dice: [Str], rerolls: Size) -> Position {

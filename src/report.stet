@@ -7,11 +7,12 @@ import ./forecast { Forecast }
 import ./game { Game }
 import ./notation { show_choice, show_dice }
 import ./odds { Chance, Odds }
+import ./partial { PartialCard }
 import ./points { Millionths, average_cost, exactly, millionths, show }
 import ./reach { Asked }
 import ./record { Played, is_playable }
 import ./review { Review, review_game }
-import ./sheet { Card, Sheet }
+import ./sheet { Sheet }
 import ./solver { Solution }
 
 const games_at_once = 128
@@ -31,19 +32,21 @@ pub fn summary(solution: Solution) -> Text {
 }
 
 // `ranked` has at least one choice, and the best is first.
-pub fn advice(game: Game, card: Card, hand: [u8], ranked: [Priced]) -> Text {
+pub fn advice(game: Game, partial: PartialCard, hand: [u8], ranked: [Priced]) -> Text {
   best = ranked[0]
   var rows: List<List<Text>> = [["Choice", "Expected total", "Cost"]]
   for priced in ranked {
     rows.push([
       show_choice(game, hand, priced.choice),
-      show(exactly(card.total) + priced.value),
+      show(exactly(partial.card.total) + priced.value),
       show(best.value - priced.value),
     ])
   }
 
-  "Advice: {show_choice(game, hand, best.choice)}\n\n"
+  text = "Advice: {show_choice(game, hand, best.choice)}\n\n"
     + unicode.format_table(rows, [:left, :right, :right])
+  if partial.unscored == 0 { return text }
+  text + "\nLeft out of the totals: {game.box_names(partial.unscored)}\n"
 }
 
 // Passes its text to `add` as it goes, since a long record's is large.

@@ -44,6 +44,22 @@ expect_line 'Final total +94\.00'
 "$PROGRAM" boxes "$games/harbor.dice" > out
 expect_line 'Sacrificed in 90% of games or more: necklace'
 
+# Late in the classic game, only the bonus boxes need their scores.
+"$PROGRAM" advise "$games/classic.dice" 2 3 4 4 6 --top 3 > out \
+  --filled ones=3,twos=6,threes=9,fours=12,fives=15,sixes=18 \
+  --filled chance,five-alike,short-run,full-house,three-alike
+cat > expected <<END
+Advice: keep 2 3 4 6
+
+Choice        Expected total  Cost
+keep 2 3 4 6          119.19  0.00
+keep 2 3 4            118.29  0.90
+keep 3 4              115.51  3.68
+
+Left out of the totals: three-alike, full-house, short-run, five-alike, chance
+END
+diff expected out
+
 # The odds of the classic game, which are no harder to find with its points in thousands.
 "$PROGRAM" odds "$games/classic.dice" --reach 200,250,300,375 > out
 cat > expected <<END
