@@ -210,6 +210,51 @@ test "advise asks for the scores that the bonus depends on" with scenarios {
     expect run_command("{advise} nets") == needs_scores("nets")
     expect run_command("{advise} traps,calm,pots=8,nets") == needs_scores("nets, traps")
     expect run_command("{advise} nets,pots,traps") == needs_scores("nets, pots, traps")
+    expect run_command("{advise} nets,pots=8,traps=10") == needs_scores("nets")
+  })
+}
+
+// With only `last` open, the total is what's on the card. `any` holds from 1 to 6.
+test "a bonus box can be named alone if the bonus is sure, or out of reach" with scenarios {
+  with_tool(() => {
+    (target, total) = each((12, "112.00"), (13, "112.00"), (19, "12.00"))
+    write_file("x", "{tiny}box last 0\nbonus 100 if any six reach {target}")
+    expect run_command("advise x 1 -n 1 -f {each("any,six=12", "six=12,any")}") == printed([
+      "Advice: score last (0)",
+      "",
+      "Choice          Expected total  Cost",
+      "score last (0)  {total.pad_start(14)}  0.00",
+      "",
+      "Left out of the totals: any",
+    ])
+    write_file("x", "{tiny}box last 0\nbonus 100 if any six reach {each(14, 18)}")
+    expect run_command("advise x 1 -f any,six=12") == needs_scores("any")
+  })
+}
+
+test "a bonus box can be named alone if the open boxes alone decide the bonus" with scenarios {
+  with_tool(() => {
+    write_file("x", "{tiny}bonus 100 if any six reach {each(7, 13)}")
+    expect run_command("advise x 1 -f any") == printed([
+      "Advice: keep nothing",
+      "",
+      "Choice         Expected total   Cost",
+      "keep nothing            18.67   0.00",
+      "score six (0)            0.00  18.67",
+      "",
+      "Left out of the totals: any",
+    ])
+    write_file("x", "{tiny}bonus 100 if any six reach {each(6, 14)}")
+    expect run_command("advise x 1 -f any") == needs_scores("any")
+  })
+}
+
+test "a bonus that's worth nothing, or a box with one score, leaves nothing to ask" with scenarios {
+  with_tool(() => {
+    write_file("x", "{tiny}bonus 0 if any six reach 14")
+    expect run_command("advise x 6 -f any").stdout.contains(" 12.00 ")
+    write_file("x", "{tiny}box flat 4\nbonus 100 if flat six reach 16")
+    expect run_command("advise x 6 -f flat,any").stdout.contains(" 112.00 ")
   })
 }
 

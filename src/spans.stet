@@ -24,6 +24,12 @@ pub fn Span.size(self) -> Int { Int(@end) - @start }
 
 pub fn count(spans: [Span]) -> Int { spans.sum(span => span.size()) }
 
+// Returns the spans that have a number in least..=most.
+pub fn touching(spans: [Span], least: Int, most: Int) -> [Span] {
+  rest = spans[spans.partition_point(span => span.end <= least)..]
+  rest[..rest.partition_point(span => span.start <= most)]
+}
+
 // Returns the numbers that are in any of the parts, or none if there are more than `most`.
 pub fn union(parts: [Shifted], most: Int) -> List<Span>? {
   proved require every part in parts { is_tidy(part.spans) }
