@@ -1,11 +1,11 @@
 // How a player writes dice, choices and score cards, and how the coach writes them back.
-import ./game { BoxId, Game, find_box, find_face }
+import ./game { BoxId, Game, find_box, find_face, has_boxes }
 import ./handful { Handful, dice_count }
 import ./input { Mistake }
 import ./partial { PartialCard }
 import ./position { Choice, Position, is_hand }
 import ./setup { Setup }
-import ./sheet { Card, Sheet }
+import ./sheet { Card, Sheet, filling_stays_in_the_game }
 
 // Reads the faces of all of the dice, in any order.
 pub fn parse_hand(game: Game, names: [Str]) -> Handful {
@@ -53,8 +53,14 @@ pub fn parse_card(setup: Setup, lists: [Text]) -> Card {
 pub fn parse_partial_card(setup: Setup, lists: [Text]) -> PartialCard {
   claim if succeeds { result.card.sheet.is_of(setup.game) }
 
+  // A box that's left out of the totals is filled, so the advice can't use it.
+  claim if succeeds { has_boxes(result.card.sheet.filled, result.unscored) }
+
   var partial = PartialCard { card: Card.blank(setup.game) }
   for entry in entries(lists) {
+    invariant partial.card.sheet.is_of(setup.game)
+    invariant has_boxes(partial.card.sheet.filled, partial.unscored)
+
     if entry.has('=') {
       write_entry(setup, edit partial.card, entry)
     } else {
@@ -70,11 +76,15 @@ fn entries(lists: [Text]) -> List<Str> {
 }
 
 fn write_entry(setup: Setup, edit card: Card, entry: Str) {
+  proved require card.sheet.is_of(setup.game)
+  claim card.sheet.is_of(setup.game) and has_boxes(card.sheet.filled, old card.sheet.filled)
+
   (name, some(digits)) = entry.cut('=')
     else fail Mistake { message: "expected BOX=SCORE, but found '{entry}'" }
   box = parse_open_box(setup.game, card.sheet, name)
   points = digits.parse_digits(10) else fail impossible_score(name, digits)
   if not setup.outcomes.scores(box).has(points) { fail impossible_score(name, digits) }
+  proof filling_stays_in_the_game(setup.game, card.sheet.filled, box)
   card.write(setup.game, box, points)
 }
 

@@ -1,15 +1,24 @@
 // A card on which the player has named some filled boxes without their scores.
-import ./game { BoxId, BoxSet, each_box, with_box }
+part proofs/partial
+
+import ./game { BoxId, BoxSet, has_box, with_box }
 import ./input { Mistake }
 import ./setup { Setup }
-import ./sheet { Card }
-import ./spans { Shifted, Span, touching, union }
+import ./sheet { Card, bonus_for }
+import ./spans { Shifted, Span, has, is_tidy, touching, union }
 
 // The card's total leaves out what's written in the unscored boxes. Its need for the bonus counts
 // each of them at its lowest score, so that it's a sheet that can come about.
 pub data PartialCard { card: Card, unscored: BoxSet = 0 }
 
 pub fn PartialCard.fill_unscored(edit self, setup: Setup, box: BoxId) {
+  // The box is filled and named as left out, and nothing but a bonus is added to the total.
+  claim @card.sheet.filled == with_box(old @card.sheet.filled, box)
+  claim if old @card.sheet.needed >= 0 { @card.sheet.needed >= 0 }
+  claim @unscored == with_box(old @unscored, box)
+  claim @card.total
+    == old @card.total + bonus_for(setup.game, old @card.sheet, box, setup.outcomes.scores(box)[0])
+
   lowest = setup.outcomes.scores(box)[0]
   @card.write(setup.game, box, lowest)
   @card.total -= lowest
@@ -22,8 +31,7 @@ pub fn PartialCard.check_bonus(self, setup: Setup) {
   (bonus, sheet) = (setup.game.bonus else return, @card.sheet)
   unknown = scores_in(setup, bonus.boxes & @unscored)
   open = scores_in(setup, bonus.boxes & ~sheet.filled)
-  slack = unknown.sum(scores => highest(scores) - scores[0])
-  if bonus.points > 0 and can_just_miss(open, sheet.needed, slack) {
+  if bonus.points > 0 and can_decide(unknown, open, sheet.needed) {
     fail Mistake {
       message: "the bonus depends on scores that weren't given, so write BOX=SCORE for "
         + setup.game.box_names(bonus.boxes & @unscored),
@@ -31,13 +39,47 @@ pub fn PartialCard.check_bonus(self, setup: Setup) {
   }
 }
 
+// Says whether the game can end so that the bonus is earned with some scores in the unknown boxes,
+// and not with others. `needed` is what's left to score if they hold their lowest.
+fn can_decide(unknown: [List<Int>], open: [List<Int>], needed: Int) -> Bool {
+  proved require are_scores(unknown) and are_scores(open)
+  claim result == any hidden: Int {
+    any later: Int {
+      can_add(unknown, hidden)
+        and can_add(open, later)
+        and (hidden + later >= least_in(unknown) + needed) != (later >= needed)
+    }
+  }
+
+  slack = unknown.sum(scores => highest(scores)) - unknown.sum(scores => scores[0])
+  proof ends_can_be_added(unknown)
+  prove every hidden: Int {
+    if can_add(unknown, hidden) { least_in(unknown) <= hidden <= most_in(unknown) }
+  } by {
+    totals_are_between(unknown, hidden)
+  }
+
+  prove slack == most_in(unknown) - least_in(unknown)
+  can_just_miss(open, needed, slack)
+}
+
 // Says whether one score from each box can add up to less than is needed, but by `slack` at most.
 fn can_just_miss(boxes: [List<Int>], needed: Int, slack: Int) -> Bool {
+  proved require are_scores(boxes) and slack >= 0
+  claim result == is_just_missed(boxes, needed, slack)
+
   if slack == 0 { return false }
 
   // These are the needs that the boxes so far can just miss.
   var missed: List<Span> = [Span { start: 1, end: u32(slack + 1) }]
   for at, scores in boxes {
+    invariant is_tidy(missed)
+    invariant every need: Int {
+      if needed - most_in(boxes[at..]) <= need <= needed {
+        has(missed, need) == is_just_missed(boxes[..at], need, slack)
+      }
+    }
+
     // Following only those that can still lead to `needed` is quicker, if there are many scores.
     least = needed - boxes[at + 1..].sum(later => highest(later))
     parts = scores.map(score => Shifted {
@@ -45,7 +87,17 @@ fn can_just_miss(boxes: [List<Int>], needed: Int, slack: Int) -> Bool {
       shift: u32(score),
     })
 
+    spec before = missed
     missed = union(parts, Int.max_value()) else panic("there's no limit")
+    prove most_in(boxes[at..]) == scores[scores.size - 1] + most_in(boxes[at + 1..])
+    prove every need: Int {
+      if least <= need <= needed {
+        has(missed, need) == is_just_missed(boxes[..at + 1], need, slack)
+      }
+    } by {
+      prove has(missed, need) == any score in scores { has(before, need - score) }
+      one_more_box(boxes, at, need, slack)
+    }
   }
 
   not touching(missed, needed, needed).is_empty()
@@ -53,8 +105,13 @@ fn can_just_miss(boxes: [List<Int>], needed: Int, slack: Int) -> Bool {
 
 // The possible scores in each of these boxes, from lowest to highest.
 fn scores_in(setup: Setup, boxes: BoxSet) -> List<List<Int>> {
+  claim are_scores(result)
+
   var scores = List<List<Int>>()
-  each_box(boxes, box => scores.push(copy setup.outcomes.scores(box)))
+  for box in 0..setup.game.boxes.size {
+    if has_box(boxes, box) { scores.push(copy setup.outcomes.scores(box)) }
+  }
+
   scores
 }
 

@@ -26,6 +26,12 @@ pub fn count(spans: [Span]) -> Int { spans.sum(span => span.size()) }
 
 // Returns the spans that have a number in least..=most.
 pub fn touching(spans: [Span], least: Int, most: Int) -> [Span] {
+  proved require is_tidy(spans)
+  claim is_tidy(result) and every span in result { span.start <= most and span.end > least }
+  claim every number: Int {
+    if least <= number <= most { has(result, number) == has(spans, number) }
+  }
+
   rest = spans[spans.partition_point(span => span.end <= least)..]
   rest[..rest.partition_point(span => span.start <= most)]
 }
