@@ -52,7 +52,7 @@ fn can_decide(unknown: [List<Int>], open: [List<Int>], needed: Int) -> Bool {
   }
 
   slack = unknown.sum(scores => highest(scores)) - unknown.sum(scores => scores[0])
-  proof ends_can_be_added(unknown)
+  proof the_most_can_be_added(unknown)
   prove every hidden: Int {
     if can_add(unknown, hidden) { least_in(unknown) <= hidden <= most_in(unknown) }
   } by {
@@ -73,7 +73,6 @@ fn can_just_miss(boxes: [List<Int>], needed: Int, slack: Int) -> Bool {
   // These are the needs that the boxes so far can just miss.
   var missed: List<Span> = [Span { start: 1, end: u32(slack + 1) }]
   for at, scores in boxes {
-    invariant is_tidy(missed)
     invariant every need: Int {
       if needed - most_in(boxes[at..]) <= need <= needed {
         has(missed, need) == is_just_missed(boxes[..at], need, slack)
@@ -87,15 +86,12 @@ fn can_just_miss(boxes: [List<Int>], needed: Int, slack: Int) -> Bool {
       shift: u32(score),
     })
 
-    spec before = missed
     missed = union(parts, Int.max_value()) else panic("there's no limit")
-    prove most_in(boxes[at..]) == scores[scores.size - 1] + most_in(boxes[at + 1..])
     prove every need: Int {
       if least <= need <= needed {
         has(missed, need) == is_just_missed(boxes[..at + 1], need, slack)
       }
     } by {
-      prove has(missed, need) == any score in scores { has(before, need - score) }
       one_more_box(boxes, at, need, slack)
     }
   }

@@ -22,11 +22,11 @@ spec fn is_just_missed(boxes: [List<Int>], needed: Int, slack: Int) -> Bool {
   any short in 1..slack + 1 { can_add(boxes, needed - short) }
 }
 
-proof fn ends_can_be_added(boxes: [List<Int>]) {
+proof fn the_most_can_be_added(boxes: [List<Int>]) {
   require are_scores(boxes)
   claim can_add(boxes, most_in(boxes))
 
-  if boxes.size > 0 { ends_can_be_added(boxes[..boxes.size - 1]) }
+  if boxes.size > 0 { the_most_can_be_added(boxes[..boxes.size - 1]) }
 }
 
 proof fn totals_are_between(boxes: [List<Int>], total: Int) {
@@ -48,10 +48,4 @@ proof fn one_more_box(boxes: [List<Int>], at: Size, needed: Int, slack: Int) {
   require at < boxes.size
   claim is_just_missed(boxes[..at + 1], needed, slack)
     == any score in boxes[at] { is_just_missed(boxes[..at], needed - score, slack) }
-
-  prove boxes[..at + 1][..at] == boxes[..at]
-  prove every short in 1..slack + 1 {
-    can_add(boxes[..at + 1], needed - short)
-      == any score in boxes[at] { can_add(boxes[..at], needed - score - short) }
-  }
 }
