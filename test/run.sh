@@ -39,6 +39,8 @@ expect_line 'Expected score +248\.44'
 # The examples in README.md.
 "$PROGRAM" advise "$games/harbor.dice" fish fish pearl eel --filled nets=9 --rerolls 1 > out
 expect_line 'Advice: keep eel'
+"$PROGRAM" advise "$games/harbor.dice" fish fish pearl eel --filled nets=9,calm,market -r 1 > out
+expect_line 'Left out of the totals: market, calm'
 "$PROGRAM" review "$games/harbor.dice" "$games/harbor.played" > out
 expect_line 'Final total +94\.00'
 "$PROGRAM" boxes "$games/harbor.dice" > out
@@ -137,6 +139,17 @@ status=0
 timeout 30 "$PROGRAM" solve wide.dice 2> out || status=$?
 [ "$status" = 1 ] || { echo "expected exit code 1, but got $status"; exit 1; }
 expect_line 'coach: wide.dice: this game has over 268,435,456 states'
+
+# The most points that can go unsaid in bonus boxes. The last box earns the bonus by itself.
+{
+  printf 'dice 62\nfaces a b\nrerolls 0\n'
+  for box in $(seq 23); do echo "box b$box 1000000 per a"; done
+  echo "box last 1000000"
+  echo "bonus 7 if $(seq -f b%g -s ' ' 23) last reach 1000000"
+} > unsaid.dice
+"$PROGRAM" advise unsaid.dice $(yes a | head -n 62) -f "$(seq -f b%g -s , 23)" > out
+expect_line 'score last \(1000000\) +1000007\.00 +0\.00'
+expect_line "Left out of the totals: $(seq -f b%g -s ', ' 23)"
 
 # A record whose costs add up to over 2^63 millionths. Each game throws away 31,000,000 points.
 printf 'dice 62\nfaces a b\nrerolls 0\nbox all 1000000 per a\nbox none 0\n' > rich.dice
