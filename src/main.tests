@@ -214,6 +214,25 @@ test "advise asks for the scores that the bonus depends on" with scenarios {
   })
 }
 
+test "advise leaves the bonus out if its boxes are all filled, and it may have been paid"
+    with scenarios {
+  with_tool(() => {
+    write_file("x", harbor)
+    expect run_command("advise x fish fish pearl eel -f nets=9,traps,pots=8,market=7 -r 1 --top 3")
+      == printed([
+        "Advice: keep fish eel",
+        "",
+        "Choice         Expected total  Cost",
+        "keep fish eel           54.44  0.00",
+        "keep eel                54.08  0.36",
+        "keep fish               53.84  0.60",
+        "",
+        "Left out of the totals: traps, and the bonus",
+      ])
+    expect run_command("advise x fish fish pearl eel -f nets=9,traps") == needs_scores("traps")
+  })
+}
+
 // With only `last` open, the total is what's on the card. `any` holds from 1 to 6.
 test "a bonus box can be named alone if the bonus is sure, or out of reach" with scenarios {
   with_tool(() => {

@@ -62,6 +62,21 @@ Left out of the totals: three-alike, full-house, short-run, five-alike, chance
 END
 diff expected out
 
+# Once those boxes are all filled, not even they do.
+"$PROGRAM" advise "$games/classic.dice" 2 3 4 4 6 --top 3 > out \
+  --filled ones,twos,threes,fours,fives,sixes,chance,five-alike
+cat > expected <<END
+Advice: keep 2 3 4
+
+Choice        Expected total  Cost
+keep 2 3 4             92.77  0.00
+keep 2 3 4 6           91.43  1.34
+keep 3 4               90.60  2.17
+
+Left out of the totals: ones, twos, threes, fours, fives, sixes, five-alike, chance, and the bonus
+END
+diff expected out
+
 # The odds of the classic game, which are no harder to find with its points in thousands.
 "$PROGRAM" odds "$games/classic.dice" --reach 200,250,300,375 > out
 cat > expected <<END
