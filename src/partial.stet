@@ -3,6 +3,7 @@ part proofs/partial
 
 import ./game { BoxId, BoxSet, has_box, with_box }
 import ./input { Mistake }
+import ./scale { open_for_bonus }
 import ./setup { Setup }
 import ./sheet { Card, bonus_for }
 import ./spans { Shifted, Span, has, is_tidy, touching, union }
@@ -28,6 +29,9 @@ pub fn PartialCard.fill_unscored(edit self, setup: Setup, box: BoxId) {
 // Refuses a card if what's in its unscored boxes could decide the bonus. Otherwise the game plays
 // out the same whatever is in them, so their lowest scores can stand in.
 pub fn PartialCard.check_bonus(self, setup: Setup) {
+  // A score is never asked for once no choice can affect the bonus.
+  claim if fails { open_for_bonus(setup.game, @card.sheet) != 0 }
+
   (bonus, sheet) = (setup.game.bonus else return, @card.sheet)
   unknown = scores_in(setup, bonus.boxes & @unscored)
   open = scores_in(setup, bonus.boxes & ~sheet.filled)

@@ -4,6 +4,7 @@ import ./game { Game }
 import ./notation { parse_card, parse_partial_card }
 import ./points { exactly }
 import ./position { Position }
+import ./report
 import ./samples
 import ./solver { solve_from }
 
@@ -55,11 +56,12 @@ fn check_names_alone(edit rng: random.Rng, setup: Setup) {
   (game, entries) = (setup.game, any_entries(edit rng, setup))
   partial = parse_partial_card(setup, entries.map(entry => entry.text(game)))
   whole = parse_card(setup, entries.map(entry => Entry { ..entry, is_given: true }.text(game)))
-  unscored = entries.filter(entry => not entry.is_given)
+  unscored = entries.filter(entry => not entry.is_given).sorted_by(entry => entry.box)
   expect partial.card.sheet.filled == whole.sheet.filled
   expect partial.unscored == unscored.sum(entry => 1 << entry.box)
   if unscored.is_empty() { expect partial.card == whole }
-  if is_bonus_in_doubt(setup, entries) {
+  is_in_doubt = is_bonus_in_doubt(setup, entries)
+  if is_in_doubt and (game.bonus?.boxes else 0) & ~whole.sheet.filled != 0 {
     expect partial.check_bonus(setup) fails Mistake { .. }
     return
   }
@@ -69,12 +71,20 @@ fn check_names_alone(edit rng: random.Rng, setup: Setup) {
   expected = ranked_choices(solve_from(setup, whole.sheet), position)
   sheet = partial.card.sheet
   found = ranked_choices(solve_from(setup, sheet), Position { ..position, sheet })
-  left_out = unscored.sum(entry => entry.points)
+  var left_out = unscored.sum(entry => entry.points)
+  var names = unscored.map(entry => entry.text(game))
+  if is_in_doubt {
+    left_out += whole.total - entries.sum(entry => entry.points)
+    names.push("and the bonus")
+  }
+
   expect found.map(priced => (priced.choice, exactly(partial.card.total + left_out) + priced.value))
     == expected.map(priced => (priced.choice, exactly(whole.total) + priced.value))
+  answer = report.advice(game, partial, position.hand, found)
+  expect (answer.cut_text("Left out of the totals: ").1 else "\n") == "{names.join(", ")}\n"
 }
 
-test "names alone get the advice that their scores would, unless those could decide the bonus" (
+test "names alone get the advice that their scores would, unless the bonus could change it" (
   seed: u32,
 ) {
   var rng = random.new(seed)
