@@ -1,9 +1,7 @@
 # Notes
 
 ## Open questions
-- Should `advise` answer when all the bonus boxes are filled, some by name alone, and it can't tell
-  whether the bonus was paid? The best choice is the same either way. But the totals count the
-  bonus, and may leave out only the points written in boxes, so for now it asks for those scores.
+None.
 
 ## Rules that must always hold
 1. Advice never tells me to use a box that I've filled.
@@ -24,10 +22,10 @@
     nothing is called certain unless it is.
 13. Multiplying all of a game's points by the same number never makes it too large for `odds`.
 14. A box that I name alone is just as filled as one with a score.
-15. Whenever points are left out of the totals, the answer says which boxes they're in.
+15. Whatever is left out of the totals is named in the answer: each box, and the bonus.
 16. When I give every score, `advise` leaves nothing out and adds no line about it.
 17. Advice never rests on a guess at a score. Whatever is in the boxes that I name alone, it's what
-    I'd get by giving their scores, with just those points taken off the totals.
+    I'd get by giving their scores, with just what's named as left out taken off the totals.
 
 ## Other rules
 - A sacrifice is a box that's filled for 0 points. "Nearly always" is in at least 90% of perfectly
@@ -47,8 +45,8 @@
   still be missed. That takes a rare coincidence, or totals in the hundreds of thousands.
 - A score in `--filled` has to be one that some hand makes in that box.
 - A bonus box that's named alone may hold any score that some hand makes there. `advise` refuses the
-  position if that could decide the bonus, for some scores in the open boxes, whatever dice are
-  showing. A bonus of 0 points never causes that.
+  position if a bonus box is open and that could decide the bonus, for some scores in the open
+  boxes, whatever dice are showing. A bonus of 0 points never causes that, and is never left out.
 - That refusal lists every bonus box that was named alone, though fewer scores may be enough. Any
   other mistake in the position, such as a full sheet, is reported first.
 - A box that's named alone is left out of the totals even if it has only one possible score.

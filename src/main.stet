@@ -109,7 +109,7 @@ fn run(command: Command, print: fn(Str) fails io.Error) {
 }
 
 fn advise(take setup: Setup, dice: [Text], options: Advise) -> Text {
-  partial = parse_partial_card(setup, options.filled)
+  var partial = parse_partial_card(setup, options.filled)
   rerolls = options.rerolls else setup.game.rerolls
   position = parse_position(setup.game, partial.card.sheet, dice.map(die => die[..]), rerolls)
   partial.check_bonus(setup)

@@ -208,9 +208,8 @@ test "advise asks for the scores that the bonus depends on" with scenarios {
     write_file("x", harbor)
     advise = "advise x fish fish pearl eel --filled"
     expect run_command("{advise} nets") == needs_scores("nets")
-    expect run_command("{advise} traps,calm,pots=8,nets") == needs_scores("nets, traps")
-    expect run_command("{advise} nets,pots,traps") == needs_scores("nets, pots, traps")
-    expect run_command("{advise} nets,pots=8,traps=10") == needs_scores("nets")
+    expect run_command("{advise} traps,calm,nets") == needs_scores("nets, traps")
+    expect run_command("{advise} nets=9,traps") == needs_scores("traps")
   })
 }
 
@@ -229,14 +228,25 @@ test "advise leaves the bonus out if its boxes are all filled, and it may have b
         "",
         "Left out of the totals: traps, and the bonus",
       ])
-    expect run_command("advise x fish fish pearl eel -f nets=9,traps") == needs_scores("traps")
+    advise = "advise x fish fish pearl eel --filled"
+    expect run_command("{advise} traps,calm,pots=8,nets").stdout
+      .ends_with(": nets, traps, calm, and the bonus\n")
+    expect run_command("{advise} nets,pots,traps").stdout
+      .ends_with(": nets, pots, traps, and the bonus\n")
+    expect run_command("{advise} nets,pots=8,traps=10").stdout.ends_with(": nets, and the bonus\n")
   })
 }
 
 // With only `last` open, the total is what's on the card. `any` holds from 1 to 6.
-test "a bonus box can be named alone if the bonus is sure, or out of reach" with scenarios {
+test "a bonus that's sure is counted, and only one that's in doubt is left out" with scenarios {
   with_tool(() => {
-    (target, total) = each((12, "112.00"), (13, "112.00"), (19, "12.00"))
+    (target, total, left_out) = each(
+      (12, "112.00", "any"),
+      (13, "112.00", "any"),
+      (14, "12.00", "any, and the bonus"),
+      (18, "12.00", "any, and the bonus"),
+      (19, "12.00", "any"),
+    )
     write_file("x", "{tiny}box last 0\nbonus 100 if any six reach {target}")
     expect run_command("advise x 1 -n 1 -f {each("any,six=12", "six=12,any")}") == printed([
       "Advice: score last (0)",
@@ -244,10 +254,8 @@ test "a bonus box can be named alone if the bonus is sure, or out of reach" with
       "Choice          Expected total  Cost",
       "score last (0)  {total.pad_start(14)}  0.00",
       "",
-      "Left out of the totals: any",
+      "Left out of the totals: {left_out}",
     ])
-    write_file("x", "{tiny}box last 0\nbonus 100 if any six reach {each(14, 18)}")
-    expect run_command("advise x 1 -f any,six=12") == needs_scores("any")
   })
 }
 
@@ -272,6 +280,8 @@ test "a bonus that's worth nothing, or a box with one score, leaves nothing to a
   with_tool(() => {
     write_file("x", "{tiny}bonus 0 if any six reach 14")
     expect run_command("advise x 6 -f any").stdout.contains(" 12.00 ")
+    write_file("x", "{tiny}box last 0\nbonus 0 if any six reach 14")
+    expect run_command("advise x 6 -f any,six=12").stdout.ends_with(": any\n")
     write_file("x", "{tiny}box flat 4\nbonus 100 if flat six reach 16")
     expect run_command("advise x 6 -f flat,any").stdout.contains(" 112.00 ")
   })

@@ -10,7 +10,7 @@ import ./spans { Shifted, Span, has, is_tidy, touching, union }
 
 // The card's total leaves out what's written in the unscored boxes. Its need for the bonus counts
 // each of them at its lowest score, so that it's a sheet that can come about.
-pub data PartialCard { card: Card, unscored: BoxSet = 0 }
+pub data PartialCard { card: Card, unscored: BoxSet = 0, is_bonus_left_out: Bool = false }
 
 pub fn PartialCard.fill_unscored(edit self, setup: Setup, box: BoxId) {
   // The box is filled and named as left out, and nothing but a bonus is added to the total.
@@ -26,21 +26,34 @@ pub fn PartialCard.fill_unscored(edit self, setup: Setup, box: BoxId) {
   @unscored = with_box(@unscored, box)
 }
 
-// Refuses a card if what's in its unscored boxes could decide the bonus. Otherwise the game plays
-// out the same whatever is in them, so their lowest scores can stand in.
-pub fn PartialCard.check_bonus(self, setup: Setup) {
+// The lowest scores can stand in for the unscored boxes, unless what's in them could decide the
+// bonus. Then the card is refused if a bonus box is open. If none is, the bonus is left out.
+pub fn PartialCard.check_bonus(edit self, setup: Setup) {
+  claim @card == old @card and @unscored == old @unscored
+
   // A score is never asked for once no choice can affect the bonus.
   claim if fails { open_for_bonus(setup.game, @card.sheet) != 0 }
 
-  (bonus, sheet) = (setup.game.bonus else return, @card.sheet)
+  // A bonus that's said to be left out hasn't been paid on the card, and can't be later.
+  claim if @is_bonus_left_out and not old @is_bonus_left_out {
+    @card.sheet.needed > 0 and open_for_bonus(setup.game, @card.sheet) == 0
+  }
+
+  bonus = setup.game.bonus else return
   unknown = scores_in(setup, bonus.boxes & @unscored)
-  open = scores_in(setup, bonus.boxes & ~sheet.filled)
-  if bonus.points > 0 and can_decide(unknown, open, sheet.needed) {
+  open = bonus.boxes & setup.game.all_boxes() & ~@card.sheet.filled
+  if bonus.points == 0 or not can_decide(unknown, scores_in(setup, open), @card.sheet.needed) {
+    return
+  }
+
+  if open != 0 {
     fail Mistake {
       message: "the bonus depends on scores that weren't given, so write BOX=SCORE for "
         + setup.game.box_names(bonus.boxes & @unscored),
     }
   }
+
+  @is_bonus_left_out = true
 }
 
 // Says whether the game can end so that the bonus is earned with some scores in the unknown boxes,
@@ -53,6 +66,14 @@ fn can_decide(unknown: [List<Int>], open: [List<Int>], needed: Int) -> Bool {
         and can_add(open, later)
         and (hidden + later >= least_in(unknown) + needed) != (later >= needed)
     }
+  }
+
+  claim if result { needed > 0 }
+
+  prove every later: Int {
+    if can_add(open, later) { later >= 0 }
+  } by {
+    totals_are_between(open, later)
   }
 
   slack = unknown.sum(scores => highest(scores)) - unknown.sum(scores => scores[0])

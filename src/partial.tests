@@ -54,7 +54,7 @@ fn is_bonus_in_doubt(setup: Setup, entries: [Entry]) -> Bool {
 
 fn check_names_alone(edit rng: random.Rng, setup: Setup) {
   (game, entries) = (setup.game, any_entries(edit rng, setup))
-  partial = parse_partial_card(setup, entries.map(entry => entry.text(game)))
+  var partial = parse_partial_card(setup, entries.map(entry => entry.text(game)))
   whole = parse_card(setup, entries.map(entry => Entry { ..entry, is_given: true }.text(game)))
   unscored = entries.filter(entry => not entry.is_given).sorted_by(entry => entry.box)
   expect partial.card.sheet.filled == whole.sheet.filled

@@ -46,7 +46,8 @@ pub fn advice(game: Game, partial: PartialCard, hand: [u8], ranked: [Priced]) ->
   text = "Advice: {show_choice(game, hand, best.choice)}\n\n"
     + unicode.format_table(rows, [:left, :right, :right])
   if partial.unscored == 0 { return text }
-  text + "\nLeft out of the totals: {game.box_names(partial.unscored)}\n"
+  bonus = if partial.is_bonus_left_out { ", and the bonus" } else { "" }
+  text + "\nLeft out of the totals: {game.box_names(partial.unscored)}{bonus}\n"
 }
 
 // Passes its text to `add` as it goes, since a long record's is large.
