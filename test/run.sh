@@ -144,6 +144,21 @@ END
 expect_line 'States in the table +414,208'
 expect_line 'Expected score +196538\.67'
 
+# A plain sum with thousands of scores, listed before the large scores that share its bonus.
+solve_purse() {
+  {
+    printf 'dice %s\nfaces 1 5 25 100 500 2000 10000\nrerolls 2\nbox purse sum\n' "$1"
+    for face in 1 5 25 100 500 2000 10000; do echo "box p$face 40000 per $face"; done
+    echo 'bonus 100000 if purse p1 p5 p25 p100 p500 p2000 p10000 reach 1000000'
+  } > purse.dice
+  timeout 90 "$PROGRAM" solve purse.dice > out || { echo "purse.dice exited with $?"; exit 1; }
+}
+solve_purse 8
+expect_line 'States in the table +5,370'
+expect_line 'Expected score +1225517\.79'
+solve_purse 15
+expect_line 'Expected score +2071956\.14'
+
 # A game that's over the limit by its bonus, with nearly the most needs in range that are counted.
 {
   printf 'dice 1\nfaces %s\nrerolls 0\n' "$(seq -s ' ' 3999 3999 999750) 1"
