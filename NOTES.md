@@ -26,6 +26,7 @@ None.
 16. When I give every score, `advise` leaves nothing out and adds no line about it.
 17. Advice never rests on a guess at a score. Whatever is in the boxes that I name alone, it's what
     I'd get by giving their scores, with just what's named as left out taken off the totals.
+18. Where a box is listed never makes a command take much over twice as long.
 
 ## Other rules
 - A sacrifice is a box that's filled for 0 points. "Nearly always" is in at least 90% of perfectly

@@ -23,7 +23,10 @@ pub fn count_needs(scale: Scale, limit: Int) -> Int {
   var filled = Side { highest: 0, marks: Marks(target, 0, total) }
   if 0 < target <= total { filled.marks.add(target) }
   var census = Census { target, total, limit, count: 1 << scale.scores.size }
-  census.add(scale.scores, filled, Side { highest: 0, marks: Marks(target, total, 0) })
+
+  // Each box is added twice as often as the one before, and that takes a pass for each score.
+  boxes = scale.scores.sorted_by(scores => -scores.size)
+  census.add(boxes, filled, Side { highest: 0, marks: Marks(target, total, 0) })
   census.count
 }
 

@@ -22,6 +22,9 @@ import ./sheet { Sheet }
 // The index of a need that no sheet can have.
 const impossible = u32.max_value()
 
+// Carrying this many marks is as quick as looking for a quicker way.
+const little_work = 1000
+
 // What can be needed once a certain set of the bonus boxes is filled.
 pub type Stage {
   // Unless it's settled, a sheet needs a number of steps in least..=most.
@@ -354,9 +357,9 @@ fn cells_that_can_be_left(scale: Scale, stages: [Stage], cells: Size) -> List<Bo
       continue
     }
 
-    box = number.trailing_zeros()
+    box = quickest_box(scale, stages, number, among: number)
     before = stages[number - (1 << box)]
-    proof lowest_filled_box(scale, number)
+    proof filled_box(scale, number, box)
     spec settled = marks
     for at, score in scale.scores[box] {
       invariant keeps_marks(settled, marks)
@@ -385,8 +388,8 @@ fn cells_that_can_be_scored(scale: Scale, stages: [Stage], cells: Size) -> List<
     // A stage's marks come from a stage with one more box filled, which is done already.
     invariant every done in number..stages.size { has_all_scored(scale, done, stages[done], marks) }
 
-    box = (number + 1).trailing_zeros()  // This is its first open box.
-    proof lowest_open_box(scale, number)
+    box = quickest_box(scale, stages, number, among: stages.size - 1 - number)
+    proof open_box(scale, number, box)
     (stage, after) = (stages[number], stages[number + (1 << box)])
     spec earlier = marks
     scores = [0] + scale.scores[box]
@@ -404,6 +407,26 @@ fn cells_that_can_be_scored(scale: Scale, stages: [Stage], cells: Size) -> List<
   }
 
   marks
+}
+
+// A stage gets the same marks by way of any of these boxes, from the stage that differs by just
+// that one. But carrying them takes a pass for each of the box's scores, and it may have thousands.
+fn quickest_box(scale: Scale, stages: [Stage], number: Size, among: Size) -> BoxId {
+  proved require 0 < among < 1 << scale.scores.size
+  claim result < scale.scores.size and (among >> result) & 1 == 1
+
+  var quickest = among.trailing_zeros(), least_work = Int.max_value()
+  for box in among.trailing_zeros()..scale.scores.size {
+    invariant 0 <= quickest < scale.scores.size and (among >> quickest) & 1 == 1
+
+    if (among >> box) & 1 == 0 { continue }
+    cells = min(stages[number].cells(), stages[number ^ (1 << box)].cells())
+    work = scale.scores[box].size * cells
+    if work <= little_work { return box }
+    if work < least_work { (quickest, least_work) = (box, work) }
+  }
+
+  quickest
 }
 
 // Marks each need in one stage if the other has a mark on the need that's this much higher.

@@ -69,17 +69,14 @@ spec fn has_all_scored(scale: Scale, number: Size, stage: Stage, marks: [Bool]) 
   }
 }
 
-proof fn lowest_filled_box(scale: Scale, number: Size) {
-  require 0 < number < 1 << scale.scores.size
-
-  spec box = number.trailing_zeros()
+proof fn filled_box(scale: Scale, number: Size, box: BoxId) {
+  require number < 1 << scale.scores.size, box < scale.scores.size, (number >> box) & 1 == 1
   claim 1 << box <= number and scale.fills(number - (1 << box), box, number)
 }
 
-proof fn lowest_open_box(scale: Scale, number: Size) {
-  require number + 1 < 1 << scale.scores.size
-
-  spec box = (number + 1).trailing_zeros()
+proof fn open_box(scale: Scale, number: Size, box: BoxId) {
+  require number < 1 << scale.scores.size, box < scale.scores.size
+  require (((1 << scale.scores.size) - 1 - number) >> box) & 1 == 1
   claim number + (1 << box) < 1 << scale.scores.size
     and scale.fills(number, box, number + (1 << box))
 }
