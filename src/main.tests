@@ -472,6 +472,41 @@ test "boxes gives the bonus's chance, and names boxes that can never score" with
   })
 }
 
+test "boxes tells a dead box from a long shot" with scenarios {
+  with_tool(() => {
+    write_file(
+      "x",
+      "dice 12\nfaces 1 2 3 4 5 6\nrerolls 0\nbox all 900 if only 6\nbox never 5 if sum >= 73\n"
+        + "box chance sum\nbonus 10 if all reach 900\n",
+    )
+    expect run_command("boxes x --threshold 100") == printed([
+      "Box     Average  Sacrificed",
+      "all        0.00     >99.99%",
+      "never      0.00     100.00%",
+      "chance    45.74       0.00%",
+      "",
+      "The bonus of 10 is earned in <0.01% of games.",
+      "Sacrificed in 100% of games or more: never",
+    ])
+    expect run_command("boxes x --threshold 99").stdout.ends_with(": all, never\n")
+  })
+}
+
+// The bonus is missed in one game of 2^1984, when no die ever shows a 1.
+test "boxes calls nothing impossible or certain that's only too close for a float" with scenarios {
+  with_tool(() => {
+    write_file("x", "dice 62\nfaces 0 1\nrerolls 100\nbox heads sum\n")
+    expect run_command("boxes x") == printed([
+      "Box    Average  Sacrificed",
+      "heads    62.00      <0.01%",
+      "",
+      "No box is sacrificed in 90% of games or more.",
+    ])
+    write_file("x", "dice 62\nfaces 0 1\nrerolls 7\n{sum_boxes(4)}bonus 5 if b1 b2 b3 b4 reach 1")
+    expect run_command("boxes x").stdout.contains("The bonus of 5 is earned in >99.99% of games.")
+  })
+}
+
 test "odds gives the figures, the grades and the chances that were asked for" with scenarios {
   with_tool(() => {
     write_file("x", harbor)
