@@ -171,6 +171,24 @@ pub fn uneven(edit rng: random.Rng) -> Game {
   game_file.parse("{text}\nbonus 9 if{bonus_boxes} reach {target}")
 }
 
+// A game of up to four boxes, whose dice nearly always show the same face. So some things that can
+// happen are too unlikely for a float, as they are with dozens of fair dice.
+pub fn loaded(edit rng: random.Rng) -> Game {
+  (dice, boxes) = (1 + rng.below(2), 1 + rng.below(4))
+  var text = "dice {dice}\nrerolls {[0, 1, 7, 7, 9][rng.below(5)]}\nfaces a=0 b=1 c=2"
+  var bonus_boxes = ""
+  lines = ["sum", "sum", "sum of c", "3 if has c", "1 if only b c", "2 per a", "1", "0"]
+  for box in 0..boxes {
+    text.add("\nbox b{box} {lines[rng.below(lines.size)]}")
+    if box == 0 or rng.below(5) > 0 { bonus_boxes.add(" b{box}") }
+  }
+
+  target = 1 + rng.below([2, 3 * boxes][rng.below(2)])
+  var game = game_file.parse("{text}\nbonus {9 * rng.below(3)} if{bonus_boxes} reach {target}")
+  game.faces[min(rng.below(4), 2)].sides = 1 << (52 / dice)
+  game
+}
+
 fn any_points(edit rng: random.Rng) -> Int { 1 + rng.below([4, 70, 200, 3000][rng.below(4)]) }
 
 pub fn any_hand(edit rng: random.Rng, game: Game) -> List<u8> {
