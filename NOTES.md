@@ -27,12 +27,13 @@ None.
 17. Advice never rests on a guess at a score. Whatever is in the boxes that I name alone, it's what
     I'd get by giving their scores, with just what's named as left out taken off the totals.
 18. Where a box is listed never makes a command take much over twice as long.
+19. `boxes` never calls something impossible or certain unless it is, when the advice is followed.
 
 ## Other rules
 - A sacrifice is a box that's filled for 0 points. "Nearly always" is in at least 90% of perfectly
   played games, unless the user gives another figure.
-- The threshold is met by the figure before it's rounded for printing. So a box can show 90.00% and
-  not be named.
+- A threshold under 100 is met by the figure before it's rounded for printing. So a box can show
+  90.00% and not be named.
 - A repeated face comes in a run where it's first listed. So in `faces a b a c`, `c` follows `b`,
   and a run can't wrap around from the last face to the first.
 - A game has at most one bonus, which is paid once. There are no jokers, no rerolls saved for later

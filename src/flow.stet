@@ -12,8 +12,9 @@ import ./sheet { Sheet }
 import ./sweeps
 import ./turn { Turn }
 
-// After many rerolls, a chance could be too small for a float, and so pass for impossible. So it's
-// raised to this every few rolls. Each divides it by less than 2^63, which leaves over 1e-252.
+// After many rolls, a chance could be too small for a float, and so pass for impossible. So it's
+// raised to this as a turn starts, and every few rerolls. There are up to 9 rolls in between, and
+// each divides it by less than 2^63, which leaves over 1e-271.
 const least_chance = 1e-100
 const rolls_between_raises = 8
 
@@ -66,7 +67,9 @@ pub simd fn Flow.follow(
 ) {
   simd512.enable()
   @find_advice(setup, layout, table, sheets, setup.game.rerolls)
-  one_roll = times(1.0 / F64(setup.possible_rolls), reached)
+  var starting = reached
+  keep_possible(edit starting)
+  one_roll = times(1.0 / F64(setup.possible_rolls), starting)
   for place in reverse setup.blocks.hand_places {
     @chances[place] = times(setup.weights[place], one_roll)
   }
@@ -120,8 +123,8 @@ inline fn Flow.play_hands(edit self, setup: Setup, rerolls_left: Rerolls) {
 // The boxes that are open on any of the sheets.
 pub inline fn Flow.open(self) -> BoxSet { @turn.endings.open }
 
-// The chance that the turn ends this way, for the sheet in each lane. If the sheet is sure to be
-// reached, this is 0 only if it can't happen.
+// The chance that the turn ends this way, for the sheet in each lane. It's 0 only if that can't
+// happen, or the sheet is never reached.
 pub inline fn Flow.chances_of(self, setup: Setup, outcome: Int) -> Lanes {
   @chances[setup.blocks.places.size + outcome]
 }

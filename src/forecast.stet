@@ -1,5 +1,8 @@
 // Works out how each box ends up under perfect play. Nothing is sampled: the chance of reaching
 // each sheet is carried forward from the blank one, a layer at a time.
+//
+// A chance here is 0 only if it can't happen. One that's 1 may just have been rounded, so whether
+// something is certain is found from the chance that it doesn't happen.
 import cores
 import cpu/simd
 import cpu/simd512
@@ -12,13 +15,13 @@ import ./sheet { Sheet }
 import ./solver { Solution, chunk_size }
 
 // A box is sacrificed when it's filled for 0 points.
-pub data BoxForecast { average: F64, sacrifice_chance: F64 }
+pub data BoxForecast { average: F64, sacrifice_chance: F64, can_score: Bool }
 
-pub data Forecast { boxes: List<BoxForecast>, bonus_chance: F64 }
+pub data Forecast { boxes: List<BoxForecast>, bonus_chance: F64, can_miss_bonus: Bool }
 
-// The chance that a game has each outcome in one of its turns, and that it earns the bonus. Each is
-// the sum of its lanes.
-type Tally { outcomes: List<Lanes>, bonus: Lanes = zeros }
+// The chance that a game has each outcome in one of its turns, that it earns the bonus, and that a
+// turn puts the bonus out of reach. Each is the sum of its lanes.
+type Tally { outcomes: List<Lanes>, bonus: Lanes = zeros, lost_bonus: Lanes = zeros }
 
 // Each lane adds to the chance of reaching a slot, which is counted from the start of its layer.
 type Arrival { slots: Slots, chances: Lanes }
@@ -55,9 +58,13 @@ pub fn forecast(take solution: Solution) -> Forecast {
     table[next..start].copy_from(totals.reached)
   }
 
+  bonus_chance = sum_of(totals.tally.bonus)
   Forecast {
     boxes: List.filled_by(setup.game.boxes.size, box => totals.tally.for_box(setup, box)),
-    bonus_chance: sum_of(totals.tally.bonus),
+    bonus_chance,
+
+    // No turn loses a bonus that's out of reach from the start.
+    can_miss_bonus: bonus_chance == 0.0 or sum_of(totals.tally.lost_bonus) > 0.0,
   }
 }
 
@@ -119,6 +126,7 @@ simd fn Results.add_turn(
       chances = flow.chances_of(setup, starts[box] + at)
       for k in 0..lanes {
         @tally.bonus[k] += if group.earns(k, score) { chances[k] } else { 0.0 }
+        @tally.lost_bonus[k] += if group.loses(rows, k, score) { chances[k] } else { 0.0 }
       }
 
       @arrive(layout.next_with(group, rows, score), chances, next)
@@ -141,6 +149,7 @@ fn Totals.add(edit self, results: Results) {
   for outcome, chances in results.tally.outcomes { add(edit @tally.outcomes[outcome], chances) }
 
   add(edit @tally.bonus, results.tally.bonus)
+  add(edit @tally.lost_bonus, results.tally.lost_bonus)
   for arrival in results.arrivals {
     for k in 0..lanes { @reached[arrival.slots[k]] += arrival.chances[k] }
   }
@@ -151,12 +160,12 @@ fn Tally.new(setup: Setup) -> Tally {
 }
 
 fn Tally.for_box(self, setup: Setup, box: Int) -> BoxForecast {
-  var average = 0.0, sacrifice_chance = 0.0
+  var average = 0.0, sacrifice_chance = 0.0, can_score = false
   for at, points in setup.outcomes.scores(box) {
     chance = sum_of(@outcomes[setup.outcomes.starts[box] + at])
     average += chance * F64(points)
-    if points == 0 { sacrifice_chance = chance }
+    if points == 0 { sacrifice_chance = chance } else if chance > 0.0 { can_score = true }
   }
 
-  BoxForecast { average, sacrifice_chance }
+  BoxForecast { average, sacrifice_chance, can_score }
 }

@@ -347,6 +347,11 @@ pub inline fn Group.earns(self, lane: Lane, score: i32) -> Bool {
   (@steps[lane] > 0) & (@steps[lane] <= score)
 }
 
+// Says whether it puts the bonus out of reach. `rows` are those that its box leads to.
+pub inline fn Group.loses(self, rows: NextRows, lane: Lane, score: i32) -> Bool {
+  rows.stages.is_out_of_reach(lane, @steps[lane] - score)
+}
+
 inline fn Layout.steps(self, sheet: Sheet) -> Int {
   step = @needs.step
   if step == 1 { sheet.needed } else { sheet.needed.ceil_div(step) }  // Division is slow.

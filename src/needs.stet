@@ -258,6 +258,9 @@ pub inline fn Stages.new(stages: [Stage; lanes]) -> Stages {
   Stages { settled, before, most }
 }
 
+// Says whether this need is more than the open boxes can score, in this lane's stage.
+pub inline fn Stages.is_out_of_reach(self, lane: Lane, steps: i32) -> Bool { steps > @most[lane] }
+
 pub spec fn Needs.index_in(self, stages: Stages, lane: Lane, steps: Int) -> Int {
   cell = if 0 < steps <= stages.most[lane] {
     stages.before[lane] + steps

@@ -5,7 +5,7 @@ import ./points { Millionths, millionths, show }
 // Sums of floats can fall this far short of a share that's met exactly.
 const noise = 1e-10
 
-// A chance, as it's printed. Whether it's impossible or certain never depends on a float.
+// A chance, as it's printed. Whether it's impossible or certain never depends on rounding.
 pub type Chance = impossible | slight | about(Hundredths) | nearly_certain | certain
 
 // Of a percent.
@@ -92,6 +92,15 @@ pub fn Odds.grade(self, percent: Int) -> Int {
   at = @reached.find_last_where(chance => chance >= F64(percent) / 100.0 - noise)
     else panic("every game reaches the lowest total")
   @totals[at]
+}
+
+// `chance` has to be above 0 if the thing can happen at all.
+pub fn Chance.new(chance: F64, can_fail: Bool) -> Chance {
+  claim (result == :impossible) == (chance == 0.0)
+  claim (result == :certain) == (chance != 0.0 and not can_fail)
+
+  if chance == 0.0 { return :impossible }
+  if can_fail { uncertain(chance) } else { :certain }
 }
 
 fn uncertain(chance: F64) -> Chance {

@@ -131,15 +131,21 @@ pub fn boxes(game: Game, forecast: Forecast, threshold: Int) -> Text {
   var rows: List<List<Text>> = [["Box", "Average", "Sacrificed"]], doomed = List<Str>()
   for box, expected in forecast.boxes {
     name = game.boxes[box].name
-    percent = millionths(100.0 * expected.sacrifice_chance)
-    rows.push([name, show(millionths(expected.average)), "{show(percent)}%"])
-    if percent >= exactly(threshold) { doomed.push(name) }
+    sacrificed = Chance(expected.sacrifice_chance, can_fail: expected.can_score)
+    rows.push([name, show(millionths(expected.average)), sacrificed.text()])
+    is_doomed = if threshold == 100 {
+      sacrificed == :certain
+    } else {
+      millionths(100.0 * expected.sacrifice_chance) >= exactly(threshold)
+    }
+
+    if is_doomed { doomed.push(name) }
   }
 
   var text = unicode.format_table(rows, [:left, :right, :right]) + "\n"
   if game.bonus is some(bonus) {
-    percent = millionths(100.0 * forecast.bonus_chance)
-    text.add("The bonus of {bonus.points} is earned in {show(percent)}% of games.\n")
+    earned = Chance(forecast.bonus_chance, can_fail: forecast.can_miss_bonus)
+    text.add("The bonus of {bonus.points} is earned in {earned.text()} of games.\n")
   }
 
   if doomed.is_empty() {
