@@ -429,6 +429,31 @@ test "only the finished games decide the average, wherever the others are and ho
   })
 }
 
+test "a lone carriage return ends a line, in a game and in a record" with scenarios {
+  with_tool(() => {
+    write_file(
+      "small",
+      "dice 1\rfaces 1 2 3 4 5 6\rrerolls 1\rbox six 10 if has 6  # the hard one\rbox chance sum\r",
+    )
+    write_file("x", "game Ann\r6 score chance\r2 keep nothing\r6 score six\r")
+    expect run_command("review small x") == printed([
+      "Game 1: Ann",
+      "",
+      "Turn  Dice  Played            Cost  Better",
+      "   1  6     score chance (6)  5.19  score six (10)",
+      "   2  2     keep nothing      0.00",
+      "   2  6     score six (10)    0.00",
+      "",
+      "Expected at the start   8.69",
+      "Decisions              -5.19",
+      "Luck                   12.51",
+      "Final total            16.00",
+    ])
+    write_file("x", "game\r\r\n6 score six\n\r6 score six\r")
+    expect run_command("review small x") == refused("x:5: the box 'six' is already filled")
+  })
+}
+
 test "review prints nothing if any game is impossible" with scenarios {
   with_tool(() => {
     expect run_command("review tiny x") == refused("x: no such file or folder")
