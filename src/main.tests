@@ -454,6 +454,40 @@ test "a lone carriage return ends a line, in a game and in a record" with scenar
   })
 }
 
+table Ending      | text: Str {
+  line_feed       | "\n"
+  carriage_return | "\r"
+  both            | "\r\n"
+}
+
+// Gives the lines these endings, in turn.
+fn with_endings(text: Str, endings: [Ending; 8]) -> Text {
+  var changed = ""
+  for at, line in text.split_text("\n") {
+    ending = endings[at % endings.size].text
+
+    // Without this, an empty line would turn two endings into one.
+    is_joined = changed.ends_with("\r") and line.is_empty() and ending == "\n"
+    changed.add(if is_joined { "\r\n" } else { "{line}{ending}" })
+  }
+
+  changed
+}
+
+test "how lines end changes no answer, and no mistake's line number" (endings: [Ending; 8])
+    with scenarios {
+  game = "\u{feff}# Tiny.\n\n{tiny}\n\nbox last 1 # one\n{each("box more 2", "box last 2")}"
+  record = "game Ann # first\n\n\n5 keep nothing\ngame\n6 score six\n6 score {each("any", "six")}"
+  with_tool(() => {
+    write_file("x", game)
+    write_file("y", record)
+    expected = run_command("review x y")
+    write_file("x", with_endings(game, endings))
+    write_file("y", with_endings(record, endings))
+    expect run_command("review x y") == expected
+  })
+}
+
 test "review prints nothing if any game is impossible" with scenarios {
   with_tool(() => {
     expect run_command("review tiny x") == refused("x: no such file or folder")
