@@ -28,6 +28,7 @@ None.
     I'd get by giving their scores, with just what's named as left out taken off the totals.
 18. Where a box is listed never makes a command take much over twice as long.
 19. `boxes` never calls something impossible or certain unless it is, when the advice is followed.
+20. How a file's lines end never changes the answer.
 
 ## Other rules
 - A sacrifice is a box that's filled for 0 points. "Nearly always" is in at least 90% of perfectly
