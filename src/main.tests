@@ -771,6 +771,20 @@ test "--reach takes whole numbers of any size, and nothing else" with scenarios 
   })
 }
 
+test "--reach refuses a total that's written with separators" with scenarios {
+  with_tool(() => {
+    expect run_command("odds tiny --reach {each("2,500,000", "1,050", "00", "7 --reach 018")}")
+      == CommandResult {
+        exit_code: 2,
+        stderr: "coach: --reach has an entry that starts with 0: write totals without separators, "
+          + "as in 2500000 (see --help)\n",
+      }
+
+    expect chance_rows("odds tiny --reach 2,500,0")
+      == ["    0    0.00%   100.00%", "    2    7.72%    92.28%", "  500    0.00%     0.00%"]
+  })
+}
+
 test "odds refuses a position just as advise does" with scenarios {
   with_tool(() => {
     position = each("1 2", "7", "1 -r 2", "1 -f six=", "1 -f any=0", "1 -f any=1,six=0")
