@@ -785,6 +785,23 @@ test "--reach refuses a total that's written with separators" with scenarios {
   })
 }
 
+type Digit = Int where 0 <= it <= 2
+
+test "--reach answers about its entries just as they're written, or not at all" (
+  first: (Digit, List<Digit>),
+  others: List<(Digit, List<Digit>)>,
+) with scenarios {
+  entries = ([first] + others).map(((digit, rest)) => "{digit}" + rest.map(d => "{d}").join(""))
+  command = "odds tiny --reach {entries.join(",")}"
+  with_tool(() => {
+    if entries.any(entry => entry != "0" and entry.starts_with("0")) {
+      expect run_command(command).exit_code == 2
+    } else {
+      expect Set.of(chance_rows(command).map(row => copy row.words().list()[0])) == Set.of(entries)
+    }
+  })
+}
+
 test "odds refuses a position just as advise does" with scenarios {
   with_tool(() => {
     position = each("1 2", "7", "1 -r 2", "1 -f six=", "1 -f any=0", "1 -f any=1,six=0")
