@@ -760,7 +760,7 @@ test "odds counts a bonus once, whether it's been paid or is still to come" with
 test "--reach takes whole numbers of any size, and nothing else" with scenarios {
   with_tool(() => {
     huge = "9223372036854775808"
-    expect chance_rows("odds tiny --reach 1{huge},{huge},0018,00 --reach 0{huge},18") == [
+    expect chance_rows("odds tiny --reach 1{huge},{huge},18,0 --reach {huge},18") == [
       "                   0    0.00%   100.00%",
       "                  18    6.94%     6.94%",
       " 9223372036854775808    0.00%     0.00%",
@@ -776,7 +776,7 @@ test "--reach refuses a total that's written with separators" with scenarios {
     expect run_command("odds tiny --reach {each("2,500,000", "1,050", "00", "7 --reach 018")}")
       == CommandResult {
         exit_code: 2,
-        stderr: "coach: --reach has an entry that starts with 0: write totals without separators, "
+        stderr: "coach: --reach: write totals without separators or leading zeros, "
           + "as in 2500000 (see --help)\n",
       }
 

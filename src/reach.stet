@@ -1,21 +1,29 @@
 // The totals that a player asks about.
 
 // A list such as 150,100. Each total is kept as its digits, since it may be too large for an Int.
-pub type Reach { totals: List<Text> }
+pub type Entries { totals: List<Text> }
 
-pub Reach is Shown, FromText {
+// An entry such as 000 is likely to be part of one total, as in 2,500,000.
+pub type Reach = Entries
+  where it.are_plain(), "write totals without separators or leading zeros, as in 2500000"
+
+pub fn Entries.are_plain(self) -> Bool {
+  @totals.all(digits => digits == "0" or not digits.starts_with("0"))
+}
+
+pub Entries is Shown, FromText {
   misfit = "must be whole numbers from 0 up, as in 150,100"
 
   fn text(self) -> Text { @totals.join(",") }
 
-  fn read(text: Str) -> Reach? {
+  fn read(text: Str) -> Entries? {
     var totals = List<Text>()
     for digits in text.split(',') {
       if digits.is_empty() or not digits.bytes.all(byte => byte.is_digit()) { return none }
-      totals.push(digits[min(digits.skip(0, "0"), digits.size - 1)..])
+      totals.push(digits)
     }
 
-    Reach { totals }
+    Entries { totals }
   }
 }
 
