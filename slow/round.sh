@@ -1,6 +1,7 @@
 #!/bin/bash
 # Times a designer's round of work on two long games with the built program, $PROGRAM, and checks
-# that it prints what the first, plain version of the program did, but for the count of states.
+# that it prints what the first, plain version of the program did, but for the count of states and
+# the chances in `boxes` that are under 0.01%.
 set -eu -o pipefail
 here=$(dirname "$0")
 work=$(mktemp -d)
@@ -22,7 +23,7 @@ done
 
 round() {
   run 3375298731 solve grand
-  run 1829998228 boxes grand
+  run 1049697412 boxes grand
   run 3968029107 advise grand 1 3 3 4 6 6 -f pair=12
   run 2230865397 advise grand 2 2 3 4 5 6 -r 1 -f ones=3,fours=16,sixes=24,pair=10,two-pairs=22 \
     -f four-alike=20,six-alike=0,long-run=20,castle=0
@@ -32,7 +33,7 @@ round() {
   run 4144206887 review grand "$work/grand.played"
 
   run 1100423287 solve caravan
-  run 3761801171 boxes caravan
+  run 111511797 boxes caravan
   run 4256219127 advise caravan sand silk tea tea gold -f gold=27
   run 1542252998 advise caravan salt silk spice jade jade -r 2 -f salt=4,tea=12,gold=36,dunes=20 \
     -f cargo=30,hoard=0,trail=25,barter=31
