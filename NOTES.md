@@ -26,7 +26,7 @@ None.
 16. When I give every score, `advise` leaves nothing out and adds no line about it.
 17. Advice never rests on a guess at a score. Whatever is in the boxes that I name alone, it's what
     I'd get by giving their scores, with just what's named as left out taken off the totals.
-18. Where a box is listed never makes a command take much over twice as long.
+18. No command takes much over twice as long because of where a box with very many scores is listed.
 19. `boxes` never calls something impossible or certain unless it is, when the advice is followed.
 20. How a file's lines end never changes the answer.
 
