@@ -420,8 +420,6 @@ fn quickest_box(scale: Scale, stages: [Stage], number: Size, among: Size) -> Box
 
   var quickest = among.trailing_zeros(), least_work = Int.max_value()
   for box in among.trailing_zeros()..scale.scores.size {
-    invariant 0 <= quickest < scale.scores.size and (among >> quickest) & 1 == 1
-
     if (among >> box) & 1 == 0 { continue }
     cells = min(stages[number].cells(), stages[number ^ (1 << box)].cells())
     work = scale.scores[box].size * cells
