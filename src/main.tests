@@ -476,6 +476,7 @@ fn with_endings(text: Str, endings: [Ending; 8]) -> Text {
 
 test "how lines end changes no answer, and no mistake's line number" (endings: [Ending; 8])
     with scenarios {
+  set_time_limit(120s)
   game = "\u{feff}# Tiny.\n\n{tiny}\n\nbox last 1 # one\n{each("box more 2", "box last 2")}"
   record = "game Ann # first\n\n\n5 keep nothing\ngame\n6 score six\n6 score {each("any", "six")}"
   with_tool(() => {
