@@ -1,47 +1,27 @@
-// These tests run the real main on a simulated machine.
+// Runs the real main on a simulated machine. Each command's own tests are in commands/, and use the
+// games and helpers that come first here. The tests below them are of what the commands share.
 import server/scenarios { CommandResult, run_command, start_command, write_file }
 
 // A game whose values can be worked out by hand. The last turn is worth 4.25 in `any`, and
 // 12 * 11/36 in `six`.
-const tiny = "dice 1\nfaces 1 2 3 4 5 6\nrerolls 1\nbox any sum\nbox six 12 if has 6\n"
-
-fn with_tool(scene: fn()) {
-  scenarios.run(main, autostart: false, files: [("tiny", tiny)], scene)
-}
-
-fn printed(lines: [Str]) -> CommandResult { CommandResult { stdout: lines.join("\n") + "\n" } }
-
-fn refused(message: Str) -> CommandResult {
-  CommandResult { exit_code: 1, stderr: "coach: {message}\n" }
-}
-
-test "solve prints the game's size and value" with scenarios {
-  with_tool(() => {
-    expect run_command("solve tiny") == printed([
-      "Possible rolls          6",
-      "Different hands         6",
-      "States in the table     4",
-      "Expected score       9.66",
-    ])
-  })
-}
+pub const tiny = "dice 1\nfaces 1 2 3 4 5 6\nrerolls 1\nbox any sum\nbox six 12 if has 6\n"
 
 const harbor: [u8] = embed "../games/harbor.dice"
 
-test "solve counts only the states that have a slot" with scenarios {
-  with_tool(() => {
-    write_file("x", harbor)
-    expect run_command("solve x") == printed([
-      "Possible rolls       1,296",
-      "Different hands         70",
-      "States in the table  1,024",
-      "Expected score       93.95",
-    ])
-  })
+// The lines for this many boxes, from b1 on, that each score the sum.
+pub fn sum_boxes(count: Int) -> Text { List.filled_by(count, at => "box b{at + 1} sum\n").join("") }
+
+// The machine starts with tiny.dice and harbor.dice.
+pub fn with_tool(scene: fn()) {
+  files: List<(Str, [u8])> = [("tiny.dice", tiny), ("harbor.dice", harbor)]
+  scenarios.run(main, autostart: false, files: files, scene)
 }
 
-// The lines for this many boxes, from b1 on, that each score the sum.
-fn sum_boxes(count: Int) -> Text { List.filled_by(count, at => "box b{at + 1} sum\n").join("") }
+pub fn printed(lines: [Str]) -> CommandResult { CommandResult { stdout: lines.join("\n") + "\n" } }
+
+pub fn refused(message: Str) -> CommandResult {
+  CommandResult { exit_code: 1, stderr: "coach: {message}\n" }
+}
 
 test "a game with a small table is accepted, however far apart its scores are" with scenarios {
   with_tool(() => {
@@ -72,7 +52,7 @@ test "every command refuses a game whose table would be too large" with scenario
 
 test "advise lists the best choices, with the total that each leads to" with scenarios {
   with_tool(() => {
-    expect run_command("advise tiny 5") == printed([
+    expect run_command("advise tiny.dice 5") == printed([
       "Advice: score any (5)",
       "",
       "Choice         Expected total  Cost",
@@ -80,13 +60,13 @@ test "advise lists the best choices, with the total that each leads to" with sce
       "keep nothing             8.26  0.40",
       "score six (0)            4.25  4.42",
     ])
-    expect run_command("advise tiny 3 --filled six=12 --top 1") == printed([
+    expect run_command("advise tiny.dice 3 --filled six=12 --top 1") == printed([
       "Advice: keep nothing",
       "",
       "Choice        Expected total  Cost",
       "keep nothing           15.50  0.00",
     ])
-    expect run_command("advise tiny 3 --filled six=0 --rerolls 0") == printed([
+    expect run_command("advise tiny.dice 3 --filled six=0 --rerolls 0") == printed([
       "Advice: score any (3)",
       "",
       "Choice         Expected total  Cost",
@@ -125,15 +105,19 @@ test "equal choices tie, even if their value ends in half a millionth" with scen
 
 test "advise refuses a position that the game can't have" with scenarios {
   with_tool(() => {
-    expect run_command("advise tiny") == refused("expected 1 die, but found 0")
-    expect run_command("advise tiny 1 2") == refused("expected 1 die, but found 2")
-    expect run_command("advise tiny 7") == refused("there's no face called '7'")
-    expect run_command("advise tiny 1 -r 2") == refused("a turn has only 1 reroll")
-    expect run_command("advise tiny 1 -f two=2") == refused("there's no box called 'two'")
-    expect run_command("advise tiny 1 -f any=0") == refused("no hand scores '0' in the box 'any'")
-    expect run_command("advise tiny 1 -f any=x") == refused("no hand scores 'x' in the box 'any'")
-    expect run_command("advise tiny 1 -f any=1,any=1") == refused("the box 'any' is already filled")
-    expect run_command("advise tiny 1 -f any=1,six=0") == refused("every box is already filled")
+    expect run_command("advise tiny.dice") == refused("expected 1 die, but found 0")
+    expect run_command("advise tiny.dice 1 2") == refused("expected 1 die, but found 2")
+    expect run_command("advise tiny.dice 7") == refused("there's no face called '7'")
+    expect run_command("advise tiny.dice 1 -r 2") == refused("a turn has only 1 reroll")
+    expect run_command("advise tiny.dice 1 -f two=2") == refused("there's no box called 'two'")
+    expect run_command("advise tiny.dice 1 -f any=0")
+      == refused("no hand scores '0' in the box 'any'")
+    expect run_command("advise tiny.dice 1 -f any=x")
+      == refused("no hand scores 'x' in the box 'any'")
+    expect run_command("advise tiny.dice 1 -f any=1,any=1")
+      == refused("the box 'any' is already filled")
+    expect run_command("advise tiny.dice 1 -f any=1,six=0")
+      == refused("every box is already filled")
   })
 }
 
@@ -290,7 +274,7 @@ test "a bonus that's worth nothing, or a box with one score, leaves nothing to a
 test "review prices each decision, in finished and unfinished games" with scenarios {
   with_tool(() => {
     write_file("x", "5 keep nothing\n6 score six\n2 score any\ngame Ann\u{1b}\n6 score six\n")
-    expect run_command("review tiny x") == printed([
+    expect run_command("review tiny.dice x") == printed([
       "Game 1",
       "",
       "Turn  Dice  Played          Cost  Better",
@@ -326,7 +310,7 @@ test "review numbers every game of a long record, and averages all that are fini
     unfinished = "game\n6 score six\n"
     (perfect, careless) = ("{unfinished}6 score any\n", "{unfinished}2 score any\n")
     write_file("x", perfect.repeat(100) + unfinished.repeat(100) + careless.repeat(100))
-    lines = run_command("review tiny x").stdout.lines().map(line => copy line)
+    lines = run_command("review tiny.dice x").stdout.lines().map(line => copy line)
     expect lines.filter(line => line.starts_with("Game "))
       == List.filled_by(300, at => "Game {at + 1}")
     expect lines.count(line => line.starts_with("Final total")) == 200
@@ -425,7 +409,7 @@ test "only the finished games decide the average, wherever the others are and ho
 
   with_tool(() => {
     write_file("x", games.map(game => "game\n{game.lines}").join(""))
-    expect run_command("review tiny x").stdout.last_bytes(ending.size) == ending
+    expect run_command("review tiny.dice x").stdout.last_bytes(ending.size) == ending
   })
 }
 
@@ -491,79 +475,9 @@ test "how lines end changes no answer, and no mistake's line number" (endings: [
 
 test "review prints nothing if any game is impossible" with scenarios {
   with_tool(() => {
-    expect run_command("review tiny x") == refused("x: no such file or folder")
+    expect run_command("review tiny.dice x") == refused("x: no such file or folder")
     write_file("x", "6 score six\ngame\n6 score six\n6 score six")
-    expect run_command("review tiny x") == refused("x:4: the box 'six' is already filled")
-  })
-}
-
-// `six` is left for last in 26 games of 36, and then missed in 25 of 36.
-test "boxes says how often each box is sacrificed" with scenarios {
-  with_tool(() => {
-    expect run_command("boxes tiny") == printed([
-      "Box  Average  Sacrificed",
-      "any     3.68       0.00%",
-      "six     5.98      50.15%",
-      "",
-      "No box is sacrificed in 90% of games or more.",
-    ])
-    expect run_command("boxes tiny --threshold 50").stdout
-      .ends_with("Sacrificed in 50% of games or more: six\n")
-    expect run_command("boxes tiny --threshold 101").exit_code == 2
-  })
-}
-
-test "boxes gives the bonus's chance, and names boxes that can never score" with scenarios {
-  with_tool(() => {
-    write_file(
-      "x",
-      "dice 1\nfaces 1 2 3\nrerolls 0\nbox a 1 if run 2\nbox b 0\nbox c sum\n"
-        + "bonus 5 if c reach 3",
-    )
-    expect run_command("boxes x -t 100") == printed([
-      "Box  Average  Sacrificed",
-      "a       0.00     100.00%",
-      "b       0.00     100.00%",
-      "c       2.56       0.00%",
-      "",
-      "The bonus of 5 is earned in 70.37% of games.",
-      "Sacrificed in 100% of games or more: a, b",
-    ])
-  })
-}
-
-test "boxes tells a dead box from a long shot" with scenarios {
-  with_tool(() => {
-    write_file(
-      "x",
-      "dice 12\nfaces 1 2 3 4 5 6\nrerolls 0\nbox all 900 if only 6\nbox never 5 if sum >= 73\n"
-        + "box chance sum\nbonus 10 if all reach 900\n",
-    )
-    expect run_command("boxes x --threshold 100") == printed([
-      "Box     Average  Sacrificed",
-      "all        0.00     >99.99%",
-      "never      0.00     100.00%",
-      "chance    45.74       0.00%",
-      "",
-      "The bonus of 10 is earned in <0.01% of games.",
-      "Sacrificed in 100% of games or more: never",
-    ])
-    expect run_command("boxes x --threshold 99").stdout.ends_with(": all, never\n")
-  })
-}
-
-// The bonus is missed in one game of 2^1984, when no die ever shows a 1.
-test "boxes calls nothing impossible or certain that's only too close for a float" with scenarios {
-  with_tool(() => {
-    write_file("x", "dice 62\nfaces 0 1\nrerolls 100\nbox heads sum\n")
-    expect run_command("boxes x") == printed([
-      "Box    Average  Sacrificed",
-      "heads    62.00      <0.01%",
-      "",
-      "No box is sacrificed in 90% of games or more.",
-    ])
-    write_file("x", "dice 62\nfaces 0 1\nrerolls 7\n{sum_boxes(4)}bonus 5 if b1 b2 b3 b4 reach 1")
-    expect run_command("boxes x").stdout.contains("The bonus of 5 is earned in >99.99% of games.")
+    expect run_command("review tiny.dice x") == refused("x:4: the box 'six' is already filled")
   })
 }
 
@@ -743,8 +657,8 @@ fn chance_rows(command: Str) -> List<Text> {
 
 test "odds prints its third table only if it's asked for" with scenarios {
   with_tool(() => {
-    expect run_command("odds tiny").stdout.ends_with("\n   1%     18\n")
-    expect run_command("odds tiny").stdout.lines().size == 13
+    expect run_command("odds tiny.dice").stdout.ends_with("\n   1%     18\n")
+    expect run_command("odds tiny.dice").stdout.lines().size == 13
   })
 }
 
@@ -761,7 +675,7 @@ test "odds counts a bonus once, whether it's been paid or is still to come" with
 test "--reach takes whole numbers of any size, and nothing else" with scenarios {
   with_tool(() => {
     huge = "9223372036854775808"
-    expect chance_rows("odds tiny --reach 1{huge},{huge},18,0 --reach {huge},18") == [
+    expect chance_rows("odds tiny.dice --reach 1{huge},{huge},18,0 --reach {huge},18") == [
       "                   0    0.00%   100.00%",
       "                  18    6.94%     6.94%",
       " 9223372036854775808    0.00%     0.00%",
@@ -774,14 +688,14 @@ test "--reach takes whole numbers of any size, and nothing else" with scenarios 
 
 test "--reach refuses a total that's written with separators" with scenarios {
   with_tool(() => {
-    expect run_command("odds tiny --reach {each("2,500,000", "1,050", "00", "7 --reach 018")}")
+    expect run_command("odds tiny.dice --reach {each("2,500,000", "1,050", "00", "7 --reach 018")}")
       == CommandResult {
         exit_code: 2,
         stderr: "coach: --reach: write totals without separators or leading zeros, "
           + "as in 2500000 (see --help)\n",
       }
 
-    expect chance_rows("odds tiny --reach 2,500,0")
+    expect chance_rows("odds tiny.dice --reach 2,500,0")
       == ["    0    0.00%   100.00%", "    2    7.72%    92.28%", "  500    0.00%     0.00%"]
   })
 }
@@ -793,7 +707,7 @@ test "--reach answers about its entries just as they're written, or not at all" 
   others: List<(Digit, List<Digit>)>,
 ) with scenarios {
   entries = ([first] + others).map(((digit, rest)) => "{digit}" + rest.map(d => "{d}").join(""))
-  command = "odds tiny --reach {entries.join(",")}"
+  command = "odds tiny.dice --reach {entries.join(",")}"
   with_tool(() => {
     if entries.any(entry => entry != "0" and entry.starts_with("0")) {
       expect run_command(command).exit_code == 2
@@ -806,15 +720,15 @@ test "--reach answers about its entries just as they're written, or not at all" 
 test "odds refuses a position just as advise does" with scenarios {
   with_tool(() => {
     position = each("1 2", "7", "1 -r 2", "1 -f six=", "1 -f any=0", "1 -f any=1,six=0")
-    answer = run_command("odds tiny {position}")
-    expect answer.exit_code == 1 and answer == run_command("advise tiny {position}")
+    answer = run_command("odds tiny.dice {position}")
+    expect answer.exit_code == 1 and answer == run_command("advise tiny.dice {position}")
   })
 }
 
 test "odds wants every score" with scenarios {
   with_tool(() => {
     write_file("x", harbor)
-    expect run_command("odds tiny 1 -f six") == refused("expected BOX=SCORE, but found 'six'")
+    expect run_command("odds tiny.dice 1 -f six") == refused("expected BOX=SCORE, but found 'six'")
     name = each("market", "pots", "nets", "boat")
     expect run_command("odds x --filled nets=9,{name}")
       == refused("expected BOX=SCORE, but found '{name}'")
@@ -826,7 +740,7 @@ test "odds refuses --rerolls without dice" with scenarios {
     write_file("x", harbor)
     expect run_command("odds x --rerolls 1")
       == refused("--rerolls needs the dice that are showing: expected 4 dice, but found 0")
-    expect run_command("odds tiny {each("-r 0", "-r 2", "-r 1 -f any=1,six=0")}")
+    expect run_command("odds tiny.dice {each("-r 0", "-r 2", "-r 1 -f any=1,six=0")}")
       == refused("--rerolls needs the dice that are showing: expected 1 die, but found 0")
   })
 }
@@ -854,29 +768,18 @@ test "odds follows a few totals, however far apart they are" with scenarios {
   })
 }
 
-test "a game that can't be read is refused" with scenarios {
-  with_tool(() => {
-    expect run_command("solve x") == refused("x: no such file or folder")
-    write_file("x", "dice 1\nfaces a=b")
-    expect run_command("solve x")
-      == refused("x:2: expected a number from 0 to 1000000, but found 'b'")
-    write_file("x", "dice 1")
-    expect run_command("solve x") == refused("x: the game has no 'faces' line")
-  })
-}
-
 test "help, and a wrong command line" with scenarios {
   with_tool(() => {
     expect run_command("--help").stdout.contains("usage")
     expect run_command("advise --help").stdout.contains("--filled BOX[=SCORE] ")
     expect run_command("odds --help").stdout.contains("--filled BOX=SCORE ")
-    expect run_command(each("", "solve", "play tiny")).exit_code == 2
+    expect run_command(each("", "solve", "play tiny.dice")).exit_code == 2
   })
 }
 
 test "a reader that goes away ends the tool with 141" with scenarios {
   with_tool(() => {
-    process = start_command("solve tiny")
+    process = start_command("solve tiny.dice")
     process.close_output()
     expect process.wait_for_exit(1m) == 141
   })
