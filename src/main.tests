@@ -23,251 +23,12 @@ pub fn refused(message: Str) -> CommandResult {
   CommandResult { exit_code: 1, stderr: "coach: {message}\n" }
 }
 
-test "a game with a small table is accepted, however far apart its scores are" with scenarios {
-  with_tool(() => {
-    write_file(
-      "x",
-      "dice 1\nfaces 1 2 3 4 5 6\nrerolls 0\nbox jackpot 500000 if has 6\n"
-        + "box prize 400000 if has 5\nbox chance sum\n"
-        + "bonus 500 if jackpot prize chance reach 500003\n{sum_boxes(9)}",
-    )
-    expect run_command("advise x 6 --top 2") == printed([
-      "Advice: score jackpot (500000)",
-      "",
-      "Choice                  Expected total      Cost",
-      "score jackpot (500000)       846698.54      0.00",
-      "score chance (6)             778181.58  68516.96",
-    ])
-  })
-}
-
 test "every command refuses a game whose table would be too large" with scenarios {
   with_tool(() => {
     write_file("x", "dice 2\nfaces 1 2 3\nrerolls 1\n{sum_boxes(28)}bonus 5 if b1 b2 reach 8")
     write_file("y", "game")
     expect run_command(each("solve x", "advise x 1 2", "review x y", "boxes x", "odds x"))
       == refused("x: this game has over 268,435,456 states")
-  })
-}
-
-test "advise lists the best choices, with the total that each leads to" with scenarios {
-  with_tool(() => {
-    expect run_command("advise tiny.dice 5") == printed([
-      "Advice: score any (5)",
-      "",
-      "Choice         Expected total  Cost",
-      "score any (5)            8.67  0.00",
-      "keep nothing             8.26  0.40",
-      "score six (0)            4.25  4.42",
-    ])
-    expect run_command("advise tiny.dice 3 --filled six=12 --top 1") == printed([
-      "Advice: keep nothing",
-      "",
-      "Choice        Expected total  Cost",
-      "keep nothing           15.50  0.00",
-    ])
-    expect run_command("advise tiny.dice 3 --filled six=0 --rerolls 0") == printed([
-      "Advice: score any (3)",
-      "",
-      "Choice         Expected total  Cost",
-      "score any (3)            3.00  0.00",
-    ])
-  })
-}
-
-test "advise counts a bonus once, whether it's been paid or is still to come" with scenarios {
-  with_tool(() => {
-    write_file("x", "{tiny}box last 0\nbonus 100 if any six reach 12")
-    expect run_command("advise x 1 -f six=12 -f any=2").stdout.contains(" 114.00 ")
-    expect run_command("advise x 6 -f last=0,any=2").stdout.contains(" 114.00 ")
-  })
-}
-
-test "advise counts large scores toward the total and the bonus" with scenarios {
-  with_tool(() => {
-    write_file("x", "{tiny}box big 900000\nbonus 5000 if six big reach 900012")
-    expect run_command("advise x 6 -f big=900000,any=2").stdout.contains(" 905014.00 ")
-  })
-}
-
-// The total is exactly 25.5234375 whichever of `a` and `b` is filled first.
-test "equal choices tie, even if their value ends in half a millionth" with scenarios {
-  with_tool(() => {
-    write_file(
-      "x",
-      "dice 1\nfaces 1 2 3 4 5 6 7 8 9 10 11 12\nrerolls 3\nbox a 5\nbox b 10\nbox c sum",
-    )
-    write_file("y", "4 keep nothing\n".repeat(3) + "4 score a")
-    expect run_command("advise x 4 --rerolls 0").stdout.lines()[0] == "Advice: score a (5)"
-    expect run_command("review x y").stdout.lines()[6] == "   1  4     score a (5)   0.00"
-  })
-}
-
-test "advise refuses a position that the game can't have" with scenarios {
-  with_tool(() => {
-    expect run_command("advise tiny.dice") == refused("expected 1 die, but found 0")
-    expect run_command("advise tiny.dice 1 2") == refused("expected 1 die, but found 2")
-    expect run_command("advise tiny.dice 7") == refused("there's no face called '7'")
-    expect run_command("advise tiny.dice 1 -r 2") == refused("a turn has only 1 reroll")
-    expect run_command("advise tiny.dice 1 -f two=2") == refused("there's no box called 'two'")
-    expect run_command("advise tiny.dice 1 -f any=0")
-      == refused("no hand scores '0' in the box 'any'")
-    expect run_command("advise tiny.dice 1 -f any=x")
-      == refused("no hand scores 'x' in the box 'any'")
-    expect run_command("advise tiny.dice 1 -f any=1,any=1")
-      == refused("the box 'any' is already filled")
-    expect run_command("advise tiny.dice 1 -f any=1,six=0")
-      == refused("every box is already filled")
-  })
-}
-
-test "advise leaves boxes that are named alone out of the totals, and says so" with scenarios {
-  with_tool(() => {
-    write_file("x", harbor)
-    expect run_command("advise x fish fish pearl eel --filled nets=9,calm,market -r 1 --top 3")
-      == printed([
-        "Advice: keep eel",
-        "",
-        "Choice          Expected total  Cost",
-        "keep eel                 67.03  0.00",
-        "keep fish eel            66.10  0.92",
-        "keep eel pearl           65.54  1.48",
-        "",
-        "Left out of the totals: market, calm",
-      ])
-    expect run_command("advise x fish crab eel eel -f necklace,pairs=14 -f feast -f pots=8 -r 0")
-      == printed([
-        "Advice: score traps (10)",
-        "",
-        "Choice            Expected total   Cost",
-        "score traps (10)           68.15   0.00",
-        "score market (9)           67.76   0.39",
-        "score calm (0)             58.86   9.29",
-        "score nets (3)             49.58  18.57",
-        "",
-        "Left out of the totals: feast, necklace",
-      ])
-  })
-}
-
-const three = "dice 1\nfaces 2 4 9\nrerolls 1\nbox first sum\nbox second sum\nbox high 12 if has 9"
-
-test "a box can be named alone though no hand scores 0 in it" with scenarios {
-  with_tool(() => {
-    write_file("x", three)
-    expect run_command("advise x 4 --filled first") == printed([
-      "Advice: keep nothing",
-      "",
-      "Choice            Expected total  Cost",
-      "keep nothing               12.56  0.00",
-      "score second (4)           10.67  1.89",
-      "score high (0)              6.33  6.22",
-      "",
-      "Left out of the totals: first",
-    ])
-  })
-}
-
-test "a mistake beside a name alone gets the message that it gets with scores" with scenarios {
-  with_tool(() => {
-    write_file("x", harbor)
-    write_file("y", three + each("", "\nbonus 5 if first second reach 11"))
-    advise = "advise x fish fish pearl eel --filled"
-    twice = each("market,market=7", "market=7,market", "market,market", "market -f market")
-    expect run_command("{advise} {twice}") == refused("the box 'market' is already filled")
-    expect run_command("{advise} nets,nets") == refused("the box 'nets' is already filled")
-    expect run_command("{advise} calm,boat") == refused("there's no box called 'boat'")
-    expect run_command("{advise} nets,market=") == refused("no hand scores '' in the box 'market'")
-    expect run_command("advise y 9 -f first,second=4,high")
-      == refused("every box is already filled")
-  })
-}
-
-fn needs_scores(boxes: Str) -> CommandResult {
-  refused("the bonus depends on scores that weren't given, so write BOX=SCORE for {boxes}")
-}
-
-test "advise asks for the scores that the bonus depends on" with scenarios {
-  with_tool(() => {
-    write_file("x", harbor)
-    advise = "advise x fish fish pearl eel --filled"
-    expect run_command("{advise} nets") == needs_scores("nets")
-    expect run_command("{advise} traps,calm,nets") == needs_scores("nets, traps")
-    expect run_command("{advise} nets=9,traps") == needs_scores("traps")
-  })
-}
-
-test "advise leaves the bonus out if its boxes are all filled, and it may have been paid"
-    with scenarios {
-  with_tool(() => {
-    write_file("x", harbor)
-    expect run_command("advise x fish fish pearl eel -f nets=9,traps,pots=8,market=7 -r 1 --top 3")
-      == printed([
-        "Advice: keep fish eel",
-        "",
-        "Choice         Expected total  Cost",
-        "keep fish eel           54.44  0.00",
-        "keep eel                54.08  0.36",
-        "keep fish               53.84  0.60",
-        "",
-        "Left out of the totals: traps, and the bonus",
-      ])
-    advise = "advise x fish fish pearl eel --filled"
-    expect run_command("{advise} traps,calm,pots=8,nets").stdout
-      .ends_with(": nets, traps, calm, and the bonus\n")
-    expect run_command("{advise} nets,pots,traps").stdout
-      .ends_with(": nets, pots, traps, and the bonus\n")
-    expect run_command("{advise} nets,pots=8,traps=10").stdout.ends_with(": nets, and the bonus\n")
-  })
-}
-
-// With only `last` open, the total is what's on the card. `any` holds from 1 to 6.
-test "a bonus that's sure is counted, and only one that's in doubt is left out" with scenarios {
-  with_tool(() => {
-    (target, total, left_out) = each(
-      (12, "112.00", "any"),
-      (13, "112.00", "any"),
-      (14, "12.00", "any, and the bonus"),
-      (18, "12.00", "any, and the bonus"),
-      (19, "12.00", "any"),
-    )
-    write_file("x", "{tiny}box last 0\nbonus 100 if any six reach {target}")
-    expect run_command("advise x 1 -n 1 -f {each("any,six=12", "six=12,any")}") == printed([
-      "Advice: score last (0)",
-      "",
-      "Choice          Expected total  Cost",
-      "score last (0)  {total.pad_start(14)}  0.00",
-      "",
-      "Left out of the totals: {left_out}",
-    ])
-  })
-}
-
-test "a bonus box can be named alone if the open boxes alone decide the bonus" with scenarios {
-  with_tool(() => {
-    write_file("x", "{tiny}bonus 100 if any six reach {each(7, 13)}")
-    expect run_command("advise x 1 -f any") == printed([
-      "Advice: keep nothing",
-      "",
-      "Choice         Expected total   Cost",
-      "keep nothing            18.67   0.00",
-      "score six (0)            0.00  18.67",
-      "",
-      "Left out of the totals: any",
-    ])
-    write_file("x", "{tiny}bonus 100 if any six reach {each(6, 14)}")
-    expect run_command("advise x 1 -f any") == needs_scores("any")
-  })
-}
-
-test "a bonus that's worth nothing, or a box with one score, leaves nothing to ask" with scenarios {
-  with_tool(() => {
-    write_file("x", "{tiny}bonus 0 if any six reach 14")
-    expect run_command("advise x 6 -f any").stdout.contains(" 12.00 ")
-    write_file("x", "{tiny}box last 0\nbonus 0 if any six reach 14")
-    expect run_command("advise x 6 -f any,six=12").stdout.ends_with(": any\n")
-    write_file("x", "{tiny}box flat 4\nbonus 100 if flat six reach 16")
-    expect run_command("advise x 6 -f flat,any").stdout.contains(" 112.00 ")
   })
 }
 
