@@ -6,6 +6,9 @@ import server/scenarios { CommandResult, run_command, start_command, write_file 
 // 12 * 11/36 in `six`.
 pub const tiny = "dice 1\nfaces 1 2 3 4 5 6\nrerolls 1\nbox any sum\nbox six 12 if has 6\n"
 
+// A 12 in `six` earns the bonus whatever is in `any`, and nothing else does.
+pub const prize = "{tiny}box low 5 if only 1 2\nbonus 100 if any six reach 13\n"
+
 const harbor: [u8] = embed "../games/harbor.dice"
 
 // The lines for this many boxes, from b1 on, that each score the sum.

@@ -60,6 +60,26 @@ test "a game with a small table is accepted, however far apart its scores are" w
   })
 }
 
+test "advise lists equal choices in the order that it prefers them" with scenarios {
+  with_tool(() => {
+    write_file("game.dice", "dice 3\nfaces a b c\nrerolls 1\nbox one 7\nbox two 7\n")
+    expect run_command("advise game.dice c a b --top 9") == printed([
+      "Advice: score one (7)",
+      "",
+      "Choice         Expected total  Cost",
+      "score one (7)           14.00  0.00",
+      "score two (7)           14.00  0.00",
+      "keep b c                14.00  0.00",
+      "keep a c                14.00  0.00",
+      "keep a b                14.00  0.00",
+      "keep c                  14.00  0.00",
+      "keep b                  14.00  0.00",
+      "keep a                  14.00  0.00",
+      "keep nothing            14.00  0.00",
+    ])
+  })
+}
+
 // The total is exactly 25.5234375 whichever of `a` and `b` is filled first.
 test "equal choices tie, even if their value ends in half a millionth" with scenarios {
   with_tool(() => {

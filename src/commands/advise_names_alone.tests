@@ -1,6 +1,6 @@
 // Advice for a sheet on which some boxes are named without their scores.
 import server/scenarios { CommandResult, run_command, write_file }
-import ../main { printed, refused, tiny, with_tool }
+import ../main { printed, prize, refused, tiny, with_tool }
 
 // No hand scores 0 in `first` or `second`.
 const no_zeros =
@@ -142,6 +142,31 @@ test "a bonus box can be named alone if the open boxes alone decide the bonus" w
     ])
     write_file("game.dice", "{tiny}bonus 100 if any six reach {each(6, 14)}")
     expect run_command("advise game.dice 1 -f any") == needs_scores("any")
+  })
+}
+
+test "the totals count a bonus that no unsaid score can change, paid or not" with scenarios {
+  with_tool(() => {
+    write_file("game.dice", prize)
+    expect run_command("advise game.dice 4 --filled any,six=12") == printed([
+      "Advice: keep nothing",
+      "",
+      "Choice         Expected total  Cost",
+      "keep nothing           113.67  0.00",
+      "score low (0)          112.00  1.67",
+      "",
+      "Left out of the totals: any",
+    ])
+    expect run_command("advise game.dice 2 --filled any") == printed([
+      "Advice: keep nothing",
+      "",
+      "Choice         Expected total   Cost",
+      "keep nothing            49.31   0.00",
+      "score low (5)           39.22  10.09",
+      "score six (0)            2.78  46.54",
+      "",
+      "Left out of the totals: any",
+    ])
   })
 }
 

@@ -36,6 +36,42 @@ test "boxes gives the bonus's chance, and names boxes that can never score" with
   })
 }
 
+test "boxes scores a game with repeated faces, and with boxes of many kinds" with scenarios {
+  with_tool(() => {
+    write_file(
+      "game.dice",
+      "dice 3\nfaces 1 2 1 3 star=5\nrerolls 1\nbox low 2 per 1 2\nbox steps 15 if run 3\n"
+        + "box pair sum of alike 2\nbox light sum of 3 star if sum <= 7 and has 1\n"
+        + "box stars 40 if only star\nbonus 10 if low pair reach 12\n",
+    )
+    expect run_command("boxes game.dice") == printed([
+      "Box    Average  Sacrificed",
+      "low       5.34       0.03%",
+      "steps    11.81      21.28%",
+      "pair      7.93       6.65%",
+      "light     3.14      32.81%",
+      "stars     5.95      85.12%",
+      "",
+      "The bonus of 10 is earned in 83.82% of games.",
+      "No box is sacrificed in 90% of games or more.",
+    ])
+  })
+}
+
+// No die shows a star in (9/11)^6 of games, which is 29.998%.
+test "a threshold isn't met by a chance that only rounds to it" with scenarios {
+  with_tool(() => {
+    faces = "blank ".repeat(9) + "star star"
+    write_file("game.dice", "dice 6\nfaces {faces}\nrerolls 0\nbox lucky 10 if has star\n")
+    expect run_command("boxes game.dice --threshold 30") == printed([
+      "Box    Average  Sacrificed",
+      "lucky     7.00      30.00%",
+      "",
+      "No box is sacrificed in 30% of games or more.",
+    ])
+  })
+}
+
 test "boxes tells a dead box from a long shot" with scenarios {
   with_tool(() => {
     write_file(

@@ -1,5 +1,5 @@
 import server/scenarios { CommandResult, run_command, write_file }
-import ../main { printed, refused, sum_boxes, tiny, with_tool }
+import ../main { printed, prize, refused, sum_boxes, tiny, with_tool }
 
 // Returns the lines of the third table, below its heading.
 fn chance_rows(command: Str) -> List<Text> {
@@ -250,6 +250,36 @@ test "--reach takes whole numbers of any size, and nothing else" with scenarios 
     ]
     wrong = each("", "-1", "+1", "1.5", "1e3", "x", "1,", ",1", "1,,2", "1,-2", "1-5", "٣")
     expect run_command("odds missing --reach={wrong}").exit_code == 2
+  })
+}
+
+test "--reach adds its totals to those of --all, from partway through a game" with scenarios {
+  with_tool(() => {
+    write_file("game.dice", prize)
+    expect run_command("odds game.dice --filled any=3 --all --reach 9223372036854775808,0")
+      == printed([
+        "Average  63.23",
+        "Spread   56.25",
+        "Lowest       3",
+        "Highest    120",
+        "",
+        "Games  Reach",
+        "  99%      3",
+        "  90%      3",
+        "  75%      3",
+        "  50%    115",
+        "  25%    120",
+        "  10%    120",
+        "   1%    120",
+        "",
+        "              Total  Exactly  At least",
+        "                  0    0.00%   100.00%",
+        "                  3   28.94%   100.00%",
+        "                  8   19.29%    71.06%",
+        "                115   26.31%    51.77%",
+        "                120   25.46%    25.46%",
+        "9223372036854775808    0.00%     0.00%",
+      ])
   })
 }
 

@@ -152,3 +152,15 @@ test "review prints nothing if any game is impossible" with scenarios {
       == refused("club.played:4: the box 'six' is already filled")
   })
 }
+
+test "review gives the line on which a kept die has gone, in a later game" with scenarios {
+  with_tool(() => {
+    write_file("game.dice", "dice 2\nfaces 1 2 3\nrerolls 2\nbox a sum\nbox b 5\n")
+    write_file(
+      "club.played",
+      "game Ann\n3 3 score a\n1 2 score b\n\ngame Bo\n1 2 keep 2\n1 3 score a\n",
+    )
+    expect run_command("review game.dice club.played")
+      == refused("club.played:7: these dice should include the kept 2")
+  })
+}

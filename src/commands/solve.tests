@@ -33,3 +33,15 @@ test "a game that can't be read is refused" with scenarios {
     expect run_command("solve game.dice") == refused("game.dice: the game has no 'faces' line")
   })
 }
+
+test "a face that isn't a whole number is refused, on a line that counts comments" with scenarios {
+  with_tool(() => {
+    write_file(
+      "game.dice",
+      "dice 2\n# A face has to be a whole number.\nfaces 1 1.5 2\nrerolls 0\nbox a sum\n",
+    )
+    expect run_command("solve game.dice") == refused(
+      "game.dice:3: write the face '1.5' as a whole number in plain digits, or give it =POINTS"
+    )
+  })
+}
