@@ -23,7 +23,7 @@ test "each handful has its own place, and each link adds or takes away one outer
   }
 }
 
-test "the check passes for dice of every small shape, and for the most dice" {
+test "blocks pass their check for dice of every small shape, and for the most dice" {
   set_time_limit(120s)
   (faces, dice) = each((each(1..=7), each(1..=7)), (each(1..=2), 62), (3, 20), (40, 2))
   (numbering, chances) = (Numbering(faces, dice), List.filled_by(faces, face => F64(face)))
@@ -35,7 +35,7 @@ fn sample() -> (Numbering, List<F64>, Blocks) {
   (numbering, chances, Blocks(numbering, chances))
 }
 
-test "the check finds a wrong place, link or chance, and a run that's missing" {
+test "the check of blocks finds a wrong place, link or chance, and a run that's missing" {
   (numbering, chances, right) = sample()
   var blocks = copy right
   match each(0..9) {

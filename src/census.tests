@@ -14,24 +14,24 @@ fn check_count(game: Game, first: Sheet) {
   for limit in [listed - 1, listed / 2] { expect count_needs(scale, limit) > limit }
 }
 
-test "the count is that of the needs that are listed" (small: samples.Small) {
+test "the census counts the needs that are listed, in a small game" (small: samples.Small) {
   game = small.game()
   check_count(game, Sheet.blank(game))
 }
 
-test "so it is where the scores are far apart" (seed: u32) {
+test "the census counts the needs that are listed, where scores are far apart" (seed: u32) {
   var rng = random.new(seed)
   game = samples.uneven(edit rng)
   check_count(game, Sheet.blank(game))
 }
 
-test "and in a longer game, from any first sheet" (seed: u32) {
+test "the census counts the needs that are listed, from any sheet of a longer game" (seed: u32) {
   var rng = random.new(seed)
   game = samples.long(edit rng, 8 + rng.below(3))
   check_count(game, samples.any_sheet(edit rng, game, 1 + rng.below(game.boxes.size)))
 }
 
-test "and in the full-size games" {
+test "the census counts the needs that are listed, in the full-size games" {
   game = [samples.classic(), samples.caravan(), samples.grand()][each(0..3)]
   check_count(game, Sheet.blank(game))
 }

@@ -30,7 +30,7 @@ test "a turn ends as it would by following the advice" (small: samples.Small, dr
   }
 }
 
-test "so does a turn from partway, with any dice and any rerolls left" (seed: u32) {
+test "a turn ends as the advice has it from any dice, with any rerolls left" (seed: u32) {
   var rng = random.new(seed)
   game = samples.long(edit rng, 3 + rng.below(2))
   solution = solve(Setup(game))
@@ -68,12 +68,12 @@ test "a turn ends as the stepwise solver's does" (wide: samples.Wide, shape: u8)
   check_first_turn(wide.game(samples.shapes[Int(shape) % samples.shapes.size]))
 }
 
-test "it does so for dice of every shape" {
+test "a turn ends as the stepwise solver's does, for dice of every shape" {
   check_first_turn(samples.wide.game(samples.shapes[each(0..samples.shapes.size)]))
 }
 
 // The keys for 4 dice have room for these values, and those for 40 dice don't.
-test "it does so when the values are too far apart to pack into keys" {
+test "a turn ends as the stepwise solver's does, with values too far apart to pack into keys" {
   dice = each(4, 40)
   check_first_turn(
     game_file.parse(

@@ -30,7 +30,7 @@ fn final_cards(solution: Solution) -> Map<Card, F64> {
   cards
 }
 
-test "it matches a tally of every final card" (small: samples.Small) {
+test "a forecast matches a tally of every final card" (small: samples.Small) {
   game = small.game()
   solution = solve(Setup(game))
   found = forecast(solution)
@@ -55,7 +55,7 @@ test "it matches a tally of every final card" (small: samples.Small) {
   expect is_near(found.bonus_chance, bonus_chance)
 }
 
-test "the averages add up to the expected score, in a game of several chunks" {
+test "the boxes' averages add up to the expected score, in a game of several chunks" {
   boxes = List.filled_by(12, at => "box b{at} {at + 1} per {at % 3}\n").join("")
   game = game_file.parse("dice 2\nfaces 0 1 2\nrerolls 1\n{boxes}bonus 9 if b0 b1 b2 reach 7")
   solution = solve(Setup(game))
@@ -68,7 +68,7 @@ test "the averages add up to the expected score, in a game of several chunks" {
 }
 
 // This follows each sheet by itself, whether or not it shares a slot.
-test "in a longer game, it matches asking for advice on every sheet" (seed: u32) {
+test "a longer game's forecast matches asking for advice on every sheet" (seed: u32) {
   set_time_limit(120s)
   var rng = random.new(seed)
   game = samples.long(edit rng, 5 + rng.below(2))

@@ -10,7 +10,7 @@ fn mistake_in(text: Str) -> Text {
   "no mistake"
 }
 
-test "a whole game" {
+test "a game with every kind of line is read whole" {
   text = "# A comment.\r\n\r\nrerolls 0\nfaces 7 star king=10 star 1=5 # two stars\ndice 3\n"
     + "box a 4\nbox b sum\nbox c sum of 1 king\nbox d 2 per star\nbonus 9 if b d reach 20\n"
     + "box e sum of alike 2 1 if alike 2 and run 2 and has 7 7 and only 7 1\n"
@@ -40,7 +40,7 @@ test "a whole game" {
   }
 }
 
-test "a line that's missing, repeated or unknown" {
+test "a line that's missing, repeated or unknown is refused" {
   expect mistake_in("") == "the game has no 'dice' line"
   expect mistake_in("dice 1") == "the game has no 'faces' line"
   expect mistake_in("dice 1\nfaces 1") == "the game has no 'rerolls' line"
@@ -51,14 +51,14 @@ test "a line that's missing, repeated or unknown" {
   expect mistake_in("\nroll 5").starts_with("2: expected a line that starts with")
 }
 
-test "a bad face" {
+test "a bad face is refused" {
   expect mistake_in("faces a=1 a=2") == "1: the face 'a' has two values"
   expect mistake_in("faces a=-1") == "1: expected a number from 0 to 1000000, but found '-1'"
   name = each("", "-1", "keep", "a,b", "\u{1b}")
   expect mistake_in("faces {name}=1") == "1: '{name}' can't be a name"
 }
 
-test "a bad box" {
+test "a bad box is refused" {
   expect mistake_in("box a 1") == "1: the 'faces' line has to come before any box"
   expect mistake_in("{start}box a 1\nbox a 2") == "5: there's already a box called 'a'"
   expect mistake_in("{start}box a sum of 4") == "4: there's no face called '4'"
@@ -67,7 +67,7 @@ test "a bad box" {
   expect mistake_in("{start}box a 1 {ending}").starts_with("4: expected a condition")
 }
 
-test "a bad bonus" {
+test "a bad bonus is refused" {
   game = "{start}box a 1\n"
   expect mistake_in("{game}bonus 5 if b reach 1") == "5: there's no box called 'b'"
   expect mistake_in("{game}bonus 5 if a a reach 1") == "5: the box 'a' is listed twice"
@@ -77,7 +77,7 @@ test "a bad bonus" {
     == "6: there's already a 'bonus' line"
 }
 
-test "a game that's too large" {
+test "a game with too many boxes, faces, rolls or handfuls is refused" {
   boxes = List.filled_by(29, at => "box b{at} 1\n")
   expect mistake_in(start + boxes[..28].join("")) == "no mistake"
   expect mistake_in(start + boxes.join("")) == "32: a game has at most 28 boxes"

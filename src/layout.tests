@@ -66,7 +66,7 @@ test "a sheet only shares a slot with one whose bonus the same play would earn" 
   check_sharing(game, Sheet.blank(game))
 }
 
-test "that holds in longer games too, from any first sheet" (seed: u32) {
+test "sheets that share a slot earn the same bonus, from any sheet of a longer game" (seed: u32) {
   set_time_limit(120s)
   var rng = random.new(seed)
   game = samples.long(edit rng, 8 + rng.below(7))
@@ -86,7 +86,7 @@ test "a table that starts partway is no larger than the whole one" (seed: u32) {
   expect Layout(game, outcomes_of(game), first).size() <= layout_of(game).size()
 }
 
-test "the classic game's cells, and the slots that they take" {
+test "the classic game's 269,568 cells take 207,104 slots" {
   game = samples.classic()
   expect count_cells(Scale(game, outcomes_of(game), Sheet.blank(game))) << 7 == 269_568
   expect layout_of(game).size() == 207_104

@@ -1,4 +1,4 @@
-test "two dice with three faces" {
+test "the hands of two dice with three faces are numbered in order" {
   numbering = Numbering(3, 2)
   expect numbering.starts == [0, 1, 4, 10]
   expect numbering.hands() == [[2, 0, 0], [1, 1, 0], [0, 2, 0], [1, 0, 1], [0, 1, 1], [0, 0, 2]]

@@ -66,7 +66,7 @@ test "only what's impossible or certain prints as 0.00% or 100.00%" {
     == ["100.00%", "100.00%", of_high, of_high, "0.00%"]
 }
 
-test "no other chance prints like one of those" {
+test "no chance from 0.01% to 99.99% prints as 0.00% or 100.00%" {
   for hundredths in 1..10_000 {
     text = Chance.about(hundredths).text()
     expect text != "0.00%" and text != "100.00%" and text.size <= "Exactly".size

@@ -14,7 +14,7 @@ test "each hand's outcome is its score, in the right box" (small: samples.Small)
   }
 }
 
-test "the scores that are possible in the classic game" {
+test "the classic game's boxes list just the scores that are possible" {
   outcomes = Outcomes(samples.classic(), Numbering(6, 5).hands())
   expect outcomes.scores(2) == [0, 3, 6, 9, 12, 15]
   expect outcomes.scores(8) == [0, 25]

@@ -74,7 +74,7 @@ fn check_any_card(edit rng: random.Rng, game: Game, open: Int) {
   expect_same(from_position(solution, card, position), final_totals(game, scores, position))
 }
 
-test "it matches a tally of every final card, from the blank sheet" (
+test "an outlook matches a tally of every final card, from the blank sheet" (
   small: samples.Small,
   seed: u32,
 ) {
@@ -84,14 +84,14 @@ test "it matches a tally of every final card, from the blank sheet" (
   check_any_card(edit rng, game, game.boxes.size)
 }
 
-test "so it does from partway, whether the bonus is paid, in reach or out of reach" (seed: u32) {
+test "an outlook matches a tally from partway, with the bonus paid, in reach or lost" (seed: u32) {
   set_time_limit(120s)
   var rng = random.new(seed)
   game = samples.long(edit rng, 4 + rng.below(4))
   check_any_card(edit rng, game, rng.below(5))
 }
 
-test "and where the scores are far apart, with no common factor" (seed: u32) {
+test "an outlook matches a tally where scores are far apart, with no common factor" (seed: u32) {
   set_time_limit(120s)
   var rng = random.new(seed)
   game = samples.uneven(edit rng)

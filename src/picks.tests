@@ -45,14 +45,14 @@ fn any_sheets(edit rng: random.Rng, game: Game, count: Int) -> List<Sheet> {
   List.filled_by(count, _ => samples.any_sheet(edit rng, game, 1 + rng.below(game.boxes.size)))
 }
 
-test "both ways pick the advice, with a different sheet in each lane" (seed: u32) {
+test "keys and pairs both pick the advice, with a different sheet in each lane" (seed: u32) {
   set_time_limit(120s)
   var rng = random.new(seed)
   game = samples.long(edit rng, 3 + rng.below(5))
   expect check_picks(solve(Setup(game)), any_sheets(edit rng, game, 1 + rng.below(lanes)))
 }
 
-test "they do so where most choices tie" {
+test "keys and pairs both pick the advice where most choices tie" {
   set_time_limit(120s)
   (faces, dice) = each(("a b", 9), ("a b c", 7), ("a b c d e", 4))
   boxes =
@@ -64,7 +64,7 @@ test "they do so where most choices tie" {
 
 // These targets take 9 bits, which leaves room for 8,796,091 points between the worst ending and
 // the best. That is 25 dice at 351,843 each.
-test "they do so on both sides of the widest values that can be packed" {
+test "the advice is picked on both sides of the widest values that can be packed" {
   set_time_limit(120s)
   (points, is_packed) = each((351_843, true), (351_844, false), (1_000_000, false))
   game = game_file.parse(

@@ -42,7 +42,7 @@ test "boxes calls something impossible or certain just when it is, with loaded d
   check_certainties(samples.loaded(edit rng))
 }
 
-test "and with fair ones, wherever the bonus's target is" (seed: u32) {
+test "boxes calls something impossible or certain just when it is, with fair dice" (seed: u32) {
   set_time_limit(120s)
   var rng = random.new(seed)
   game = if each(true, false) { samples.long(edit rng, 4) } else { samples.uneven(edit rng) }

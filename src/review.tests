@@ -64,7 +64,7 @@ test "a game with more turns than lanes is priced as advice would price it" {
   }
 }
 
-test "so is a longer game with more rerolls, finished or not" (seed: u32) {
+test "a longer game, finished or not, is priced as advice would price it" (seed: u32) {
   set_time_limit(120s)
   var rng = random.new(seed), text = "game\n"
   game = samples.long(edit rng, 6 + rng.below(5))

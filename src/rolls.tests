@@ -1,4 +1,4 @@
-test "a die with two blank sides and a star" {
+test "a face that's on two sides is counted twice in each roll" {
   expect roll_counts(Numbering(2, 3), [2, 1], 3) == [8, 12, 6, 1]
 }
 
@@ -23,6 +23,6 @@ test "the counts match a tally of every ordered roll" {
     == tally[numbering.starts[dice]..numbering.starts[dice + 1]]
 }
 
-test "the most coins that can be counted" {
+test "the rolls of 62 coins, which is the most, add up to 2^62" {
   expect roll_counts(Numbering(2, 62), [1, 1], 62).sum() == 1 << 62
 }

@@ -9,7 +9,7 @@ fn meets(take condition: Condition, dice: [Int]) -> Bool {
   scored(:fixed(1), [condition], dice) == 1
 }
 
-test "each formula" {
+test "each formula scores the dice that it names" {
   expect scored(:fixed(25), [], [1, 2]) == 25
   expect scored(:sum, [], [6, 6, 1]) == 13
   expect scored(:sum_of([1, 3]), [], [2, 2, 3, 4]) == 8
@@ -19,7 +19,7 @@ test "each formula" {
   expect scored(:sum_of_alike([2, 2]), [], [5, 5, 5, 5, 1]) == 0
 }
 
-test "each condition" {
+test "each condition is met by one hand, and missed by a near one" {
   expect meets(:alike([3]), [2, 2, 2, 2, 1]) and not meets(:alike([3]), [2, 2, 1, 1, 3])
   expect meets(:alike([2, 3]), [6, 6, 6, 1, 1]) and not meets(:alike([3, 2]), [4, 4, 4, 4, 4])
   expect meets(:run(4), [1, 3, 4, 5, 6]) and not meets(:run(4), [1, 2, 3, 5, 6])
@@ -86,7 +86,7 @@ test "a box that allows only the even faces of a thousand is quick to score" {
   expect total_of_many(ScoreBox { name: "", formula: :fixed(1), conditions: [:only(even)] }) == 5000
 }
 
-test "so is every other score and condition, with the longest list" {
+test "every formula and condition is quick to score, with the longest list" {
   (all, sizes) = (List.filled_by(1000, at => Size(at)), List.filled(1000, Size(1)))
   sum = 1000 * 190 + 20 * 499_500
   (formula, conditions, total): (Formula, List<Condition>, Int) = each(

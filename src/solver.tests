@@ -10,7 +10,7 @@ fn expected_score(text: Str) -> F64 {
   solve(Setup(game)).value(Sheet.blank(game))
 }
 
-test "games that can be solved by hand" {
+test "small games have the values that were worked out by hand" {
   die = "faces 1 2 3 4 5 6\n"
   expect expected_score("{die}dice 1\nrerolls 0\nbox a sum") == 3.5
   expect expected_score("{die}dice 1\nrerolls 1\nbox a sum").to_fixed(9) == "4.250000000"
@@ -70,7 +70,7 @@ test "every sheet of a longer game has the stepwise solver's value" (seed: u32) 
   check_sheets_from(game, Sheet.blank(game), solve(Setup(game)))
 }
 
-test "so does every sheet of a table that starts partway through" (seed: u32) {
+test "every sheet of a table that starts partway has the stepwise solver's value" (seed: u32) {
   set_time_limit(120s)
   var rng = random.new(seed)
   game = samples.long(edit rng, 6 + rng.below(11))
@@ -78,7 +78,7 @@ test "so does every sheet of a table that starts partway through" (seed: u32) {
   check_sheets_from(game, first, solve_from(Setup(game), first))
 }
 
-test "and of one that starts late in a full-size game" {
+test "the last sheets of a full-size game have the stepwise solver's value" {
   set_time_limit(120s)
   game = [samples.classic(), samples.caravan(), samples.grand()][each(0..3)]
   var rng = random.new(each(0..6))
@@ -86,7 +86,7 @@ test "and of one that starts late in a full-size game" {
   check_sheets_from(game, first, solve_from(Setup(game), first))
 }
 
-test "and of a game with the most rerolls and the highest target" {
+test "every sheet has the stepwise solver's value, with the most rerolls and the highest target" {
   game = game_file.parse(
     "dice 2\nfaces a b c c\nrerolls 100\nbox a 333333 per a\nbox b 333334 if only b\n"
       + "box c 1 per c\nbox d 7 if run 2\nbonus 1000000 if a b c reach 1000000"

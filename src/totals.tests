@@ -37,7 +37,7 @@ test "a sheet's size is its own table's states, and the sums of its open boxes' 
   check_size(game, samples.any_sheet(edit rng, game, rng.below(game.boxes.size + 1)))
 }
 
-test "so it is where there are enough states to count for themselves" (seed: u32) {
+test "the room for totals goes by a sheet's own states, where there are thousands" (seed: u32) {
   var rng = random.new(seed)
   game = samples.long(edit rng, 14)
   check_size(game, samples.any_sheet(edit rng, game, 13))
