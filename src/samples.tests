@@ -15,6 +15,25 @@ pub fn caravan() -> Game { game_file.parse(caravan_file.utf8_lossy()) }
 
 pub fn grand() -> Game { game_file.parse(grand_file.utf8_lossy()) }
 
+// A generated game, up to its bonus. Its boxes are named from b0 on.
+type Draft { lines: Text, boxes: Int = 0, bonus_boxes: List<Text> = [] }
+
+fn Draft.new(dice: Int, rerolls: Int, faces: Str) -> Draft {
+  Draft { lines: "dice {dice}\nrerolls {rerolls}\nfaces {faces}\n" }
+}
+
+fn Draft.add_box(edit self, score: Str, is_in_bonus: Bool) {
+  @lines.add("box b{@boxes} {score}\n")
+  if is_in_bonus { @bonus_boxes.push("b{@boxes}") }
+  @boxes += 1
+}
+
+// The game has no bonus if the target is 0, or if no box counts toward it.
+fn Draft.game(self, bonus: Int, target: Int) -> Game {
+  if target == 0 or @bonus_boxes.is_empty() { return game_file.parse(@lines) }
+  game_file.parse("{@lines}bonus {bonus} if {@bonus_boxes.join(" ")} reach {target}")
+}
+
 // Box lines for a die whose faces are a, b and c.
 table Line | text: Str {
   low      | "sum of a"
@@ -43,16 +62,9 @@ pub data Small {
 }
 
 pub fn Small.game(self) -> Game {
-  var text = "dice {1 + @extra_dice}\nrerolls {@rerolls}\n"
-  text.add("faces a=1 b=2 {"b=2 ".repeat(@extra_sides)}c=5\n")
-  var bonus_boxes = ""
-  for at in 0..4 - @boxes_left_out {
-    text.add("box b{at} {@boxes[at].text}\n")
-    if @in_bonus[at] { bonus_boxes.add(" b{at}") }
-  }
-
-  if @target > 0 and bonus_boxes != "" { text.add("bonus 9 if{bonus_boxes} reach {@target}\n") }
-  game_file.parse(text)
+  var draft = Draft(1 + @extra_dice, @rerolls, "a=1 b=2 {"b=2 ".repeat(@extra_sides)}c=5")
+  for at in 0..4 - @boxes_left_out { draft.add_box(@boxes[at].text, @in_bonus[at]) }
+  draft.game(bonus: 9, target: @target)
 }
 
 // Numbers of faces and dice, from a single face or die to many of each.
@@ -82,12 +94,12 @@ pub data Wide {
 pub fn Wide.game(self, shape: (Int, Int)) -> Game {
   (faces, dice) = shape
   names = List.filled_by(faces, face => "f{face}")
-  var text = "dice {dice}\nrerolls {@rerolls}\nfaces"
+  var sides = ""
   for face, name in names {
-    text.add(" {name}={face + 1}".repeat(1 + Int(face == Int(@doubled_face) % (faces + 1))))
+    sides.add("{name}={face + 1} ".repeat(1 + Int(face == Int(@doubled_face) % (faces + 1))))
   }
 
-  var bonus_boxes = ""
+  var draft = Draft(dice, @rerolls, sides)
   for at, line in @boxes {
     // The lines' faces become the last, the first and the middle one.
     words = line.text.words().map(word => match word {
@@ -97,12 +109,10 @@ pub fn Wide.game(self, shape: (Int, Int)) -> Game {
       else => word
     })
 
-    text.add("\nbox b{at} {words.join(" ")}")
-    if @in_bonus[at] { bonus_boxes.add(" b{at}") }
+    draft.add_box(words.join(" "), @in_bonus[at])
   }
 
-  if @target > 0 and bonus_boxes != "" { text.add("\nbonus 9 if{bonus_boxes} reach {@target}") }
-  game_file.parse(text)
+  draft.game(bonus: 9, target: @target)
 }
 
 pub const wide = Wide {
@@ -118,12 +128,13 @@ pub const wide = Wide {
 // reach.
 pub fn long(edit rng: random.Rng, boxes: Int) -> Game {
   (dice, unit) = (1 + rng.below(3), [1, 1, 2, 7, 100, 1500][rng.below(6)])
-  var text = "dice {dice}\nrerolls {rng.below(6)}\nfaces a={unit} c={5 * unit}"
-  text.add(" b={2 * unit}".repeat(1 + rng.below(3)))
+  rerolls = rng.below(6)
+  faces = "a={unit} c={5 * unit}" + " b={2 * unit}".repeat(1 + rng.below(3))
+  var draft = Draft(dice, rerolls, faces)
 
   // Large scores keep their common factor, or the game could have too many states and be refused.
   odd = Int(unit < 100)
-  var bonus_boxes = "", in_reach = 0
+  var in_reach = 0
   for box in 0..boxes {
     points = unit * (1 + rng.below(12))
     (line, highest) = match rng.below(8) {
@@ -137,54 +148,51 @@ pub fn long(edit rng: random.Rng, boxes: Int) -> Game {
       else => ("sum if only b c", 5 * unit * dice)
     }
 
-    text.add("\nbox b{box} {line}")
-    if box == boxes / 2 or rng.below(3) > 0 {
-      bonus_boxes.add(" b{box}")
-      in_reach += highest
-    }
+    is_in_bonus = box == boxes / 2 or rng.below(3) > 0
+    draft.add_box(line, is_in_bonus)
+    if is_in_bonus { in_reach += highest }
   }
 
   target = 1 + rng.below(in_reach + in_reach / 10)
-  game_file.parse("{text}\nbonus {unit * rng.below(60)} if{bonus_boxes} reach {target}")
+  draft.game(bonus: unit * rng.below(60), target: target)
 }
 
 // A game of up to six boxes, whose scores range from ones to thousands with no common factor. Its
 // target is often just at or just past a total that its bonus boxes can score.
 pub fn uneven(edit rng: random.Rng) -> Game {
-  var text = "dice {1 + rng.below(2)}\nrerolls 0\nfaces a={any_points(edit rng)} b=1"
-  text.add(" c={any_points(edit rng)}")
-  var bonus_boxes = ""
+  dice = 1 + rng.below(2)
+  var draft =
+    Draft(dice, rerolls: 0, faces: "a={any_points(edit rng)} b=1 c={any_points(edit rng)}")
   for box in 0..1 + rng.below(6) {
     points = any_points(edit rng)
     lines = ["sum", "sum of a b", "{points}", "{points} if has c", "{points} per a", "0"]
-    text.add("\nbox b{box} {lines[rng.below(lines.size)]}")
-    if box == 0 or rng.below(5) > 0 { bonus_boxes.add(" b{box}") }
+    line = lines[rng.below(lines.size)]
+    draft.add_box(line, is_in_bonus: box == 0 or rng.below(5) > 0)
   }
 
-  game = game_file.parse("{text}\nbonus 9 if{bonus_boxes} reach 1")
+  game = draft.game(bonus: 9, target: 1)
   var total = 0
   for box in 0..game.boxes.size {
     if game.counts_for_bonus(box) { total += game.score(box, any_hand(edit rng, game)) }
   }
 
   target = [max(total, 1), total + 1, 1 + rng.below(2 * total + 1)][rng.below(3)]
-  game_file.parse("{text}\nbonus 9 if{bonus_boxes} reach {target}")
+  draft.game(bonus: 9, target: target)
 }
 
 // A game of up to four boxes, whose dice nearly always show the same face. So some things that can
 // happen are too unlikely for a float, as they are with dozens of fair dice.
 pub fn loaded(edit rng: random.Rng) -> Game {
   (dice, boxes) = (1 + rng.below(2), 1 + rng.below(4))
-  var text = "dice {dice}\nrerolls {[0, 1, 7, 7, 9][rng.below(5)]}\nfaces a=0 b=1 c=2"
-  var bonus_boxes = ""
+  var draft = Draft(dice, rerolls: [0, 1, 7, 7, 9][rng.below(5)], faces: "a=0 b=1 c=2")
   lines = ["sum", "sum", "sum of c", "3 if has c", "1 if only b c", "2 per a", "1", "0"]
   for box in 0..boxes {
-    text.add("\nbox b{box} {lines[rng.below(lines.size)]}")
-    if box == 0 or rng.below(5) > 0 { bonus_boxes.add(" b{box}") }
+    line = lines[rng.below(lines.size)]
+    draft.add_box(line, is_in_bonus: box == 0 or rng.below(5) > 0)
   }
 
   target = 1 + rng.below([2, 3 * boxes][rng.below(2)])
-  var game = game_file.parse("{text}\nbonus {9 * rng.below(3)} if{bonus_boxes} reach {target}")
+  var game = draft.game(bonus: 9 * rng.below(3), target: target)
   game.faces[min(rng.below(4), 2)].sides = 1 << (52 / dice)
   game
 }
