@@ -1,7 +1,9 @@
-// Plays a turn the slow way, for the tests of the forecast.
+// A slow model of following the advice, which asks for it on every roll, and has no slots or lanes.
+// Tests compare it with whatever follows the advice quickly, for `boxes` and `odds`.
 import ./advice { ranked_choices }
+import ./game { Game }
 import ./handful { Handful, contains }
-import ./plain { Plain, dice_of }
+import ./plain { Card, Plain, dice_of }
 import ./position { Position }
 import ./sheet { Sheet }
 import ./solver { Solution }
@@ -13,6 +15,34 @@ pub fn endings(solution: Solution, sheet: Sheet) -> Map<(Int, Int), F64> {
 
 pub fn endings_from(solution: Solution, position: Position) -> Map<(Int, Int), F64> {
   endings_after(solution, position.sheet, dice_of(position.hand), position.rerolls)
+}
+
+// Returns every card that the game can end with, and its chance. If dice are showing, their
+// position has to have this card's sheet.
+pub fn final_cards(solution: Solution, first: Card, showing: Position? = none) -> Map<Card, F64> {
+  var cards = Map.of_pairs([(first, 1.0)]), turns = Map<Sheet, Map<(Int, Int), F64>>()
+  if showing is some(position) { turns[position.sheet] = endings_from(solution, position) }
+  for _ in 0..first.count(score => score is none) {
+    for card, reached in replace(edit cards, Map()) {
+      sheet = sheet_of(solution.setup.game, card)
+      for (box, points), chance in turns.get_or_insert_by(sheet, () => endings(solution, sheet)) {
+        var next = copy card
+        next[box] = points
+        cards.get_or_insert(next, 0.0) += reached * chance
+      }
+    }
+  }
+
+  cards
+}
+
+fn sheet_of(game: Game, card: Card) -> Sheet {
+  var sheet = Sheet.blank(game)
+  for box, score in card {
+    if score is some(points) { sheet = sheet.fill(game, box, points).0 }
+  }
+
+  sheet
 }
 
 // Returns each box and score that the turn can end in. This uses no chances, so it can't lose one.

@@ -10,6 +10,18 @@ fn Flow.play(edit self, solution: Solution, sheets: [Sheet]) {
   @follow(solution.setup, solution.layout, solution.table, sheets, [1.0; lanes])
 }
 
+// Checks the chance of each box and score, for the sheet in this lane. `expected` has just the
+// endings that can happen.
+fn Flow.expect_endings(self, setup: Setup, lane: Int, expected: Map<(Int, Int), F64>) {
+  for box in 0..setup.game.boxes.size {
+    for at, points in setup.outcomes.scores(box) {
+      chance = @chances_of(setup, setup.outcomes.starts[box] + at)[lane]
+      expect (chance - (expected.get((box, points)) else 0.0)).abs() < 1e-12
+      expect (chance > 0.0) == expected.has((box, points))
+    }
+  }
+}
+
 test "a turn ends as it would by following the advice" (small: samples.Small, draws: [u8; 3]) {
   solution = solve(Setup(small.game()))
   setup = solution.setup
@@ -19,14 +31,7 @@ test "a turn ends as it would by following the advice" (small: samples.Small, dr
   flow.play(solution, unfinished.last_items(lanes))  // This must leave no trace.
   flow.play(solution, sheets)
   for lane, sheet in sheets {
-    expected = asking.endings(solution, sheet)
-    for box in 0..setup.game.boxes.size {
-      for at, points in setup.outcomes.scores(box) {
-        chance = flow.chances_of(setup, setup.outcomes.starts[box] + at)[lane]
-        expect (chance - (expected.get((box, points)) else 0.0)).abs() < 1e-12
-        expect (chance > 0.0) == expected.has((box, points))
-      }
-    }
+    flow.expect_endings(setup, lane, asking.endings(solution, sheet))
   }
 }
 
@@ -40,14 +45,7 @@ test "a turn ends as the advice has it from any dice, with any rerolls left" (se
   var flow = Flow(setup)
   flow.play(solution, [Sheet.blank(game)])  // This must leave no trace.
   flow.follow_from(setup, solution.layout, solution.table, position)
-  expected = asking.endings_from(solution, position)
-  for box in 0..game.boxes.size {
-    for at, points in setup.outcomes.scores(box) {
-      chance = flow.chances_of(setup, setup.outcomes.starts[box] + at)[0]
-      expect (chance - (expected.get((box, points)) else 0.0)).abs() < 1e-12
-      expect (chance > 0.0) == expected.has((box, points))
-    }
-  }
+  flow.expect_endings(setup, 0, asking.endings_from(solution, position))
 }
 
 fn check_first_turn(game: Game) {
@@ -55,13 +53,9 @@ fn check_first_turn(game: Game) {
   setup = solution.setup
   var flow = Flow(setup), stepwise = Stepwise(game)
   flow.play(solution, [Sheet.blank(game)])
-  expected = stepwise.endings(Sheet.blank(game))
-  for box in 0..game.boxes.size {
-    for at, points in setup.outcomes.scores(box) {
-      chance = flow.chances_of(setup, setup.outcomes.starts[box] + at)[0]
-      expect (chance - (expected.get((box, points)) else 0.0)).abs() < 1e-12
-    }
-  }
+  var expected = stepwise.endings(Sheet.blank(game))
+  expected.retain((_, chance) => chance > 0.0)  // It also lists hands that are never held.
+  flow.expect_endings(setup, 0, expected)
 }
 
 test "a turn ends as the stepwise solver's does" (wide: samples.Wide, shape: u8) {

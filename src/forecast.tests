@@ -1,40 +1,17 @@
 import random
 import ./asking
-import ./game_file
-import ./plain { Card, Plain }
+import ./plain { Plain }
 import ./samples
 import ./solver { solve }
 
 fn is_near(a: F64, b: F64) -> Bool { (a - b).abs() < 1e-9 }
 
-// Returns every card that following the advice can end with, and its chance.
-fn final_cards(solution: Solution) -> Map<Card, F64> {
-  game = solution.setup.game
-  var cards = Map.of_pairs([(Plain(game).blank(), 1.0)]), turns = Map<Sheet, Map<(Int, Int), F64>>()
-  for _ in game.boxes {
-    for card, reached in replace(edit cards, Map()) {
-      var sheet = Sheet.blank(game)
-      for box, score in card {
-        if score is some(points) { sheet = sheet.fill(game, box, points).0 }
-      }
-
-      endings = turns.get_or_insert_by(sheet, () => asking.endings(solution, sheet))
-      for (box, points), chance in endings {
-        var next = copy card
-        next[box] = points
-        cards.get_or_insert(next, 0.0) += reached * chance
-      }
-    }
-  }
-
-  cards
-}
-
 test "a forecast matches a tally of every final card" (small: samples.Small) {
   game = small.game()
   solution = solve(Setup(game))
   found = forecast(solution)
-  cards = final_cards(solution)
+  plain = Plain(game)
+  cards = asking.final_cards(solution, plain.blank())
   for box, given in found.boxes {
     var average = 0.0, sacrifice_chance = 0.0
     for card, chance in cards {
@@ -46,7 +23,6 @@ test "a forecast matches a tally of every final card" (small: samples.Small) {
     expect is_near(given.sacrifice_chance, sacrifice_chance)
   }
 
-  plain = Plain(game)
   var bonus_chance = 0.0
   for card, chance in cards {
     if plain.total(card) > card.sum(score => score else 0) { bonus_chance += chance }
@@ -56,8 +32,7 @@ test "a forecast matches a tally of every final card" (small: samples.Small) {
 }
 
 test "the boxes' averages add up to the expected score, in a game of several chunks" {
-  boxes = List.filled_by(12, at => "box b{at} {at + 1} per {at % 3}\n").join("")
-  game = game_file.parse("dice 2\nfaces 0 1 2\nrerolls 1\n{boxes}bonus 9 if b0 b1 b2 reach 7")
+  game = samples.twelve_boxes()
   solution = solve(Setup(game))
   layer_size = solution.layout.layers[7] - solution.layout.layers[6]
   expect layer_size > 2 * chunk_size(layer_size)

@@ -1,13 +1,10 @@
+import ./input { mistake_from }
+
 const start = "dice 2\nfaces 1 2 3\nrerolls 1\n"
 const sample: [u8] = embed "../games/harbor.dice"
 
-// Returns the mistake in a game, after its line's number if it has one.
-fn mistake_in(text: Str) -> Text {
-  _ = parse(text) catch mistake {
-    return if mistake.line is some(line) { "{line}: {mistake.message}" } else { mistake.message }
-  }
-
-  "no mistake"
+fn game_mistake(text: Str) -> Text {
+  mistake_from(() => { _ = parse(text) })
 }
 
 test "a game with every kind of line is read whole" {
@@ -41,53 +38,53 @@ test "a game with every kind of line is read whole" {
 }
 
 test "a line that's missing, repeated or unknown is refused" {
-  expect mistake_in("") == "the game has no 'dice' line"
-  expect mistake_in("dice 1") == "the game has no 'faces' line"
-  expect mistake_in("dice 1\nfaces 1") == "the game has no 'rerolls' line"
-  expect mistake_in(start) == "the game has no 'box' line"
+  expect game_mistake("") == "the game has no 'dice' line"
+  expect game_mistake("dice 1") == "the game has no 'faces' line"
+  expect game_mistake("dice 1\nfaces 1") == "the game has no 'rerolls' line"
+  expect game_mistake(start) == "the game has no 'box' line"
   keyword = each("dice", "faces", "rerolls")
-  expect mistake_in("{start}{keyword} 2") == "4: there's already a '{keyword}' line"
-  expect mistake_in("dice") == "1: expected 'dice COUNT'"
-  expect mistake_in("\nroll 5").starts_with("2: expected a line that starts with")
+  expect game_mistake("{start}{keyword} 2") == "4: there's already a '{keyword}' line"
+  expect game_mistake("dice") == "1: expected 'dice COUNT'"
+  expect game_mistake("\nroll 5").starts_with("2: expected a line that starts with")
 }
 
 test "a bad face is refused" {
-  expect mistake_in("faces a=1 a=2") == "1: the face 'a' has two values"
-  expect mistake_in("faces a=-1") == "1: expected a number from 0 to 1000000, but found '-1'"
+  expect game_mistake("faces a=1 a=2") == "1: the face 'a' has two values"
+  expect game_mistake("faces a=-1") == "1: expected a number from 0 to 1000000, but found '-1'"
   name = each("", "-1", "keep", "a,b", "\u{1b}")
-  expect mistake_in("faces {name}=1") == "1: '{name}' can't be a name"
+  expect game_mistake("faces {name}=1") == "1: '{name}' can't be a name"
 }
 
 test "a bad box is refused" {
-  expect mistake_in("box a 1") == "1: the 'faces' line has to come before any box"
-  expect mistake_in("{start}box a 1\nbox a 2") == "5: there's already a box called 'a'"
-  expect mistake_in("{start}box a sum of 4") == "4: there's no face called '4'"
-  expect mistake_in("{start}box a if run 2").starts_with("4: expected a score")
+  expect game_mistake("box a 1") == "1: the 'faces' line has to come before any box"
+  expect game_mistake("{start}box a 1\nbox a 2") == "5: there's already a box called 'a'"
+  expect game_mistake("{start}box a sum of 4") == "4: there's no face called '4'"
+  expect game_mistake("{start}box a if run 2").starts_with("4: expected a score")
   ending = each("if", "if run 2 and", "if and run 2", "if sum > 2")
-  expect mistake_in("{start}box a 1 {ending}").starts_with("4: expected a condition")
+  expect game_mistake("{start}box a 1 {ending}").starts_with("4: expected a condition")
 }
 
 test "a bad bonus is refused" {
   game = "{start}box a 1\n"
-  expect mistake_in("{game}bonus 5 if b reach 1") == "5: there's no box called 'b'"
-  expect mistake_in("{game}bonus 5 if a a reach 1") == "5: the box 'a' is listed twice"
-  expect mistake_in("{game}bonus 5 if reach 1").starts_with("5: expected 'bonus POINTS")
-  expect mistake_in("{game}bonus 5 if a reach 0").starts_with("5: expected a number from 1")
-  expect mistake_in(game + "bonus 5 if a reach 1\n".repeat(2))
+  expect game_mistake("{game}bonus 5 if b reach 1") == "5: there's no box called 'b'"
+  expect game_mistake("{game}bonus 5 if a a reach 1") == "5: the box 'a' is listed twice"
+  expect game_mistake("{game}bonus 5 if reach 1").starts_with("5: expected 'bonus POINTS")
+  expect game_mistake("{game}bonus 5 if a reach 0").starts_with("5: expected a number from 1")
+  expect game_mistake(game + "bonus 5 if a reach 1\n".repeat(2))
     == "6: there's already a 'bonus' line"
 }
 
 test "a game with too many boxes, faces, rolls or handfuls is refused" {
   boxes = List.filled_by(29, at => "box b{at} 1\n")
-  expect mistake_in(start + boxes[..28].join("")) == "no mistake"
-  expect mistake_in(start + boxes.join("")) == "32: a game has at most 28 boxes"
+  expect game_mistake(start + boxes[..28].join("")) == "no mistake"
+  expect game_mistake(start + boxes.join("")) == "32: a game has at most 28 boxes"
   faces = List.filled_by(1001, at => " {at}")
-  expect mistake_in("dice 2\nfaces{faces[..1000].join("")} 0\nrerolls 0\nbox a 1") == "no mistake"
-  expect mistake_in("faces{faces.join("")}") == "1: a die has at most 1000 faces"
-  expect mistake_in("dice 24\nfaces 1 2 3 4 5 6\nrerolls 0\nbox a 1") == "no mistake"
-  expect mistake_in("dice 25\nfaces 1 2 3 4 5 6\nrerolls 0\nbox a 1")
+  expect game_mistake("dice 2\nfaces{faces[..1000].join("")} 0\nrerolls 0\nbox a 1") == "no mistake"
+  expect game_mistake("faces{faces.join("")}") == "1: a die has at most 1000 faces"
+  expect game_mistake("dice 24\nfaces 1 2 3 4 5 6\nrerolls 0\nbox a 1") == "no mistake"
+  expect game_mistake("dice 25\nfaces 1 2 3 4 5 6\nrerolls 0\nbox a 1")
     == "these dice have too many possible rolls to count in 63 bits"
-  expect mistake_in("dice 12\nfaces a b c d e f g h i j k l\nrerolls 0\nbox a 1")
+  expect game_mistake("dice 12\nfaces a b c d e f g h i j k l\nrerolls 0\nbox a 1")
     == "these dice make over 1,048,576 handfuls"
 }
 
@@ -95,12 +92,12 @@ test "a damaged file is read or refused" (position: u16, new_byte: u8?) {
   var bytes = copy sample
   at = Int(position) % bytes.size
   if new_byte is some(byte) { bytes[at] = byte } else { bytes.truncate(at) }
-  expect not mistake_in(bytes.utf8_lossy()).is_empty()
+  expect not game_mistake(bytes.utf8_lossy()).is_empty()
 }
 
 test "a face that's a number, but not in plain digits, isn't taken to be worth 0" {
   name = each("+1", "1.5", "2.0", "1-6", "−1", "½", "２", "6\u{200b}")
-  expect mistake_in("faces 0 {name}")
+  expect game_mistake("faces 0 {name}")
     == "1: write the face '{name}' as a whole number in plain digits, or give it =POINTS"
 }
 
@@ -164,8 +161,8 @@ test "words are split at any kind of space" {
 }
 
 test "a # inside a name doesn't turn the rest of the line into a comment" {
-  expect mistake_in("faces C C# D D# E") == "1: 'C#' can't be a name"
-  expect mistake_in("{start}box lucky#3 sum") == "4: 'lucky#3' can't be a name"
+  expect game_mistake("faces C C# D D# E") == "1: 'C#' can't be a name"
+  expect game_mistake("{start}box lucky#3 sum") == "4: 'lucky#3' can't be a name"
 }
 
 test "whatever a name has in it, the die gets every face as written, or is refused" (other: Char) {

@@ -7,29 +7,11 @@ import ./samples
 import ./setup { Setup }
 import ./solver { solve, solve_from }
 
-// Plays on from a card by asking for advice on every roll, with no slots, steps or spans. It pays
-// the bonus at the end of the game, from the scores that were written.
-fn final_totals(game: Game, card: plain.Card, dice: Position?) -> Map<Int, F64> {
-  solution = solve(Setup(game))
-  var cards = Map.of_pairs([(card, 1.0)]), turns = Map<Sheet, Map<(Int, Int), F64>>()
-  if dice is some(position) {
-    turns[position.sheet] = asking.endings_from(solution, position)
-  }
-
-  for _ in 0..card.count(score => score is none) {
-    for held, reached in replace(edit cards, Map()) {
-      sheet = card_of(game, held).sheet
-      endings = turns.get_or_insert_by(sheet, () => asking.endings(solution, sheet))
-      for (box, points), chance in endings {
-        var next = copy held
-        next[box] = points
-        cards.get_or_insert(next, 0.0) += reached * chance
-      }
-    }
-  }
-
+// Tallies the cards that asking for advice ends with. This pays the bonus at the end of the game,
+// from the scores that were written.
+fn final_totals(game: Game, card: plain.Card, showing: Position?) -> Map<Int, F64> {
   var totals = Map<Int, F64>()
-  for full, chance in cards {
+  for full, chance in asking.final_cards(solve(Setup(game)), card, showing) {
     totals.get_or_insert(plain.Plain(game).total(full), 0.0) += chance
   }
 
@@ -99,8 +81,7 @@ test "an outlook matches a tally where scores are far apart, with no common fact
 }
 
 test "the chances add up to 1 and average the table's value, in a game of several batches" {
-  boxes = List.filled_by(12, at => "box b{at} {at + 1} per {at % 3}\n").join("")
-  game = game_file.parse("dice 2\nfaces 0 1 2\nrerolls 1\n{boxes}bonus 9 if b0 b1 b2 reach 7")
+  game = samples.twelve_boxes()
   solution = solve(Setup(game))
   layer_size = solution.layout.layers[7] - solution.layout.layers[6]
   expect layer_size > chunks_at_once * chunk_size(layer_size)

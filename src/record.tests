@@ -1,16 +1,13 @@
 import ./game_file
+import ./input { mistake_from }
 import ./sheet { Sheet }
 
 fn two_boxes() -> Game {
   game_file.parse("dice 2\nfaces 1 2 3\nrerolls 2\nbox a sum\nbox b 5\nbonus 10 if a reach 5")
 }
 
-fn mistake_in(lines: [Str]) -> Text {
-  _ = parse(two_boxes(), lines.join("\n")) catch mistake {
-    return if mistake.line is some(line) { "{line}: {mistake.message}" } else { mistake.message }
-  }
-
-  "no mistake"
+fn record_mistake(lines: [Str]) -> Text {
+  mistake_from(() => { _ = parse(two_boxes(), lines.join("\n")) })
 }
 
 test "each decision has its position" {
@@ -37,27 +34,27 @@ test "a game line starts afresh, even in the middle of a turn" {
 
 test "a # starts a comment only at the start of a word" {
   expect parse(two_boxes(), "#note\ngame match#2 #note\n1 1 score a #")[0].title == "match#2"
-  expect mistake_in(["1 1 score a#note"]) == "1: there's no box called 'a#note'"
+  expect record_mistake(["1 1 score a#note"]) == "1: there's no box called 'a#note'"
 }
 
 test "a game that couldn't have been played is refused" {
-  expect mistake_in(["1 2 keep 3"]) == "1: that keeps a die which wasn't rolled"
-  expect mistake_in(["1 2 keep 1 1"]) == "1: that keeps a die which wasn't rolled"
-  expect mistake_in(["1 2 keep 2 1"]) == "1: that leaves no die to reroll"
-  expect mistake_in(["1 2 keep 1 2 2"]) == "1: that's more dice than the game has"
-  expect mistake_in(["1 2 keep 2", "1 3 score a"]) == "2: these dice should include the kept 2"
-  expect mistake_in(["1 2 keep 2", "1 2 keep 2", "1 2 keep 2"])
+  expect record_mistake(["1 2 keep 3"]) == "1: that keeps a die which wasn't rolled"
+  expect record_mistake(["1 2 keep 1 1"]) == "1: that keeps a die which wasn't rolled"
+  expect record_mistake(["1 2 keep 2 1"]) == "1: that leaves no die to reroll"
+  expect record_mistake(["1 2 keep 1 2 2"]) == "1: that's more dice than the game has"
+  expect record_mistake(["1 2 keep 2", "1 3 score a"]) == "2: these dice should include the kept 2"
+  expect record_mistake(["1 2 keep 2", "1 2 keep 2", "1 2 keep 2"])
     == "3: there's no reroll left in this turn"
-  expect mistake_in(["1 2 score a", "1 2 score a"]) == "2: the box 'a' is already filled"
-  expect mistake_in(["1 2 score a", "1 2 score b", "1 2 keep 1"])
+  expect record_mistake(["1 2 score a", "1 2 score a"]) == "2: the box 'a' is already filled"
+  expect record_mistake(["1 2 score a", "1 2 score b", "1 2 keep 1"])
     .starts_with("3: this game is over")
 }
 
 test "a line that can't be read is refused" {
-  expect mistake_in(["# only a comment"]) == "there's no game to review"
-  expect mistake_in(["1 score a"]) == "1: expected 2 dice, but found 1"
-  expect mistake_in(["1 4 score a"]) == "1: there's no face called '4'"
-  expect mistake_in(["1 2 score c"]) == "1: there's no box called 'c'"
+  expect record_mistake(["# only a comment"]) == "there's no game to review"
+  expect record_mistake(["1 score a"]) == "1: expected 2 dice, but found 1"
+  expect record_mistake(["1 4 score a"]) == "1: there's no face called '4'"
+  expect record_mistake(["1 2 score c"]) == "1: there's no box called 'c'"
   line = each("1 2", "1 2 keep", "1 2 score", "1 2 score a b")
-  expect mistake_in([line]).starts_with("1: expected the dice")
+  expect record_mistake([line]).starts_with("1: expected the dice")
 }

@@ -15,6 +15,12 @@ pub fn caravan() -> Game { game_file.parse(caravan_file.utf8_lossy()) }
 
 pub fn grand() -> Game { game_file.parse(grand_file.utf8_lossy()) }
 
+// Its turns are quick, and its middle layers are large enough to be shared out in many parts.
+pub fn twelve_boxes() -> Game {
+  boxes = List.filled_by(12, at => "box b{at} {at + 1} per {at % 3}\n").join("")
+  game_file.parse("dice 2\nfaces 0 1 2\nrerolls 1\n{boxes}bonus 9 if b0 b1 b2 reach 7")
+}
+
 // A generated game, up to its bonus. Its boxes are named from b0 on.
 type Draft { lines: Text, boxes: Int = 0, bonus_boxes: List<Text> = [] }
 
