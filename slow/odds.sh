@@ -3,13 +3,10 @@
 # time and memory. This takes about two minutes and 5 GB on four cores.
 set -eu
 games=$(cd "$(dirname "$0")/../games" && pwd)
+. "$(dirname "$0")/../test/helpers.sh"
 work=$(mktemp -d)
 trap 'rm -r "$work"' EXIT
 cd "$work"
-
-expect_line() {
-  grep -qxE -- "$1" out || { echo "expected the line '$1' in:"; cat out; exit 1; }
-}
 
 # Takes the exit code to expect, the most seconds and megabytes, and the arguments for `odds`.
 odds() {
@@ -20,10 +17,6 @@ odds() {
   echo "$took s  $((kilobytes / 1000)) MB  $(basename "$1")"
   [ "$status" = "$expected" ] || { echo "the exit code is $status, for:"; cat out; exit 1; }
   [ "$kilobytes" -le $((megabytes * 1000)) ] || { echo "that's over $megabytes MB"; exit 1; }
-}
-
-sum_boxes() {
-  for box in $(seq "$1"); do echo "box b$box sum"; done
 }
 
 odds 0 10 1000 "$games/classic.dice"

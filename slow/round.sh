@@ -1,7 +1,6 @@
 #!/bin/bash
 # Times a designer's round of work on two long games with the built program, $PROGRAM, and checks
-# that it prints what the first, plain version of the program did, but for the count of states and
-# the chances in `boxes` that are under 0.01%.
+# each answer against its checksum.
 set -eu -o pipefail
 here=$(dirname "$0")
 work=$(mktemp -d)

@@ -2,10 +2,7 @@
 # Runs the built program, $PROGRAM, on full-size games. It starts in an empty folder.
 set -eu
 games=$(dirname "$0")/../games
-
-expect_line() {
-  grep -qxE -- "$1" out || { echo "expected the line '$1' in:"; cat out; exit 1; }
-}
+. "$(dirname "$0")/helpers.sh"
 
 # This is the published value of the classic game without jokers or extra bonuses.
 "$PROGRAM" solve "$games/classic.dice" > out
@@ -162,7 +159,7 @@ expect_line 'Expected score +2071956\.14'
 # A game that's over the limit by its bonus, with nearly the most needs in range that are counted.
 {
   printf 'dice 1\nfaces %s\nrerolls 0\n' "$(seq -s ' ' 3999 3999 999750) 1"
-  for box in $(seq 28); do echo "box b$box sum"; done
+  sum_boxes 28
   echo "bonus 5 if $(seq -f b%g -s ' ' 8) reach 1000000"
 } > wide.dice
 status=0
