@@ -6,7 +6,7 @@ import ./advice { ranked_choices }
 import ./forecast { forecast }
 import ./game_file
 import ./input { Mistake }
-import ./notation { parse_card, parse_partial_card, parse_position, parse_showing }
+import ./notation { parse_card, parse_partial_position, parse_showing }
 import ./odds { Odds }
 import ./outlook
 import ./points { exactly, millionths }
@@ -109,13 +109,11 @@ fn run(command: Command, print: fn(Str) fails io.Error) {
 }
 
 fn advise(take setup: Setup, dice: [Text], options: Advise) -> Text {
-  var partial = parse_partial_card(setup, options.filled)
-  rerolls = options.rerolls else setup.game.rerolls
-  position = parse_position(setup.game, partial.card.sheet, dice.map(die => die[..]), rerolls)
-  partial.check_bonus(setup)
+  (resolved, position) =
+    parse_partial_position(setup, options.filled, dice.map(die => die[..]), options.rerolls)
   solution = solve_from(setup, position.sheet)
   ranked = ranked_choices(solution, position)
-  report.advice(solution.setup.game, partial, position.hand, ranked.first_items(options.top))
+  report.advice(solution.setup.game, resolved, position.hand, ranked.first_items(options.top))
 }
 
 fn find_odds(take setup: Setup, dice: [Text], options: OddsOptions) -> Odds {

@@ -2,7 +2,7 @@
 import ./game { BoxId, Game, find_box, find_face, has_boxes }
 import ./handful { Handful, dice_count }
 import ./input { Mistake }
-import ./partial { PartialCard }
+import ./partial { PartialCard, ResolvedCard }
 import ./position { Choice, Position, is_hand }
 import ./setup { Setup }
 import ./sheet { Card, Sheet, filling_stays_in_the_game }
@@ -88,7 +88,7 @@ fn write_entry(setup: Setup, edit card: Card, entry: Str) {
   card.write(setup.game, box, points)
 }
 
-pub fn parse_position(game: Game, sheet: Sheet, dice: [Str], rerolls: Size) -> Position {
+fn parse_position(game: Game, sheet: Sheet, dice: [Str], rerolls: Size) -> Position {
   claim if succeeds {
     result.sheet == sheet and result.rerolls == rerolls and is_hand(game, result.hand)
   }
@@ -99,6 +99,28 @@ pub fn parse_position(game: Game, sheet: Sheet, dice: [Str], rerolls: Size) -> P
   }
 
   Position { sheet, hand: parse_hand(game, dice), rerolls }
+}
+
+// Reads a position whose filled boxes may be named without their scores.
+pub fn parse_partial_position(
+  setup: Setup,
+  lists: [Text],
+  dice: [Str],
+  rerolls: Size?,
+) -> (ResolvedCard, Position) {
+  claim if succeeds {
+    (resolved, position) = result
+    position.sheet == resolved.card.sheet
+      and position.sheet.is_of(setup.game)
+      and has_boxes(position.sheet.filled, resolved.unscored)
+      and is_hand(setup.game, position.hand)
+  }
+
+  partial = parse_partial_card(setup, lists)
+  position = parse_position(setup.game, partial.card.sheet, dice, rerolls else setup.game.rerolls)
+
+  // This comes last, so that nobody is asked for scores in a position that's wrong anyway.
+  (partial.resolve_bonus(setup), position)
 }
 
 // Returns none if a turn is about to start, which is when there are neither dice nor rerolls.

@@ -9,8 +9,18 @@ import ./sheet { Card, bonus_for }
 import ./spans { Shifted, Span, has, is_tidy, touching, union }
 
 // The card's total leaves out what's written in the unscored boxes. Its need for the bonus counts
-// each of them at its lowest score, so that it's a sheet that can come about.
-pub data PartialCard { card: Card, unscored: BoxSet = 0, is_bonus_left_out: Bool = false }
+// each of them at its lowest score, so that it's a sheet that can come about. That's only a guess,
+// so the card has to be resolved before anything is advised from it.
+pub data PartialCard { card: Card, unscored: BoxSet = 0 }
+
+// A partial card whose unsaid scores can't change the advice. Only `resolve_bonus` makes one.
+pub type ResolvedCard {
+  pub readonly card: Card,
+  pub readonly unscored: BoxSet,
+
+  // The bonus may have been paid, and the card's total doesn't count it.
+  pub readonly is_bonus_left_out: Bool,
+}
 
 pub fn PartialCard.fill_unscored(edit self, setup: Setup, box: BoxId) {
   // The box is filled and named as left out, and nothing but a bonus is added to the total.
@@ -28,22 +38,23 @@ pub fn PartialCard.fill_unscored(edit self, setup: Setup, box: BoxId) {
 
 // The lowest scores can stand in for the unscored boxes, unless what's in them could decide the
 // bonus. Then the card is refused if a bonus box is open. If none is, the bonus is left out.
-pub fn PartialCard.check_bonus(edit self, setup: Setup) {
-  claim @card == old @card and @unscored == old @unscored
+pub fn PartialCard.resolve_bonus(self, setup: Setup) -> ResolvedCard {
+  claim if succeeds { result.card == @card and result.unscored == @unscored }
 
   // A score is never asked for once no choice can affect the bonus.
   claim if fails { open_for_bonus(setup.game, @card.sheet) != 0 }
 
   // A bonus that's said to be left out hasn't been paid on the card, and can't be later.
-  claim if @is_bonus_left_out and not old @is_bonus_left_out {
+  claim if succeeds and result.is_bonus_left_out {
     @card.sheet.needed > 0 and open_for_bonus(setup.game, @card.sheet) == 0
   }
 
-  bonus = setup.game.bonus else return
+  resolved = ResolvedCard { card: @card, unscored: @unscored, is_bonus_left_out: false }
+  bonus = setup.game.bonus else return resolved
   unknown = scores_in(setup, bonus.boxes & @unscored)
   open = bonus.boxes & setup.game.all_boxes() & ~@card.sheet.filled
   if bonus.points == 0 or not can_decide(unknown, scores_in(setup, open), @card.sheet.needed) {
-    return
+    return resolved
   }
 
   if open != 0 {
@@ -53,7 +64,7 @@ pub fn PartialCard.check_bonus(edit self, setup: Setup) {
     }
   }
 
-  @is_bonus_left_out = true
+  ResolvedCard { ..resolved, is_bonus_left_out: true }
 }
 
 // Says whether the game can end so that the bonus is earned with some scores in the unknown boxes,

@@ -54,7 +54,7 @@ fn is_bonus_in_doubt(setup: Setup, entries: [Entry]) -> Bool {
 
 fn check_names_alone(edit rng: random.Rng, setup: Setup) {
   (game, entries) = (setup.game, any_entries(edit rng, setup))
-  var partial = parse_partial_card(setup, entries.map(entry => entry.text(game)))
+  partial = parse_partial_card(setup, entries.map(entry => entry.text(game)))
   whole = parse_card(setup, entries.map(entry => Entry { ..entry, is_given: true }.text(game)))
   unscored = entries.filter(entry => not entry.is_given).sorted_by(entry => entry.box)
   expect partial.card.sheet.filled == whole.sheet.filled
@@ -62,14 +62,14 @@ fn check_names_alone(edit rng: random.Rng, setup: Setup) {
   if unscored.is_empty() { expect partial.card == whole }
   is_in_doubt = is_bonus_in_doubt(setup, entries)
   if is_in_doubt and (game.bonus?.boxes else 0) & ~whole.sheet.filled != 0 {
-    expect partial.check_bonus(setup) fails Mistake { .. }
+    expect partial.resolve_bonus(setup) fails Mistake { .. }
     return
   }
 
-  partial.check_bonus(setup)
+  resolved = partial.resolve_bonus(setup)
   position = samples.any_position(edit rng, game, whole.sheet)
   expected = ranked_choices(solve_from(setup, whole.sheet), position)
-  sheet = partial.card.sheet
+  sheet = resolved.card.sheet
   found = ranked_choices(solve_from(setup, sheet), Position { ..position, sheet })
   var left_out = unscored.sum(entry => entry.points)
   var names = unscored.map(entry => entry.text(game))
@@ -78,9 +78,10 @@ fn check_names_alone(edit rng: random.Rng, setup: Setup) {
     names.push("and the bonus")
   }
 
-  expect found.map(priced => (priced.choice, exactly(partial.card.total + left_out) + priced.value))
-    == expected.map(priced => (priced.choice, exactly(whole.total) + priced.value))
-  answer = report.advice(game, partial, position.hand, found)
+  expect found.map(
+    priced => (priced.choice, exactly(resolved.card.total + left_out) + priced.value)
+  ) == expected.map(priced => (priced.choice, exactly(whole.total) + priced.value))
+  answer = report.advice(game, resolved, position.hand, found)
   expect (answer.cut_text("Left out of the totals: ").1 else "\n") == "{names.join(", ")}\n"
 }
 

@@ -7,7 +7,7 @@ import ./forecast { Forecast }
 import ./game { Game }
 import ./notation { show_choice, show_dice }
 import ./odds { Chance, Odds }
-import ./partial { PartialCard }
+import ./partial { ResolvedCard }
 import ./points { Millionths, average_cost, exactly, millionths, show }
 import ./reach { Asked }
 import ./record { Played, is_playable }
@@ -32,22 +32,22 @@ pub fn summary(solution: Solution) -> Text {
 }
 
 // `ranked` has at least one choice, and the best is first.
-pub fn advice(game: Game, partial: PartialCard, hand: [u8], ranked: [Priced]) -> Text {
+pub fn advice(game: Game, resolved: ResolvedCard, hand: [u8], ranked: [Priced]) -> Text {
   best = ranked[0]
   var rows: List<List<Text>> = [["Choice", "Expected total", "Cost"]]
   for priced in ranked {
     rows.push([
       show_choice(game, hand, priced.choice),
-      show(exactly(partial.card.total) + priced.value),
+      show(exactly(resolved.card.total) + priced.value),
       show(best.value - priced.value),
     ])
   }
 
   text = "Advice: {show_choice(game, hand, best.choice)}\n\n"
     + unicode.format_table(rows, [:left, :right, :right])
-  if partial.unscored == 0 { return text }
-  bonus = if partial.is_bonus_left_out { ", and the bonus" } else { "" }
-  text + "\nLeft out of the totals: {game.box_names(partial.unscored)}{bonus}\n"
+  if resolved.unscored == 0 { return text }
+  bonus = if resolved.is_bonus_left_out { ", and the bonus" } else { "" }
+  text + "\nLeft out of the totals: {game.box_names(resolved.unscored)}{bonus}\n"
 }
 
 // Passes its text to `add` as it goes, since a long record's is large.

@@ -81,6 +81,17 @@ test "advise asks for the scores that the bonus depends on" with scenarios {
   })
 }
 
+test "advise reports any other mistake before it asks for scores" with scenarios {
+  with_tool(() => {
+    (dice, message) = each(
+      ("fish fish pearl", "expected 4 dice, but found 3"),
+      ("fish fish pearl cod", "there's no face called 'cod'"),
+      ("fish fish pearl eel --rerolls 3", "a turn has only 2 rerolls"),
+    )
+    expect run_command("advise harbor.dice {dice} --filled nets") == refused(message)
+  })
+}
+
 test "advise leaves the bonus out if its boxes are all filled, and it may have been paid"
     with scenarios {
   with_tool(() => {
