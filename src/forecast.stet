@@ -1,23 +1,28 @@
 // Works out how each box ends up under perfect play. Nothing is sampled: the chance of reaching
 // each sheet is carried forward from the blank one, a layer at a time.
 //
-// A chance here is 0 only if it can't happen. One that's 1 may just have been rounded, so whether
-// something is certain is found from the chance that it doesn't happen.
+// A float here is 0 only for what can't happen. One that's 1 may just have been rounded, so the
+// chance that a thing doesn't happen is added up too.
 import cores
 import cpu/simd
 import cpu/simd512
+import ./chance { Chance }
 import ./flow { Flow }
-import ./game { each_box }
+import ./game { BoxSet, each_box, with_box }
 import ./lanes { Lanes, add, is_any_above, lanes, sum_of, zeros }
 import ./layout { Layout, Slots }
+import ./points { exactly, millionths }
 import ./setup { Setup }
 import ./sheet { Sheet }
 import ./solver { Solution, chunk_size }
 
 // A box is sacrificed when it's filled for 0 points.
-pub data BoxForecast { average: F64, sacrifice_chance: F64, can_score: Bool }
+pub data BoxForecast { average: F64, sacrificed: Chance }
 
-pub data Forecast { boxes: List<BoxForecast>, bonus_chance: F64, can_miss_bonus: Bool }
+pub data Forecast { boxes: List<BoxForecast>, bonus: Chance }
+
+// A share of the games, in percent.
+pub type Threshold = Int where 1 <= it <= 100
 
 // The chance that a game has each outcome in one of its turns, that it earns the bonus, and that a
 // turn puts the bonus out of reach. Each is the sum of its lanes.
@@ -58,13 +63,33 @@ pub fn forecast(take solution: Solution) -> Forecast {
     table[next..start].copy_from(totals.reached)
   }
 
-  bonus_chance = sum_of(totals.tally.bonus)
   Forecast {
     boxes: List.filled_by(setup.game.boxes.size, box => totals.tally.for_box(setup, box)),
-    bonus_chance,
 
-    // No turn loses a bonus that's out of reach from the start.
-    can_miss_bonus: bonus_chance == 0.0 or sum_of(totals.tally.lost_bonus) > 0.0,
+    // No turn loses a bonus that's out of reach from the start, but then none earns it either.
+    bonus: Chance(sum_of(totals.tally.bonus), does_not: sum_of(totals.tally.lost_bonus)),
+  }
+}
+
+// The boxes that are sacrificed in at least `threshold` percent of games.
+pub fn Forecast.nearly_always_sacrificed(self, threshold: Threshold) -> BoxSet {
+  var found: BoxSet = 0
+  for box, expected in @boxes {
+    if meets(expected.sacrificed, threshold) { found = with_box(found, box) }
+  }
+
+  found
+}
+
+// This goes by the chance before it's rounded for printing.
+fn meets(chance: Chance, threshold: Threshold) -> Bool {
+  // Only what's certain happens in 100% of games, however close a float comes.
+  claim if threshold == 100 { result == (chance == :certain) }
+
+  match chance {
+    :impossible => false
+    :uncertain(share) => threshold < 100 and millionths(100.0 * share) >= exactly(threshold)
+    :certain => true
   }
 }
 
@@ -160,12 +185,12 @@ fn Tally.new(setup: Setup) -> Tally {
 }
 
 fn Tally.for_box(self, setup: Setup, box: Int) -> BoxForecast {
-  var average = 0.0, sacrifice_chance = 0.0, can_score = false
+  var average = 0.0, sacrificed = 0.0, scored = 0.0
   for at, points in setup.outcomes.scores(box) {
     chance = sum_of(@outcomes[setup.outcomes.starts[box] + at])
     average += chance * F64(points)
-    if points == 0 { sacrifice_chance = chance } else if chance > 0.0 { can_score = true }
+    if points == 0 { sacrificed = chance } else { scored += chance }
   }
 
-  BoxForecast { average, sacrifice_chance, can_score }
+  BoxForecast { average, sacrificed: Chance(sacrificed, does_not: scored) }
 }

@@ -4,6 +4,15 @@ import ./plain { Plain }
 import ./samples
 import ./solver { solve }
 
+// The nearest float, to compare with a model's.
+fn Chance.share(self) -> F64 {
+  match self {
+    :impossible => 0.0
+    :uncertain(share) => share
+    :certain => 1.0
+  }
+}
+
 fn is_near(a: F64, b: F64) -> Bool { (a - b).abs() < 1e-9 }
 
 test "a forecast matches a tally of every final card" (small: samples.Small) {
@@ -20,7 +29,7 @@ test "a forecast matches a tally of every final card" (small: samples.Small) {
     }
 
     expect is_near(given.average, average)
-    expect is_near(given.sacrifice_chance, sacrifice_chance)
+    expect is_near(given.sacrificed.share(), sacrifice_chance)
   }
 
   var bonus_chance = 0.0
@@ -28,7 +37,7 @@ test "a forecast matches a tally of every final card" (small: samples.Small) {
     if plain.total(card) > card.sum(score => score else 0) { bonus_chance += chance }
   }
 
-  expect is_near(found.bonus_chance, bonus_chance)
+  expect is_near(found.bonus.share(), bonus_chance)
 }
 
 test "the boxes' averages add up to the expected score, in a game of several chunks" {
@@ -37,7 +46,7 @@ test "the boxes' averages add up to the expected score, in a game of several chu
   layer_size = solution.layout.layers[7] - solution.layout.layers[6]
   expect layer_size > 2 * chunk_size(layer_size)
   found = forecast(solution)
-  var total = 9.0 * found.bonus_chance
+  var total = 9.0 * found.bonus.share()
   for box in found.boxes { total += box.average }
   expect (total - solution.value(Sheet.blank(game))).abs() < 1e-6
 }
@@ -63,9 +72,9 @@ test "a longer game's forecast matches asking for advice on every sheet" (seed: 
   }
 
   found = forecast(solution)
-  expect is_near(found.bonus_chance, bonus_chance)
+  expect is_near(found.bonus.share(), bonus_chance)
   for box, given in found.boxes {
     expect is_near(given.average, averages[box])
-      and is_near(given.sacrifice_chance, sacrifices[box])
+      and is_near(given.sacrificed.share(), sacrifices[box])
   }
 }

@@ -3,7 +3,7 @@ import cli
 import io
 import system
 import ./advice { ranked_choices }
-import ./forecast { forecast }
+import ./forecast { Threshold, forecast }
 import ./game_file
 import ./input { Mistake }
 import ./notation { parse_card, parse_partial_position, parse_showing }
@@ -32,7 +32,7 @@ data Advise {
 }
 
 data Boxes {
-  threshold: Percent = 90,  // name the boxes that score 0 in at least this many games in 100
+  threshold: Threshold = 90,  // name the boxes that score 0 in at least this many games in 100
 }
 
 data OddsOptions {
@@ -43,7 +43,6 @@ data OddsOptions {
 }
 
 type Top = Int where it >= 1
-type Percent = Int where 1 <= it <= 100
 
 Command is cli.Cli
 Boxes is cli.Cli { threshold as "-t --threshold PERCENT" }

@@ -1,15 +1,13 @@
 // The figures that are given for a game's final totals.
+import ./chance { Chance }
 import ./outlook { Outlook }
-import ./points { Millionths, millionths, show }
+import ./points { Millionths, millionths }
 
 // Sums of floats can fall this far short of a share that's met exactly.
 const noise = 1e-10
 
-// A chance, as it's printed. Whether it's impossible or certain never depends on rounding.
-pub type Chance = impossible | slight | about(Hundredths) | nearly_certain | certain
-
-// Of a percent.
-type Hundredths = Int where 0 < it < 10_000
+// The shares of games, in percent, that get a grade.
+pub const graded_shares = [99, 90, 75, 50, 25, 10, 1]
 
 pub type Odds {
   // Every total that can happen, from the lowest.
@@ -73,7 +71,7 @@ pub fn Odds.exactly(self, total: Int) -> Chance {
 
   at = @totals.partition_point(other => other < total)
   if @totals.get(at) != total { return :impossible }
-  if @totals.size == 1 { :certain } else { uncertain(@chances[at]) }
+  if @totals.size == 1 { :certain } else { :uncertain(@chances[at]) }
 }
 
 pub fn Odds.at_least(self, total: Int) -> Chance {
@@ -82,7 +80,7 @@ pub fn Odds.at_least(self, total: Int) -> Chance {
 
   at = @totals.partition_point(other => other < total)
   if at == @totals.size { return :impossible }
-  if at == 0 { :certain } else { uncertain(@reached[at]) }
+  if at == 0 { :certain } else { :uncertain(@reached[at]) }
 }
 
 // The highest total that at least this many games in 100 reach.
@@ -92,29 +90,4 @@ pub fn Odds.grade(self, percent: Int) -> Int {
   at = @reached.find_last_where(chance => chance >= F64(percent) / 100.0 - noise)
     else panic("every game reaches the lowest total")
   @totals[at]
-}
-
-// `chance` has to be above 0 if the thing can happen at all.
-pub fn Chance.new(chance: F64, can_fail: Bool) -> Chance {
-  claim (result == :impossible) == (chance == 0.0)
-  claim (result == :certain) == (chance != 0.0 and not can_fail)
-
-  if chance == 0.0 { return :impossible }
-  if can_fail { uncertain(chance) } else { :certain }
-}
-
-fn uncertain(chance: F64) -> Chance {
-  hundredths = (millionths(100.0 * chance) + 5000) / 10_000
-  if hundredths <= 0 { return :slight }
-  if hundredths >= 10_000 { :nearly_certain } else { :about(hundredths) }
-}
-
-pub fn Chance.text(self) -> Text {
-  match self {
-    :impossible => "0.00%"
-    :slight => "<0.01%"
-    :about(hundredths) => "{show(hundredths * 10_000)}%"
-    :nearly_certain => ">99.99%"
-    :certain => "100.00%"
-  }
 }

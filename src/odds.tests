@@ -21,9 +21,9 @@ test "the figures match those worked out in whole numbers" (first: u8, others: L
   all = games.sum(pair => pair.1)
   expect odds.lowest() == first and odds.highest() == games[games.size - 1].0
   for total in 0..odds.highest() + 3 {
-    expect odds.exactly(total)
+    expect odds.exactly(total).text()
       == share_of(games.sum(pair => if pair.0 == total { pair.1 } else { 0 }), all)
-    expect odds.at_least(total) == share_of(reaching(games, total), all)
+    expect odds.at_least(total).text() == share_of(reaching(games, total), all)
   }
 
   for percent in 1..100 {
@@ -41,10 +41,10 @@ fn reaching(games: [(Int, Int)], total: Int) -> Int {
   games.sum(pair => if pair.0 >= total { pair.1 } else { 0 })
 }
 
-// There are too few games here for a share to be slight.
-fn share_of(games: Int, all: Int) -> Chance {
-  if games == 0 { return :impossible }
-  if games == all { :certain } else { :about((20_000 * games + all) / (2 * all)) }
+// There are too few games here for a share to be under 0.01%.
+fn share_of(games: Int, all: Int) -> Text {
+  hundredths = (20_000 * games + all) / (2 * all)
+  "{hundredths / 100}.{(hundredths % 100).zero_pad(2)}%"
 }
 
 test "a grade isn't met by a chance that only rounds to its share" {
@@ -64,11 +64,4 @@ test "only what's impossible or certain prints as 0.00% or 100.00%" {
     == ["0.00%", of_low, "0.00%", of_high, "0.00%"]
   expect [0, 1, 2, 3, 4].map(total => odds.at_least(total).text())
     == ["100.00%", "100.00%", of_high, of_high, "0.00%"]
-}
-
-test "no chance from 0.01% to 99.99% prints as 0.00% or 100.00%" {
-  for hundredths in 1..10_000 {
-    text = Chance.about(hundredths).text()
-    expect text != "0.00%" and text != "100.00%" and text.size <= "Exactly".size
-  }
 }

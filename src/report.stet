@@ -3,10 +3,11 @@ import parallel
 import printf
 import unicode
 import ./advice { Priced }
-import ./forecast { Forecast }
+import ./chance { Chance }
+import ./forecast { Forecast, Threshold }
 import ./game { Game }
 import ./notation { show_choice, show_dice }
-import ./odds { Chance, Odds }
+import ./odds { Odds, graded_shares }
 import ./partial { ResolvedCard }
 import ./points { Millionths, average_cost, exactly, millionths, show }
 import ./reach { Asked }
@@ -16,9 +17,6 @@ import ./sheet { Sheet }
 import ./solver { Solution }
 
 const games_at_once = 128
-
-// The shares of games, in percent, that `odds` gives a grade for.
-const grades = [99, 90, 75, 50, 25, 10, 1]
 
 pub fn summary(solution: Solution) -> Text {
   setup = solution.setup
@@ -126,32 +124,26 @@ fn account(review: Review, is_finished: Bool) -> Text {
   unicode.format_table(rows, [:left, :right])
 }
 
-// A box is nearly always sacrificed if that happens in at least `threshold` percent of games.
-pub fn boxes(game: Game, forecast: Forecast, threshold: Int) -> Text {
-  var rows: List<List<Text>> = [["Box", "Average", "Sacrificed"]], doomed = List<Str>()
+pub fn boxes(game: Game, forecast: Forecast, threshold: Threshold) -> Text {
+  var rows: List<List<Text>> = [["Box", "Average", "Sacrificed"]]
   for box, expected in forecast.boxes {
-    name = game.boxes[box].name
-    sacrificed = Chance(expected.sacrifice_chance, can_fail: expected.can_score)
-    rows.push([name, show(millionths(expected.average)), sacrificed.text()])
-    is_doomed = if threshold == 100 {
-      sacrificed == :certain
-    } else {
-      millionths(100.0 * expected.sacrifice_chance) >= exactly(threshold)
-    }
-
-    if is_doomed { doomed.push(name) }
+    rows.push([
+      game.boxes[box].name,
+      show(millionths(expected.average)),
+      expected.sacrificed.text(),
+    ])
   }
 
   var text = unicode.format_table(rows, [:left, :right, :right]) + "\n"
   if game.bonus is some(bonus) {
-    earned = Chance(forecast.bonus_chance, can_fail: forecast.can_miss_bonus)
-    text.add("The bonus of {bonus.points} is earned in {earned.text()} of games.\n")
+    text.add("The bonus of {bonus.points} is earned in {forecast.bonus.text()} of games.\n")
   }
 
-  if doomed.is_empty() {
+  named = forecast.nearly_always_sacrificed(threshold)
+  if named == 0 {
     text + "No box is sacrificed in {threshold}% of games or more.\n"
   } else {
-    text + "Sacrificed in {threshold}% of games or more: {doomed.join(", ")}\n"
+    text + "Sacrificed in {threshold}% of games or more: {game.box_names(named)}\n"
   }
 }
 
@@ -164,7 +156,7 @@ pub fn final_totals<E>(odds: Odds, asked: Asked, add: fn(Str) fails E) {
     ["Highest", "{odds.highest()}"],
   ]
   var rows: List<List<Text>> = [["Games", "Reach"]]
-  for percent in grades { rows.push(["{percent}%", "{odds.grade(percent)}"]) }
+  for percent in graded_shares { rows.push(["{percent}%", "{odds.grade(percent)}"]) }
   add(unicode.format_table(figures, [:left, :right]) + "\n")
   add(unicode.format_table(rows, [:right, :right]))
 
