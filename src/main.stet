@@ -13,6 +13,7 @@ import ./points { exactly, millionths }
 import ./reach { Reach, asked }
 import ./record
 import ./report
+import ./review { review_record }
 import ./setup { Setup }
 import ./solver { solve, solve_from }
 import ./totals { check_totals }
@@ -73,7 +74,7 @@ fn main() -> u8 {
 // Nothing is printed before a refusal.
 fn run(command: Command, print: fn(Str) fails io.Error) {
   match command {
-    :solve(game) => print(report.summary(solve(load_game(game))))
+    :solve(game) => print(report.solved(solve(load_game(game))))
     :advise(game, dice, options) => {
       setup = load_game(game)
       text = advise(setup, dice, options) catch mistake {
@@ -85,7 +86,14 @@ fn run(command: Command, print: fn(Str) fails io.Error) {
     :review(game, record_file) => {
       setup = load_game(game)
       games = load_record(setup, record_file)
-      report.reviews(solve(setup), games, print)
+      solution = solve(setup)
+      summary = review_record(
+        solution,
+        games,
+        (number, played, review) => report.game_review(solution.setup.game, number, played, review),
+        print,
+      )
+      if summary is some(figures) { print(report.record_summary(figures)) }
     }
     :boxes(game, options) => {
       setup = load_game(game)

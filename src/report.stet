@@ -1,5 +1,4 @@
 // Words the answer to each command.
-import parallel
 import printf
 import unicode
 import ./advice { Priced }
@@ -9,16 +8,14 @@ import ./game { Game }
 import ./notation { show_choice, show_dice }
 import ./odds { Odds, graded_shares }
 import ./partial { ResolvedCard }
-import ./points { Millionths, average_cost, exactly, millionths, show }
+import ./points { exactly, millionths, show }
 import ./reach { Asked }
-import ./record { Played, is_playable }
-import ./review { Review, review_game }
+import ./record { Played }
+import ./review { Review, Summary }
 import ./sheet { Sheet }
 import ./solver { Solution }
 
-const games_at_once = 128
-
-pub fn summary(solution: Solution) -> Text {
+pub fn solved(solution: Solution) -> Text {
   setup = solution.setup
   rows: List<List<Text>> = [
     ["Possible rolls", setup.possible_rolls.with_commas()],
@@ -48,52 +45,28 @@ pub fn advice(game: Game, resolved: ResolvedCard, hand: [u8], ranked: [Priced]) 
   text + "\nLeft out of the totals: {game.box_names(resolved.unscored)}{bonus}\n"
 }
 
-// Passes its text to `add` as it goes, since a long record's is large.
-pub fn reviews<E>(solution: Solution, games: [Played], add: fn(Str) fails E) {
-  proved require every played in games { is_playable(solution.setup.game, played.decisions) }
-  proved require solution.layout.first.filled == 0
-
-  var finished_costs = List<Millionths>()
-  for first in 0..games.size by games_at_once {
-    batch = games[first..].first_items(games_at_once)
-    sections = parallel.filled_by(batch.size, at => section(solution, first + at + 1, batch[at]))
-    for at, (text, cost) in sections {
-      if first + at > 0 { add("\n") }
-      add(text)
-      if batch[at].is_finished(solution.setup.game) { finished_costs.push(cost) }
-    }
-  }
-
-  if games.size > 1 {
-    add(ending(finished_costs, games.size - finished_costs.size))
-  }
-}
-
-// Sums up a record, given what each finished game's decisions cost.
-fn ending(costs: [Millionths], unfinished: Int) -> Text {
-  var text = "\n"
-  if costs.size > 0 {
-    noun = if costs.size == 1 { "game" } else { "games" }
-    text.add("Decisions cost {show(average_cost(costs))} a game, over {costs.size} {noun}.\n")
-  }
-
-  if unfinished > 0 { text.add("Unfinished games left out: {unfinished}\n") }
-  text
-}
-
-// Returns the review of one game, and what its decisions cost.
-fn section(solution: Solution, number: Int, played: Played) -> (Text, Millionths) {
-  proved require is_playable(solution.setup.game, played.decisions)
-  proved require solution.layout.first.filled == 0
-
-  game = solution.setup.game
-  review = review_game(solution, played)
+// A blank line comes before each game but the first.
+pub fn game_review(game: Game, number: Int, played: Played, review: Review) -> Text {
+  gap = if number > 1 { "\n" } else { "" }
   title = if played.title.is_empty() { "" } else { ": {played.title}" }
-  text = "Game {number}{printf.replace_control_chars(title)}\n\n"
+  "{gap}Game {number}{printf.replace_control_chars(title)}\n\n"
     + decision_table(game, played, review)
     + "\n"
     + account(review, played.is_finished(game))
-  (text, review.cost())
+}
+
+pub fn record_summary(summary: Summary) -> Text {
+  var text = "\n"
+  if summary.average_cost is some(cost) {
+    noun = if summary.finished == 1 { "game" } else { "games" }
+    text.add("Decisions cost {show(cost)} a game, over {summary.finished} {noun}.\n")
+  }
+
+  if summary.unfinished > 0 {
+    text.add("Unfinished games left out: {summary.unfinished}\n")
+  }
+
+  text
 }
 
 fn decision_table(game: Game, played: Played, review: Review) -> Text {

@@ -1,14 +1,17 @@
-// Prices each decision in a played game.
+// Prices each decision in some played games, and sums up what they cost.
+import parallel
 import ./advice {
   Priced, is_turn_at, table_value, tie_break, tie_rank, ties_go_by_preference, value_of,
 }
 import ./lanes { Lane, lanes }
-import ./points { Millionths, exactly, millionths }
+import ./points { Millionths, average_cost, exactly, millionths }
 import ./position { Choice, is_legal, is_preferred }
 import ./record { Decision, Played, is_playable, sheets_are_of_the_game }
 import ./sheet { Sheet }
 import ./solver { Solution }
 import ./turn { Turn }
+
+const games_at_once = 128
 
 pub type Verdict {
   pub readonly best: Choice,
@@ -27,6 +30,52 @@ pub data Review {
 
   // What perfect play scores from a blank sheet, on average.
   par: Millionths,
+}
+
+// How many games of a record have every box filled, and how many don't.
+pub data Summary {
+  finished: Size,
+  unfinished: Size,
+
+  // What decisions cost in the finished games, if there are any.
+  average_cost: Millionths?,
+}
+
+// Reviews the games on all cores, and returns their summary unless there's only one.
+//
+// `word` is given each game's number, from 1, with its review. The texts go to `add` in order, a
+// batch at a time, since a long record's are too large to hold.
+pub fn review_record<E>(
+  solution: Solution,
+  games: [Played],
+  word: pure fn(Int, Played, Review) -> Text,
+  add: fn(Str) fails E,
+) -> Summary? {
+  proved require every played in games { is_playable(solution.setup.game, played.decisions) }
+  proved require solution.layout.first.filled == 0
+
+  var finished_costs = List<Millionths>()
+  for first in 0..games.size by games_at_once {
+    batch = games[first..].first_items(games_at_once)
+    reviewed = parallel.filled_by(batch.size, at => {
+      review = review_game(solution, batch[at])
+      (word(first + at + 1, batch[at], review), review.cost())
+    })
+
+    for at, (text, cost) in reviewed {
+      add(text)
+
+      // An unfinished game has had fewer decisions to get wrong, and would pull the average down.
+      if batch[at].is_finished(solution.setup.game) { finished_costs.push(cost) }
+    }
+  }
+
+  if games.size <= 1 { return none }
+  Summary {
+    finished: finished_costs.size,
+    unfinished: games.size - finished_costs.size,
+    average_cost: if finished_costs.is_empty() { none } else { average_cost(finished_costs) },
+  }
 }
 
 spec fn was_judged(decision: Decision, verdict: Verdict) -> Bool {

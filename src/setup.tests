@@ -9,7 +9,7 @@ import ./solver { solve }
 test "the count that solve prints is the size of the table that it solved" (seed: u32) {
   var rng = random.new(seed)
   solution = solve(Setup(samples.uneven(edit rng)))
-  expect report.summary(solution).lines()[2].words().last() == solution.table.size.with_commas()
+  expect report.solved(solution).lines()[2].words().last() == solution.table.size.with_commas()
 }
 
 // Each box that's added outside the bonus doubles the table.
