@@ -5,8 +5,8 @@ import ./scale { Scale }
 // Marks on some of the numbers of steps in a stage's range. The first bit is for `least`.
 type Marks { least: Int, most: Int, words: List<u64> }
 
-// The bonus boxes that have been put on one side so far, either filled or open.
-type Side {
+// The bonus boxes are dealt one by one into two piles, the filled and the open.
+type Pile {
   // The most steps that they can score.
   highest: Int,
 
@@ -20,19 +20,19 @@ type Census { target: Int, total: Int, limit: Int, count: Int }
 // Adds up the sizes of all the stages, but may stop once it's over the limit.
 pub fn count_needs(scale: Scale, limit: Int) -> Int {
   (target, total) = (scale.target, scale.highest(0).1)
-  var filled = Side { highest: 0, marks: Marks(target, 0, total) }
+  var filled = Pile { highest: 0, marks: Marks(target, 0, total) }
   if 0 < target <= total { filled.marks.add(target) }
   var census = Census { target, total, limit, count: 1 << scale.scores.size }
 
   // Each box is added twice as often as the one before, and that takes a pass for each score.
   boxes = scale.scores.sorted_by(scores => -scores.size)
-  census.add(boxes, filled, Side { highest: 0, marks: Marks(target, total, 0) })
+  census.add(boxes, filled, Pile { highest: 0, marks: Marks(target, total, 0) })
   census.count
 }
 
-// Counts the stages that come from each way of putting the remaining boxes on a side. If the filled
-// ones leave no need, each of those stages has just the one that it started with.
-fn Census.add(edit self, remaining: [List<Int>], filled: Side, open: Side) {
+// Counts the stages that come from each way of putting the remaining boxes in the two piles. If the
+// filled ones leave no need, each of those stages has just the one that it started with.
+fn Census.add(edit self, remaining: [List<Int>], filled: Pile, open: Pile) {
   if @count > @limit or filled.marks.words.all(word => word == 0) { return }
   if remaining.first() is some(scores) {
     @add(remaining[1..], filled.with_filled(scores, @target, @total), open)
@@ -43,18 +43,18 @@ fn Census.add(edit self, remaining: [List<Int>], filled: Side, open: Side) {
   }
 }
 
-fn Side.with_filled(self, scores: [Int], target: Int, total: Int) -> Side {
+fn Pile.with_filled(self, scores: [Int], target: Int, total: Int) -> Pile {
   highest = @highest + scores[scores.size - 1]
   var marks = Marks(target, highest, total - highest)
   for score in between(scores, @marks.least - marks.most, @marks.most - marks.least) {
     marks.carry(@marks, score)
   }
 
-  Side { highest, marks }
+  Pile { highest, marks }
 }
 
 // An open box may also score 0, as in needs.stet.
-fn Side.with_open(self, scores: [Int], target: Int, total: Int) -> Side {
+fn Pile.with_open(self, scores: [Int], target: Int, total: Int) -> Pile {
   highest = @highest + scores[scores.size - 1]
   var marks = Marks(target, total - highest, highest)
   marks.carry(@marks, 0)
@@ -63,7 +63,7 @@ fn Side.with_open(self, scores: [Int], target: Int, total: Int) -> Side {
     marks.carry(@marks, -score)
   }
 
-  Side { highest, marks }
+  Pile { highest, marks }
 }
 
 // The scores in least..=most. Where ranges are narrow, these are the few that can leave a mark.

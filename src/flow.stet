@@ -2,10 +2,10 @@
 // Turn, it works on several sheets side by side.
 import cpu/simd512
 import ./game { BoxSet, Rerolls }
-import ./keys { Targets }
+import ./keys { Tags }
 import ./lanes { Lanes, add_where, any_lane, lanes, times, zeros }
 import ./layout { Layout }
-import ./picks { Picks, outcome_target }
+import ./picks { Picks, outcome_tag }
 import ./position { Position }
 import ./setup { Setup }
 import ./sheet { Sheet }
@@ -32,7 +32,7 @@ pub type Flow {
   split: List<u32>,
 }
 
-// The place of each hand, and where each target's chance is. All of them are below `size`.
+// The place of each hand, and where each tag's chance is. All of them are below `size`.
 type Routes { hands: List<u32>, destinations: List<u32>, size: Size }
   where hands.all(place => place < size), destinations.all(at => at < size)
 
@@ -42,7 +42,7 @@ pub fn Flow.new(setup: Setup) -> Flow {
   var destinations = copy places[..setup.numbering.first_hand()]
   destinations.grow_by(outcomes, 0)
   for outcome in 0..outcomes {
-    destinations[outcome_target(setup, outcome)] = u32(places.size + outcome)
+    destinations[outcome_tag(setup, outcome)] = u32(places.size + outcome)
   }
 
   size = places.size + outcomes
@@ -143,7 +143,7 @@ inline fn keep_possible(edit chances: Lanes) {
 //
 // Neighboring sheets mostly get the same advice. So this first moves all the lanes that agree with
 // the first, then those that agree with the last, and only the few that are left one by one.
-simd fn decide(routes: Routes, advice: [Targets], edit chances: [Lanes], edit split: [u32]) {
+simd fn decide(routes: Routes, advice: [Tags], edit chances: [Lanes], edit split: [u32]) {
   require advice.size == routes.size, chances.size == routes.size, split.size == routes.hands.size
 
   simd512.enable()
@@ -153,32 +153,28 @@ simd fn decide(routes: Routes, advice: [Targets], edit chances: [Lanes], edit sp
     // This takes the guard off `split[count]`.
     invariant 0 <= count <= at
 
-    (targets, held) = (advice[place], chances[place])
-    first = targets[0]
-    add_where(edit chances[destinations[first]], held, k => targets[k] == first)
+    (tags, held) = (advice[place], chances[place])
+    first = tags[0]
+    add_where(edit chances[destinations[first]], held, k => tags[k] == first)
     split[count] = place
-    count += Int(any_lane(k => targets[k] != first))
+    count += Int(any_lane(k => tags[k] != first))
   }
 
   var left = 0
   for at in 0..count {
     place = split[at]
-    (targets, held) = (advice[place], chances[place])
-    (first, last) = (targets[0], targets[lanes - 1])
-    add_where(
-      edit chances[destinations[last]],
-      held,
-      k => (targets[k] == last) & (targets[k] != first),
-    )
+    (tags, held) = (advice[place], chances[place])
+    (first, last) = (tags[0], tags[lanes - 1])
+    add_where(edit chances[destinations[last]], held, k => (tags[k] == last) & (tags[k] != first))
     split[left] = place
-    left += Int(any_lane(k => (targets[k] != first) & (targets[k] != last)))
+    left += Int(any_lane(k => (tags[k] != first) & (tags[k] != last)))
   }
 
   for place in split[..left] {
-    targets = advice[place]
-    (first, last) = (targets[0], targets[lanes - 1])
+    tags = advice[place]
+    (first, last) = (tags[0], tags[lanes - 1])
     var rest = zeros
-    add_where(edit rest, chances[place], k => (targets[k] != first) & (targets[k] != last))
-    for k in 1..lanes - 1 { chances[destinations[targets[k]]][k] += rest[k] }
+    add_where(edit rest, chances[place], k => (tags[k] != first) & (tags[k] != last))
+    for k in 1..lanes - 1 { chances[destinations[tags[k]]][k] += rest[k] }
   }
 }

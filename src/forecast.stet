@@ -34,8 +34,8 @@ type Arrival { slots: Slots, chances: Lanes }
 // What comes of one turn from some sheets.
 type Results { tally: Tally, arrivals: List<Arrival> = [] }
 
-// `reached` is the chance of reaching each slot of the next layer.
-type Totals { tally: Tally, reached: List<F64> }
+// The results of the turns so far. `reached` is the chance of reaching each slot of the next layer.
+type Accumulator { tally: Tally, reached: List<F64> }
 
 // The solution has to start from the blank sheet. Once the games have arrived in a layer, its
 // values aren't needed again, so its part of the table takes the chance of reaching each slot.
@@ -44,30 +44,30 @@ pub fn forecast(take solution: Solution) -> Forecast {
   var table = values
   table[layout.slot(Sheet.blank(setup.game))] = 1.0
 
-  var totals = Totals { tally: Tally(setup), reached: [] }
-  totals.reached.reserve_exact(layout.largest_layer())
+  var so_far = Accumulator { tally: Tally(setup), reached: [] }
+  so_far.reached.reserve_exact(layout.largest_layer())
   for open in reverse 1..=setup.game.boxes.size {
     (next, start, end) = (layout.layers[open - 1], layout.layers[open], layout.layers[open + 1])
-    totals.reached.clear()
-    totals.reached.grow_to(start - next, 0.0)
+    so_far.reached.clear()
+    so_far.reached.grow_to(start - next, 0.0)
 
     // Adding these up in order gives the same floats on any number of cores.
     size = chunk_size(end - start)
-    totals = cores.fold(
+    so_far = cores.fold(
       List.filled_by((end - start).ceil_div(size), chunk => start + chunk * size),
       :in_order,
-      totals,
+      so_far,
       first => play_turn(setup, layout, table, first, min(first + size, end), next),
       (edit sums, take results) => sums.add(results),
     )
-    table[next..start].copy_from(totals.reached)
+    table[next..start].copy_from(so_far.reached)
   }
 
   Forecast {
-    boxes: List.filled_by(setup.game.boxes.size, box => totals.tally.for_box(setup, box)),
+    boxes: List.filled_by(setup.game.boxes.size, box => so_far.tally.for_box(setup, box)),
 
     // No turn loses a bonus that's out of reach from the start, but then none earns it either.
-    bonus: Chance(sum_of(totals.tally.bonus), does_not: sum_of(totals.tally.lost_bonus)),
+    bonus: Chance(sum_of(so_far.tally.bonus), does_not: sum_of(so_far.tally.lost_bonus)),
   }
 }
 
@@ -170,7 +170,7 @@ inline fn Results.arrive(edit self, slots: Slots, chances: Lanes, next: u32) {
   @arrivals.push(Arrival { slots: in_layer, chances })
 }
 
-fn Totals.add(edit self, results: Results) {
+fn Accumulator.add(edit self, results: Results) {
   for outcome, chances in results.tally.outcomes { add(edit @tally.outcomes[outcome], chances) }
 
   add(edit @tally.bonus, results.tally.bonus)

@@ -20,7 +20,7 @@ pub data Outlook { totals: List<Int>, chances: List<F64> }
     chances.size == totals.size,
     every at in 1..totals.size { totals[at - 1] < totals[at] }
 
-// A distribution of steps for each slot of a layer, whose first slot is `start`.
+// A distribution of ticks for each slot of a layer, whose first slot is `start`.
 type Layer { start: Size, slots: List<Distribution> }
 
 // A turn is about to start, unless the card is full. The solution has to start from its sheet.
@@ -56,7 +56,7 @@ fn after_flow(solution: Solution, card: Card, flow: Flow) -> Outlook {
 
   rest = to_come(solution, ruler, layer, flow, 0, card.sheet)
   Outlook {
-    totals: rest.numbers().map(steps => card.total + ruler.points(steps)),
+    totals: rest.numbers().map(ticks => card.total + ruler.points(ticks)),
     chances: rest.chances,
   }
 }
@@ -100,7 +100,7 @@ fn fill_chunk(
   }
 }
 
-// The steps that are still to come for the sheet in this lane of the flow.
+// The ticks that are still to come for the sheet in this lane of the flow.
 fn to_come(
   solution: Solution,
   ruler: Ruler,
@@ -118,7 +118,7 @@ fn to_come(
       (after, bonus) = sheet.fill(setup.game, box, points)
       rest = next.slots[solution.layout.slot(after) - next.start]
       if rest.possible.is_empty() { panic("a slot was dropped too soon") }
-      parts.push(Part { chance, shift: ruler.steps(box, points + bonus), rest })
+      parts.push(Part { chance, shift: ruler.ticks(box, points + bonus), rest })
     }
   })
 

@@ -1,8 +1,8 @@
 // Finds the advice for every hand at once, for a sheet in each lane.
 //
-// Each choice has a target: a keep's is its number, and the outcomes' follow those, from the last
-// to the first. Of two choices with the same value in millionths, the advice is the higher target.
-// So a choice's value and target are packed into one float, its key, and the highest key wins. That
+// Each choice has a tag: a keep's is its number, and the outcomes' follow those, from the last
+// to the first. Of two choices with the same value in millionths, the advice is the higher tag.
+// So a choice's value and tag are packed into one float, its key, and the highest key wins. That
 // lets the code that finds the best value find the best choice too.
 part proofs/picks
 
@@ -10,7 +10,7 @@ import cpu/simd512
 import ./endings { Endings, choose_boxes, forbidden }
 import ./game { each_box }
 import ./handful { a_part_has_fewer_dice }
-import ./keys { Packing, Targets, keys_are_in_order }
+import ./keys { Packing, Tags, keys_are_in_order }
 import ./lanes { Lane, Lanes, lanes, raise, zeros }
 import ./numbering { fewer_dice_come_first, later_handfuls_have_higher_numbers, number_of }
 import ./points { millionths, rounded }
@@ -21,7 +21,7 @@ import ./turn { Turn }
 
 pub type Picks {
   // advice[rerolls][place] is what to do with that hand, with that many rerolls left.
-  pub readonly advice: List<List<Targets>>,
+  pub readonly advice: List<List<Tags>>,
 
   // There's none if the turn's values are too far apart to pack, which takes millions of points.
   packing: Packing? = none,
@@ -29,7 +29,7 @@ pub type Picks {
   outcome_keys: List<Lanes>,
 }
 
-pub inline fn outcome_target(setup: Setup, outcome: Int) -> Int {
+pub inline fn outcome_tag(setup: Setup, outcome: Int) -> Int {
   setup.numbering.first_hand() + setup.outcomes.points.size - 1 - outcome
 }
 
@@ -50,14 +50,14 @@ pub simd fn Picks.pick_boxes(edit self, setup: Setup, endings: Endings, edit key
   starts = setup.outcomes.starts
   each_box(endings.open, box => {
     for outcome in starts[box]..starts[box + 1] {
-      target = u32(outcome_target(setup, outcome))
-      @outcome_keys[outcome] = packing.keys(endings.values[outcome], target)
+      tag = u32(outcome_tag(setup, outcome))
+      @outcome_keys[outcome] = packing.keys(endings.values[outcome], tag)
     }
   })
 
   choose_boxes(setup, endings.open, @outcome_keys, edit keys)
   edit advice = @advice[0][..]
-  for place in setup.blocks.hand_places { advice[place] = packing.targets(keys[place]) }
+  for place in setup.blocks.hand_places { advice[place] = packing.tags(keys[place]) }
 }
 
 // Finds the advice for one more reroll than last time. The turn has to have valued its keeps.
@@ -75,7 +75,7 @@ pub simd fn Picks.pick_keeps(
   var picking = Picking {
     packing,
     values: turn.values,
-    keep_targets: setup.blocks.numbers,
+    keep_tags: setup.blocks.numbers,
     advice: @advice[rerolls].take(),
   }
 
@@ -84,23 +84,23 @@ pub simd fn Picks.pick_keeps(
 }
 
 // The sweep that finds the highest key among each hand's parts.
-type Picking { packing: Packing, values: [Lanes], keep_targets: [u32], advice: List<Targets> }
+type Picking { packing: Packing, values: [Lanes], keep_tags: [u32], advice: List<Tags> }
 
 Picking is Building {
   inline fn start(self, stored: Lanes, place: Int, is_hand: Bool) -> Lanes {
-    if is_hand { stored } else { @packing.keys(@values[place], @keep_targets[place]) }
+    if is_hand { stored } else { @packing.keys(@values[place], @keep_tags[place]) }
   }
 
   inline fn absorb(self, edit key: Lanes, _chance: F64, smaller: Lanes) { raise(edit key, smaller) }
 
-  inline fn finish_hand(edit self, edit stored: Lanes, key: Lanes, place: Int, _turn: Int) {
+  inline fn finish_hand(edit self, edit stored: Lanes, key: Lanes, place: Int, _parity: Int) {
     stored = key
-    @advice[place] = @packing.targets(key)
+    @advice[place] = @packing.tags(key)
   }
 }
 
 inline fn find_packing(setup: Setup, endings: Endings) -> Packing? {
-  claim if result is some(packing) { outcome_target(setup, 0) < 1 << packing.shift }
+  claim if result is some(packing) { outcome_tag(setup, 0) < 1 << packing.shift }
 
   starts = setup.outcomes.starts
   var floor = [forbidden; lanes], ceiling = [forbidden; lanes]
@@ -110,10 +110,10 @@ inline fn find_packing(setup: Setup, endings: Endings) -> Packing? {
   })
 
   // A keep's value is between those two, give or take far less than a point.
-  Packing.between(floor, ceiling, outcome_target(setup, 0).bit_width())
+  Packing.between(floor, ceiling, outcome_tag(setup, 0).bit_width())
 }
 
-// Compares values and targets as pairs. `values` has the keeps' by place, if there's a reroll.
+// Compares values and tags as pairs. `values` has the keeps' by place, if there's a reroll.
 fn Picks.pick_one_by_one(
   edit self,
   setup: Setup,
@@ -131,7 +131,7 @@ fn Picks.pick_one_by_one(
       if hand >= 0 {
         each_box(endings.open, box => {
           outcome = setup.outcomes.of_hand[hand * boxes + box]
-          pick = better(pick, (rounded(endings.values[outcome][k]), outcome_target(setup, outcome)))
+          pick = better(pick, (rounded(endings.values[outcome][k]), outcome_tag(setup, outcome)))
         })
       } else if rerolls > 0 {
         pick = (rounded(values[place][k]), number)

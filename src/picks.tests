@@ -6,9 +6,9 @@ import ./samples
 import ./sheet { Sheet }
 import ./solver { Solution, solve }
 
-fn choice_at(setup: Setup, target: Int) -> Choice {
-  if target < setup.numbering.first_hand() { return :keep(setup.numbering.handfuls[target]) }
-  outcome = outcome_target(setup, 0) - target
+fn choice_at(setup: Setup, tag: Int) -> Choice {
+  if tag < setup.numbering.first_hand() { return :keep(setup.numbering.handfuls[tag]) }
+  outcome = outcome_tag(setup, 0) - tag
   :score(setup.outcomes.starts.partition_point(start => start <= outcome) - 1)
 }
 
@@ -62,7 +62,7 @@ test "keys and pairs both pick the advice where most choices tie" {
   expect check_picks(solve(Setup(game)), sheets)
 }
 
-// These targets take 9 bits, which leaves room for 8,796,091 points between the worst ending and
+// These tags take 9 bits, which leaves room for 8,796,091 points between the worst ending and
 // the best. That is 25 dice at 351,843 each.
 test "the advice is picked on both sides of the widest values that can be packed" {
   set_time_limit(120s)

@@ -92,7 +92,7 @@ fn account(review: Review, is_finished: Bool) -> Text {
     ["Expected at the start", show(review.par)],
     ["Decisions", show(-review.cost())],
     ["Luck", show(review.luck())],
-    [if is_finished { "Final total" } else { "Expected total now" }, show(review.outlook())],
+    [if is_finished { "Final total" } else { "Expected total now" }, show(review.expected_total())],
   ]
   unicode.format_table(rows, [:left, :right])
 }

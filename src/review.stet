@@ -20,7 +20,7 @@ pub type Verdict {
   pub readonly cost: Millionths,
 
   // The final total that perfect play would reach after the played choice, on average.
-  pub readonly outlook: Millionths,
+  pub readonly expected_total: Millionths,
 }
   claim @cost >= 0
 
@@ -132,10 +132,11 @@ spec fn were_judged(decisions: [Decision], verdicts: [Verdict?]) -> Bool {
 pub fn Review.cost(self) -> Millionths { @verdicts.sum(verdict => verdict.cost) }
 
 // For a finished game, this is its final total.
-pub fn Review.outlook(self) -> Millionths { @verdicts.last()?.outlook else @par }
+pub fn Review.expected_total(self) -> Millionths { @verdicts.last()?.expected_total else @par }
 
-// The outlook only moves when the player decides or the dice fall, so luck is what's left over.
-pub fn Review.luck(self) -> Millionths { @outlook() - @par + @cost() }
+// The expected total only moves when the player decides or the dice fall, so luck is what's left
+// over.
+pub fn Review.luck(self) -> Millionths { @expected_total() - @par + @cost() }
 
 fn judge(solution: Solution, turn: Turn, lane: Lane, decision: Decision) -> Verdict {
   spec game = solution.setup.game
@@ -161,7 +162,7 @@ fn judge(solution: Solution, turn: Turn, lane: Lane, decision: Decision) -> Verd
   }
 
   claim result.cost == best_value - played_value
-  claim result.outlook == decision.total * 1_000_000 + played_value
+  claim result.expected_total == decision.total * 1_000_000 + played_value
   claim if decision.choice == result.best { result.cost == 0 }
 
   (setup, position) = (solution.setup, decision.position)
@@ -194,7 +195,7 @@ fn judge(solution: Solution, turn: Turn, lane: Lane, decision: Decision) -> Verd
 
   Verdict {
     cost: best.value - played,
-    outlook: exactly(decision.total) + played,
+    expected_total: exactly(decision.total) + played,
     best: best.choice,
   }
 }

@@ -13,29 +13,29 @@ import ./solver { solve }
 test "costs and luck match the plain solver's" (small: samples.Small, seed: u16) {
   game = small.game()
   var rng = random.new(seed), plain = Plain(game), card = plain.blank()
-  var text = "", costs = List<F64>(), luck = 0.0, outlook = plain.final_score(card)
+  var text = "", costs = List<F64>(), luck = 0.0, expected_total = plain.final_score(card)
   var sheet = Sheet.blank(game), kept = List<Int>(), rerolls: Int = game.rerolls
   while card.has(none) {
     dice = rng.choice(plain.rolls(kept)) else panic("there's always a roll")
     hand = plain.counts(dice)
     best = plain.best(card, dice, rerolls)
-    luck += best - outlook
+    luck += best - expected_total
     match rng.choice(Position { sheet, hand, rerolls }.choices(game)) else panic("a box is open") {
       :keep(handful) => {
         text.add("{show_dice(game, hand)} keep {show_dice(game, handful)}\n")
         (kept, rerolls) = (dice_of(handful), rerolls - 1)
-        outlook = plain.after_keeping(card, kept, rerolls)
+        expected_total = plain.after_keeping(card, kept, rerolls)
       }
       :score(box) => {
         text.add("{show_dice(game, hand)} score b{box}\n")
         (kept, rerolls) = ([], game.rerolls)
         card = plain.scored(card, dice, box)
         sheet = sheet.fill(game, box, game.score(box, hand)).0
-        outlook = plain.final_score(card)
+        expected_total = plain.final_score(card)
       }
     }
 
-    costs.push(best - outlook)
+    costs.push(best - expected_total)
   }
 
   (solution, played) = (solve(Setup(game)), record.parse(game, text)[0])
@@ -48,7 +48,7 @@ test "costs and luck match the plain solver's" (small: samples.Small, seed: u16)
   }
 
   expect (F64(review.luck()) - luck * 1e6).abs() < F64(costs.size + 1)
-  expect review.outlook() == exactly(plain.total(card))
+  expect review.expected_total() == exactly(plain.total(card))
 }
 
 test "a game with more turns than lanes is priced as advice would price it" {
@@ -88,7 +88,7 @@ test "a longer game, finished or not, is priced as advice would price it" (seed:
     expect review.verdicts[at] == Verdict {
       best: ranked[0].choice,
       cost: ranked[0].value - made.value,
-      outlook: exactly(decision.total) + made.value,
+      expected_total: exactly(decision.total) + made.value,
     }
   }
 }

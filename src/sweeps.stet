@@ -82,8 +82,9 @@ pub trait Building {
   // Takes in the value of a handful that lacks a die, whose face has this chance.
   absorb(self, edit value: Lanes, chance: F64, smaller: Lanes)
 
-  // No other handful is built on a hand, so its value needn't be stored. `turn` is 0 or 1.
-  finish_hand(edit self, edit stored: Lanes, value: Lanes, place: Int, turn: Int)
+  // No other handful is built on a hand, so its value needn't be stored. `parity` is 0 or 1, and
+  // mostly differs from the last hand's.
+  finish_hand(edit self, edit stored: Lanes, value: Lanes, place: Int, parity: Int)
 }
 
 type Best {}
@@ -95,12 +96,12 @@ Best is Building {
     raise(edit value, smaller)
   }
 
-  inline fn finish_hand(edit self, edit stored: Lanes, value: Lanes, _place: Int, _turn: Int) {
+  inline fn finish_hand(edit self, edit stored: Lanes, value: Lanes, _place: Int, _parity: Int) {
     stored = value
   }
 }
 
-// The two sums take turns, so that an addition needn't wait for the last.
+// Hands go to the two sums by their parity, so that an addition needn't wait for the last.
 type Total { weights: [F64], sums: [Lanes; 2] = [zeros; 2] }
 
 Total is Building {
@@ -110,8 +111,8 @@ Total is Building {
     raise(edit value, smaller)
   }
 
-  inline fn finish_hand(edit self, edit _stored: Lanes, value: Lanes, place: Int, turn: Int) {
-    add_times(edit @sums[turn], @weights[place], value)
+  inline fn finish_hand(edit self, edit _stored: Lanes, value: Lanes, place: Int, parity: Int) {
+    add_times(edit @sums[parity], @weights[place], value)
   }
 }
 
@@ -126,7 +127,7 @@ Rolling is Building {
     add_times(edit value, chance, smaller)
   }
 
-  inline fn finish_hand(edit self, edit stored: Lanes, value: Lanes, _place: Int, _turn: Int) {
+  inline fn finish_hand(edit self, edit stored: Lanes, value: Lanes, _place: Int, _parity: Int) {
     stored = value
   }
 }

@@ -1,5 +1,5 @@
-// Measures the points that can still be added to a sheet. They're counted in steps, above the least
-// that its open boxes can score, so a game that scores in thousands has the same steps as one that
+// Measures the points that can still be added to a sheet. They're counted in ticks, above the least
+// that its open boxes can score, so a game that scores in thousands has the same ticks as one that
 // scores in ones.
 import ./census { count_needs }
 import ./game { BoxId, each_box }
@@ -16,8 +16,9 @@ const max_size = 5_000_000_000
 const fewest_states = 5000
 
 pub type Ruler {
+  // The least that the open boxes can score, and the points in one tick.
   least: Int,
-  step: Int,
+  tick: Int,
 
   // Each box's lowest score.
   lowest: List<Int>,
@@ -32,14 +33,14 @@ pub fn Ruler.new(setup: Setup, first: Sheet) -> Ruler {
     for points in setup.outcomes.scores(box) { divisor = divisor.gcd(points - lowest[box]) }
   })
 
-  Ruler { least, step: if divisor == 0 { 1 } else { divisor }, lowest }
+  Ruler { least, tick: if divisor == 0 { 1 } else { divisor }, lowest }
 }
 
-// The steps for a turn that ends in this box, and adds these points with any bonus.
-pub fn Ruler.steps(self, box: BoxId, points: Int) -> u32 { u32((points - @lowest[box]) / @step) }
+// The ticks for a turn that ends in this box, and adds these points with any bonus.
+pub fn Ruler.ticks(self, box: BoxId, points: Int) -> u32 { u32((points - @lowest[box]) / @tick) }
 
-// The points that the rest of the game adds to the first sheet, if its turns add these steps.
-pub fn Ruler.points(self, steps: Int) -> Int { @least + steps * @step }
+// The points that the rest of the game adds to the first sheet, if its turns add these ticks.
+pub fn Ruler.points(self, ticks: Int) -> Int { @least + ticks * @tick }
 
 // Refuses a sheet that has too many totals to follow. This needs no table.
 pub fn check_totals(setup: Setup, first: Sheet) {
@@ -65,18 +66,18 @@ fn most_totals(setup: Setup, first: Sheet) -> Int {
   max_size / max(states, fewest_states)
 }
 
-// Returns the steps that a score in each open box can add up to, with or without a bonus that's in
+// Returns the ticks that a score in each open box can add up to, with or without a bonus that's in
 // reach, or none if there are more than `most`. No slot can have other totals than these.
 // It tries one in so many of each box's scores.
 fn sums_from(setup: Setup, first: Sheet, most: Int, one_in: Size = 1) -> List<Span>? {
   ruler = Ruler(setup, first)
   var sums: List<Span> = [Span { start: 0, end: 1 }]
-  sums = try with_any_of(sums, [0, u32(bonus_in_reach(setup, first) / ruler.step)], most)
+  sums = try with_any_of(sums, [0, u32(bonus_in_reach(setup, first) / ruler.tick)], most)
   for box in 0..setup.game.boxes.size {
     if not first.is_open(box) { continue }
     shifts = setup.outcomes.scores(box)
       .chunks(one_in)
-      .map(scores => ruler.steps(box, scores[box % scores.size]))
+      .map(scores => ruler.ticks(box, scores[box % scores.size]))
     sums = try with_any_of(sums, shifts, most)
   }
 

@@ -57,7 +57,7 @@ test "a sheet is accepted up to the limit" {
   }
 }
 
-test "multiplying every score by 1,000 changes neither the steps nor the room for them" {
+test "multiplying every score by 1,000 changes neither the ticks nor the room for them" {
   text = "dice 3\nfaces a=1# b=2# c=5#\nrerolls 1\nbox x sum\nbox y 4# per a\nbox z 7#\n"
     + "bonus 9# if x y reach 13#"
   (small, large) =

@@ -118,7 +118,7 @@ table Recorded | lines: Str                   | is_finished: Bool {
   in_last_turn | "5 keep nothing\n6 score six\n6 keep nothing\n" | false
 }
 
-test "only the finished games decide the average, wherever the others are and however far they got" (
+test "only finished games decide the average, wherever the others are and however far they got" (
   first: Recorded,
   second: Recorded,
   others: List<Recorded>,

@@ -1,4 +1,4 @@
-// Why a key keeps the order of its value and its target.
+// Why a key keeps the order of its value and its tag.
 part of keys
 
 // The additions are exact, and floats above 0 are in the order of their bits.
@@ -23,15 +23,14 @@ proof fn sum_is_exact(a: Int, b: Int) {
   claim F64(a) + F64(b) == F64(a + b)
 }
 
-proof fn packed_in_order(shift: Shift, a: u64, a_target: u32, b: u64, b_target: u32) {
-  require a < 1 << (52 - shift), b < 1 << (52 - shift), a_target < 1 << shift, b_target < 1 << shift
-  claim (F64.from_bits(pack(a, shift, a_target)) > F64.from_bits(pack(b, shift, b_target)))
-    == ((a, a_target) > (b, b_target))
-  claim u32.wrap(F64.from_bits(pack(a, shift, a_target)).bits()) & ((u32(1) << shift) - 1)
-    == a_target
+proof fn packed_in_order(shift: Shift, a: u64, a_tag: u32, b: u64, b_tag: u32) {
+  require a < 1 << (52 - shift), b < 1 << (52 - shift), a_tag < 1 << shift, b_tag < 1 << shift
+  claim (F64.from_bits(pack(a, shift, a_tag)) > F64.from_bits(pack(b, shift, b_tag)))
+    == ((a, a_tag) > (b, b_tag))
+  claim u32.wrap(F64.from_bits(pack(a, shift, a_tag)).bits()) & ((u32(1) << shift) - 1) == a_tag
 
-  (of_a, of_b) = (pack(a, shift, a_target), pack(b, shift, b_target))
+  (of_a, of_b) = (pack(a, shift, a_tag), pack(b, shift, b_tag))
   prove lowest_bits <= of_a < lowest_bits + (1 << 52)
     and lowest_bits <= of_b < lowest_bits + (1 << 52) by bits
-  prove (of_a > of_b) == (a > b or (a == b and a_target > b_target)) by bits
+  prove (of_a > of_b) == (a > b or (a == b and a_tag > b_tag)) by bits
 }

@@ -1,11 +1,11 @@
 // Why both ways of picking compare two choices just as the advice does.
 part of picks
 
-spec fn target_of(setup: Setup, hand: [u8], choice: Choice) -> Int {
+spec fn tag_of(setup: Setup, hand: [u8], choice: Choice) -> Int {
   match choice {
     :score(box) => {
       at = number_of(hand) - setup.numbering.first_hand()
-      outcome_target(setup, setup.outcomes.of_hand.get(at * setup.game.boxes.size + box) else 0)
+      outcome_tag(setup, setup.outcomes.of_hand.get(at * setup.game.boxes.size + box) else 0)
     }
     :keep(kept) => number_of(kept)
   }
@@ -28,20 +28,20 @@ pub proof fn packed_keys_follow_the_advice(
   lane: Lane,
   a: Choice,
   a_value: F64,
-  a_target: u32,
+  a_tag: u32,
   b: Choice,
   b_value: F64,
-  b_target: u32,
+  b_tag: u32,
 ) {
-  require is_open_to(setup, position, a), a_target == target_of(setup, position.hand, a)
-  require is_open_to(setup, position, b), b_target == target_of(setup, position.hand, b)
-  require a_value.abs() < 2e9, packing.has_room(lane, millionths(a_value), a_target)
-  require b_value.abs() < 2e9, packing.has_room(lane, millionths(b_value), b_target)
-  claim (packing.key(lane, a_value, a_target) > packing.key(lane, b_value, b_target))
+  require is_open_to(setup, position, a), a_tag == tag_of(setup, position.hand, a)
+  require is_open_to(setup, position, b), b_tag == tag_of(setup, position.hand, b)
+  require a_value.abs() < 2e9, packing.has_room(lane, millionths(a_value), a_tag)
+  require b_value.abs() < 2e9, packing.has_room(lane, millionths(b_value), b_tag)
+  claim (packing.key(lane, a_value, a_tag) > packing.key(lane, b_value, b_tag))
     == is_advised_over(a, a_value, b, b_value)
 
-  targets_go_by_preference(setup, position, a, b)
-  keys_are_in_order(packing, lane, a_value, a_target, b_value, b_target)
+  tags_go_by_preference(setup, position, a, b)
+  keys_are_in_order(packing, lane, a_value, a_tag, b_value, b_tag)
 }
 
 pub proof fn pairs_follow_the_advice(
@@ -49,39 +49,37 @@ pub proof fn pairs_follow_the_advice(
   position: Position,
   a: Choice,
   a_value: F64,
-  a_target: u32,
+  a_tag: u32,
   b: Choice,
   b_value: F64,
-  b_target: u32,
+  b_tag: u32,
 ) {
-  require is_open_to(setup, position, a), a_target == target_of(setup, position.hand, a)
-  require is_open_to(setup, position, b), b_target == target_of(setup, position.hand, b)
+  require is_open_to(setup, position, a), a_tag == tag_of(setup, position.hand, a)
+  require is_open_to(setup, position, b), b_tag == tag_of(setup, position.hand, b)
   require a_value.abs() < 2e9, b_value.abs() < 2e9
-  claim better((rounded(a_value), a_target), (rounded(b_value), b_target)).1
-    == if is_advised_over(a, a_value, b, b_value) { a_target } else { b_target }
+  claim better((rounded(a_value), a_tag), (rounded(b_value), b_tag)).1
+    == if is_advised_over(a, a_value, b, b_value) { a_tag } else { b_tag }
 
-  targets_go_by_preference(setup, position, a, b)
+  tags_go_by_preference(setup, position, a, b)
 }
 
-proof fn targets_go_by_preference(setup: Setup, position: Position, a: Choice, b: Choice) {
+proof fn tags_go_by_preference(setup: Setup, position: Position, a: Choice, b: Choice) {
   require is_open_to(setup, position, a), is_open_to(setup, position, b)
-  claim is_preferred(a, b)
-    == (target_of(setup, position.hand, a) > target_of(setup, position.hand, b))
+  claim is_preferred(a, b) == (tag_of(setup, position.hand, a) > tag_of(setup, position.hand, b))
 
-  target_is_in_its_range(setup, position, a)
+  tag_is_in_its_range(setup, position, a)
   if a is :keep(kept) and b is :keep(other) { later_handfuls_have_higher_numbers(kept, other) }
 }
 
-// The keeps have the lowest targets, and then each box has a run of its own.
-proof fn target_is_in_its_range(setup: Setup, position: Position, choice: Choice) {
+// The keeps have the lowest tags, and then each box has a run of its own.
+proof fn tag_is_in_its_range(setup: Setup, position: Position, choice: Choice) {
   require is_open_to(setup, position, choice)
 
-  spec target = target_of(setup, position.hand, choice)
+  spec tag = tag_of(setup, position.hand, choice)
   spec starts = setup.outcomes.starts
   claim match choice {
-    :score(box) =>
-      outcome_target(setup, starts[box + 1]) < target <= outcome_target(setup, starts[box])
-    :keep(_) => 0 <= target < setup.numbering.first_hand()
+    :score(box) => outcome_tag(setup, starts[box + 1]) < tag <= outcome_tag(setup, starts[box])
+    :keep(_) => 0 <= tag < setup.numbering.first_hand()
   }
 
   match choice {
