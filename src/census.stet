@@ -1,5 +1,6 @@
 // Counts the different needs that needs.stet would list, without listing them. It makes the same
 // marks, but 64 at a time, and drops a stage's once they're counted, so it takes a few megabytes.
+import ./outcomes { highest_of }
 import ./scale { Scale }
 
 // Marks on some of the numbers of steps in a stage's range. The first bit is for `least`.
@@ -44,7 +45,7 @@ fn Census.add(edit self, remaining: [List<Int>], filled: Pile, open: Pile) {
 }
 
 fn Pile.with_filled(self, scores: [Int], target: Int, total: Int) -> Pile {
-  highest = @highest + scores[scores.size - 1]
+  highest = @highest + highest_of(scores)
   var marks = Marks(target, highest, total - highest)
   for score in between(scores, @marks.least - marks.most, @marks.most - marks.least) {
     marks.carry(@marks, score)
@@ -55,7 +56,7 @@ fn Pile.with_filled(self, scores: [Int], target: Int, total: Int) -> Pile {
 
 // An open box may also score 0, as in needs.stet.
 fn Pile.with_open(self, scores: [Int], target: Int, total: Int) -> Pile {
-  highest = @highest + scores[scores.size - 1]
+  highest = @highest + highest_of(scores)
   var marks = Marks(target, total - highest, highest)
   marks.carry(@marks, 0)
   for score in between(scores, marks.least, marks.most) { marks.add(score) }

@@ -145,7 +145,7 @@ pub fn Layout.new(game: Game, outcomes: Outcomes, first: Sheet) -> Layout {
   claim result.first == first and result.is_for(game, outcomes)
 
   needs = Needs(game, outcomes, first)
-  open = game.all_boxes() & ~first.filled
+  open = first.open_boxes(game)
   orders = layers_of(first.filled, open)
   var rows = List.filled(1 << game.boxes.size, Row { start: 0, stage: 0 })
   var layers: List<Size> = [0], start: u32 = 0

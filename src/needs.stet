@@ -14,10 +14,9 @@ import ./game { BoxId, BoxSet, Game, has_box }
 import ./lanes { Lane, lanes }
 import ./outcomes { Outcomes }
 import ./scale {
-  Scale, filling_moves_a_score, open_for_bonus, stage_of, the_last_stage_has_nothing_open,
-  totals_are_bounded,
+  Scale, filling_moves_a_score, stage_of, the_last_stage_has_nothing_open, totals_are_bounded,
 }
-import ./sheet { Sheet }
+import ./sheet { Sheet, open_for_bonus }
 
 // The index of a need that no sheet can have.
 const impossible = u32.max_value()

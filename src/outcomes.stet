@@ -87,3 +87,6 @@ pub fn Outcomes.new(game: Game, hands: [Handful]) -> Outcomes {
 
 // The scores that are possible in a box, from lowest to highest.
 pub fn Outcomes.scores(self, box: BoxId) -> [Int] { @points[@starts[box]..@starts[box + 1]] }
+
+// Takes a box's scores from lowest to highest, in points or in steps.
+pub fn highest_of(scores: [Int]) -> Int { scores[scores.size - 1] }

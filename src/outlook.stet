@@ -111,7 +111,7 @@ fn to_come(
 ) -> Distribution {
   setup = solution.setup
   var parts = List<Part>()
-  each_box(setup.game.all_boxes() & ~sheet.filled, box => {
+  each_box(sheet.open_boxes(setup.game), box => {
     for at, points in setup.outcomes.scores(box) {
       chance = flow.chances_of(setup, setup.outcomes.starts[box] + at)[lane]
       if chance == 0.0 { continue }

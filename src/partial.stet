@@ -3,9 +3,9 @@ part proofs/partial
 
 import ./game { BoxId, BoxSet, has_box, with_box }
 import ./input { Mistake }
-import ./scale { open_for_bonus }
+import ./outcomes { highest_of }
 import ./setup { Setup }
-import ./sheet { Card, bonus_for }
+import ./sheet { Card, bonus_for, open_for_bonus }
 import ./spans { Shifted, Span, has, is_tidy, touching, union }
 
 // The card's total leaves out what's written in the unscored boxes. Its need for the bonus counts
@@ -52,7 +52,7 @@ pub fn PartialCard.resolve_bonus(self, setup: Setup) -> ResolvedCard {
   resolved = ResolvedCard { card: @card, unscored: @unscored, is_bonus_left_out: false }
   bonus = setup.game.bonus else return resolved
   unknown = scores_in(setup, bonus.boxes & @unscored)
-  open = bonus.boxes & setup.game.all_boxes() & ~@card.sheet.filled
+  open = @card.sheet.open_bonus_boxes(setup.game)
   if bonus.points == 0 or not can_decide(unknown, scores_in(setup, open), @card.sheet.needed) {
     return resolved
   }
@@ -87,7 +87,7 @@ fn can_decide(unknown: [List<Int>], open: [List<Int>], needed: Int) -> Bool {
     totals_are_between(open, later)
   }
 
-  slack = unknown.sum(scores => highest(scores)) - unknown.sum(scores => scores[0])
+  slack = unknown.sum(scores => highest_of(scores)) - unknown.sum(scores => scores[0])
   proof the_most_can_be_added(unknown)
   prove every hidden: Int {
     if can_add(unknown, hidden) { least_in(unknown) <= hidden <= most_in(unknown) }
@@ -116,7 +116,7 @@ fn can_just_miss(boxes: [List<Int>], needed: Int, slack: Int) -> Bool {
     }
 
     // Following only those that can still lead to `needed` is quicker, if there are many scores.
-    least = needed - boxes[at + 1..].sum(later => highest(later))
+    least = needed - boxes[at + 1..].sum(later => highest_of(later))
     parts = scores.map(score => Shifted {
       spans: touching(missed, least - score, needed - score),
       shift: u32(score),
@@ -146,5 +146,3 @@ fn scores_in(setup: Setup, boxes: BoxSet) -> List<List<Int>> {
 
   scores
 }
-
-fn highest(scores: [Int]) -> Int { scores[scores.size - 1] }

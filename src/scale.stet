@@ -3,8 +3,8 @@
 part proofs/scale
 
 import ./game { BoxId, BoxSet, Game, has_box, max_boxes, with_box }
-import ./outcomes { Outcomes }
-import ./sheet { Sheet }
+import ./outcomes { Outcomes, highest_of }
+import ./sheet { Sheet, open_for_bonus }
 
 // The first sheet's open bonus boxes, with their scores and its need in steps.
 pub type Scale {
@@ -41,7 +41,7 @@ pub fn Scale.new(game: Game, outcomes: Outcomes, first: Sheet) -> Scale {
   proved require outcomes.is_ordered(game.boxes.size)
   claim result.is_for(game, outcomes, first)
 
-  boxes: BoxSet = (game.bonus?.boxes else 0) & game.all_boxes() & ~first.filled
+  boxes = first.open_bonus_boxes(game)
   var divisor = 0, scores = List<List<Int>>()
   for box in 0..game.boxes.size {
     invariant divisor >= 0 and scores.size == position_of(boxes, box) <= box
@@ -117,16 +117,11 @@ pub fn Scale.highest(self, number: Size) -> (Int, Int) {
 
   var in_filled = 0, in_open = 0
   for box, scores in @scores {
-    steps = scores[scores.size - 1]
+    steps = highest_of(scores)
     if (number >> box) & 1 == 1 { in_filled += steps } else { in_open += steps }
   }
 
   (in_filled, in_open)
-}
-
-// The bonus boxes that are open on this sheet.
-pub spec fn open_for_bonus(game: Game, sheet: Sheet) -> BoxSet {
-  if game.bonus is some(bonus) { bonus.boxes & game.all_boxes() & ~sheet.filled } else { 0 }
 }
 
 // Packs the bits that say which of these boxes are filled.

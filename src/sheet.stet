@@ -9,6 +9,19 @@ pub fn Sheet.blank(game: Game) -> Sheet { Sheet { filled: 0, needed: game.bonus?
 
 pub fn Sheet.is_open(self, box: BoxId) -> Bool { not has_box(@filled, box) }
 
+pub fn Sheet.open_boxes(self, game: Game) -> BoxSet { game.all_boxes() & ~@filled }
+
+pub fn Sheet.open_bonus_boxes(self, game: Game) -> BoxSet {
+  claim result == open_for_bonus(game, self)
+
+  (game.bonus?.boxes else 0) & @open_boxes(game)
+}
+
+// The bonus boxes that are open on this sheet.
+pub spec fn open_for_bonus(game: Game, sheet: Sheet) -> BoxSet {
+  if game.bonus is some(bonus) { bonus.boxes & game.all_boxes() & ~sheet.filled } else { 0 }
+}
+
 // Says whether the sheet has only this game's boxes, and no negative need.
 pub spec fn Sheet.is_of(self, game: Game) -> Bool {
   @filled < 1 << game.boxes.size and @needed >= 0

@@ -5,6 +5,7 @@ import ./census { count_needs }
 import ./game { BoxId, each_box }
 import ./input { Mistake }
 import ./layout { max_states }
+import ./outcomes { highest_of }
 import ./scale { Scale }
 import ./setup { Setup }
 import ./sheet { Sheet }
@@ -28,7 +29,7 @@ pub type Ruler {
 pub fn Ruler.new(setup: Setup, first: Sheet) -> Ruler {
   lowest = List.filled_by(setup.game.boxes.size, box => setup.outcomes.scores(box)[0])
   var least = 0, divisor = bonus_in_reach(setup, first)
-  each_box(setup.game.all_boxes() & ~first.filled, box => {
+  each_box(first.open_boxes(setup.game), box => {
     least += lowest[box]
     for points in setup.outcomes.scores(box) { divisor = divisor.gcd(points - lowest[box]) }
   })
@@ -58,7 +59,7 @@ pub fn check_totals(setup: Setup, first: Sheet) {
 }
 
 fn most_totals(setup: Setup, first: Sheet) -> Int {
-  open = setup.game.all_boxes() & ~first.filled
+  open = first.open_boxes(setup.game)
   scale = Scale(setup.game, setup.outcomes, first)
 
   // Each box outside the bonus doubles the states.
@@ -95,8 +96,8 @@ fn with_any_of(sums: [Span], shifts: [u32], most: Int) -> List<Span>? {
 fn bonus_in_reach(setup: Setup, sheet: Sheet) -> Int {
   bonus = setup.game.bonus else return 0
   var most = 0
-  each_box(bonus.boxes & ~sheet.filled, box => {
-    most += setup.outcomes.points[setup.outcomes.starts[box + 1] - 1]
+  each_box(sheet.open_bonus_boxes(setup.game), box => {
+    most += highest_of(setup.outcomes.scores(box))
   })
 
   if 0 < sheet.needed <= most { bonus.points } else { 0 }
