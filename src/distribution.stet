@@ -29,7 +29,7 @@ pub simd fn mix(parts: [Part]) -> Distribution {
   }
 
   sets = parts.map(part => Shifted { spans: part.rest.possible, shift: part.shift })
-  possible = union(sets, most: Int.max_value()) else panic("a count is an Int")
+  possible = union(sets)
 
   // Where each span's chances start.
   var firsts = List<Int>(), size = 0

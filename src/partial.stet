@@ -122,7 +122,7 @@ fn can_just_miss(boxes: [List<Int>], needed: Int, slack: Int) -> Bool {
       shift: u32(score),
     })
 
-    missed = union(parts, Int.max_value()) else panic("there's no limit")
+    missed = union(parts)
     prove every need: Int {
       if least <= need <= needed {
         has(missed, need) == is_just_missed(boxes[..at + 1], need, slack)

@@ -36,8 +36,28 @@ pub fn touching(spans: [Span], least: Int, most: Int) -> [Span] {
   rest[..rest.partition_point(span => span.start <= most)]
 }
 
-// Returns the numbers that are in any of the parts, or none if there are more than `most`.
-pub fn union(parts: [Shifted], most: Int) -> List<Span>? {
+// Returns the numbers that are in any of the parts.
+pub fn union(parts: [Shifted]) -> List<Span> {
+  proved require every part in parts { is_tidy(part.spans) }
+  claim is_tidy(result)
+  claim every number: Int {
+    has(result, number) == any part in parts { part.has(number) }
+  }
+
+  match parts {
+    [] => List<Span>()
+    [only] => merge(only, unshifted([]))
+    [first, second] => merge(first, second)
+    else => {
+      half = halfway(parts)
+      (first, second) = (union(parts[..half]), union(parts[half..]))
+      merge(unshifted(first), unshifted(second))
+    }
+  }
+}
+
+// The same, but it returns none as soon as it has found more than `most` numbers.
+pub fn union_up_to(parts: [Shifted], most: Int) -> List<Span>? {
   proved require every part in parts { is_tidy(part.spans) }
   claim if result is some(found) {
     is_tidy(found) and every number: Int {
@@ -45,20 +65,21 @@ pub fn union(parts: [Shifted], most: Int) -> List<Span>? {
     }
   }
 
-  // Merging by halves keeps this from being quadratic when there are very many small parts.
-  spans = match parts {
-    [] => List<Span>()
-    [only] => merge(only, Shifted { spans: [], shift: 0 })
-    [first, second] => merge(first, second)
-    else => {
-      half = (parts.size / 2).round_up(2)
-      (first, second) = (try union(parts[..half], most), try union(parts[half..], most))
-      merge(Shifted { spans: first, shift: 0 }, Shifted { spans: second, shift: 0 })
-    }
+  spans = if parts.size <= 2 {
+    union(parts)
+  } else {
+    half = halfway(parts)
+    (first, second) = (try union_up_to(parts[..half], most), try union_up_to(parts[half..], most))
+    merge(unshifted(first), unshifted(second))
   }
 
   if count(spans) > most { none } else { spans }
 }
+
+// Merging by halves keeps a union from being quadratic when there are very many small parts.
+fn halfway(parts: [Shifted]) -> Size { (parts.size / 2).round_up(2) }
+
+fn unshifted(spans: [Span]) -> Shifted { Shifted { spans, shift: 0 } }
 
 fn merge(a: Shifted, b: Shifted) -> List<Span> {
   proved require is_tidy(a.spans) and is_tidy(b.spans)

@@ -9,12 +9,14 @@ test "a union has just the shifted numbers, in the fewest spans" (sets: List<(Li
   lists = sets.map(((numbers, _)) => spans_of(Set.of(numbers.map(number => Int(number)))))
   parts = List.filled_by(sets.size, at => Shifted { spans: lists[at], shift: sets[at].1 })
   all = Set.of(sets.flat_map(((numbers, shift)) => numbers.map(number => Int(number) + shift)))
-  expect union(parts, most: all.size) == spans_of(all)
-  expect union(parts, most: all.size - 1) is none
+  expect union(parts) == spans_of(all)
+  expect union_up_to(parts, most: all.size) == spans_of(all)
+  expect union_up_to(parts, most: all.size - 1) is none
 }
 
 test "a union of very many parts is quick" {
   zero = [Span { start: 0, end: 1 }]
   parts = List.filled_by(200_000, at => Shifted { spans: zero, shift: u32(2 * at) })
-  expect (try union(parts, most: 200_000)).size == 200_000
+  expect union(parts).size == 200_000
+  expect (try union_up_to(parts, most: 200_000)).size == 200_000
 }

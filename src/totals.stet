@@ -9,7 +9,7 @@ import ./outcomes { highest_of }
 import ./scale { Scale }
 import ./setup { Setup }
 import ./sheet { Sheet }
-import ./spans { Shifted, Span, is_tidy, union }
+import ./spans { Shifted, Span, is_tidy, union_up_to }
 
 // Following the totals takes memory for each state and each total, so the limit is on their
 // product. Counting them takes memory too, which is why a few states count as more.
@@ -89,7 +89,7 @@ fn with_any_of(sums: [Span], shifts: [u32], most: Int) -> List<Span>? {
   proved require is_tidy(sums)
   claim if result is some(more) { is_tidy(more) }
 
-  union(shifts.map(shift => Shifted { spans: sums, shift }), most)
+  union_up_to(shifts.map(shift => Shifted { spans: sums, shift }), most)
 }
 
 // This is 0 if there's no bonus, if it's been paid or if the open boxes can't earn it.
