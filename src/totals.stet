@@ -25,6 +25,10 @@ pub type Ruler {
   lowest: List<Int>,
 }
 
+// What can still be added to a sheet, in ticks: a bonus that's in reach, and one of the scores in
+// each open box.
+type Addends { bonus: u32, boxes: List<List<u32>> }
+
 // Covers this sheet and those that can follow it.
 pub fn Ruler.new(setup: Setup, first: Sheet) -> Ruler {
   lowest = List.filled_by(setup.game.boxes.size, box => setup.outcomes.scores(box)[0])
@@ -45,11 +49,12 @@ pub fn Ruler.points(self, ticks: Int) -> Int { @least + ticks * @tick }
 
 // Refuses a sheet that has too many totals to follow. This needs no table.
 pub fn check_totals(setup: Setup, first: Sheet) {
-  most = most_totals(setup, first)
+  (addends, most) = (Addends(setup, first), most_totals(setup, first))
 
-  // Counting takes time for each score, and a few of them are often enough to pass the limit.
+  // Counting takes time for each score, and a few of them are often enough to pass the limit. A
+  // sample's sums are all among the real ones, so it never refuses a sheet that has room.
   for one_in in [256, 16, 1] {
-    if sums_from(setup, first, most, one_in) is none {
+    if addends.sample(one_in).sums(most) is none {
       fail Mistake {
         message: "there are too many totals to follow from this sheet, which has room for "
           + "{most.with_commas()}",
@@ -67,21 +72,33 @@ fn most_totals(setup: Setup, first: Sheet) -> Int {
   max_size / max(states, fewest_states)
 }
 
-// Returns the ticks that a score in each open box can add up to, with or without a bonus that's in
-// reach, or none if there are more than `most`. No slot can have other totals than these.
-// It tries one in so many of each box's scores.
-fn sums_from(setup: Setup, first: Sheet, most: Int, one_in: Size = 1) -> List<Span>? {
+fn Addends.new(setup: Setup, first: Sheet) -> Addends {
   ruler = Ruler(setup, first)
-  var sums: List<Span> = [Span { start: 0, end: 1 }]
-  sums = try with_any_of(sums, [0, u32(bonus_in_reach(setup, first) / ruler.tick)], most)
-  for box in 0..setup.game.boxes.size {
-    if not first.is_open(box) { continue }
-    shifts = setup.outcomes.scores(box)
-      .chunks(one_in)
-      .map(scores => ruler.ticks(box, scores[box % scores.size]))
-    sums = try with_any_of(sums, shifts, most)
-  }
+  var boxes = List<List<u32>>()
+  each_box(first.open_boxes(setup.game), box => {
+    boxes.push(setup.outcomes.scores(box).map(points => ruler.ticks(box, points)))
+  })
 
+  Addends { bonus: u32(bonus_in_reach(setup, first) / ruler.tick), boxes }
+}
+
+// Keeps one in so many of each box's scores. Each box takes a different one from each run of them.
+// Boxes often have the same scores, and if they kept the same ones, many of their sums would be
+// equal, and the sample would be less likely to pass the limit.
+fn Addends.sample(self, one_in: Size) -> Addends {
+  Addends {
+    bonus: @bonus,
+    boxes: List.filled_by(@boxes.size, at => {
+      @boxes[at].chunks(one_in).map(run => run[at % run.size])
+    }),
+  }
+}
+
+// Returns all that these can add up to, with or without the bonus, or none if there are more than
+// `most` sums. No slot can have other totals than those.
+fn Addends.sums(self, most: Int) -> List<Span>? {
+  var sums = try with_any_of([Span { start: 0, end: 1 }], [0, @bonus], most)
+  for scores in @boxes { sums = try with_any_of(sums, scores, most) }
   sums
 }
 

@@ -6,7 +6,7 @@ import ./samples
 import ./spans { count }
 
 fn totals_of(game: Game, first: Sheet) -> Int {
-  count(sums_from(Setup(game), first, Int.max_value()) else panic("there's no limit"))
+  count(Addends(Setup(game), first).sums(max_size) else panic("no test has so many"))
 }
 
 // Works out the size as README.md defines it.
@@ -43,6 +43,13 @@ test "the room for totals goes by a sheet's own states, where there are thousand
   check_size(game, samples.any_sheet(edit rng, game, 13))
 }
 
+test "a sample keeps some of each box's own scores, and not the same ones for each" {
+  scores = List.filled_by(5, at => u32(10 * at))
+  addends = Addends { bonus: 7, boxes: [scores, scores, [3]] }
+  expect addends.sample(one_in: 2) == Addends { bonus: 7, boxes: [[0, 20, 40], [10, 30, 40], [3]] }
+  expect addends.sample(one_in: 1) == addends
+}
+
 // With 2^16 states, there's room for 76,293 totals. These boxes add up to every number from 0 to
 // 32,767 + 2 * last.
 test "a sheet is accepted up to the limit" {
@@ -62,8 +69,8 @@ test "multiplying every score by 1,000 changes neither the ticks nor the room fo
     + "bonus 9# if x y reach 13#"
   (small, large) =
     (game_file.parse(text.replace("#", "")), game_file.parse(text.replace("#", "000")))
-  expect sums_from(Setup(small), Sheet.blank(small), 1000)
-    == sums_from(Setup(large), Sheet.blank(large), 1000)
+  expect Addends(Setup(small), Sheet.blank(small)).sums(1000)
+    == Addends(Setup(large), Sheet.blank(large)).sums(1000)
   expect most_totals(Setup(small), Sheet.blank(small))
     == most_totals(Setup(large), Sheet.blank(large))
 }
