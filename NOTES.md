@@ -33,12 +33,13 @@
 - A name can't start with `-`, or contain `=`, `,`, `#` or a control character. Nor can it be `if`,
   `and`, `alike`, `keep`, `nothing`, `score` or `game`.
 - A face that looks like a number but isn't in plain digits, such as `+1`, `1.5`, `½` or `1-6`, is
-  refused unless it has `=POINTS`. One with a letter or another symbol, such as `2x`, is just a name.
+  refused unless it has `=POINTS`. One with a letter or another symbol, such as `2x`, is just a
+  name.
 - In a game or a record, any kind of space separates words, even a no-break one.
 
 ### Ties
-- Values are equal if they round to the same millionth of a point. They're floats, so a true tie can
-  still be missed. That takes a rare coincidence, or totals in the hundreds of thousands.
+- Values are floats, so even after they're rounded to a millionth of a point, a true tie can be
+  missed. That takes a rare coincidence, or totals in the hundreds of thousands.
 - Between choices of equal value, the advice is to score before rerolling, to use the earlier box,
   and to keep more dice, and then later faces. So `boxes` may show two identical boxes with
   different sacrifice rates.
@@ -57,8 +58,8 @@
 ### Reviews
 - Nothing is reviewed if any game in the record is impossible. A reroll has to throw at least one
   die, so that includes a game that keeps them all.
-- A review names a better choice whenever there was one, even if the cost prints as 0.00. Each figure
-  is rounded by itself, so printed ones may not quite add up.
+- A review names a better choice whenever there was one, even if the cost prints as 0.00. Each
+  figure is rounded by itself, so printed ones may not quite add up.
 
 ### Chances
 - A threshold under 100, or a grade's share, is met by the chance before it's rounded for printing.
