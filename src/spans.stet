@@ -81,7 +81,8 @@ fn halfway(parts: [Shifted]) -> Size { (parts.size / 2).round_up(2) }
 
 fn unshifted(spans: [Span]) -> Shifted { Shifted { spans, shift: 0 } }
 
-fn merge(a: Shifted, b: Shifted) -> List<Span> {
+// Counting totals is a fifth slower if this isn't inlined.
+inline fn merge(a: Shifted, b: Shifted) -> List<Span> {
   proved require is_tidy(a.spans) and is_tidy(b.spans)
   claim is_tidy(result)
   claim every number: Int { has(result, number) == (a.has(number) or b.has(number)) }
