@@ -27,7 +27,7 @@ pub type Ruler {
 
 // What can still be added to a sheet, in ticks: a bonus that's in reach, and one of the scores in
 // each open box.
-type Addends { bonus: u32, boxes: List<List<u32>> }
+type Addends { bonus: u32, boxes: Map<BoxId, List<u32>> }
 
 // Covers this sheet and those that can follow it.
 pub fn Ruler.new(setup: Setup, first: Sheet) -> Ruler {
@@ -74,31 +74,31 @@ fn most_totals(setup: Setup, first: Sheet) -> Int {
 
 fn Addends.new(setup: Setup, first: Sheet) -> Addends {
   ruler = Ruler(setup, first)
-  var boxes = List<List<u32>>()
+  var boxes = Map<BoxId, List<u32>>()
   each_box(first.open_boxes(setup.game), box => {
-    boxes.push(setup.outcomes.scores(box).map(points => ruler.ticks(box, points)))
+    boxes[box] = setup.outcomes.scores(box).map(points => ruler.ticks(box, points))
   })
 
   Addends { bonus: u32(bonus_in_reach(setup, first) / ruler.tick), boxes }
 }
 
-// Keeps one in so many of each box's scores. Each box takes a different one from each run of them.
-// Boxes often have the same scores, and if they kept the same ones, many of their sums would be
-// equal, and the sample would be less likely to pass the limit.
+// Keeps one in so many of each box's scores. Each box takes a different one from each stretch of
+// them. Boxes often have the same scores, and if they kept the same ones, many of their sums would
+// be equal, and the sample would be less likely to pass the limit.
 fn Addends.sample(self, one_in: Size) -> Addends {
-  Addends {
-    bonus: @bonus,
-    boxes: List.filled_by(@boxes.size, at => {
-      @boxes[at].chunks(one_in).map(run => run[at % run.size])
-    }),
+  var boxes = Map<BoxId, List<u32>>()
+  for box, scores in @boxes {
+    boxes[box] = scores.chunks(one_in).map(stretch => stretch[box % stretch.size])
   }
+
+  Addends { bonus: @bonus, boxes }
 }
 
 // Returns all that these can add up to, with or without the bonus, or none if there are more than
 // `most` sums. No slot can have other totals than those.
 fn Addends.sums(self, most: Int) -> List<Span>? {
   var sums = try with_any_of([Span { start: 0, end: 1 }], [0, @bonus], most)
-  for scores in @boxes { sums = try with_any_of(sums, scores, most) }
+  for _, scores in @boxes { sums = try with_any_of(sums, scores, most) }
   sums
 }
 

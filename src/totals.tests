@@ -45,8 +45,9 @@ test "the room for totals goes by a sheet's own states, where there are thousand
 
 test "a sample keeps some of each box's own scores, and not the same ones for each" {
   scores = List.filled_by(5, at => u32(10 * at))
-  addends = Addends { bonus: 7, boxes: [scores, scores, [3]] }
-  expect addends.sample(one_in: 2) == Addends { bonus: 7, boxes: [[0, 20, 40], [10, 30, 40], [3]] }
+  addends = Addends { bonus: 7, boxes: Map.of_pairs([(0, scores), (3, scores)]) }
+  expect addends.sample(one_in: 2)
+    == Addends { bonus: 7, boxes: Map.of_pairs([(0, [0, 20, 40]), (3, [10, 30, 40])]) }
   expect addends.sample(one_in: 1) == addends
 }
 
